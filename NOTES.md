@@ -1,0 +1,14 @@
+# Notes
+
+## Open questions
+- **What counts as "space that uncommitted work is holding"?** New blocks come back on a rollback, postponed frees come back on a commit, and undo records come back either way. So the heap reports both outcomes, and the undo records' share, for all the open savepoints together.
+- **May a savepoint be closed while others are open inside it?** The spec doesn't say. As in SQL, they're committed or rolled back with it.
+- **How large may a region be?** The spec gives no size. Offsets are stored in 32 bits to keep headers small, so a region has to be under 4 GiB.
+
+## Rules that must always hold
+1. After a rollback, every block that I had when I opened the savepoint has its old offset, size and contents, and the blocks that I made since are gone.
+2. A rollback never needs memory, so it works even in a full region. Its time depends on what I changed, and not on how much the heap holds.
+3. No two blocks share a byte, and no space is reused while a rollback could bring its block back.
+4. If I create and free a block in the same savepoint, I can use its space again at once.
+5. No space is lost, and I get back exactly what the heap said my uncommitted work was holding.
+6. A call that's refused changes nothing, and the handle of a block that's gone never reaches another block.
