@@ -1,0 +1,159 @@
+// Divides a fixed run of bytes into spans, and knows nothing about blocks or savepoints.
+//
+// Free spans are kept in bins by size, with a bitmap of the bins that aren't empty, as in TLSF.
+// Neighboring free spans are always merged. The bins' lists run through the free spans themselves,
+// so releasing a span takes constant time and no memory.
+
+// Every span's offset and size is a multiple of this. It's also the smallest free span, so whatever
+// is left after a split can stand alone, and a span is always exactly as large as was asked.
+pub const granule = 16
+
+// Offsets and sizes are stored in 32 bits.
+pub const max_size = 0xffff_ffff
+pub type Extent = Int where 0 <= it <= max_size
+
+// Ends a list. It isn't a multiple of the granule, so no span can be there.
+pub const nowhere = 0xffff_ffff
+
+// A span begins with a 4-byte tag, which is its size plus these flags. The rest of a span that's in
+// use belongs to whoever took it.
+const is_free = 1
+const follows_free = 2
+
+// A free span has these links after its tag, and repeats its size in its last 4 bytes.
+const next_free = 4
+const previous_free = 8
+
+const bin_count = 768
+type Bin = Int where 0 <= it < bin_count
+
+pub type Region {
+  pub bytes: List<u8>,
+  pub readonly free_space: Int = 0,
+  first_in_bin: [u32; bin_count] = [nowhere; bin_count],
+  // There's a bit for each bin that has a span, and then one for each of those words that isn't 0.
+  filled_bins: [u64; bin_count / 64] = [0; bin_count / 64],
+  filled_words: u64 = 0,
+}
+
+pub fn Region.new(size: Extent) -> Region {
+  usable = size - size % granule
+  var region = Region { bytes: List.filled(usable, u8(0)), free_space: usable }
+  if usable > 0 { region.file(0, usable) }
+  region
+}
+
+pub inline fn Region.load(self, at: Int) -> Extent { @bytes.load_le32(at) }
+pub inline fn Region.store(edit self, at: Int, value: Int) { @bytes.store_le32(at, u32(value)) }
+
+pub inline fn Region.span_size(self, span: Int) -> Extent { @load(span) & ~(granule - 1) }
+
+// Takes a span from the low end of a free one. Returns none only if no free span is large enough.
+pub fn Region.reserve(edit self, size: Int) -> Extent? {
+  span = try @find_free(size)
+  available = @span_size(span)
+  @unfile(span, available)
+  @leave_free(span + size, available - size)
+  @store(span, size)
+  @free_space -= size
+  span
+}
+
+pub fn Region.release(edit self, span: Int) {
+  var start = span, end = span + @span_size(span)
+  @free_space += end - start
+  if @load(span) & follows_free != 0 {
+    start -= @load(span - 4)
+    @unfile(start, span - start)
+  }
+
+  after = @free_size_at(end)
+  if after > 0 {
+    @unfile(end, after)
+    end += after
+  } else if end < @bytes.size {
+    @store(end, @load(end) | follows_free)
+  }
+
+  @file(start, end - start)
+}
+
+// Each size under 1 KiB has its own bin, and above that there are 32 bins for each doubling.
+inline fn bin_of(size: Extent) -> Bin {
+  granules = size / granule
+  shift = u64(granules | 32).bit_width() - 6
+  shift * 32 + (granules >> shift)
+}
+
+// So any span in a higher bin is large enough, and none in a lower bin is.
+pub proof fn bins_are_in_order(smaller: u32, larger: u32) {
+  claim if smaller <= larger { bin_of(smaller) <= bin_of(larger) } by bits
+}
+
+fn Region.find_free(self, size: Int) -> Extent? {
+  if size > @free_space { return none }
+  bin = bin_of(size)
+  var span: Extent = @first_in_bin[bin]
+  if span != nowhere and @span_size(span) >= size { return span }
+  if @filled_bin_above(bin) is some(larger) { return @first_in_bin[larger] }
+
+  // Plain TLSF gives up here, and so can refuse the very span that was just released.
+  while span != nowhere {
+    if @span_size(span) >= size { return span }
+    span = @load(span + next_free)
+  }
+
+  none
+}
+
+inline fn Region.filled_bin_above(self, bin: Bin) -> Bin? {
+  word = bin / 64
+  bins = @filled_bins[word] & (~u64(1) <<% (bin % 64))
+  if bins != 0 { return word * 64 + bins.trailing_zeros() }
+
+  words = @filled_words & (~u64(1) <<% word)
+  if words == 0 { return none }
+  next_word = words.trailing_zeros()
+  next_word * 64 + @filled_bins[next_word].trailing_zeros()
+}
+
+// The size of the free span that starts here, or 0 if the span is in use or the region has ended.
+inline fn Region.free_size_at(self, at: Int) -> Extent {
+  if at < @bytes.size and @load(at) & is_free != 0 { @span_size(at) } else { 0 }
+}
+
+// Deals with what remains of a free span, which may be nothing, after its low end has been taken.
+inline fn Region.leave_free(edit self, at: Int, size: Int) {
+  if size > 0 { @file(at, size) } else if at < @bytes.size { @store(at, @load(at) & ~follows_free) }
+}
+
+// Marks a span as free, and puts it first in its bin.
+inline fn Region.file(edit self, span: Int, size: Int) {
+  bin = bin_of(size)
+  next = @first_in_bin[bin]
+  @store(span, size | is_free)
+  @store(span + next_free, next)
+  @store(span + previous_free, nowhere)
+  @store(span + size - 4, size)
+  if next != nowhere { @store(Int(next) + previous_free, span) }
+  @first_in_bin[bin] = u32(span)
+  @filled_bins[bin / 64] |= u64(1) << (bin % 64)
+  @filled_words |= u64(1) << (bin / 64)
+}
+
+inline fn Region.unfile(edit self, span: Int, size: Int) {
+  next = @load(span + next_free)
+  previous = @load(span + previous_free)
+  if next != nowhere { @store(next + previous_free, previous) }
+  if previous != nowhere {
+    @store(previous + next_free, next)
+    return
+  }
+
+  bin = bin_of(size)
+  @first_in_bin[bin] = u32(next)
+  if next == nowhere {
+    @filled_bins[bin / 64] &= ~(u64(1) << (bin % 64))
+    if @filled_bins[bin / 64] == 0 { @filled_words &= ~(u64(1) << (bin / 64)) }
+  }
+}

@@ -1,0 +1,75 @@
+import random
+
+// The plain version: the spans in use, in order of offset. Whatever lies between them is free.
+data Span { at: Int, size: Int }
+
+fn gaps(spans: [Span], region_size: Int) -> List<Span> {
+  var found = List<Span>(), at = 0
+  for span in spans {
+    expect span.at >= at
+    if span.at > at { found.push(Span { at, size: span.at - at }) }
+    at = span.at + span.size
+  }
+
+  expect at <= region_size
+  if at < region_size { found.push(Span { at, size: region_size - at }) }
+  found
+}
+
+fn Region.free_spans(self) -> List<Span> {
+  var found = List<Span>()
+  for word in 0..bin_count / 64 {
+    expect (@filled_words >> word & 1 == 1) == (@filled_bins[word] != 0)
+  }
+
+  for bin, first in @first_in_bin {
+    expect (@filled_bins[bin / 64] >> (bin % 64) & 1 == 1) == (first != nowhere)
+    var at: Int = first
+    while at != nowhere {
+      expect bin_of(@span_size(at)) == bin
+      found.push(Span { at, size: @span_size(at) })
+      at = @load(at + next_free)
+    }
+  }
+
+  found.sorted_by(span => span.at)
+}
+
+test "the free spans are exactly the gaps between those in use" (seed: u32) {
+  var rng = random.new(seed), region = Region.new(16_384), spans = List<Span>()
+  for _ in 0..150 {
+    before = gaps(spans, 16_384)
+    size = granule * (1 + rng.below(if rng.chance(0.5) { 4 } else { 140 }))
+    if spans.is_empty() or rng.chance(0.6) {
+      found = region.reserve(size)
+      expect (found is not none) == before.any(gap => gap.size >= size)
+      if found is some(at) {
+        // The owner of a span may write anything after its tag.
+        region.bytes[at + 4..at + size].fill(0xff)
+        spans.push(Span { at, size })
+        spans.sort_by(span => span.at)
+      }
+    } else {
+      region.release(spans.remove(rng.below(spans.size)).at)
+    }
+
+    after = gaps(spans, 16_384)
+    expect region.free_spans() == after
+    expect region.free_space == after.sum(gap => gap.size)
+    expect spans.all(span => region.span_size(span.at) == span.size)
+  }
+}
+
+test "a span that fits is found behind a smaller one in its bin" {
+  var region = Region.new(2048 + 16 + 2064)
+  expect region.reserve(2048) == 0 and region.reserve(16) == 2048 and region.reserve(2064) == 2064
+  region.release(2064)
+  region.release(0)
+  expect bin_of(2048) == bin_of(2064)
+  expect region.reserve(2064) == 2064
+}
+
+test "a region that's smaller than a granule has no space" {
+  var region = Region.new(each(0, 15))
+  expect region.free_space == 0 and region.reserve(16) is none
+}
