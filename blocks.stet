@@ -1,0 +1,77 @@
+// Lays blocks out in a region. Every change here takes effect at once, and journal.stet is what
+// makes one reversible.
+//
+// A block is known by its home, which is a span that begins with this header and goes on with the
+// block's contents.
+//
+//     0: tag   4: (journal)   8: serial   16: size   20: offset of the contents   24: (journal)
+
+import ./region { Extent, Region, granule }
+
+pub const serial_field = 8
+const size_field = 16
+const offset_field = 20
+const home_header = 32
+
+pub type Blocks {
+  pub region: Region,
+  // There's a bit for each granule, which is set at the home of each block that a handle may reach.
+  // A header can't vouch for itself, since a later block's contents could imitate one.
+  reachable: List<u64>,
+  // Serials only go up, even across a rollback, so they tell which of two things is older.
+  last_serial: u64 = 0,
+}
+
+pub fn Blocks.new(region_size: Extent) -> Blocks {
+  Blocks {
+    region: Region.new(region_size),
+    reachable: List.filled(region_size.ceil_div(granule * 64), u64(0)),
+  }
+}
+
+pub inline fn round_up(size: Int) -> Int { (size + granule - 1) & ~(granule - 1) }
+
+pub inline fn Blocks.next_serial(edit self) -> u64 {
+  @last_serial += 1
+  @last_serial
+}
+
+pub inline fn Blocks.serial(self, span: Int) -> u64 { @region.bytes.load_le64(span + serial_field) }
+pub inline fn Blocks.size(self, home: Int) -> Extent { @region.load(home + size_field) }
+pub inline fn Blocks.offset(self, home: Int) -> Extent { @region.load(home + offset_field) }
+
+// Accepts any numbers at all.
+pub inline fn Blocks.has(self, home: u32, serial: u64) -> Bool {
+  home < @region.bytes.size
+    and home % granule == 0
+    and @reachable[home / granule / 64] & home_bit(home) != 0
+    and @serial(home) == serial
+}
+
+pub inline fn Blocks.show(edit self, home: Int) {
+  @reachable[home / granule / 64] |= home_bit(home)
+}
+
+pub inline fn Blocks.hide(edit self, home: Int) {
+  @reachable[home / granule / 64] &= ~home_bit(home)
+}
+
+inline fn home_bit(home: Int) -> u64 { u64(1) << (home / granule % 64) }
+
+// Makes a block of zeros, and returns its home.
+pub inline fn Blocks.create(edit self, size: Extent) -> Extent? {
+  span_size = home_header + round_up(size)
+  home = try @region.reserve(span_size)
+  serial = @next_serial()
+  @region.bytes.store_le64(home + serial_field, serial)
+  @region.store(home + size_field, size)
+  @region.store(home + offset_field, home + home_header)
+  @region.bytes[home + home_header..home + span_size].fill(0)
+  @show(home)
+  home
+}
+
+pub inline fn Blocks.destroy(edit self, home: Int) {
+  @hide(home)
+  @region.release(home)
+}
