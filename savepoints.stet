@@ -4,12 +4,13 @@
 pub module
 
 import ./blocks { Blocks }
+import ./journal { Journal }
 import ./region { Extent }
 
 // A region is under 4 GiB, since offsets are stored in 32 bits.
 pub type RegionSize = Extent
 
-pub type SavepointHeap { blocks: Blocks }
+pub type SavepointHeap { blocks: Blocks, journal: Journal }
 
 // Refers to a block. Once the block is gone, its handle never finds another. Nothing ties a handle
 // to one heap, so use it only with the heap that it came from.
@@ -17,8 +18,11 @@ pub type Block { home: u32, serial: u64 }
 
 pub Block is Equal
 
+// Refers to a savepoint, until that is committed or rolled back.
+pub type Savepoint { serial: u64 }
+
 // A call that fails with one of these has changed nothing.
-pub type Problem = out_of_space | negative_size | no_such_block
+pub type Problem = out_of_space | negative_size | no_such_block | savepoint_closed
 
 pub Problem is Shown {
   fn text(self) -> Text {
@@ -26,28 +30,60 @@ pub Problem is Shown {
       :out_of_space => "the region has no free run of bytes that's large enough"
       :negative_size => "a block's size can't be negative"
       :no_such_block => "the block has been freed or rolled back"
+      :savepoint_closed => "the savepoint has already been committed or rolled back"
     }
   }
 }
 
 // The size is rounded down to a multiple of 16. No other call asks the system for memory.
 pub fn SavepointHeap.new(region_size: RegionSize) -> SavepointHeap {
-  SavepointHeap { blocks: Blocks.new(region_size) }
+  SavepointHeap { blocks: Blocks.new(region_size), journal: Journal.new() }
 }
 
 // Makes a block of zeros, which takes its size, rounded up to a multiple of 16, plus 32 bytes.
 pub fn SavepointHeap.allocate(edit self, size: Int) -> Block fails Problem {
   claim never allocates
 
-  home = @blocks.create(checked_size(size)) else fail :out_of_space
+  home = @journal.allocate(edit @blocks, checked_size(size)) else fail :out_of_space
   Block { home: u32(home), serial: @blocks.serial(home) }
 }
 
+// If the block is older than the innermost savepoint, its space is held until no rollback could
+// revive it. Otherwise the space can be reused at once. This never needs memory.
 pub fn SavepointHeap.free(edit self, block: Block) fails Problem {
   claim never allocates
 
-  @blocks.destroy(@home_of(block))
+  home = @home_of(block)
+  @journal.free(edit @blocks, home)
 }
+
+// Opens a savepoint inside any that are open. The outermost one takes no space, and so can't fail.
+pub fn SavepointHeap.savepoint(edit self) -> Savepoint fails Problem {
+  claim never allocates
+
+  Savepoint { serial: @journal.open(edit @blocks) else fail :out_of_space }
+}
+
+// Keeps the work done since the savepoint was opened, and closes it along with any inside it. An
+// enclosing savepoint can still roll that work back. This never needs memory.
+pub fn SavepointHeap.commit(edit self, savepoint: Savepoint) fails Problem {
+  claim never allocates
+
+  depth = @depth_outside(savepoint)
+  while @journal.depth > depth { @journal.commit(edit @blocks) }
+}
+
+// Undoes the work done since the savepoint was opened, and closes it along with any inside it. This
+// never needs memory, and takes time in proportion to the changes.
+pub fn SavepointHeap.rollback(edit self, savepoint: Savepoint) fails Problem {
+  claim never allocates
+
+  depth = @depth_outside(savepoint)
+  while @journal.depth > depth { @journal.roll_back(edit @blocks) }
+}
+
+// How many savepoints are open.
+pub fn SavepointHeap.depth(self) -> Int { @journal.depth }
 
 pub fn SavepointHeap.has(self, block: Block) -> Bool { @blocks.has(block.home, block.serial) }
 
@@ -73,6 +109,10 @@ pub fn SavepointHeap.free_space(self) -> Int { @blocks.region.free_space }
 inline fn SavepointHeap.home_of(self, block: Block) -> Extent fails Problem {
   if not @has(block) { fail :no_such_block }
   block.home
+}
+
+inline fn SavepointHeap.depth_outside(self, savepoint: Savepoint) -> Int fails Problem {
+  @journal.depth_outside(@blocks, savepoint.serial) else fail :savepoint_closed
 }
 
 inline fn checked_size(size: Int) -> Extent fails Problem {

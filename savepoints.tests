@@ -38,3 +38,53 @@ test "a made-up handle finds nothing" (block: Block) {
   var heap = SavepointHeap.new(each(0, 100, 4096))
   expect heap.free(block) fails :no_such_block
 }
+
+test "an older block's space is held until its free is committed" {
+  var heap = SavepointHeap.new(48)
+  older = heap.allocate(16)
+  first = heap.savepoint()
+  heap.free(older)
+  expect not heap.has(older)
+  expect heap.allocate(0) fails :out_of_space
+  heap.rollback(first)
+  expect heap.has(older)
+
+  second = heap.savepoint()
+  heap.free(older)
+  heap.commit(second)
+  expect heap.allocate(16) succeeds
+}
+
+test "blocks that come and go in one savepoint leave nothing behind" {
+  var heap = SavepointHeap.new(48)
+  _ = heap.savepoint()
+  for _ in 0..1000 { heap.free(heap.allocate(16)) }
+  expect heap.free_space() == 48
+}
+
+test "an inner commit releases only what the outer savepoint created" {
+  var heap = SavepointHeap.new(1024)
+  oldest = heap.allocate(16)
+  outer = heap.savepoint()
+  older = heap.allocate(100)
+  inner = heap.savepoint()
+  heap.free(older)
+  heap.free(oldest)
+  heap.commit(inner)
+  expect heap.free_space() == 1024 - 48
+  heap.rollback(outer)
+  expect heap.has(oldest) and not heap.has(older)
+}
+
+test "a closed savepoint isn't mistaken for one that's open" {
+  var heap = SavepointHeap.new(1024)
+  outer = heap.savepoint()
+  closed = heap.savepoint()
+  heap.commit(closed)
+  inner = heap.savepoint()
+  expect heap.rollback(closed) fails :savepoint_closed
+  expect heap.depth() == 2
+  heap.rollback(outer)
+  expect heap.commit(inner) fails :savepoint_closed
+  expect heap.commit(outer) fails :savepoint_closed
+}

@@ -1,0 +1,148 @@
+// Compares the heap with a plain version that copies every block at each savepoint. It sees only
+// what a user of the package does.
+import random { Rng }
+import savepoints { Block, Savepoint, SavepointHeap }
+
+data Contents { offset: Int, bytes: List<u8> }
+type State = Map<Block, Contents>
+data Snapshot { savepoint: Savepoint, blocks: State, free_space: Int }
+
+data Trial {
+  heap: SavepointHeap,
+  region_size: Int,
+  rng: Rng,
+  blocks: State = Map(),
+  snapshots: List<Snapshot> = [],
+  // These two have every handle that was ever returned, whether or not it's still good.
+  handles: List<Block> = [],
+  savepoints: List<Savepoint> = [],
+}
+
+fn run_trial(seed: Int, region_size: Int, steps: Int) {
+  var trial = Trial { heap: SavepointHeap.new(region_size), region_size, rng: random.new(seed) }
+  for _ in 0..steps {
+    trial.step()
+    trial.compare()
+  }
+
+  if not trial.snapshots.is_empty() { trial.close(0, keep: trial.rng.chance(0.5)) }
+  for block in trial.blocks.keys() { trial.heap.free(block) }
+  expect trial.heap.allocate(region_size - 32) succeeds
+}
+
+fn Trial.step(edit self) {
+  match @rng.below(12) {
+    0..=3 => @allocate()
+    4..=6 => @free()
+    7..=8 => @open()
+    9..=10 => if not @snapshots.is_empty() {
+      level = if @rng.chance(0.9) { @snapshots.size - 1 } else { @rng.below(@snapshots.size) }
+      @close(level, keep: @rng.chance(0.6))
+    }
+    else => @misuse()
+  }
+}
+
+fn Trial.some_size(edit self) -> Int {
+  @rng.below(if @rng.chance(0.8) { 50 } else { 400 })
+}
+
+fn Trial.some_block(edit self) -> Block? { @rng.choice(@blocks.keys()) }
+
+fn Trial.allocate(edit self) {
+  size = @some_size()
+  before = @heap.free_space()
+  block = @heap.allocate(size) catch :out_of_space {
+    expect @heap.free_space() == before
+    return
+  }
+
+  expect not @handles.has(block)
+  @handles.push(block)
+  @blocks[block] = Contents { offset: @heap.offset_of(block), bytes: List.filled(size, u8(0)) }
+  @expect_own_space(block)
+}
+
+fn Trial.free(edit self) {
+  block = @some_block() else return
+  before = @heap.free_space()
+  @heap.free(block)
+  freed = @blocks.swap_remove(block) else panic("the block came from this map")
+  if @snapshots.any(snapshot => snapshot.blocks.has(block)) {
+    expect @heap.free_space() == before
+  } else {
+    expect @heap.free_space() == before + footprint(freed)
+    var other = copy @heap
+    expect other.allocate(freed.bytes.size) succeeds
+  }
+}
+
+fn Trial.open(edit self) {
+  free_space = @heap.free_space()
+  savepoint = @heap.savepoint() catch :out_of_space {
+    expect not @snapshots.is_empty() and @heap.free_space() == free_space
+    return
+  }
+
+  @savepoints.push(savepoint)
+  @snapshots.push(Snapshot { savepoint, blocks: @blocks, free_space })
+}
+
+fn Trial.close(edit self, level: Int, keep: Bool) {
+  snapshot = copy @snapshots[level]
+  @snapshots.truncate(level)
+  if keep {
+    @heap.commit(snapshot.savepoint)
+  } else {
+    @heap.rollback(snapshot.savepoint)
+    @blocks = snapshot.blocks
+    expect @heap.free_space() == snapshot.free_space
+  }
+}
+
+fn Trial.misuse(edit self) {
+  if @rng.choice(@handles) is some(block) and not @blocks.has(block) {
+    expect @heap.free(block) fails :no_such_block
+  }
+
+  savepoint = @rng.choice(@savepoints) else return
+  if @snapshots.all(snapshot => snapshot.savepoint != savepoint) {
+    expect @heap.commit(savepoint) fails :savepoint_closed
+    expect @heap.rollback(savepoint) fails :savepoint_closed
+  }
+}
+
+fn Trial.compare(self) {
+  expect @heap.depth() == @snapshots.size
+  expect @handles.all(block => @heap.has(block) == @blocks.has(block))
+  for block, contents in @blocks {
+    expect @heap.offset_of(block) == contents.offset
+    expect @heap.bytes(block) == contents.bytes
+  }
+
+  if @snapshots.is_empty() {
+    expect @region_size - @heap.free_space() == @blocks.values().sum(each => footprint(each))
+  }
+}
+
+// The block shares no byte with any other that exists now, or that a rollback could bring back.
+fn Trial.expect_own_space(self, block: Block) {
+  mine = @blocks.get(block) else panic("the block was just stored")
+  expect mine.offset % 16 == 0 and mine.offset + mine.bytes.size <= @region_size
+  expect @blocks.all((other, theirs) => other == block or are_apart(mine, theirs))
+  for snapshot in @snapshots {
+    expect snapshot.blocks.all((other, theirs) => other == block or are_apart(mine, theirs))
+  }
+}
+
+fn are_apart(a: Contents, b: Contents) -> Bool {
+  a.offset + a.bytes.size <= b.offset or b.offset + b.bytes.size <= a.offset
+}
+
+fn footprint(contents: Contents) -> Int { 32 + contents.bytes.size.round_up(16) }
+
+test "the heap agrees with snapshots in a region that's often full" (seed: u32) {
+  run_trial(seed, 768, 300)
+}
+
+test "the heap agrees with snapshots in a roomy region" (seed: u32) { run_trial(seed, 8192, 300) }
