@@ -7,7 +7,7 @@
 // Each kind of change has a list, newest first, that all the savepoints share. A savepoint only
 // remembers where each list stood when it was opened.
 
-import ./blocks { Blocks, serial_field }
+import ./blocks { Blocks, round_up, serial_field }
 import ./region { Extent, nowhere }
 
 // Each entry of a list has this link, followed by the serial of the span that it's about.
@@ -17,8 +17,16 @@ const next_field = 4
 const earlier_field = 24
 const later_field = 28
 
+// A write's record has these fields, and then the bytes that were overwritten.
+const write_offset_field = 16
+const write_size_field = 20
+const write_header = 24
+
+type Change = write | free
+
 // The first entry of each list.
 data Lists {
+  written: Extent = nowhere,
   // The homes of older blocks whose frees are postponed.
   freed: Extent = nowhere,
 }
@@ -33,7 +41,8 @@ data Frame {
 }
 
 const frame_record_size = 32
-const frame_freed_field = 16
+const frame_written_field = 16
+const frame_freed_field = 20
 
 pub type Journal {
   frame: Frame = Frame {},
@@ -68,10 +77,16 @@ pub fn Journal.depth_outside(self, blocks: Blocks, serial: u64) -> Int? {
   if depth > 0 and found == serial { depth - 1 } else { none }
 }
 
+inline fn new_record(edit blocks: Blocks, size: Int, next: Extent, serial: u64) -> Extent? {
+  record = try blocks.region.reserve_high(size)
+  blocks.region.store(record + next_field, next)
+  blocks.region.bytes.store_le64(record + serial_field, serial)
+  record
+}
+
 fn Journal.save_frame(edit self, edit blocks: Blocks) -> Extent? {
-  record = try blocks.region.reserve(frame_record_size)
-  blocks.region.store(record + next_field, @frame.outer)
-  blocks.region.bytes.store_le64(record + serial_field, @frame.serial)
+  record = try new_record(edit blocks, frame_record_size, @frame.outer, @frame.serial)
+  blocks.region.store(record + frame_written_field, @frame.lists_at_start.written)
   blocks.region.store(record + frame_freed_field, @frame.lists_at_start.freed)
   record
 }
@@ -88,7 +103,10 @@ fn Journal.pop_frame(edit self, edit blocks: Blocks) {
 
   @frame = Frame {
     serial: blocks.serial(record),
-    lists_at_start: Lists { freed: blocks.region.load(record + frame_freed_field) },
+    lists_at_start: Lists {
+      written: blocks.region.load(record + frame_written_field),
+      freed: blocks.region.load(record + frame_freed_field),
+    },
     outer: blocks.region.load(record + next_field),
   }
 
@@ -97,6 +115,7 @@ fn Journal.pop_frame(edit self, edit blocks: Blocks) {
 
 // Undoes the innermost savepoint's work, and closes it.
 pub fn Journal.roll_back(edit self, edit blocks: Blocks) {
+  while @lists.written != @frame.lists_at_start.written { @undo_write(edit blocks) }
   while @lists.freed != @frame.lists_at_start.freed {
     blocks.show(@lists.freed)
     @lists.freed = blocks.region.load(@lists.freed + next_field)
@@ -109,16 +128,32 @@ pub fn Journal.roll_back(edit self, edit blocks: Blocks) {
   @pop_frame(edit blocks)
 }
 
+inline fn Journal.undo_write(edit self, edit blocks: Blocks) {
+  record = @lists.written
+  @lists.written = blocks.region.load(record + next_field)
+  offset = blocks.region.load(record + write_offset_field)
+  size = blocks.region.load(record + write_size_field)
+  blocks.region.bytes.copy_items(record + write_header, offset, size)
+  blocks.region.release(record)
+}
+
 // Closes the innermost savepoint, and hands its work to the enclosing one. A change to a span that
 // isn't older than that one is settled now, since no rollback can bring back what it replaced.
 pub fn Journal.commit(edit self, edit blocks: Blocks) {
   start = @frame.lists_at_start
   @pop_frame(edit blocks)
-  @lists.freed = @settle(edit blocks, @lists.freed, start.freed)
+  @lists.written = @settle(edit blocks, :write, @lists.written, start.written)
+  @lists.freed = @settle(edit blocks, :free, @lists.freed, start.freed)
 }
 
 // Settles the entries from first up to end whose spans aren't older, and returns the new first one.
-fn Journal.settle(edit self, edit blocks: Blocks, first: Extent, end: Extent) -> Extent {
+inline fn Journal.settle(
+  edit self,
+  edit blocks: Blocks,
+  change: Change,
+  first: Extent,
+  end: Extent,
+) -> Extent {
   var new_first = first, last_kept: Extent = nowhere, entry = first
   while entry != end {
     next = blocks.region.load(entry + next_field)
@@ -131,7 +166,10 @@ fn Journal.settle(edit self, edit blocks: Blocks, first: Extent, end: Extent) ->
         blocks.region.store(last_kept + next_field, next)
       }
 
-      @destroy(edit blocks, entry)
+      match change {
+        :write => blocks.region.release(entry)
+        :free => @destroy(edit blocks, entry)
+      }
     }
 
     entry = next
@@ -149,6 +187,28 @@ pub inline fn Journal.allocate(edit self, edit blocks: Blocks, size: Extent) -> 
   }
 
   home
+}
+
+// Call this before changing some of a block's bytes. Returns false if there's no room to save them.
+pub inline fn Journal.prepare_write(
+  edit self,
+  edit blocks: Blocks,
+  home: Extent,
+  offset: Extent,
+  size: Extent,
+) -> Bool {
+  if size == 0 or not @is_older(blocks, home) { return true }
+  record = new_record(
+    edit blocks,
+    round_up(write_header + size),
+    @lists.written,
+    blocks.serial(home),
+  ) else return false
+  blocks.region.store(record + write_offset_field, offset)
+  blocks.region.store(record + write_size_field, size)
+  blocks.region.bytes.copy_items(offset, record + write_header, size)
+  @lists.written = record
+  true
 }
 
 // A postponed free is recorded in the block's own header, so freeing never needs memory.

@@ -59,6 +59,25 @@ pub fn Region.reserve(edit self, size: Int) -> Extent? {
   span
 }
 
+// Like reserve, but from the high end. Short-lived spans that are taken this way don't get between
+// long-lived ones, where they would leave holes.
+pub fn Region.reserve_high(edit self, size: Int) -> Extent? {
+  start = try @find_free(size)
+  available = @span_size(start)
+  span = start + available - size
+  @unfile(start, available)
+  @leave_free(span + size, 0)
+  if span > start {
+    @file(start, span - start)
+    @store(span, size | follows_free)
+  } else {
+    @store(span, size)
+  }
+
+  @free_space -= size
+  span
+}
+
 pub fn Region.release(edit self, span: Int) {
   var start = span, end = span + @span_size(span)
   @free_space += end - start

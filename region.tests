@@ -41,7 +41,7 @@ test "the free spans are exactly the gaps between those in use" (seed: u32) {
     before = gaps(spans, 16_384)
     size = granule * (1 + rng.below(if rng.chance(0.5) { 4 } else { 140 }))
     if spans.is_empty() or rng.chance(0.6) {
-      found = region.reserve(size)
+      found = if rng.chance(0.5) { region.reserve(size) } else { region.reserve_high(size) }
       expect (found is not none) == before.any(gap => gap.size >= size)
       if found is some(at) {
         // The owner of a span may write anything after its tag.

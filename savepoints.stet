@@ -22,13 +22,14 @@ pub Block is Equal
 pub type Savepoint { serial: u64 }
 
 // A call that fails with one of these has changed nothing.
-pub type Problem = out_of_space | negative_size | no_such_block | savepoint_closed
+pub type Problem = out_of_space | negative_size | out_of_bounds | no_such_block | savepoint_closed
 
 pub Problem is Shown {
   fn text(self) -> Text {
     match self {
       :out_of_space => "the region has no free run of bytes that's large enough"
       :negative_size => "a block's size can't be negative"
+      :out_of_bounds => "the bytes aren't all inside the block"
       :no_such_block => "the block has been freed or rolled back"
       :savepoint_closed => "the savepoint has already been committed or rolled back"
     }
@@ -55,6 +56,25 @@ pub fn SavepointHeap.free(edit self, block: Block) fails Problem {
 
   home = @home_of(block)
   @journal.free(edit @blocks, home)
+}
+
+// Overwrites part of a block. If the block is older than the innermost savepoint, this first saves
+// what was there, which takes that many bytes plus 24, rounded up to a multiple of 16.
+pub fn SavepointHeap.write(edit self, block: Block, at: Int, bytes: [u8]) fails Problem {
+  claim never allocates
+
+  edit target = @edit_bytes(block, at, bytes.size)
+  target.copy_from(bytes)
+}
+
+// Lends part of a block to be changed in place. It costs the same as writing all of that part.
+pub fn SavepointHeap.edit_bytes(edit self, block: Block, at: Int, size: Int) -> edit [u8]
+    fails Problem {
+  home = @home_of(block)
+  if at < 0 or size < 0 or size > @blocks.size(home) - at { fail :out_of_bounds }
+  offset = @blocks.offset(home) + at
+  if not @journal.prepare_write(edit @blocks, home, offset, size) { fail :out_of_space }
+  @blocks.region.bytes[offset..offset + size]
 }
 
 // Opens a savepoint inside any that are open. The outermost one takes no space, and so can't fail.

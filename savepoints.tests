@@ -88,3 +88,84 @@ test "a closed savepoint isn't mistaken for one that's open" {
   expect heap.commit(inner) fails :savepoint_closed
   expect heap.commit(outer) fails :savepoint_closed
 }
+
+test "each savepoint gets back its own version of overlapping writes" {
+  var heap = SavepointHeap.new(1024)
+  block = heap.allocate(6)
+  heap.write(block, 0, "aaaaaa")
+  outer = heap.savepoint()
+  heap.write(block, 0, "bbbb")
+  inner = heap.savepoint()
+  heap.write(block, 2, "cccc")
+  heap.write(block, 3, "d")
+  expect heap.bytes(block) == "bbcdcc".bytes
+  heap.rollback(inner)
+  expect heap.bytes(block) == "bbbbaa".bytes
+  heap.rollback(outer)
+  expect heap.bytes(block) == "aaaaaa".bytes
+}
+
+test "a change in place is rolled back too" {
+  var heap = SavepointHeap.new(1024)
+  block = heap.allocate(8)
+  savepoint = heap.savepoint()
+  edit counter = heap.edit_bytes(block, 4, 4)
+  counter.store_le32(0, 7)
+  expect heap.bytes(block).le32(4) == 7
+  heap.rollback(savepoint)
+  expect heap.bytes(block).le32(4) == 0
+}
+
+test "a write saves only the bytes that it changes, and is refused if it can't" {
+  var heap = SavepointHeap.new(32 + 4096 + 32)
+  block = heap.allocate(4096)
+  savepoint = heap.savepoint()
+  expect heap.write(block, 0, "123456789") fails :out_of_space
+  heap.write(block, 100, "12345678")
+  expect heap.free_space() == 0
+  heap.rollback(savepoint)
+  expect heap.bytes(block).all(byte => byte == 0)
+}
+
+test "a write to a new block needs no room" {
+  var heap = SavepointHeap.new(48)
+  _ = heap.savepoint()
+  expect heap.write(heap.allocate(16), 0, "sixteen bytes...") succeeds
+}
+
+test "a write can't leave its block" {
+  var heap = SavepointHeap.new(1024)
+  block = heap.allocate(4)
+  expect heap.write(
+    block,
+    each(-1, 3, 5, Int.max_value(), Int.min_value()),
+    "ab",
+  ) fails :out_of_bounds
+  expect heap.edit_bytes(block, 1, each(-1, 4, Int.max_value())) fails :out_of_bounds
+  expect heap.write(block, 4, "") succeeds
+}
+
+test "a rollback doesn't replay a write into space that has been reused" {
+  var heap = SavepointHeap.new(1024)
+  outer = heap.savepoint()
+  gone = heap.allocate(200)
+  heap.write(gone, 0, List.filled(200, u8(0xff)))
+  inner = heap.savepoint()
+  heap.write(gone, 0, List.filled(200, u8(1)))
+  heap.commit(inner)
+  heap.free(gone)
+  for _ in 0..5 { _ = heap.allocate(0) }
+  heap.rollback(outer)
+  expect heap.allocate(1024 - 32) succeeds
+}
+
+test "contents that imitate a header don't revive its handle" {
+  var heap = SavepointHeap.new(96)
+  first = heap.allocate(16)
+  second = heap.allocate(16)
+  image = copy heap.blocks.region.bytes[32..]
+  heap.free(first)
+  heap.free(second)
+  heap.write(heap.allocate(64), 0, image)
+  expect not heap.has(second)
+}

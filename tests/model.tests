@@ -31,7 +31,7 @@ fn run_trial(seed: Int, region_size: Int, steps: Int) {
 }
 
 fn Trial.step(edit self) {
-  match @rng.below(12) {
+  match @rng.below(16) {
     0..=3 => @allocate()
     4..=6 => @free()
     7..=8 => @open()
@@ -39,6 +39,7 @@ fn Trial.step(edit self) {
       level = if @rng.chance(0.9) { @snapshots.size - 1 } else { @rng.below(@snapshots.size) }
       @close(level, keep: @rng.chance(0.6))
     }
+    11..=14 => @write()
     else => @misuse()
   }
 }
@@ -77,6 +78,20 @@ fn Trial.free(edit self) {
   }
 }
 
+fn Trial.write(edit self) {
+  block = @some_block() else return
+  edit contents = @blocks.get(block) else panic("the block came from this map")
+  at = @rng.below(contents.bytes.size + 1)
+  bytes = @rng.bytes(@rng.below(contents.bytes.size - at + 1))
+  before = @heap.free_space()
+  @heap.write(block, at, bytes) catch :out_of_space {
+    expect @snapshots.any(snapshot => snapshot.blocks.has(block)) and @heap.free_space() == before
+    return
+  }
+
+  contents.bytes[at..at + bytes.size].copy_from(bytes)
+}
+
 fn Trial.open(edit self) {
   free_space = @heap.free_space()
   savepoint = @heap.savepoint() catch :out_of_space {
@@ -103,6 +118,7 @@ fn Trial.close(edit self, level: Int, keep: Bool) {
 fn Trial.misuse(edit self) {
   if @rng.choice(@handles) is some(block) and not @blocks.has(block) {
     expect @heap.free(block) fails :no_such_block
+    expect @heap.write(block, 0, "") fails :no_such_block
   }
 
   savepoint = @rng.choice(@savepoints) else return
