@@ -97,6 +97,33 @@ pub fn Region.release(edit self, span: Int) {
   @file(start, end - start)
 }
 
+// Makes a span at least this large without moving it, or returns false if what follows is in the
+// way.
+pub fn Region.extend(edit self, span: Int, size: Int) -> Bool {
+  old_size = @span_size(span)
+  if size <= old_size { return true }
+  extra = size - old_size
+  available = @free_size_at(span + old_size)
+  if available < extra { return false }
+
+  @unfile(span + old_size, available)
+  @leave_free(span + size, available - extra)
+  @store(span, @load(span) + extra)
+  @free_space -= extra
+  true
+}
+
+// Releases all of a span that's beyond this size.
+pub fn Region.trim(edit self, span: Int, size: Int) {
+  require granule <= size <= @span_size(span)
+
+  excess = @span_size(span) - size
+  if excess == 0 { return }
+  @store(span, @load(span) - excess)
+  @store(span + size, excess)
+  @release(span + size)
+}
+
 // Each size under 1 KiB has its own bin, and above that there are 32 bins for each doubling.
 inline fn bin_of(size: Extent) -> Bin {
   granules = size / granule

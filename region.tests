@@ -40,7 +40,7 @@ test "the free spans are exactly the gaps between those in use" (seed: u32) {
   for _ in 0..150 {
     before = gaps(spans, 16_384)
     size = granule * (1 + rng.below(if rng.chance(0.5) { 4 } else { 140 }))
-    if spans.is_empty() or rng.chance(0.6) {
+    if spans.is_empty() or rng.chance(0.5) {
       found = if rng.chance(0.5) { region.reserve(size) } else { region.reserve_high(size) }
       expect (found is not none) == before.any(gap => gap.size >= size)
       if found is some(at) {
@@ -49,6 +49,19 @@ test "the free spans are exactly the gaps between those in use" (seed: u32) {
         spans.push(Span { at, size })
         spans.sort_by(span => span.at)
       }
+    } else if rng.chance(0.4) {
+      edit span = spans[rng.below(spans.size)]
+      if size < span.size {
+        region.trim(span.at, size)
+        span.size = size
+      } else {
+        room = before.first_where(gap => gap.at == span.at + span.size)?.size else 0
+        fits = size <= span.size + room
+        expect region.extend(span.at, size) == fits
+        if fits { span.size = size }
+      }
+
+      region.bytes[span.at + 4..span.at + span.size].fill(0xff)
     } else {
       region.release(spans.remove(rng.below(spans.size)).at)
     }
