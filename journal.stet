@@ -7,7 +7,7 @@
 // Each kind of change has a list, newest first, that all the savepoints share. A savepoint only
 // remembers where each list stood when it was opened.
 
-import ./blocks { Blocks, round_up, serial_field }
+import ./blocks { Blocks, round_up, serial_field, storage_for }
 import ./region { Extent, nowhere }
 
 // Each entry of a list has this link, followed by the serial of the span that it's about.
@@ -22,11 +22,22 @@ const write_offset_field = 16
 const write_size_field = 20
 const write_header = 24
 
-type Change = write | free
+// A resize's record has the block's home, and what its size, offset and storage's size were before.
+const resize_home_field = 16
+const resize_size_field = 20
+const resize_offset_field = 24
+const resize_storage_field = 28
+const resize_record_size = 32
+
+// This takes the place of the storage's size if the contents moved. No span is this small.
+const moved = 0
+
+type Change = write | resize | free
 
 // The first entry of each list.
 data Lists {
   written: Extent = nowhere,
+  resized: Extent = nowhere,
   // The homes of older blocks whose frees are postponed.
   freed: Extent = nowhere,
 }
@@ -42,7 +53,8 @@ data Frame {
 
 const frame_record_size = 32
 const frame_written_field = 16
-const frame_freed_field = 20
+const frame_resized_field = 20
+const frame_freed_field = 24
 
 pub type Journal {
   frame: Frame = Frame {},
@@ -87,6 +99,7 @@ inline fn new_record(edit blocks: Blocks, size: Int, next: Extent, serial: u64) 
 fn Journal.save_frame(edit self, edit blocks: Blocks) -> Extent? {
   record = try new_record(edit blocks, frame_record_size, @frame.outer, @frame.serial)
   blocks.region.store(record + frame_written_field, @frame.lists_at_start.written)
+  blocks.region.store(record + frame_resized_field, @frame.lists_at_start.resized)
   blocks.region.store(record + frame_freed_field, @frame.lists_at_start.freed)
   record
 }
@@ -105,6 +118,7 @@ fn Journal.pop_frame(edit self, edit blocks: Blocks) {
     serial: blocks.serial(record),
     lists_at_start: Lists {
       written: blocks.region.load(record + frame_written_field),
+      resized: blocks.region.load(record + frame_resized_field),
       freed: blocks.region.load(record + frame_freed_field),
     },
     outer: blocks.region.load(record + next_field),
@@ -115,7 +129,9 @@ fn Journal.pop_frame(edit self, edit blocks: Blocks) {
 
 // Undoes the innermost savepoint's work, and closes it.
 pub fn Journal.roll_back(edit self, edit blocks: Blocks) {
+  // Writes go first, since one may be in space that undoing a resize releases.
   while @lists.written != @frame.lists_at_start.written { @undo_write(edit blocks) }
+  while @lists.resized != @frame.lists_at_start.resized { @undo_resize(edit blocks) }
   while @lists.freed != @frame.lists_at_start.freed {
     blocks.show(@lists.freed)
     @lists.freed = blocks.region.load(@lists.freed + next_field)
@@ -137,12 +153,31 @@ inline fn Journal.undo_write(edit self, edit blocks: Blocks) {
   blocks.region.release(record)
 }
 
+fn Journal.undo_resize(edit self, edit blocks: Blocks) {
+  record = @lists.resized
+  @lists.resized = blocks.region.load(record + next_field)
+  home = blocks.region.load(record + resize_home_field)
+  storage_size = blocks.region.load(record + resize_storage_field)
+  if storage_size == moved {
+    blocks.region.release(blocks.storage(home))
+  } else {
+    blocks.region.trim(blocks.storage(home), storage_size)
+  }
+
+  offset = blocks.region.load(record + resize_offset_field)
+  blocks.set_contents(home, offset, blocks.region.load(record + resize_size_field))
+  blocks.region.release(record)
+}
+
 // Closes the innermost savepoint, and hands its work to the enclosing one. A change to a span that
 // isn't older than that one is settled now, since no rollback can bring back what it replaced.
 pub fn Journal.commit(edit self, edit blocks: Blocks) {
   start = @frame.lists_at_start
   @pop_frame(edit blocks)
   @lists.written = @settle(edit blocks, :write, @lists.written, start.written)
+  @lists.resized = @settle(edit blocks, :resize, @lists.resized, start.resized)
+
+  // Frees go last, since settling a resize reads the block's header.
   @lists.freed = @settle(edit blocks, :free, @lists.freed, start.freed)
 }
 
@@ -168,6 +203,7 @@ inline fn Journal.settle(
 
       match change {
         :write => blocks.region.release(entry)
+        :resize => settle_resize(edit blocks, entry)
         :free => @destroy(edit blocks, entry)
       }
     }
@@ -176,6 +212,17 @@ inline fn Journal.settle(
   }
 
   new_first
+}
+
+fn settle_resize(edit blocks: Blocks, record: Extent) {
+  home = blocks.region.load(record + resize_home_field)
+  if blocks.region.load(record + resize_storage_field) == moved {
+    blocks.vacate(home, blocks.region.load(record + resize_offset_field))
+  } else {
+    blocks.trim(home)
+  }
+
+  blocks.region.release(record)
 }
 
 pub inline fn Journal.allocate(edit self, edit blocks: Blocks, size: Extent) -> Extent? {
@@ -197,18 +244,92 @@ pub inline fn Journal.prepare_write(
   offset: Extent,
   size: Extent,
 ) -> Bool {
-  if size == 0 or not @is_older(blocks, home) { return true }
-  record = new_record(
-    edit blocks,
-    round_up(write_header + size),
-    @lists.written,
-    blocks.serial(home),
-  ) else return false
+  serial = blocks.serial(blocks.storage(home))
+  if size == 0 or serial >= @frame.serial { return true }
+  record_size = round_up(write_header + size)
+  record = new_record(edit blocks, record_size, @lists.written, serial) else return false
   blocks.region.store(record + write_offset_field, offset)
   blocks.region.store(record + write_size_field, size)
   blocks.region.bytes.copy_items(offset, record + write_header, size)
   @lists.written = record
   true
+}
+
+// Returns false, with nothing changed, if there's no room.
+pub fn Journal.resize(edit self, edit blocks: Blocks, home: Extent, size: Extent) -> Bool {
+  if size == blocks.size(home) { return true }
+  storage = blocks.storage(home)
+  storage_size = blocks.region.span_size(storage)
+  if not blocks.region.extend(storage, storage_for(size)) {
+    return @move_and_grow(edit blocks, home, size)
+  }
+
+  if not @is_older(blocks, storage) {
+    blocks.set_size(home, size)
+    blocks.trim(home)
+    return true
+  }
+
+  // The records are made after the storage is extended, so that they can't get in its way.
+  if @record_resize(edit blocks, home, storage_size) {
+    if @save_cut_off_bytes(edit blocks, home, size, storage + storage_size) {
+      blocks.set_size(home, size)
+      return true
+    }
+
+    @undo_resize(edit blocks)
+  }
+
+  blocks.region.trim(storage, storage_size)
+  false
+}
+
+// The annex is a new span, so later changes to the block in this savepoint need no records.
+fn Journal.move_and_grow(edit self, edit blocks: Blocks, home: Extent, size: Extent) -> Bool {
+  annex = blocks.reserve_annex(size) else return false
+  is_older = @is_older(blocks, blocks.storage(home))
+  if is_older and not @record_resize(edit blocks, home, moved) {
+    blocks.region.release(annex)
+    return false
+  }
+
+  old_offset = blocks.offset(home)
+  blocks.move_to(home, annex)
+  blocks.set_size(home, size)
+  if not is_older { blocks.vacate(home, old_offset) }
+  true
+}
+
+fn Journal.record_resize(
+  edit self,
+  edit blocks: Blocks,
+  home: Extent,
+  storage_size: Extent,
+) -> Bool {
+  serial = blocks.serial(blocks.storage(home))
+  record = new_record(edit blocks, resize_record_size, @lists.resized, serial) else return false
+  blocks.region.store(record + resize_home_field, home)
+  blocks.region.store(record + resize_size_field, blocks.size(home))
+  blocks.region.store(record + resize_offset_field, blocks.offset(home))
+  blocks.region.store(record + resize_storage_field, storage_size)
+  @lists.resized = record
+  true
+}
+
+// Shrinking an older block leaves the bytes that were cut off where they are, for a rollback. So
+// they have to be saved before growing it again turns them to zeros.
+fn Journal.save_cut_off_bytes(
+  edit self,
+  edit blocks: Blocks,
+  home: Extent,
+  size: Extent,
+  storage_end: Int,
+) -> Bool {
+  if size < blocks.size(home) { return true }
+  start = blocks.offset(home) + blocks.size(home)
+  end = min(blocks.offset(home) + round_up(size), storage_end)
+  blocks.region.bytes[start..end].all(byte => byte == 0)
+    or @prepare_write(edit blocks, home, start, end - start)
 }
 
 // A postponed free is recorded in the block's own header, so freeing never needs memory.

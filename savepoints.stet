@@ -12,8 +12,8 @@ pub type RegionSize = Extent
 
 pub type SavepointHeap { blocks: Blocks, journal: Journal }
 
-// Refers to a block. Once the block is gone, its handle never finds another. Nothing ties a handle
-// to one heap, so use it only with the heap that it came from.
+// Refers to a block, even after a resize moves it. Once the block is gone, its handle never finds
+// another. Nothing ties a handle to one heap, so use it only with the heap that it came from.
 pub type Block { home: u32, serial: u64 }
 
 pub Block is Equal
@@ -75,6 +75,16 @@ pub fn SavepointHeap.edit_bytes(edit self, block: Block, at: Int, size: Int) -> 
   offset = @blocks.offset(home) + at
   if not @journal.prepare_write(edit @blocks, home, offset, size) { fail :out_of_space }
   @blocks.region.bytes[offset..offset + size]
+}
+
+// Keeps the contents that fit, and any new bytes are zeros. A block that can't grow where it is
+// moves, and then takes 32 more bytes. Resizing a block that's older than the innermost savepoint
+// needs an undo record, even to shrink it, and the space that it gives up is held as a free's is.
+pub fn SavepointHeap.resize(edit self, block: Block, size: Int) fails Problem {
+  claim never allocates
+
+  home = @home_of(block)
+  if not @journal.resize(edit @blocks, home, checked_size(size)) { fail :out_of_space }
 }
 
 // Opens a savepoint inside any that are open. The outermost one takes no space, and so can't fail.

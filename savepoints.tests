@@ -169,3 +169,82 @@ test "contents that imitate a header don't revive its handle" {
   heap.write(heap.allocate(64), 0, image)
   expect not heap.has(second)
 }
+
+fn SavepointHeap.holding(edit self, text: Str) -> Block {
+  block = @allocate(text.size)
+  @write(block, 0, text)
+  block
+}
+
+test "a block grows in place if it can, even in a nested savepoint" {
+  var heap = SavepointHeap.new(1024)
+  block = heap.holding("abc")
+  outer = heap.savepoint()
+  _ = heap.savepoint()
+  heap.resize(block, 500)
+  expect heap.offset_of(block) == 32
+  expect heap.bytes(block) == concat(["abc", List.filled(497, u8(0))])
+  heap.rollback(outer)
+  expect heap.bytes(block) == "abc".bytes and heap.free_space() == 1024 - 48
+}
+
+test "a block that moved keeps its handle, and a rollback puts it back" {
+  var heap = SavepointHeap.new(1024)
+  block = heap.holding("abc")
+  _ = heap.holding("in the way")
+  savepoint = heap.savepoint()
+  heap.resize(block, 100)
+  expect heap.offset_of(block) != 32 and heap.bytes(block).starts_with("abc")
+
+  before = heap.free_space()
+  heap.write(block, 0, "xyz")
+  expect heap.free_space() == before
+  heap.rollback(savepoint)
+  expect heap.offset_of(block) == 32 and heap.bytes(block) == "abc".bytes
+}
+
+test "bytes that were cut off come back as zeros, until a rollback" {
+  var heap = SavepointHeap.new(1024)
+  block = heap.holding("a tail that spans two granules")
+  savepoint = heap.savepoint()
+  heap.resize(block, 1)
+  size = each(2, 16, 30, 100)
+  heap.resize(block, size)
+  expect heap.bytes(block) == concat(["a", List.filled(size - 1, u8(0))])
+  heap.rollback(savepoint)
+  expect heap.bytes(block) == "a tail that spans two granules".bytes
+}
+
+test "an older block's tail is held until its shrinking is committed" {
+  var heap = SavepointHeap.new(1024)
+  block = heap.allocate(960)
+  savepoint = heap.savepoint()
+  heap.resize(block, 0)
+  expect heap.allocate(0) fails :out_of_space
+  heap.commit(savepoint)
+  expect heap.free_space() == 1024 - 32
+}
+
+test "a resize with no room for its records changes nothing" {
+  var heap = SavepointHeap.new(each(96, 112, 128, 144, 160))
+  block = heap.holding("a tail that spans two granules")
+  savepoint = heap.savepoint()
+  heap.resize(block, 1)
+  before = heap.free_space()
+  expect heap.resize(block, 40) fails :out_of_space
+  expect heap.resize(block, Int.max_value()) fails :out_of_space
+  expect heap.resize(block, -1) fails :negative_size
+  expect heap.bytes(block) == "a".bytes and heap.free_space() == before
+  heap.rollback(savepoint)
+  expect heap.bytes(block) == "a tail that spans two granules".bytes
+}
+
+test "a block that moved and was freed leaves room for another of its size" {
+  var heap = SavepointHeap.new(32 + 32 + 96)
+  _ = heap.savepoint()
+  block = heap.allocate(0)
+  _ = heap.allocate(0)
+  heap.resize(block, 64)
+  heap.free(block)
+  expect heap.allocate(64) succeeds
+}

@@ -3,7 +3,7 @@
 import random { Rng }
 import savepoints { Block, Savepoint, SavepointHeap }
 
-data Contents { offset: Int, bytes: List<u8> }
+data Contents { offset: Int, bytes: List<u8>, has_moved: Bool = false }
 type State = Map<Block, Contents>
 data Snapshot { savepoint: Savepoint, blocks: State, free_space: Int }
 
@@ -31,7 +31,7 @@ fn run_trial(seed: Int, region_size: Int, steps: Int) {
 }
 
 fn Trial.step(edit self) {
-  match @rng.below(16) {
+  match @rng.below(21) {
     0..=3 => @allocate()
     4..=6 => @free()
     7..=8 => @open()
@@ -40,6 +40,7 @@ fn Trial.step(edit self) {
       @close(level, keep: @rng.chance(0.6))
     }
     11..=14 => @write()
+    15..=19 => @resize()
     else => @misuse()
   }
 }
@@ -92,6 +93,28 @@ fn Trial.write(edit self) {
   contents.bytes[at..at + bytes.size].copy_from(bytes)
 }
 
+fn Trial.resize(edit self) {
+  block = @some_block() else return
+  size = @some_size()
+  edit contents = @blocks.get(block) else panic("the block came from this map")
+  before = @heap.free_space()
+  @heap.resize(block, size) catch :out_of_space {
+    expect size > contents.bytes.size or @snapshots.any(snapshot => snapshot.blocks.has(block))
+    expect @heap.free_space() == before
+    return
+  }
+
+  if @heap.offset_of(block) != contents.offset {
+    expect size > contents.bytes.size
+    contents.offset = @heap.offset_of(block)
+    contents.has_moved = true
+  }
+
+  contents.bytes.truncate(size)
+  contents.bytes.grow_to(size, 0)
+  @expect_own_space(block)
+}
+
 fn Trial.open(edit self) {
   free_space = @heap.free_space()
   savepoint = @heap.savepoint() catch :out_of_space {
@@ -118,6 +141,7 @@ fn Trial.close(edit self, level: Int, keep: Bool) {
 fn Trial.misuse(edit self) {
   if @rng.choice(@handles) is some(block) and not @blocks.has(block) {
     expect @heap.free(block) fails :no_such_block
+    expect @heap.resize(block, 1) fails :no_such_block
     expect @heap.write(block, 0, "") fails :no_such_block
   }
 
@@ -155,7 +179,9 @@ fn are_apart(a: Contents, b: Contents) -> Bool {
   a.offset + a.bytes.size <= b.offset or b.offset + b.bytes.size <= a.offset
 }
 
-fn footprint(contents: Contents) -> Int { 32 + contents.bytes.size.round_up(16) }
+fn footprint(contents: Contents) -> Int {
+  contents.bytes.size.round_up(16) + if contents.has_moved { 64 } else { 32 }
+}
 
 test "the heap agrees with snapshots in a region that's often full" (seed: u32) {
   run_trial(seed, 768, 300)
