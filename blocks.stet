@@ -49,6 +49,11 @@ pub inline fn Blocks.offset(self, home: Int) -> Extent { @region.load(home + off
 
 pub inline fn Blocks.storage(self, home: Int) -> Extent { @offset(home) - header_size }
 
+// The space that the block takes when nothing is held back for a rollback.
+pub inline fn Blocks.footprint(self, home: Int) -> Int {
+  storage_for(@size(home)) + if @storage(home) == home { 0 } else { header_size }
+}
+
 pub inline fn Blocks.set_contents(edit self, home: Int, offset: Int, size: Int) {
   @region.store(home + size_field, size)
   @region.store(home + offset_field, offset)

@@ -46,6 +46,7 @@ data Frame {
   // This is 0 if no savepoint is open, and then nothing is older.
   serial: u64 = 0,
   lists_at_start: Lists = Lists {},
+  live_space_at_start: Int = 0,
   // The record that holds the enclosing savepoint's frame. The outermost savepoint needs none, so
   // it can be opened even in a full region.
   outer: Extent = nowhere,
@@ -55,12 +56,19 @@ const frame_record_size = 32
 const frame_written_field = 16
 const frame_resized_field = 20
 const frame_freed_field = 24
+const frame_live_space_field = 28
 
 pub type Journal {
   frame: Frame = Frame {},
   lists: Lists = Lists {},
   newest_block: Extent = nowhere,
   pub readonly depth: Int = 0,
+  // The footprints of the blocks that haven't been freed, which is all that stays if everything is
+  // committed.
+  pub readonly live_space: Int = 0,
+  // What live_space was when the outermost savepoint was opened.
+  pub readonly committed_space: Int = 0,
+  pub readonly record_space: Int = 0,
 }
 
 pub fn Journal.new() -> Journal { Journal {} }
@@ -72,7 +80,14 @@ inline fn Journal.is_older(self, blocks: Blocks, span: Int) -> Bool {
 // Returns the new savepoint's serial, or none if there's no room.
 pub fn Journal.open(edit self, edit blocks: Blocks) -> u64? {
   outer = if @depth == 0 { nowhere } else { try @save_frame(edit blocks) }
-  @frame = Frame { serial: blocks.next_serial(), lists_at_start: @lists, outer }
+  if @depth == 0 { @committed_space = @live_space }
+  @frame = Frame {
+    serial: blocks.next_serial(),
+    lists_at_start: @lists,
+    live_space_at_start: @live_space,
+    outer,
+  }
+
   @depth += 1
   @frame.serial
 }
@@ -89,18 +104,31 @@ pub fn Journal.depth_outside(self, blocks: Blocks, serial: u64) -> Int? {
   if depth > 0 and found == serial { depth - 1 } else { none }
 }
 
-inline fn new_record(edit blocks: Blocks, size: Int, next: Extent, serial: u64) -> Extent? {
+inline fn Journal.new_record(
+  edit self,
+  edit blocks: Blocks,
+  size: Int,
+  next: Extent,
+  serial: u64,
+) -> Extent? {
   record = try blocks.region.reserve_high(size)
   blocks.region.store(record + next_field, next)
   blocks.region.bytes.store_le64(record + serial_field, serial)
+  @record_space += size
   record
 }
 
+inline fn Journal.release_record(edit self, edit blocks: Blocks, record: Extent) {
+  @record_space -= blocks.region.span_size(record)
+  blocks.region.release(record)
+}
+
 fn Journal.save_frame(edit self, edit blocks: Blocks) -> Extent? {
-  record = try new_record(edit blocks, frame_record_size, @frame.outer, @frame.serial)
+  record = try @new_record(edit blocks, frame_record_size, @frame.outer, @frame.serial)
   blocks.region.store(record + frame_written_field, @frame.lists_at_start.written)
   blocks.region.store(record + frame_resized_field, @frame.lists_at_start.resized)
   blocks.region.store(record + frame_freed_field, @frame.lists_at_start.freed)
+  blocks.region.store(record + frame_live_space_field, @frame.live_space_at_start)
   record
 }
 
@@ -121,10 +149,11 @@ fn Journal.pop_frame(edit self, edit blocks: Blocks) {
       resized: blocks.region.load(record + frame_resized_field),
       freed: blocks.region.load(record + frame_freed_field),
     },
+    live_space_at_start: blocks.region.load(record + frame_live_space_field),
     outer: blocks.region.load(record + next_field),
   }
 
-  blocks.region.release(record)
+  @release_record(edit blocks, record)
 }
 
 // Undoes the innermost savepoint's work, and closes it.
@@ -141,6 +170,7 @@ pub fn Journal.roll_back(edit self, edit blocks: Blocks) {
     @destroy(edit blocks, @newest_block)
   }
 
+  @live_space = @frame.live_space_at_start
   @pop_frame(edit blocks)
 }
 
@@ -150,7 +180,7 @@ inline fn Journal.undo_write(edit self, edit blocks: Blocks) {
   offset = blocks.region.load(record + write_offset_field)
   size = blocks.region.load(record + write_size_field)
   blocks.region.bytes.copy_items(record + write_header, offset, size)
-  blocks.region.release(record)
+  @release_record(edit blocks, record)
 }
 
 fn Journal.undo_resize(edit self, edit blocks: Blocks) {
@@ -166,7 +196,7 @@ fn Journal.undo_resize(edit self, edit blocks: Blocks) {
 
   offset = blocks.region.load(record + resize_offset_field)
   blocks.set_contents(home, offset, blocks.region.load(record + resize_size_field))
-  blocks.region.release(record)
+  @release_record(edit blocks, record)
 }
 
 // Closes the innermost savepoint, and hands its work to the enclosing one. A change to a span that
@@ -202,8 +232,8 @@ inline fn Journal.settle(
       }
 
       match change {
-        :write => blocks.region.release(entry)
-        :resize => settle_resize(edit blocks, entry)
+        :write => @release_record(edit blocks, entry)
+        :resize => @settle_resize(edit blocks, entry)
         :free => @destroy(edit blocks, entry)
       }
     }
@@ -214,7 +244,7 @@ inline fn Journal.settle(
   new_first
 }
 
-fn settle_resize(edit blocks: Blocks, record: Extent) {
+fn Journal.settle_resize(edit self, edit blocks: Blocks, record: Extent) {
   home = blocks.region.load(record + resize_home_field)
   if blocks.region.load(record + resize_storage_field) == moved {
     blocks.vacate(home, blocks.region.load(record + resize_offset_field))
@@ -222,11 +252,12 @@ fn settle_resize(edit blocks: Blocks, record: Extent) {
     blocks.trim(home)
   }
 
-  blocks.region.release(record)
+  @release_record(edit blocks, record)
 }
 
 pub inline fn Journal.allocate(edit self, edit blocks: Blocks, size: Extent) -> Extent? {
   home = try blocks.create(size)
+  @live_space += storage_for(size)
   if @depth > 0 {
     blocks.region.store(home + earlier_field, @newest_block)
     if @newest_block != nowhere { blocks.region.store(@newest_block + later_field, home) }
@@ -247,7 +278,7 @@ pub inline fn Journal.prepare_write(
   serial = blocks.serial(blocks.storage(home))
   if size == 0 or serial >= @frame.serial { return true }
   record_size = round_up(write_header + size)
-  record = new_record(edit blocks, record_size, @lists.written, serial) else return false
+  record = @new_record(edit blocks, record_size, @lists.written, serial) else return false
   blocks.region.store(record + write_offset_field, offset)
   blocks.region.store(record + write_size_field, size)
   blocks.region.bytes.copy_items(offset, record + write_header, size)
@@ -258,6 +289,13 @@ pub inline fn Journal.prepare_write(
 // Returns false, with nothing changed, if there's no room.
 pub fn Journal.resize(edit self, edit blocks: Blocks, home: Extent, size: Extent) -> Bool {
   if size == blocks.size(home) { return true }
+  old_footprint = blocks.footprint(home)
+  if not @resize_storage(edit blocks, home, size) { return false }
+  @live_space += blocks.footprint(home) - old_footprint
+  true
+}
+
+fn Journal.resize_storage(edit self, edit blocks: Blocks, home: Extent, size: Extent) -> Bool {
   storage = blocks.storage(home)
   storage_size = blocks.region.span_size(storage)
   if not blocks.region.extend(storage, storage_for(size)) {
@@ -307,7 +345,7 @@ fn Journal.record_resize(
   storage_size: Extent,
 ) -> Bool {
   serial = blocks.serial(blocks.storage(home))
-  record = new_record(edit blocks, resize_record_size, @lists.resized, serial) else return false
+  record = @new_record(edit blocks, resize_record_size, @lists.resized, serial) else return false
   blocks.region.store(record + resize_home_field, home)
   blocks.region.store(record + resize_size_field, blocks.size(home))
   blocks.region.store(record + resize_offset_field, blocks.offset(home))
@@ -334,6 +372,7 @@ fn Journal.save_cut_off_bytes(
 
 // A postponed free is recorded in the block's own header, so freeing never needs memory.
 pub inline fn Journal.free(edit self, edit blocks: Blocks, home: Extent) {
+  @live_space -= blocks.footprint(home)
   if @is_older(blocks, home) {
     blocks.hide(home)
     blocks.region.store(home + next_field, @lists.freed)

@@ -21,6 +21,17 @@ pub Block is Equal
 // Refers to a savepoint, until that is committed or rolled back.
 pub type Savepoint { serial: u64 }
 
+// How many of the region's bytes the open savepoints are holding, headers included.
+pub data Held {
+  // What rolling them all back would free: new blocks, growth and undo records.
+  freed_by_rollback: Int = 0,
+  // What committing them all would free: postponed frees, the space that older blocks have shrunk
+  // or moved out of, and undo records.
+  freed_by_commit: Int = 0,
+  // The part of each of those that's undo records.
+  undo_records: Int = 0,
+}
+
 // A call that fails with one of these has changed nothing.
 pub type Problem = out_of_space | negative_size | out_of_bounds | no_such_block | savepoint_closed
 
@@ -110,6 +121,17 @@ pub fn SavepointHeap.rollback(edit self, savepoint: Savepoint) fails Problem {
 
   depth = @depth_outside(savepoint)
   while @journal.depth > depth { @journal.roll_back(edit @blocks) }
+}
+
+// Says how much space uncommitted work is holding, in constant time.
+pub fn SavepointHeap.held(self) -> Held {
+  if @journal.depth == 0 { return Held {} }
+  used = @blocks.region.bytes.size - @free_space()
+  Held {
+    freed_by_rollback: used - @journal.committed_space,
+    freed_by_commit: used - @journal.live_space,
+    undo_records: @journal.record_space,
+  }
 }
 
 // How many savepoints are open.

@@ -248,3 +248,30 @@ test "a block that moved and was freed leaves room for another of its size" {
   heap.free(block)
   expect heap.allocate(64) succeeds
 }
+
+test "held space is counted for each way that the work could end" {
+  var heap = SavepointHeap.new(4096)
+  kept = heap.allocate(16)
+  freed = heap.allocate(96)
+  savepoint = heap.savepoint()
+  expect heap.held() == Held {}
+  _ = heap.allocate(480)
+  heap.write(kept, 0, "x")
+  heap.free(freed)
+  expect heap.held()
+    == Held { freed_by_rollback: 512 + 32, freed_by_commit: 128 + 32, undo_records: 32 }
+  heap.commit(savepoint)
+  expect heap.held() == Held {}
+}
+
+test "an inner commit settles the resizes of blocks that the outer savepoint created" {
+  var heap = SavepointHeap.new(4096)
+  _ = heap.savepoint()
+  block = heap.allocate(100)
+  _ = heap.allocate(0)
+  inner = heap.savepoint()
+  heap.resize(block, 1)
+  heap.resize(block, each(1, 100, 1000))
+  heap.commit(inner)
+  expect heap.held().freed_by_commit == 0
+}

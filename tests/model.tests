@@ -1,7 +1,7 @@
 // Compares the heap with a plain version that copies every block at each savepoint. It sees only
 // what a user of the package does.
 import random { Rng }
-import savepoints { Block, Savepoint, SavepointHeap }
+import savepoints { Block, Held, Savepoint, SavepointHeap }
 
 data Contents { offset: Int, bytes: List<u8>, has_moved: Bool = false }
 type State = Map<Block, Contents>
@@ -13,6 +13,8 @@ data Trial {
   rng: Rng,
   blocks: State = Map(),
   snapshots: List<Snapshot> = [],
+  // Whether a block in a snapshot has been resized since the outermost savepoint was opened.
+  has_resized_older: Bool = false,
   // These two have every handle that was ever returned, whether or not it's still good.
   handles: List<Block> = [],
   savepoints: List<Savepoint> = [],
@@ -110,6 +112,7 @@ fn Trial.resize(edit self) {
     contents.has_moved = true
   }
 
+  if @snapshots.any(snapshot => snapshot.blocks.has(block)) { @has_resized_older = true }
   contents.bytes.truncate(size)
   contents.bytes.grow_to(size, 0)
   @expect_own_space(block)
@@ -129,6 +132,7 @@ fn Trial.open(edit self) {
 fn Trial.close(edit self, level: Int, keep: Bool) {
   snapshot = copy @snapshots[level]
   @snapshots.truncate(level)
+  if level == 0 { @has_resized_older = false }
   if keep {
     @heap.commit(snapshot.savepoint)
   } else {
@@ -160,10 +164,36 @@ fn Trial.compare(self) {
     expect @heap.bytes(block) == contents.bytes
   }
 
-  if @snapshots.is_empty() {
-    expect @region_size - @heap.free_space() == @blocks.values().sum(each => footprint(each))
+  @compare_space()
+}
+
+fn Trial.compare_space(self) {
+  held = @heap.held()
+  free_space = @heap.free_space()
+  expect free_space + held.freed_by_commit == @region_size - total_footprint(@blocks)
+  outermost = @snapshots.first() else {
+    expect held == Held {}
+    return
+  }
+
+  var committed = copy @heap, rolled_back = copy @heap
+  committed.commit(outermost.savepoint)
+  rolled_back.rollback(outermost.savepoint)
+  expect committed.free_space() == free_space + held.freed_by_commit
+  expect rolled_back.free_space() == free_space + held.freed_by_rollback
+
+  // Nothing is held but undo records and blocks that a rollback could revive.
+  if not @has_resized_older {
+    var kept = copy @blocks
+    for snapshot in @snapshots {
+      for block, contents in snapshot.blocks { kept[block] = contents }
+    }
+
+    expect free_space + held.undo_records == @region_size - total_footprint(kept)
   }
 }
+
+fn total_footprint(blocks: State) -> Int { blocks.values().sum(contents => footprint(contents)) }
 
 // The block shares no byte with any other that exists now, or that a rollback could bring back.
 fn Trial.expect_own_space(self, block: Block) {
