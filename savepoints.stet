@@ -18,6 +18,26 @@ pub type Block { home: u32, serial: u64 }
 
 pub Block is Equal
 
+// The size of a handle that's stored in a block, to link it to another.
+pub const handle_size = 12
+
+pub fn Block.to_bytes(self) -> [u8; handle_size] {
+  var bytes = [u8(0); handle_size]
+  bytes.store_le32(0, @home)
+  bytes.store_le64(4, @serial)
+  bytes
+}
+
+// Reads the handle at the start of these bytes, or returns none if there are too few. All zeros is
+// a handle that never finds a block, so it can stand for "no link".
+pub fn Block.from_bytes(bytes: [u8]) -> Block? {
+  Block { home: try bytes.le32(0), serial: try bytes.le64(4) }
+}
+
+pub proof fn handles_survive_being_stored(block: Block) {
+  claim Block.from_bytes(block.to_bytes()) == block
+}
+
 // Refers to a savepoint, until that is committed or rolled back.
 pub type Savepoint { serial: u64 }
 
@@ -121,6 +141,20 @@ pub fn SavepointHeap.rollback(edit self, savepoint: Savepoint) fails Problem {
 
   depth = @depth_outside(savepoint)
   while @journal.depth > depth { @journal.roll_back(edit @blocks) }
+}
+
+// Runs work in a savepoint of its own, which is committed if work returns and rolled back if it
+// fails. The work mustn't close a savepoint that was opened outside it.
+pub fn SavepointHeap.attempt<T: Owned, E>(edit self, work: fn(edit SavepointHeap) -> T fails E) -> T
+    fails E | Problem {
+  savepoint = @savepoint()
+  value = work(edit self) catch failure {
+    @rollback(savepoint)
+    fail failure
+  }
+
+  @commit(savepoint)
+  value
 }
 
 // Says how much space uncommitted work is holding, in constant time.

@@ -275,3 +275,34 @@ test "an inner commit settles the resizes of blocks that the outer savepoint cre
   heap.commit(inner)
   expect heap.held().freed_by_commit == 0
 }
+
+data Invalid {}
+
+test "an attempt keeps its work only if it succeeds" {
+  var heap = SavepointHeap.new(1024)
+  block = heap.attempt((edit work) => work.holding("old"))
+  expect heap.attempt((edit work) => {
+    work.write(block, 0, "new")
+    _ = work.savepoint()
+    _ = work.holding("half a record")
+    fail Invalid {}
+  }) fails Invalid {}
+
+  expect heap.attempt((edit work) => {
+    work.free(block)
+    work.allocate(5000)
+  }) fails :out_of_space
+
+  expect heap.bytes(block) == "old".bytes
+  expect heap.depth() == 0 and heap.free_space() == 1024 - 48
+}
+
+test "a block can hold another's handle, and starts out with no link" {
+  var heap = SavepointHeap.new(1024)
+  parent = heap.allocate(handle_size)
+  expect Block.from_bytes(heap.bytes(parent)) is some(link) and not heap.has(link)
+  child = heap.holding("child")
+  heap.write(parent, 0, child.to_bytes())
+  expect Block.from_bytes(heap.bytes(parent)) == child
+  expect Block.from_bytes(heap.bytes(child)) is none
+}
