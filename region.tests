@@ -3,7 +3,7 @@ import random
 // The plain version: the spans in use, in order of offset. Whatever lies between them is free.
 data Span { at: Int, size: Int }
 
-fn gaps(spans: [Span], region_size: Int) -> List<Span> {
+fn unused(spans: [Span], region_size: Int) -> List<Span> {
   var found = List<Span>(), at = 0
   for span in spans {
     expect span.at >= at
@@ -28,21 +28,25 @@ fn Region.free_spans(self) -> List<Span> {
     while at != nowhere {
       expect bin_of(@span_size(at)) == bin
       found.push(Span { at, size: @span_size(at) })
-      at = @load(at + next_free)
+      at = @load(at + next_hole)
     }
+  }
+
+  if @gap_start < @gap_end {
+    found.push(Span { at: @gap_start, size: @gap_end - @gap_start })
   }
 
   found.sorted_by(span => span.at)
 }
 
-test "the free spans are exactly the gaps between those in use" (seed: u32) {
+test "the free spans are exactly what lies between those in use" (seed: u32) {
   var rng = random.new(seed), region = Region.new(16_384), spans = List<Span>()
   for _ in 0..150 {
-    before = gaps(spans, 16_384)
+    before = unused(spans, 16_384)
     size = granule * (1 + rng.below(if rng.chance(0.5) { 4 } else { 140 }))
     if spans.is_empty() or rng.chance(0.5) {
       found = if rng.chance(0.5) { region.reserve(size) } else { region.reserve_high(size) }
-      expect (found is not none) == before.any(gap => gap.size >= size)
+      expect (found is not none) == before.any(free => free.size >= size)
       if found is some(at) {
         // The owner of a span may write anything after its tag.
         region.bytes[at + 4..at + size].fill(0xff)
@@ -55,7 +59,7 @@ test "the free spans are exactly the gaps between those in use" (seed: u32) {
         region.trim(span.at, size)
         span.size = size
       } else {
-        room = before.first_where(gap => gap.at == span.at + span.size)?.size else 0
+        room = before.first_where(free => free.at == span.at + span.size)?.size else 0
         fits = size <= span.size + room
         expect region.extend(span.at, size) == fits
         if fits { span.size = size }
@@ -66,16 +70,17 @@ test "the free spans are exactly the gaps between those in use" (seed: u32) {
       region.release(spans.remove(rng.below(spans.size)).at)
     }
 
-    after = gaps(spans, 16_384)
+    after = unused(spans, 16_384)
     expect region.free_spans() == after
-    expect region.free_space == after.sum(gap => gap.size)
+    expect region.free_space == after.sum(free => free.size)
     expect spans.all(span => region.span_size(span.at) == span.size)
   }
 }
 
 test "a span that fits is found behind a smaller one in its bin" {
-  var region = Region.new(2048 + 16 + 2064)
+  var region = Region.new(2048 + 16 + 2064 + 16)
   expect region.reserve(2048) == 0 and region.reserve(16) == 2048 and region.reserve(2064) == 2064
+  expect region.reserve(16) == 4128
   region.release(2064)
   region.release(0)
   expect bin_of(2048) == bin_of(2064)
