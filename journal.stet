@@ -199,9 +199,13 @@ fn Journal.undo_resize(edit self, edit blocks: Blocks) {
   @release_record(edit blocks, record)
 }
 
-// Closes the innermost savepoint, and hands its work to the enclosing one. A change to a span that
-// isn't older than that one is settled now, since no rollback can bring back what it replaced.
-pub fn Journal.commit(edit self, edit blocks: Blocks) {
+// Closes the savepoints beyond this depth, and hands their work to the enclosing one. A change to a
+// span that isn't older than that one is settled now, since no rollback can bring back what it
+// replaced.
+pub fn Journal.commit(edit self, edit blocks: Blocks, depth: Int) {
+  require 0 <= depth < @depth
+
+  while @depth > depth + 1 { @pop_frame(edit blocks) }
   start = @frame.lists_at_start
   @pop_frame(edit blocks)
   @lists.written = @settle(edit blocks, :write, @lists.written, start.written)

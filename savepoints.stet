@@ -131,7 +131,7 @@ pub fn SavepointHeap.commit(edit self, savepoint: Savepoint) fails Problem {
   claim never allocates
 
   depth = @depth_outside(savepoint)
-  while @journal.depth > depth { @journal.commit(edit @blocks) }
+  @journal.commit(edit @blocks, depth)
 }
 
 // Undoes the work done since the savepoint was opened, and closes it along with any inside it. This
