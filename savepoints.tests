@@ -306,3 +306,16 @@ test "a block can hold another's handle, and starts out with no link" {
   expect Block.from_bytes(heap.bytes(parent)) == child
   expect Block.from_bytes(heap.bytes(child)) is none
 }
+
+test "a lent part is saved once, however often it's changed" {
+  var heap = SavepointHeap.new(1024)
+  block = heap.allocate(8)
+  _ = heap.savepoint()
+  edit part = heap.edit_bytes(block, 0, 8)
+  for n in 0..8 { part[n] = 1 }
+  expect heap.held().undo_records == 32
+}
+
+test "each problem has its own message" {
+  expect Set.of(Problem.all.map(problem => "{problem}")).size == Problem.all.size
+}

@@ -11,6 +11,7 @@ data Trial {
   heap: SavepointHeap,
   region_size: Int,
   rng: Rng,
+  refusals: Int = 0,
   blocks: State = Map(),
   snapshots: List<Snapshot> = [],
   // Whether a block in a snapshot has been resized since the outermost savepoint was opened.
@@ -20,7 +21,8 @@ data Trial {
   savepoints: List<Savepoint> = [],
 }
 
-fn run_trial(seed: Int, region_size: Int, steps: Int) {
+// Returns how many calls were refused for lack of space.
+fn run_trial(seed: Int, region_size: Int, steps: Int) -> Int {
   var trial = Trial { heap: SavepointHeap.new(region_size), region_size, rng: random.new(seed) }
   for _ in 0..steps {
     trial.step()
@@ -30,6 +32,7 @@ fn run_trial(seed: Int, region_size: Int, steps: Int) {
   if not trial.snapshots.is_empty() { trial.close(0, keep: trial.rng.chance(0.5)) }
   for block in trial.blocks.keys() { trial.heap.free(block) }
   expect trial.heap.allocate(region_size - 32) succeeds
+  trial.refusals
 }
 
 fn Trial.step(edit self) {
@@ -57,6 +60,7 @@ fn Trial.allocate(edit self) {
   size = @some_size()
   before = @heap.free_space()
   block = @heap.allocate(size) catch :out_of_space {
+    @refusals += 1
     expect @heap.free_space() == before
     return
   }
@@ -88,6 +92,7 @@ fn Trial.write(edit self) {
   bytes = @rng.bytes(@rng.below(contents.bytes.size - at + 1))
   before = @heap.free_space()
   @heap.write(block, at, bytes) catch :out_of_space {
+    @refusals += 1
     expect @snapshots.any(snapshot => snapshot.blocks.has(block)) and @heap.free_space() == before
     return
   }
@@ -101,6 +106,7 @@ fn Trial.resize(edit self) {
   edit contents = @blocks.get(block) else panic("the block came from this map")
   before = @heap.free_space()
   @heap.resize(block, size) catch :out_of_space {
+    @refusals += 1
     expect size > contents.bytes.size or @snapshots.any(snapshot => snapshot.blocks.has(block))
     expect @heap.free_space() == before
     return
@@ -121,6 +127,7 @@ fn Trial.resize(edit self) {
 fn Trial.open(edit self) {
   free_space = @heap.free_space()
   savepoint = @heap.savepoint() catch :out_of_space {
+    @refusals += 1
     expect not @snapshots.is_empty() and @heap.free_space() == free_space
     return
   }
@@ -214,7 +221,14 @@ fn footprint(contents: Contents) -> Int {
 }
 
 test "the heap agrees with snapshots in a region that's often full" (seed: u32) {
-  run_trial(seed, 768, 300)
+  _ = run_trial(seed, 768, 300)
 }
 
-test "the heap agrees with snapshots in a roomy region" (seed: u32) { run_trial(seed, 8192, 300) }
+test "the heap agrees with snapshots in a roomy region" (seed: u32) {
+  _ = run_trial(seed, 8192, 300)
+}
+
+// No step takes more than 512 bytes.
+test "nothing is refused while there's room" (seed: u32) {
+  expect run_trial(seed, 200 * 512, 200) == 0
+}
