@@ -145,8 +145,10 @@ pub fn SavepointHeap.rollback(edit self, savepoint: Savepoint) fails Problem {
 
 // Runs work in a savepoint of its own, which is committed if work returns and rolled back if it
 // fails. The work mustn't close a savepoint that was opened outside it.
-pub fn SavepointHeap.attempt<T: Owned, E>(edit self, work: fn(edit SavepointHeap) -> T fails E) -> T
-    fails E | Problem {
+pub fn SavepointHeap.attempt<T: Owned, E>(
+  edit self,
+  work: fn(edit SavepointHeap) -> T fails E | Problem,
+) -> T fails E | Problem {
   savepoint = @savepoint()
   value = work(edit self) catch failure {
     @rollback(savepoint)

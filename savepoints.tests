@@ -319,3 +319,10 @@ test "a lent part is saved once, however often it's changed" {
 test "each problem has its own message" {
   expect Set.of(Problem.all.map(problem => "{problem}")).size == Problem.all.size
 }
+
+test "an attempt's lack of space can be caught, whether the work or its savepoint ran out" {
+  var heap = SavepointHeap.new(each(0, 64)), was_caught = false
+  _ = heap.savepoint()
+  heap.attempt((edit work) => { _ = work.allocate(100) }) catch :out_of_space { was_caught = true }
+  expect was_caught and heap.depth() == 1
+}
