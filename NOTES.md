@@ -12,3 +12,12 @@
 4. If I create and free a block in the same savepoint, I can use its space again at once.
 5. No space is lost, and I get back exactly what the heap said my uncommitted work was holding.
 6. A call that's refused changes nothing, and the handle of a block that's gone never reaches another block.
+
+## Other rules
+- A region's size is rounded down to a multiple of 16, and every offset is a multiple of 16. A block may have a size of 0.
+- With no savepoint open, every change takes effect at once.
+- A block that has moved takes 32 more bytes for as long as it exists, unless the move is rolled back. Shrinking never moves a block.
+- Once an older block has moved, later writes and resizes in the same savepoint need no undo records.
+- Shrinking an older block needs an undo record, so it's refused in a full region.
+- A handle of all zeros never finds a block.
+- The closure given to `attempt` mustn't close a savepoint from outside it. If it does, `attempt` fails with `savepoint_closed`, and what the closure did stands.
