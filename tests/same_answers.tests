@@ -1,0 +1,193 @@
+// Makes the same calls on the package and on its untuned version. They have to agree even on what
+// model.tests leaves open: each handle and offset, the undo records' space, and what's refused.
+import random { Rng }
+import savepoints { Block, Savepoint, SavepointHeap, handle_size }
+import ./plain/heap as plain
+
+// A block is known here by its position in `blocks`, and a savepoint by its depth.
+data Pair {
+  fast: SavepointHeap,
+  slow: plain.SavepointHeap,
+  blocks: List<(Block, plain.Block)> = [],
+  savepoints: List<(Savepoint, plain.Savepoint)> = [],
+}
+
+fn Pair.new(region_size: Int) -> Pair {
+  Pair { fast: SavepointHeap.new(region_size), slow: plain.SavepointHeap.new(region_size) }
+}
+
+fn Pair.allocate(edit self, size: Int) -> Int? {
+  slow = @slow.allocate(size) catch :out_of_space {
+    expect @fast.allocate(size) fails :out_of_space
+    return none
+  }
+
+  @blocks.push((@fast.allocate(size), slow))
+  @compare_block(@blocks.size - 1)
+  @blocks.size - 1
+}
+
+fn Pair.write(edit self, block: Int, at: Int, bytes: [u8]) {
+  var fast = "done", slow = "done"
+  @fast.write(@blocks[block].0, at, bytes) catch problem { fast = problem.name }
+  @slow.write(@blocks[block].1, at, bytes) catch problem { slow = problem.name }
+  expect fast == slow
+  @compare_block(block)
+}
+
+fn Pair.resize(edit self, block: Int, size: Int) {
+  var fast = "done", slow = "done"
+  @fast.resize(@blocks[block].0, size) catch problem { fast = problem.name }
+  @slow.resize(@blocks[block].1, size) catch problem { slow = problem.name }
+  expect fast == slow
+  @compare_block(block)
+}
+
+fn Pair.free(edit self, block: Int) {
+  var fast = "done", slow = "done"
+  @fast.free(@blocks[block].0) catch problem { fast = problem.name }
+  @slow.free(@blocks[block].1) catch problem { slow = problem.name }
+  expect fast == slow
+  @compare_block(block)
+}
+
+fn Pair.open(edit self) {
+  slow = @slow.savepoint() catch :out_of_space {
+    expect @fast.savepoint() fails :out_of_space
+    return
+  }
+
+  @savepoints.push((@fast.savepoint(), slow))
+  @compare_space()
+}
+
+// Does nothing if there's no savepoint at this depth, as when it was refused.
+fn Pair.close(edit self, depth: Int, keep: Bool) {
+  (fast, slow) = @savepoints.get(depth) else return
+  if keep {
+    @fast.commit(fast)
+    @slow.commit(slow)
+  } else {
+    @fast.rollback(fast)
+    @slow.rollback(slow)
+  }
+
+  @savepoints.truncate(depth)
+  @compare_space()
+}
+
+fn Pair.size_of(self, block: Int) -> Int? {
+  @slow.size_of(@blocks[block].1) catch :no_such_block { return none }
+}
+
+fn Pair.compare_block(self, block: Int) {
+  (fast, slow) = @blocks[block]
+  expect fast.to_bytes() == slow.to_bytes() and @fast.has(fast) == @slow.has(slow)
+  if @slow.has(slow) {
+    expect @fast.offset_of(fast) == @slow.offset_of(slow) and @fast.bytes(fast) == @slow.bytes(slow)
+  }
+
+  @compare_space()
+}
+
+fn Pair.compare_space(self) {
+  fast = @fast.held()
+  slow = @slow.held()
+  expect @fast.free_space() == @slow.free_space() and @fast.depth() == @slow.depth()
+  expect fast.freed_by_rollback == slow.freed_by_rollback
+  expect fast.freed_by_commit == slow.freed_by_commit and fast.undo_records == slow.undo_records
+}
+
+fn Pair.compare_all(self) {
+  for block in 0..@blocks.size { @compare_block(block) }
+}
+
+// Usually picks a block that exists.
+fn Pair.some_block(self, edit rng: Rng) -> Int? {
+  if @blocks.is_empty() { return none }
+  for _ in 0..10 {
+    block = rng.below(@blocks.size)
+    if @size_of(block) is not none { return block }
+  }
+
+  rng.below(@blocks.size)
+}
+
+fn Pair.make_any_call(edit self, edit rng: Rng) {
+  size = rng.below([1, 20, 50, 50, 150, 150, 300, 3000][rng.below(8)])
+  block = @some_block(edit rng) else {
+    _ = @allocate(size)
+    return
+  }
+
+  old_size = @size_of(block) else 0
+  match rng.below(20) {
+    0..=4 => { _ = @allocate(size) }
+    5..=7 => @free(block)
+    8..=9 => @open()
+    10..=11 => {
+      depth = if rng.chance(0.8) { @savepoints.size - 1 } else { rng.below(3) }
+      @close(depth, keep: rng.chance(0.6))
+    }
+    12..=15 => {
+      at = rng.below(old_size + 1)
+      @write(block, at, rng.bytes(rng.below(old_size - at + 2)))
+    }
+    16..=17 => @resize(block, old_size + rng.between(-20, 40))
+    else => @resize(block, size)
+  }
+}
+
+test "any calls get the same answers as from the plain version" (seed: u32) {
+  var rng = random.new(seed)
+  var pair = Pair.new(rng.below([500, 4000, 16_000, 100_000][rng.below(4)]))
+  for _ in 0..20 {
+    for _ in 0..30 { pair.make_any_call(edit rng) }
+    pair.compare_all()
+  }
+}
+
+// Returns the record's blocks, with the one that links to the others last.
+fn Pair.build_record(edit self, edit rng: Rng) -> List<Int> {
+  record = @allocate(0) else return []
+  var parts = List<Int>()
+  for number in 0..rng.between(3, 8) {
+    bytes = rng.bytes(rng.between(8, 127))
+    field = @allocate(bytes.size) else break
+    @write(field, 0, bytes)
+    @resize(record, (number + 1) * handle_size)
+    @write(record, number * handle_size, @blocks[field].0.to_bytes())
+    parts.push(field)
+  }
+
+  parts.push(record)
+  parts
+}
+
+// This is bench/importer.stet on a small scale, in a region that may run out.
+test "an import gets the same answers as from the plain version" (seed: u32) {
+  var rng = random.new(seed), slots = List.filled(20, List<Int>())
+  var pair = Pair.new(rng.between(16_000, 40_000))
+  index = pair.allocate(slots.size * handle_size) else panic("the region is empty")
+  counter = pair.allocate(8) else panic("the region is nearly empty")
+  for _ in 0..8 {
+    before_batch = copy slots
+    pair.open()
+    for _ in 0..8 {
+      pair.open()
+      parts = pair.build_record(edit rng)
+      slot = rng.below(slots.size)
+      for part in slots[slot] { pair.free(part) }
+      pair.write(index, slot * handle_size, rng.bytes(handle_size))
+      pair.write(counter, 0, rng.bytes(8))
+      keep = rng.chance(0.9)
+      pair.close(1, keep)
+      if keep { slots[slot] = parts }
+    }
+
+    keep = rng.chance(0.8)
+    pair.close(0, keep)
+    if not keep { slots = before_batch }
+    pair.compare_all()
+  }
+}
