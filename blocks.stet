@@ -61,7 +61,7 @@ pub inline fn Blocks.set_contents(edit self, home: Int, offset: Int, size: Int) 
 
 // Accepts any numbers at all.
 pub inline fn Blocks.has(self, home: u32, serial: u64) -> Bool {
-  home < @region.bytes.size
+  home < @region.size
     and home % granule == 0
     and @reachable[home / granule / 64] & home_bit(home) != 0
     and @serial(home) == serial

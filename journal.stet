@@ -8,7 +8,10 @@
 // remembers where each list stood when it was opened.
 
 import ./blocks { Blocks, round_up, serial_field, storage_for }
-import ./region { Extent, nowhere }
+import ./region { Extent }
+
+// Ends a list. It isn't a multiple of the granule, so no span can be there.
+const nowhere = 0xffff_ffff
 
 // Each entry of a list has this link, followed by the serial of the span that it's about.
 const next_field = 4

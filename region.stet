@@ -15,48 +15,71 @@ pub const granule = 16
 pub const max_size = 0xffff_ffff
 pub type Extent = Int where 0 <= it <= max_size
 
-// Ends a list. It isn't a multiple of the granule, so no span can be there.
-pub const nowhere = 0xffff_ffff
-
 // A span begins with a 4-byte tag, which is its size plus these flags. The rest of a span that's in
 // use belongs to whoever took it.
 const is_hole = 1
 const follows_hole = 2
 
-// A hole has these links after its tag, and repeats its size in its last 4 bytes.
+// A hole has these links after its tag, and repeats its size in its last 4 bytes. The first hole in
+// a bin has no use for its backward link, so taking one doesn't have to touch the next.
 const next_hole = 4
 const previous_hole = 8
 
 const bin_count = 768
 type Bin = Int where 0 <= it < bin_count
 
+// Each size under this has a bin to itself, and those bins share the first word of the bitmap.
+const small_limit = 64 * granule
+type Small = Int where 0 <= it < small_limit
+
+// The bytes go on this far past the region, where they pass for a span that's in use. So the last
+// span has a neighbor like any other. The bins' lists end there too, and it takes their stray
+// links.
+const margin = granule
+
 pub type Region {
   pub bytes: List<u8>,
+  pub readonly size: Extent,
   pub readonly free_space: Int = 0,
   // The gap may be empty. Even then, no hole touches it.
   gap_start: Extent,
   gap_end: Extent,
-  first_in_bin: [u32; bin_count] = [nowhere; bin_count],
-  // There's a bit for each bin that has a span, and then one for each of those words that isn't 0.
+  first_in_bin: [u32; bin_count],
+  // There's a bit for each bin that has a span, and then one for each of those words, after the
+  // first, that isn't 0.
   filled_bins: [u64; bin_count / 64] = [0; bin_count / 64],
   filled_words: u64 = 0,
 }
 
 pub fn Region.new(size: Extent) -> Region {
   usable = size - size % granule
-  Region { bytes: List.filled(usable, u8(0)), free_space: usable, gap_start: 0, gap_end: usable }
+  Region {
+    bytes: List.filled(usable + margin, u8(0)),
+    size: usable,
+    free_space: usable,
+    gap_start: 0,
+    gap_end: usable,
+    first_in_bin: [u32(usable); bin_count],
+  }
 }
 
-pub inline fn Region.load(self, at: Int) -> Extent { @bytes.load_le32(at) }
-pub inline fn Region.store(edit self, at: Int, value: Int) { @bytes.store_le32(at, u32(value)) }
+pub inline fn Region.load(self, at: Size) -> Extent { @bytes.load_le32(at) }
+pub inline fn Region.store(edit self, at: Size, value: Extent) { @bytes.store_le32(at, u32(value)) }
 
-pub inline fn Region.span_size(self, span: Int) -> Extent { @load(span) & ~(granule - 1) }
+pub inline fn Region.span_size(self, span: Size) -> Extent { size_in(@load(span)) }
+
+inline fn size_in(tag: Extent) -> Extent { tag & ~(granule - 1) }
 
 // Takes a span from the low end of a free one. Returns none only if no free span is large enough.
 // Holes are filled first, to keep the gap whole.
-pub inline fn Region.reserve(edit self, size: Int) -> Extent? {
+pub inline fn Region.reserve(edit self, size: Size) -> Extent? {
+  if size < small_limit and @first_in_bin[size / granule] != @size { return @take_exact_fit(size) }
+  @reserve_by_search(size)
+}
+
+fn Region.reserve_by_search(edit self, size: Size) -> Extent? {
   if size > @free_space { return none }
-  if @filled_words != 0 and @find_hole(size) is some(hole) { return @take_hole(hole, size) }
+  if @find_bin(size) is some(bin) { return @take_first(bin, size) }
   if size > @gap_end - @gap_start { return @reserve_any_hole(size) }
 
   span = @gap_start
@@ -68,21 +91,39 @@ pub inline fn Region.reserve(edit self, size: Int) -> Extent? {
 
 // Like reserve, but from the high end of the gap if that has room. Short-lived spans that are taken
 // this way don't get between long-lived ones, where they would leave holes.
-pub inline fn Region.reserve_high(edit self, size: Int) -> Extent? {
-  if size > @gap_end - @gap_start { return @reserve_any_hole(size) }
-  @gap_end -= size
-  @store(@gap_end, size)
+pub inline fn Region.reserve_high(edit self, size: Size) -> Extent? {
+  if size > @gap_end - @gap_start { return @reserve(size) }
+  span = @gap_end - size
+  @gap_end = span
+  @store(span, size)
   @free_space -= size
-  @gap_end
+  span
 }
 
-pub fn Region.release(edit self, span: Extent) {
+pub inline fn Region.release(edit self, span: Extent) {
   tag = @load(span)
-  var start: Int = span, end: Int = span + (tag & ~(granule - 1))
-  @free_space += end - start
+  size = size_in(tag)
+  end = span + size
+  next_tag = @load(end)
+  @free_space += size
+
+  // Most spans are small, and have no free neighbor to merge with.
+  needs_more = (tag & (follows_hole | ~(small_limit - 1))) | (next_tag & is_hole)
+  if needs_more != 0 or end == @gap_start or span == @gap_end {
+    @merge(span, tag)
+  } else {
+    @store(end, next_tag | follows_hole)
+    @file_small(span, size)
+  }
+}
+
+// Joins a span that's being released to any free neighbors.
+fn Region.merge(edit self, span: Extent, tag: Extent) {
+  var start: Extent = span, end: Extent = span + size_in(tag)
   if tag & follows_hole != 0 {
-    start -= @load(span - 4)
-    @unfile(start, span - start)
+    before = @load(span - 4)
+    start -= before
+    @unfile(start, before)
   }
 
   if end == @gap_start {
@@ -90,33 +131,38 @@ pub fn Region.release(edit self, span: Extent) {
     return
   }
 
-  after = @hole_size_at(end)
-  if after > 0 {
-    @unfile(end, after)
-    end += after
+  next_tag = @load(end)
+  precedes_hole = next_tag & is_hole != 0
+  if precedes_hole {
+    @unfile(end, size_in(next_tag))
+    end += size_in(next_tag)
   }
 
   if start == @gap_end {
     @gap_end = end
-    if after > 0 { @leave_hole(end, 0) }
+    if precedes_hole { @leave_no_hole(end) }
   } else {
+    if not precedes_hole { @store(end, next_tag | follows_hole) }
     @file(start, end - start)
-    if end < @bytes.size { @store(end, @load(end) | follows_hole) }
   }
 }
 
 // Makes a span at least this large without moving it, or returns false if what follows is in the
 // way.
-pub fn Region.extend(edit self, span: Int, size: Int) -> Bool {
+pub inline fn Region.extend(edit self, span: Extent, size: Size) -> Bool {
   old_size = @span_size(span)
   if size <= old_size { return true }
-  extra = size - old_size
   end = span + old_size
+  (end == @gap_start or @load(end) & is_hole != 0) and @take_following(span, end, size - old_size)
+}
+
+// Adds part of the gap or the hole that's at a span's end to the span, if there's enough of it.
+fn Region.take_following(edit self, span: Extent, end: Extent, extra: Size) -> Bool {
   if end == @gap_start {
     if @gap_end - end < extra { return false }
     @gap_start += extra
   } else {
-    available = @hole_size_at(end)
+    available = @span_size(end)
     if available < extra { return false }
     @unfile(end, available)
     @leave_hole(end + extra, available - extra)
@@ -128,19 +174,23 @@ pub fn Region.extend(edit self, span: Int, size: Int) -> Bool {
 }
 
 // Releases all of a span that's beyond this size.
-pub fn Region.trim(edit self, span: Int, size: Int) {
+pub inline fn Region.trim(edit self, span: Extent, size: Size) {
   require granule <= size <= @span_size(span)
 
   excess = @span_size(span) - size
-  if excess == 0 { return }
-  @store(span, @load(span) - excess)
-  @store(span + size, excess)
-  @release(span + size)
+  if excess > 0 { @release_tail(span, span + size, excess) }
+}
+
+fn Region.release_tail(edit self, span: Extent, tail: Extent, size: Extent) {
+  @store(span, @load(span) - size)
+  @free_space += size
+  @merge(tail, size)
 }
 
 // Each size under 1 KiB has its own bin, and above that there are 32 bins for each doubling.
 inline fn bin_of(size: Extent) -> Bin {
   granules = size / granule
+  if size < small_limit { return granules }
   shift = u64(granules | 32).bit_width() - 6
   shift * 32 + (granules >> shift)
 }
@@ -150,34 +200,13 @@ pub proof fn bins_are_in_order(smaller: u32, larger: u32) {
   claim if smaller <= larger { bin_of(smaller) <= bin_of(larger) } by bits
 }
 
-// Takes constant time, but can miss a hole that's in the same bin as this size.
-inline fn Region.find_hole(self, size: Extent) -> Extent? {
+// Finds a bin whose first hole is large enough. It takes constant time, but can miss a hole that's
+// in the same bin as this size.
+inline fn Region.find_bin(self, size: Extent) -> Bin? {
   bin = bin_of(size)
   first = @first_in_bin[bin]
-  if first != nowhere and @span_size(first) >= size { return first }
-  @first_in_bin[try @filled_bin_above(bin)]
-}
-
-// Searches the whole of the size's own bin if it has to. Plain TLSF doesn't, and so can refuse the
-// very span that was just released.
-fn Region.reserve_any_hole(edit self, size: Int) -> Extent? {
-  if size > @free_space { return none }
-  var hole: Extent = @find_hole(size) else @first_in_bin[bin_of(size)]
-  while hole != nowhere {
-    if @span_size(hole) >= size { return @take_hole(hole, size) }
-    hole = @load(hole + next_hole)
-  }
-
-  none
-}
-
-fn Region.take_hole(edit self, hole: Extent, size: Extent) -> Extent {
-  available = @span_size(hole)
-  @unfile(hole, available)
-  @leave_hole(hole + size, available - size)
-  @store(hole, size)
-  @free_space -= size
-  hole
+  if first != @size and @span_size(first) >= size { return bin }
+  @filled_bin_above(bin)
 }
 
 inline fn Region.filled_bin_above(self, bin: Bin) -> Bin? {
@@ -191,43 +220,100 @@ inline fn Region.filled_bin_above(self, bin: Bin) -> Bin? {
   next_word * 64 + @filled_bins[next_word].trailing_zeros()
 }
 
-// The size of the hole that starts here, or 0 if the span is in use or the region has ended.
-inline fn Region.hole_size_at(self, at: Int) -> Extent {
-  if at < @bytes.size and @load(at) & is_hole != 0 { @span_size(at) } else { 0 }
+// Searches the whole of the size's own bin. Plain TLSF doesn't, and so can refuse the very span
+// that was just released.
+fn Region.reserve_any_hole(edit self, size: Extent) -> Extent? {
+  var hole: Extent = @first_in_bin[bin_of(size)]
+  while hole != @size {
+    available = @span_size(hole)
+    if available >= size {
+      @unfile(hole, available)
+      @split(hole, available, size)
+      return hole
+    }
+
+    hole = @load(hole + next_hole)
+  }
+
+  none
+}
+
+inline fn Region.take_exact_fit(edit self, size: Small) -> Extent {
+  hole = @pop(size / granule)
+  @leave_no_hole(hole + size)
+  @store(hole, size)
+  @free_space -= size
+  hole
+}
+
+inline fn Region.take_first(edit self, bin: Bin, size: Extent) -> Extent {
+  hole = @pop(bin)
+  @split(hole, @span_size(hole), size)
+  hole
+}
+
+// Takes the low end of a hole that has left its bin.
+inline fn Region.split(edit self, hole: Extent, available: Extent, size: Extent) {
+  @store(hole, size)
+  @free_space -= size
+  @leave_hole(hole + size, available - size)
 }
 
 // Deals with what remains of a hole, which may be nothing, after its low end has been taken.
-inline fn Region.leave_hole(edit self, at: Int, size: Int) {
-  if size > 0 { @file(at, size) } else if at < @bytes.size { @store(at, @load(at) & ~follows_hole) }
+inline fn Region.leave_hole(edit self, at: Extent, size: Extent) {
+  if size > 0 { @file(at, size) } else { @leave_no_hole(at) }
 }
+
+inline fn Region.leave_no_hole(edit self, at: Size) { @bytes[at] &= ~u8(follows_hole) }
 
 // Marks a span as a hole, and puts it first in its bin.
-inline fn Region.file(edit self, span: Int, size: Int) {
-  bin = bin_of(size)
-  next = @first_in_bin[bin]
-  @store(span, size | is_hole)
-  @store(span + next_hole, next)
-  @store(span + previous_hole, nowhere)
-  @store(span + size - 4, size)
-  if next != nowhere { @store(Int(next) + previous_hole, span) }
-  @first_in_bin[bin] = u32(span)
-  @filled_bins[bin / 64] |= u64(1) << (bin % 64)
-  @filled_words |= u64(1) << (bin / 64)
+inline fn Region.file(edit self, span: Extent, size: Extent) {
+  if size < small_limit {
+    @file_small(span, size)
+  } else {
+    bin = bin_of(size)
+    @push(bin, span, size)
+    @filled_bins[bin / 64] |= u64(1) << (bin % 64)
+    @filled_words |= u64(1) << (bin / 64)
+  }
 }
 
-inline fn Region.unfile(edit self, span: Int, size: Int) {
-  next = @load(span + next_hole)
-  previous = @load(span + previous_hole)
-  if next != nowhere { @store(next + previous_hole, previous) }
-  if previous != nowhere {
-    @store(previous + next_hole, next)
-    return
-  }
+inline fn Region.file_small(edit self, span: Extent, size: Small) {
+  @push(size / granule, span, size)
+  @filled_bins[0] |= u64(1) << (size / granule)
+}
 
-  bin = bin_of(size)
+inline fn Region.push(edit self, bin: Bin, span: Extent, size: Extent) {
+  next: Extent = @first_in_bin[bin]
+  @first_in_bin[bin] = u32(span)
+  @store(span + next_hole, next)
+  @store(span, size | is_hole)
+  @store(span + size - 4, size)
+  @store(next + previous_hole, span)
+}
+
+inline fn Region.pop(edit self, bin: Bin) -> Extent {
+  hole: Extent = @first_in_bin[bin]
+  next = @load(hole + next_hole)
   @first_in_bin[bin] = u32(next)
-  if next == nowhere {
+  if bin < 64 {
+    @filled_bins[0] ^= u64(next == @size) << bin
+  } else if next == @size {
     @filled_bins[bin / 64] &= ~(u64(1) << (bin % 64))
     if @filled_bins[bin / 64] == 0 { @filled_words &= ~(u64(1) << (bin / 64)) }
+  }
+
+  hole
+}
+
+inline fn Region.unfile(edit self, span: Extent, size: Extent) {
+  bin = bin_of(size)
+  if @first_in_bin[bin] == span {
+    _ = @pop(bin)
+  } else {
+    previous = @load(span + previous_hole)
+    next = @load(span + next_hole)
+    @store(next + previous_hole, previous)
+    @store(previous + next_hole, next)
   }
 }

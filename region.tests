@@ -19,13 +19,13 @@ fn unused(spans: [Span], region_size: Int) -> List<Span> {
 fn Region.free_spans(self) -> List<Span> {
   var found = List<Span>()
   for word in 0..bin_count / 64 {
-    expect (@filled_words >> word & 1 == 1) == (@filled_bins[word] != 0)
+    expect (@filled_words >> word & 1 == 1) == (word > 0 and @filled_bins[word] != 0)
   }
 
   for bin, first in @first_in_bin {
-    expect (@filled_bins[bin / 64] >> (bin % 64) & 1 == 1) == (first != nowhere)
+    expect (@filled_bins[bin / 64] >> (bin % 64) & 1 == 1) == (first != @size)
     var at: Int = first
-    while at != nowhere {
+    while at != @size {
       expect bin_of(@span_size(at)) == bin
       found.push(Span { at, size: @span_size(at) })
       at = @load(at + next_hole)

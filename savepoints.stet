@@ -162,7 +162,7 @@ pub fn SavepointHeap.attempt<T: Owned, E>(
 // Says how much space uncommitted work is holding, in constant time.
 pub fn SavepointHeap.held(self) -> Held {
   if @journal.depth == 0 { return Held {} }
-  used = @blocks.region.bytes.size - @free_space()
+  used = @blocks.region.size - @free_space()
   Held {
     freed_by_rollback: used - @journal.committed_space,
     freed_by_commit: used - @journal.live_space,

@@ -163,7 +163,7 @@ test "contents that imitate a header don't revive its handle" {
   var heap = SavepointHeap.new(96)
   first = heap.allocate(16)
   second = heap.allocate(16)
-  image = copy heap.blocks.region.bytes[32..]
+  image = copy heap.blocks.region.bytes[32..96]
   heap.free(first)
   heap.free(second)
   heap.write(heap.allocate(64), 0, image)
