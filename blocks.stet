@@ -12,6 +12,7 @@
 // once it's freed, a new block of the same size fits there.
 
 import ./region { Extent, Region, granule }
+import ./runs { clear_after_16 }
 
 pub const serial_field = 8
 const size_field = 16
@@ -34,62 +35,67 @@ pub fn Blocks.new(region_size: Extent) -> Blocks {
   }
 }
 
-pub inline fn round_up(size: Int) -> Int { (size + granule - 1) & ~(granule - 1) }
+pub inline fn round_up(size: Size) -> Size { (size + granule - 1) & ~(granule - 1) }
 
-pub inline fn storage_for(size: Int) -> Int { header_size + round_up(size) }
+pub inline fn storage_for(size: Extent) -> Size { header_size + round_up(size) }
 
 pub inline fn Blocks.next_serial(edit self) -> u64 {
   @last_serial += 1
   @last_serial
 }
 
-pub inline fn Blocks.serial(self, span: Int) -> u64 { @region.bytes.load_le64(span + serial_field) }
-pub inline fn Blocks.size(self, home: Int) -> Extent { @region.load(home + size_field) }
-pub inline fn Blocks.offset(self, home: Int) -> Extent { @region.load(home + offset_field) }
+pub inline fn Blocks.serial(self, span: Extent) -> u64 {
+  @region.bytes.load_le64(span + serial_field)
+}
 
-pub inline fn Blocks.storage(self, home: Int) -> Extent { @offset(home) - header_size }
+pub inline fn Blocks.size(self, home: Extent) -> Extent { @region.load(home + size_field) }
+pub inline fn Blocks.offset(self, home: Extent) -> Extent { @region.load(home + offset_field) }
+
+pub inline fn Blocks.storage(self, home: Extent) -> Extent { @offset(home) - header_size }
 
 // The space that the block takes when nothing is held back for a rollback.
-pub inline fn Blocks.footprint(self, home: Int) -> Int {
+pub inline fn Blocks.footprint(self, home: Extent) -> Int {
   storage_for(@size(home)) + if @storage(home) == home { 0 } else { header_size }
 }
 
-pub inline fn Blocks.set_contents(edit self, home: Int, offset: Int, size: Int) {
+pub inline fn Blocks.set_contents(edit self, home: Extent, offset: Extent, size: Extent) {
   @region.store(home + size_field, size)
   @region.store(home + offset_field, offset)
 }
 
 // Accepts any numbers at all.
 pub inline fn Blocks.has(self, home: u32, serial: u64) -> Bool {
-  home < @region.size
+  Int(home) + header_size <= @region.bytes.size
     and home % granule == 0
     and @reachable[home / granule / 64] & home_bit(home) != 0
     and @serial(home) == serial
 }
 
-pub inline fn Blocks.show(edit self, home: Int) {
+pub inline fn Blocks.show(edit self, home: Extent) {
   @reachable[home / granule / 64] |= home_bit(home)
 }
 
-pub inline fn Blocks.hide(edit self, home: Int) {
+pub inline fn Blocks.hide(edit self, home: Extent) {
   @reachable[home / granule / 64] &= ~home_bit(home)
 }
 
-inline fn home_bit(home: Int) -> u64 { u64(1) << (home / granule % 64) }
+inline fn home_bit(home: Extent) -> u64 { u64(1) << (home / granule % 64) }
 
 // Makes a block of zeros, and returns its home.
-pub inline fn Blocks.create(edit self, size: Extent) -> Extent? {
+pub inline fn Blocks.create(edit self, size: Extent) -> u32? {
   span_size = storage_for(size)
   home = try @region.reserve(span_size)
   serial = @next_serial()
-  @region.bytes.store_le64(home + serial_field, serial)
-  @set_contents(home, home + header_size, size)
-  @region.bytes[home + header_size..home + span_size].fill(0)
+  edit span = @region.bytes[home..Int(home) + span_size]
+  if size > 0 { clear_after_16(edit span[header_size - 16..]) }
+  span.store_le64(serial_field, serial)
+  span.store_le32(size_field, u32(size))
+  span.store_le32(offset_field, home + header_size)
   @show(home)
   home
 }
 
-pub inline fn Blocks.destroy(edit self, home: Int) {
+pub inline fn Blocks.destroy(edit self, home: Extent) {
   @hide(home)
   storage = @storage(home)
   if storage != home { @region.release(storage) }
@@ -97,7 +103,7 @@ pub inline fn Blocks.destroy(edit self, home: Int) {
 }
 
 // Changes the size of a block whose storage is large enough. Any new bytes are zeros.
-pub fn Blocks.set_size(edit self, home: Int, size: Extent) {
+pub fn Blocks.set_size(edit self, home: Extent, size: Extent) {
   offset = @offset(home)
   old_size = @size(home)
   if size > old_size {
@@ -108,23 +114,25 @@ pub fn Blocks.set_size(edit self, home: Int, size: Extent) {
 }
 
 // Releases any of the block's storage that its contents don't need.
-pub fn Blocks.trim(edit self, home: Int) { @region.trim(@storage(home), storage_for(@size(home))) }
+pub fn Blocks.trim(edit self, home: Extent) {
+  @region.trim(@storage(home), storage_for(@size(home)))
+}
 
-pub fn Blocks.reserve_annex(edit self, size: Extent) -> Extent? {
+pub fn Blocks.reserve_annex(edit self, size: Extent) -> u32? {
   annex = try @region.reserve(storage_for(size))
   serial = @next_serial()
-  @region.bytes.store_le64(annex + serial_field, serial)
+  @region.bytes.store_le64(Int(annex) + serial_field, serial)
   annex
 }
 
 // Copies the contents to an annex. The storage that they leave is untouched, until it's vacated.
-pub fn Blocks.move_to(edit self, home: Int, annex: Int) {
+pub fn Blocks.move_to(edit self, home: Extent, annex: Extent) {
   @region.bytes.copy_items(@offset(home), annex + header_size, @size(home))
   @set_contents(home, annex + header_size, @size(home))
 }
 
 // Releases the space where a block's contents used to be.
-pub fn Blocks.vacate(edit self, home: Int, old_offset: Int) {
+pub fn Blocks.vacate(edit self, home: Extent, old_offset: Extent) {
   storage = old_offset - header_size
   if storage == home { @region.trim(home, header_size) } else { @region.release(storage) }
 }

@@ -114,7 +114,7 @@ inline fn Journal.new_record(
   next: Extent,
   serial: u64,
 ) -> Extent? {
-  record = try blocks.region.reserve_high(size)
+  record: Extent = try blocks.region.reserve_high(size)
   blocks.region.store(record + next_field, next)
   blocks.region.bytes.store_le64(record + serial_field, serial)
   @record_space += size
@@ -263,7 +263,7 @@ fn Journal.settle_resize(edit self, edit blocks: Blocks, record: Extent) {
 }
 
 pub inline fn Journal.allocate(edit self, edit blocks: Blocks, size: Extent) -> Extent? {
-  home = try blocks.create(size)
+  home: Extent = try blocks.create(size)
   @live_space += storage_for(size)
   if @depth > 0 {
     blocks.region.store(home + earlier_field, @newest_block)

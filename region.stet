@@ -72,32 +72,35 @@ inline fn size_in(tag: Extent) -> Extent { tag & ~(granule - 1) }
 
 // Takes a span from the low end of a free one. Returns none only if no free span is large enough.
 // Holes are filled first, to keep the gap whole.
-pub inline fn Region.reserve(edit self, size: Size) -> Extent? {
-  if size < small_limit and @first_in_bin[size / granule] != @size { return @take_exact_fit(size) }
+pub inline fn Region.reserve(edit self, size: Size) -> u32? {
+  if size < small_limit and @first_in_bin[size / granule] != @size {
+    return u32(@take_exact_fit(size))
+  }
+
   @reserve_by_search(size)
 }
 
-fn Region.reserve_by_search(edit self, size: Size) -> Extent? {
+fn Region.reserve_by_search(edit self, size: Size) -> u32? {
   if size > @free_space { return none }
-  if @find_bin(size) is some(bin) { return @take_first(bin, size) }
+  if @find_bin(size) is some(bin) { return u32(@take_first(bin, size)) }
   if size > @gap_end - @gap_start { return @reserve_any_hole(size) }
 
   span = @gap_start
   @gap_start += size
   @store(span, size)
   @free_space -= size
-  span
+  u32(span)
 }
 
 // Like reserve, but from the high end of the gap if that has room. Short-lived spans that are taken
 // this way don't get between long-lived ones, where they would leave holes.
-pub inline fn Region.reserve_high(edit self, size: Size) -> Extent? {
+pub inline fn Region.reserve_high(edit self, size: Size) -> u32? {
   if size > @gap_end - @gap_start { return @reserve(size) }
   span = @gap_end - size
   @gap_end = span
   @store(span, size)
   @free_space -= size
-  span
+  u32(span)
 }
 
 pub inline fn Region.release(edit self, span: Extent) {
@@ -222,14 +225,14 @@ inline fn Region.filled_bin_above(self, bin: Bin) -> Bin? {
 
 // Searches the whole of the size's own bin. Plain TLSF doesn't, and so can refuse the very span
 // that was just released.
-fn Region.reserve_any_hole(edit self, size: Extent) -> Extent? {
+fn Region.reserve_any_hole(edit self, size: Extent) -> u32? {
   var hole: Extent = @first_in_bin[bin_of(size)]
   while hole != @size {
     available = @span_size(hole)
     if available >= size {
       @unfile(hole, available)
       @split(hole, available, size)
-      return hole
+      return u32(hole)
     }
 
     hole = @load(hole + next_hole)

@@ -6,6 +6,7 @@ pub module
 import ./blocks { Blocks }
 import ./journal { Journal }
 import ./region { Extent }
+import ./runs { copy_run }
 
 // A region is under 4 GiB, since offsets are stored in 32 bits.
 pub type RegionSize = Extent
@@ -91,15 +92,15 @@ pub fn SavepointHeap.free(edit self, block: Block) fails Problem {
 
 // Overwrites part of a block. If the block is older than the innermost savepoint, this first saves
 // what was there, which takes that many bytes plus 24, rounded up to a multiple of 16.
-pub fn SavepointHeap.write(edit self, block: Block, at: Int, bytes: [u8]) fails Problem {
+pub inline fn SavepointHeap.write(edit self, block: Block, at: Int, bytes: [u8]) fails Problem {
   claim never allocates
 
   edit target = @edit_bytes(block, at, bytes.size)
-  target.copy_from(bytes)
+  copy_run(edit target, bytes)
 }
 
 // Lends part of a block to be changed in place. It costs the same as writing all of that part.
-pub fn SavepointHeap.edit_bytes(edit self, block: Block, at: Int, size: Int) -> edit [u8]
+pub inline fn SavepointHeap.edit_bytes(edit self, block: Block, at: Int, size: Int) -> edit [u8]
     fails Problem {
   home = @home_of(block)
   if at < 0 or size < 0 or size > @blocks.size(home) - at { fail :out_of_bounds }
@@ -173,10 +174,12 @@ pub fn SavepointHeap.held(self) -> Held {
 // How many savepoints are open.
 pub fn SavepointHeap.depth(self) -> Int { @journal.depth }
 
-pub fn SavepointHeap.has(self, block: Block) -> Bool { @blocks.has(block.home, block.serial) }
+pub inline fn SavepointHeap.has(self, block: Block) -> Bool {
+  @blocks.has(block.home, block.serial)
+}
 
 // Lends the block's contents, without copying them.
-pub fn SavepointHeap.bytes(self, block: Block) -> [u8] fails Problem {
+pub inline fn SavepointHeap.bytes(self, block: Block) -> [u8] fails Problem {
   home = @home_of(block)
   offset = @blocks.offset(home)
   @blocks.region.bytes[offset..offset + @blocks.size(home)]
