@@ -95,8 +95,8 @@ pub inline fn Blocks.create(edit self, size: Extent) -> u32? {
   home
 }
 
+// The block has to be hidden first.
 pub inline fn Blocks.destroy(edit self, home: Extent) {
-  @hide(home)
   storage = @storage(home)
   if storage != home { @region.release(storage) }
   @region.release(home)

@@ -65,6 +65,9 @@ pub type Journal {
   frame: Frame = Frame {},
   lists: Lists = Lists {},
   newest_block: Extent = nowhere,
+  // No entry of any list has a higher serial than this. So a commit can often tell that it has
+  // nothing to settle, without visiting its entries.
+  newest_changed: u64 = 0,
   pub readonly depth: Int = 0,
   // The footprints of the blocks that haven't been freed, which is all that stays if everything is
   // committed.
@@ -78,6 +81,10 @@ pub fn Journal.new() -> Journal { Journal {} }
 
 inline fn Journal.is_older(self, blocks: Blocks, span: Int) -> Bool {
   blocks.serial(span) < @frame.serial
+}
+
+inline fn Journal.note_change(edit self, serial: u64) {
+  @newest_changed = max(@newest_changed, serial)
 }
 
 // Returns the new savepoint's serial, or none if there's no room.
@@ -170,6 +177,7 @@ pub fn Journal.roll_back(edit self, edit blocks: Blocks) {
   }
 
   while @newest_block != nowhere and not @is_older(blocks, @newest_block) {
+    blocks.hide(@newest_block)
     @destroy(edit blocks, @newest_block)
   }
 
@@ -211,6 +219,11 @@ pub fn Journal.commit(edit self, edit blocks: Blocks, depth: Int) {
   while @depth > depth + 1 { @pop_frame(edit blocks) }
   start = @frame.lists_at_start
   @pop_frame(edit blocks)
+  if @newest_changed > @frame.serial { @settle_since(edit blocks, start) }
+}
+
+fn Journal.settle_since(edit self, edit blocks: Blocks, start: Lists) {
+  @newest_changed = @frame.serial
   @lists.written = @settle(edit blocks, :write, @lists.written, start.written)
   @lists.resized = @settle(edit blocks, :resize, @lists.resized, start.resized)
 
@@ -290,6 +303,7 @@ pub inline fn Journal.prepare_write(
   blocks.region.store(record + write_size_field, size)
   blocks.region.bytes.copy_items(offset, record + write_header, size)
   @lists.written = record
+  @note_change(serial)
   true
 }
 
@@ -358,6 +372,7 @@ fn Journal.record_resize(
   blocks.region.store(record + resize_offset_field, blocks.offset(home))
   blocks.region.store(record + resize_storage_field, storage_size)
   @lists.resized = record
+  @note_change(serial)
   true
 }
 
@@ -380,8 +395,9 @@ fn Journal.save_cut_off_bytes(
 // A postponed free is recorded in the block's own header, so freeing never needs memory.
 pub inline fn Journal.free(edit self, edit blocks: Blocks, home: Extent) {
   @live_space -= blocks.footprint(home)
+  blocks.hide(home)
   if @is_older(blocks, home) {
-    blocks.hide(home)
+    @note_change(blocks.serial(home))
     blocks.region.store(home + next_field, @lists.freed)
     @lists.freed = home
   } else {
@@ -389,8 +405,8 @@ pub inline fn Journal.free(edit self, edit blocks: Blocks, home: Extent) {
   }
 }
 
-// Releases a block that isn't older. If any savepoint is open, the block is on the list of new
-// ones.
+// Releases a hidden block that isn't older. If any savepoint is open, the block is on the list of
+// new ones.
 inline fn Journal.destroy(edit self, edit blocks: Blocks, home: Extent) {
   if @depth > 0 {
     earlier = blocks.region.load(home + earlier_field)

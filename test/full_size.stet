@@ -1,5 +1,5 @@
 // Runs the package at sizes that the other tests can't reach. It needs about 4 GiB of memory.
-import savepoints { Block, SavepointHeap }
+import savepoints { Block, Savepoint, SavepointHeap }
 
 const largest_region = 0xffff_ffff
 
@@ -64,6 +64,20 @@ fn a_million_savepoints_close_at_once() {
   check(heap.free_space() == (1 << 27) - 48, "no space was lost")
 }
 
+// This would take hours if each commit visited the records that were handed up to it.
+fn a_million_savepoints_commit_one_by_one() {
+  var heap = SavepointHeap.new(1 << 27), nest = List<Savepoint>()
+  counter = heap.allocate(4)
+  for depth in 1..=1_000_000 {
+    nest.push(heap.savepoint())
+    heap.write(counter, 0, u32(depth).le_bytes())
+  }
+
+  for savepoint in reverse nest { heap.commit(savepoint) }
+  check(heap.bytes(counter).le32(0) == 1_000_000, "the commits kept the last write")
+  check(heap.free_space() == (1 << 27) - 48, "no space was lost")
+}
+
 fn the_largest_region_works_to_its_last_byte() {
   var heap = SavepointHeap.new(largest_region)
   size = heap.free_space()
@@ -89,5 +103,6 @@ fn the_largest_region_works_to_its_last_byte() {
 fn main() {
   rollback_time_ignores_the_rest_of_the_heap()
   a_million_savepoints_close_at_once()
+  a_million_savepoints_commit_one_by_one()
   the_largest_region_works_to_its_last_byte()
 }
