@@ -21,19 +21,11 @@ const header_size = 32
 
 pub type Blocks {
   pub region: Region,
-  // There's a bit for each granule, which is set at the home of each block that a handle may reach.
-  // A header can't vouch for itself, since a later block's contents could imitate one.
-  reachable: List<u64>,
   // Serials only go up, even across a rollback, so they tell which of two things is older.
   last_serial: u64 = 0,
 }
 
-pub fn Blocks.new(region_size: Extent) -> Blocks {
-  Blocks {
-    region: Region.new(region_size),
-    reachable: List.filled(region_size.ceil_div(granule * 64), u64(0)),
-  }
-}
+pub fn Blocks.new(region_size: Extent) -> Blocks { Blocks { region: Region.new(region_size) } }
 
 pub inline fn round_up(size: Size) -> Size { (size + granule - 1) & ~(granule - 1) }
 
@@ -63,23 +55,14 @@ pub inline fn Blocks.set_contents(edit self, home: Extent, offset: Extent, size:
   @region.store(home + offset_field, offset)
 }
 
-// Accepts any numbers at all.
+// Accepts any numbers at all. A header can't vouch for itself, since a later block's contents could
+// imitate one. So the home of each block that a handle may reach is marked.
 pub inline fn Blocks.has(self, home: u32, serial: u64) -> Bool {
-  Int(home) + header_size <= @region.bytes.size
-    and home % granule == 0
-    and @reachable[home / granule / 64] & home_bit(home) != 0
-    and @serial(home) == serial
+  @region.is_marked(home) and @serial(home) == serial
 }
 
-pub inline fn Blocks.show(edit self, home: Extent) {
-  @reachable[home / granule / 64] |= home_bit(home)
-}
-
-pub inline fn Blocks.hide(edit self, home: Extent) {
-  @reachable[home / granule / 64] &= ~home_bit(home)
-}
-
-inline fn home_bit(home: Extent) -> u64 { u64(1) << (home / granule % 64) }
+pub inline fn Blocks.show(edit self, home: Extent) { @region.mark(home) }
+pub inline fn Blocks.hide(edit self, home: Extent) { @region.unmark(home) }
 
 // Makes a block of zeros, and returns its home.
 pub inline fn Blocks.create(edit self, size: Extent) -> u32? {
@@ -93,6 +76,19 @@ pub inline fn Blocks.create(edit self, size: Extent) -> u32? {
   span.store_le32(offset_field, home + header_size)
   @show(home)
   home
+}
+
+// Starts loading a header, and the start of what follows it.
+pub inline fn Blocks.prefetch_header(self, home: Extent) {
+  @region.bytes.prefetch(home)
+  @region.bytes.prefetch(home + header_size)
+}
+
+// Starts loading what destroying this block will need, besides its header.
+pub inline fn Blocks.prefetch_to_destroy(self, home: Extent) {
+  storage = @storage(home)
+  @region.bytes.prefetch(storage)
+  @region.bytes.prefetch(storage + storage_for(@size(home)))
 }
 
 // The block has to be hidden first.

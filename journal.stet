@@ -7,8 +7,10 @@
 // Each kind of change has a list, newest first, that all the savepoints share. A savepoint only
 // remembers where each list stood when it was opened.
 
+import hint
 import ./blocks { Blocks, round_up, serial_field, storage_for }
 import ./region { Extent }
+import ./trail { Trail }
 
 // Ends a list. It isn't a multiple of the granule, so no span can be there.
 const nowhere = 0xffff_ffff
@@ -19,6 +21,15 @@ const next_field = 4
 // New blocks have a doubly linked list of their own, so that one can leave it when it's freed.
 const earlier_field = 24
 const later_field = 28
+
+// A block from before the outermost savepoint isn't on that list. So once it's freed, this field
+// can point to a block that's well ahead on the list of frees, for a commit or a rollback to
+// prefetch.
+const ahead_field = later_field
+
+// How many frees ahead a commit reads headers, to prefetch what they lead to. It's less than a
+// trail's length, so that those headers have had time to arrive.
+const scout_lead = 12
 
 // A write's record has these fields, and then the bytes that were overwritten.
 const write_offset_field = 16
@@ -65,9 +76,12 @@ pub type Journal {
   frame: Frame = Frame {},
   lists: Lists = Lists {},
   newest_block: Extent = nowhere,
-  // No entry of any list has a higher serial than this. So a commit can often tell that it has
-  // nothing to settle, without visiting its entries.
+  // This is 0 if no savepoint is open.
+  outermost_serial: u64 = 0,
+  // No entry of any list has a serial that's above both this and outermost_serial. So an inner
+  // commit can often tell that it has nothing to settle, without visiting its entries.
   newest_changed: u64 = 0,
+  recent_frees: Trail = Trail.new(),
   pub readonly depth: Int = 0,
   // The footprints of the blocks that haven't been freed, which is all that stays if everything is
   // committed.
@@ -98,6 +112,7 @@ pub fn Journal.open(edit self, edit blocks: Blocks) -> u64? {
     outer,
   }
 
+  if @depth == 0 { @outermost_serial = @frame.serial }
   @depth += 1
   @frame.serial
 }
@@ -148,6 +163,7 @@ fn Journal.pop_frame(edit self, edit blocks: Blocks) {
   record = @frame.outer
   if record == nowhere {
     @frame = Frame {}
+    @outermost_serial = 0
     @newest_block = nowhere
     return
   }
@@ -171,11 +187,7 @@ pub fn Journal.roll_back(edit self, edit blocks: Blocks) {
   // Writes go first, since one may be in space that undoing a resize releases.
   while @lists.written != @frame.lists_at_start.written { @undo_write(edit blocks) }
   while @lists.resized != @frame.lists_at_start.resized { @undo_resize(edit blocks) }
-  while @lists.freed != @frame.lists_at_start.freed {
-    blocks.show(@lists.freed)
-    @lists.freed = blocks.region.load(@lists.freed + next_field)
-  }
-
+  while @lists.freed != @frame.lists_at_start.freed { @undo_free(edit blocks) }
   while @newest_block != nowhere and not @is_older(blocks, @newest_block) {
     blocks.hide(@newest_block)
     @destroy(edit blocks, @newest_block)
@@ -192,6 +204,17 @@ inline fn Journal.undo_write(edit self, edit blocks: Blocks) {
   size = blocks.region.load(record + write_size_field)
   blocks.region.bytes.copy_items(record + write_header, offset, size)
   @release_record(edit blocks, record)
+}
+
+inline fn Journal.undo_free(edit self, edit blocks: Blocks) {
+  home = @lists.freed
+  @lists.freed = blocks.region.load(home + next_field)
+  blocks.show(home)
+  if blocks.serial(home) < @outermost_serial {
+    ahead = blocks.region.load(home + ahead_field)
+    @recent_frees.retreat(ahead)
+    blocks.prefetch_header(ahead)
+  }
 }
 
 fn Journal.undo_resize(edit self, edit blocks: Blocks) {
@@ -219,7 +242,7 @@ pub fn Journal.commit(edit self, edit blocks: Blocks, depth: Int) {
   while @depth > depth + 1 { @pop_frame(edit blocks) }
   start = @frame.lists_at_start
   @pop_frame(edit blocks)
-  if @newest_changed > @frame.serial { @settle_since(edit blocks, start) }
+  if depth == 0 or @newest_changed > @frame.serial { @settle_since(edit blocks, start) }
 }
 
 fn Journal.settle_since(edit self, edit blocks: Blocks, start: Lists) {
@@ -239,8 +262,20 @@ inline fn Journal.settle(
   first: Extent,
   end: Extent,
 ) -> Extent {
-  var new_first = first, last_kept: Extent = nowhere, entry = first
+  var new_first = first, last_kept: Extent = nowhere, entry = first, scout = first
+  if change is :free {
+    for _ in 0..scout_lead {
+      if scout != end { scout = blocks.region.load(scout + next_field) }
+    }
+  }
+
   while entry != end {
+    if change is :free and scout != end {
+      blocks.prefetch_header(blocks.region.load(scout + ahead_field))
+      blocks.prefetch_to_destroy(scout)
+      scout = blocks.region.load(scout + next_field)
+    }
+
     next = blocks.region.load(entry + next_field)
     if @is_older(blocks, entry) {
       last_kept = entry
@@ -396,13 +431,29 @@ fn Journal.save_cut_off_bytes(
 pub inline fn Journal.free(edit self, edit blocks: Blocks, home: Extent) {
   @live_space -= blocks.footprint(home)
   blocks.hide(home)
+  if blocks.serial(home) < @outermost_serial {
+    blocks.region.store(home + ahead_field, @recent_frees.advance(home))
+    @postpone_free(edit blocks, home)
+  } else {
+    @free_recent(edit blocks, home)
+  }
+}
+
+// This is kept out of line so that a caller's loop of frees is short, and the processor can wait
+// for several of their headers at once.
+fn Journal.free_recent(edit self, edit blocks: Blocks, home: Extent) {
+  hint.no_inline()
   if @is_older(blocks, home) {
     @note_change(blocks.serial(home))
-    blocks.region.store(home + next_field, @lists.freed)
-    @lists.freed = home
+    @postpone_free(edit blocks, home)
   } else {
     @destroy(edit blocks, home)
   }
+}
+
+inline fn Journal.postpone_free(edit self, edit blocks: Blocks, home: Extent) {
+  blocks.region.store(home + next_field, @lists.freed)
+  @lists.freed = home
 }
 
 // Releases a hidden block that isn't older. If any savepoint is open, the block is on the list of

@@ -35,7 +35,15 @@ type Small = Int where 0 <= it < small_limit
 // The bytes go on this far past the region, where they pass for a span that's in use. So the last
 // span has a neighbor like any other. The bins' lists end there too, and it takes their stray
 // links.
-const margin = granule
+// It's as long as a block's header, so reading one at any offset in the region needs no guard.
+const margin = 32
+
+// After the margin there's a bit for each granule, which the owner of a span may set as a mark.
+const bytes_per_mark_word = 64 * granule
+
+inline fn size_with_marks(size: Extent) -> Size {
+  size + margin + (size / bytes_per_mark_word + 1) * 8
+}
 
 pub type Region {
   pub bytes: List<u8>,
@@ -49,12 +57,12 @@ pub type Region {
   // first, that isn't 0.
   filled_bins: [u64; bin_count / 64] = [0; bin_count / 64],
   filled_words: u64 = 0,
-}
+} where bytes.size == size_with_marks(size)
 
 pub fn Region.new(size: Extent) -> Region {
   usable = size - size % granule
   Region {
-    bytes: List.filled(usable + margin, u8(0)),
+    bytes: List.filled(size_with_marks(usable), u8(0)),
     size: usable,
     free_space: usable,
     gap_start: 0,
@@ -67,6 +75,34 @@ pub inline fn Region.load(self, at: Size) -> Extent { @bytes.load_le32(at) }
 pub inline fn Region.store(edit self, at: Size, value: Extent) { @bytes.store_le32(at, u32(value)) }
 
 pub inline fn Region.span_size(self, span: Size) -> Extent { size_in(@load(span)) }
+
+// Starts loading a span's mark, its two ends and its middle, which is all of a short span.
+pub inline fn Region.prefetch(self, span: Extent, size: Size) {
+  @bytes.prefetch(span)
+  @bytes.prefetch(span + size / 2)
+  @bytes.prefetch(span + size)
+  @bytes.prefetch(@marks_at(span))
+}
+
+pub inline fn Region.is_marked(self, at: Extent) -> Bool {
+  at < @size and at % granule == 0 and @bytes.load_le64(@marks_at(at)) & mark_of(at) != 0
+}
+
+pub inline fn Region.mark(edit self, span: Extent) {
+  at = @marks_at(span)
+  @bytes.store_le64(at, @bytes.load_le64(at) | mark_of(span))
+}
+
+pub inline fn Region.unmark(edit self, span: Extent) {
+  at = @marks_at(span)
+  @bytes.store_le64(at, @bytes.load_le64(at) & ~mark_of(span))
+}
+
+inline fn Region.marks_at(self, span: Extent) -> Size {
+  @size + margin + span / bytes_per_mark_word * 8
+}
+
+inline fn mark_of(span: Extent) -> u64 { u64(1) << (span / granule % 64) }
 
 inline fn size_in(tag: Extent) -> Extent { tag & ~(granule - 1) }
 
@@ -243,6 +279,7 @@ fn Region.reserve_any_hole(edit self, size: Extent) -> u32? {
 
 inline fn Region.take_exact_fit(edit self, size: Small) -> Extent {
   hole = @pop(size / granule)
+  @prefetch(@first_in_bin[size / granule], size)
   @leave_no_hole(hole + size)
   @store(hole, size)
   @free_space -= size
@@ -251,7 +288,9 @@ inline fn Region.take_exact_fit(edit self, size: Small) -> Extent {
 
 inline fn Region.take_first(edit self, bin: Bin, size: Extent) -> Extent {
   hole = @pop(bin)
-  @split(hole, @span_size(hole), size)
+  available = @span_size(hole)
+  @prefetch(@first_in_bin[bin], size)
+  @split(hole, available, size)
   hole
 }
 

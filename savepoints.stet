@@ -23,9 +23,12 @@ pub Block is Equal
 pub const handle_size = 12
 
 pub fn Block.to_bytes(self) -> [u8; handle_size] {
+  // The home is first, and then the serial. They're stored in the two pieces that a copy of 12
+  // bytes reads, since a read that straddles two recent stores has to wait for both to reach the
+  // cache.
   var bytes = [u8(0); handle_size]
-  bytes.store_le32(0, @home)
-  bytes.store_le64(4, @serial)
+  bytes.store_le64(0, u64(@home) | ((@serial & 0xffff_ffff) << 32))
+  bytes.store_le32(8, u32(@serial >> 32))
   bytes
 }
 
