@@ -12,7 +12,7 @@
 // once it's freed, a new block of the same size fits there.
 
 import ./region { Extent, Region, granule }
-import ./runs { clear_after_16 }
+import ./runs { clear_32, clear_after_16 }
 
 pub const serial_field = 8
 const size_field = 16
@@ -98,8 +98,25 @@ pub inline fn Blocks.destroy(edit self, home: Extent) {
   @region.release(home)
 }
 
+// Returns how much the block's footprint grew, or none, with nothing changed, if there's no room.
+pub inline fn Blocks.resize(edit self, home: Extent, size: Extent) -> Int? {
+  offset = @offset(home)
+  storage = @storage(home)
+  growth = round_up(size) - round_up(@size(home))
+  if growth <= 0 or @region.extend(storage, storage_for(size)) {
+    @set_size(home, size)
+    if growth < 0 { @trim(home) }
+    return growth
+  }
+
+  annex = try @reserve_annex(size)
+  @grow_into(home, annex, size)
+  @vacate(home, offset)
+  if storage == home { growth + header_size } else { growth }
+}
+
 // Changes the size of a block whose storage is large enough. Any new bytes are zeros.
-pub fn Blocks.set_size(edit self, home: Extent, size: Extent) {
+pub inline fn Blocks.set_size(edit self, home: Extent, size: Extent) {
   offset = @offset(home)
   old_size = @size(home)
   if size > old_size {
@@ -114,21 +131,34 @@ pub fn Blocks.trim(edit self, home: Extent) {
   @region.trim(@storage(home), storage_for(@size(home)))
 }
 
-pub fn Blocks.reserve_annex(edit self, size: Extent) -> u32? {
+pub inline fn Blocks.reserve_annex(edit self, size: Extent) -> u32? {
   annex = try @region.reserve(storage_for(size))
   serial = @next_serial()
   @region.bytes.store_le64(Int(annex) + serial_field, serial)
   annex
 }
 
-// Copies the contents to an annex. The storage that they leave is untouched, until it's vacated.
-pub fn Blocks.move_to(edit self, home: Extent, annex: Extent) {
-  @region.bytes.copy_items(@offset(home), annex + header_size, @size(home))
-  @set_contents(home, annex + header_size, @size(home))
+// Copies the contents to an annex, and grows them to this size. The storage that they leave is
+// untouched, until it's vacated.
+pub inline fn Blocks.grow_into(edit self, home: Extent, annex: Extent, size: Extent) {
+  old_offset = @offset(home)
+  old_size = @size(home)
+  offset = annex + header_size
+  end = offset + round_up(size)
+
+  // A short tail is cleared in one step. What else that clears is unused, or is about to be copied.
+  if round_up(size) - old_size <= 32 {
+    clear_32(edit @region.bytes, end - 32)
+  } else {
+    @region.bytes[offset + old_size..end].fill(0)
+  }
+
+  @set_contents(home, offset, size)
+  @region.bytes.copy_items(old_offset, offset, old_size)
 }
 
 // Releases the space where a block's contents used to be.
-pub fn Blocks.vacate(edit self, home: Extent, old_offset: Extent) {
+pub inline fn Blocks.vacate(edit self, home: Extent, old_offset: Extent) {
   storage = old_offset - header_size
   if storage == home { @region.trim(home, header_size) } else { @region.release(storage) }
 }

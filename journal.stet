@@ -344,6 +344,14 @@ pub inline fn Journal.prepare_write(
 
 // Returns false, with nothing changed, if there's no room.
 pub fn Journal.resize(edit self, edit blocks: Blocks, home: Extent, size: Extent) -> Bool {
+  if @is_older(blocks, blocks.storage(home)) { return @resize_older(edit blocks, home, size) }
+  growth = blocks.resize(home, size) else return false
+  @live_space += growth
+  true
+}
+
+fn Journal.resize_older(edit self, edit blocks: Blocks, home: Extent, size: Extent) -> Bool {
+  hint.no_inline()
   if size == blocks.size(home) { return true }
   old_footprint = blocks.footprint(home)
   if not @resize_storage(edit blocks, home, size) { return false }
@@ -356,12 +364,6 @@ fn Journal.resize_storage(edit self, edit blocks: Blocks, home: Extent, size: Ex
   storage_size = blocks.region.span_size(storage)
   if not blocks.region.extend(storage, storage_for(size)) {
     return @move_and_grow(edit blocks, home, size)
-  }
-
-  if not @is_older(blocks, storage) {
-    blocks.set_size(home, size)
-    blocks.trim(home)
-    return true
   }
 
   // The records are made after the storage is extended, so that they can't get in its way.
@@ -381,16 +383,12 @@ fn Journal.resize_storage(edit self, edit blocks: Blocks, home: Extent, size: Ex
 // The annex is a new span, so later changes to the block in this savepoint need no records.
 fn Journal.move_and_grow(edit self, edit blocks: Blocks, home: Extent, size: Extent) -> Bool {
   annex = blocks.reserve_annex(size) else return false
-  is_older = @is_older(blocks, blocks.storage(home))
-  if is_older and not @record_resize(edit blocks, home, moved) {
+  if not @record_resize(edit blocks, home, moved) {
     blocks.region.release(annex)
     return false
   }
 
-  old_offset = blocks.offset(home)
-  blocks.move_to(home, annex)
-  blocks.set_size(home, size)
-  if not is_older { blocks.vacate(home, old_offset) }
+  blocks.grow_into(home, annex, size)
   true
 }
 
