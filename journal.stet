@@ -330,6 +330,17 @@ pub inline fn Journal.prepare_write(
   offset: Extent,
   size: Extent,
 ) -> Bool {
+  // A block's storage is never older than its home.
+  not @is_older(blocks, home) or @save_bytes(edit blocks, home, offset, size)
+}
+
+fn Journal.save_bytes(
+  edit self,
+  edit blocks: Blocks,
+  home: Extent,
+  offset: Extent,
+  size: Extent,
+) -> Bool {
   serial = blocks.serial(blocks.storage(home))
   if size == 0 or serial >= @frame.serial { return true }
   record_size = round_up(write_header + size)
