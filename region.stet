@@ -62,12 +62,24 @@ pub type Region {
 pub fn Region.new(size: Extent) -> Region {
   usable = size - size % granule
   Region {
-    bytes: List.filled(size_with_marks(usable), u8(0)),
+    bytes: zeros_for(usable),
     size: usable,
     free_space: usable,
     gap_start: 0,
     gap_end: usable,
     first_in_bin: [u32(usable); bin_count],
+  }
+}
+
+// Scattered blocks are quicker to reach in huge pages. The runtime gives those to a large list only
+// if its items are written, which takes all of its memory at once. A smaller list gets them anyway,
+// and one that's larger still would take too long to write, for a caller who may use little of it.
+fn zeros_for(size: Extent) -> List<u8> {
+  count = size_with_marks(size)
+  if 64 << 20 < size <= 512 << 20 {
+    List.filled_by(count, _ => u8(0))
+  } else {
+    List.filled(count, u8(0))
   }
 }
 

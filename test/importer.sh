@@ -1,0 +1,10 @@
+#!/bin/sh
+# Runs the whole import, which has to print what it did before the package was tuned.
+set -e
+stet build bench/importer.stet -o tmp/importer
+tmp/importer > tmp/importer.out
+diff - tmp/importer.out <<END
+held, over all batches: 2165835104 2013242464 216044000
+free space: 121207872
+checksum: 4126281176822103683
+END
