@@ -121,8 +121,10 @@ inline fn size_in(tag: Extent) -> Extent { tag & ~(granule - 1) }
 // Takes a span from the low end of a free one. Returns none only if no free span is large enough.
 // Holes are filled first, to keep the gap whole.
 pub inline fn Region.reserve(edit self, size: Size) -> u32? {
-  if size < small_limit and @first_in_bin[size / granule] != @size {
-    return u32(@take_exact_fit(size))
+  if size < small_limit {
+    if @first_in_bin[size / granule] != @size { return u32(@take_exact_fit(size)) }
+    has_larger_hole = (@filled_bins[0] >> (size / granule)) | @filled_words != 0
+    if not has_larger_hole and size <= @gap_size() { return u32(@take_from_gap(size)) }
   }
 
   @reserve_by_search(size)
@@ -131,19 +133,24 @@ pub inline fn Region.reserve(edit self, size: Size) -> u32? {
 fn Region.reserve_by_search(edit self, size: Size) -> u32? {
   if size > @free_space { return none }
   if @find_bin(size) is some(bin) { return u32(@take_first(bin, size)) }
-  if size > @gap_end - @gap_start { return @reserve_any_hole(size) }
+  if size <= @gap_size() { return u32(@take_from_gap(size)) }
+  @reserve_any_hole(size)
+}
 
+inline fn Region.gap_size(self) -> Int { @gap_end - @gap_start }
+
+inline fn Region.take_from_gap(edit self, size: Extent) -> Extent {
   span = @gap_start
   @gap_start += size
   @store(span, size)
   @free_space -= size
-  u32(span)
+  span
 }
 
 // Like reserve, but from the high end of the gap if that has room. Short-lived spans that are taken
 // this way don't get between long-lived ones, where they would leave holes.
 pub inline fn Region.reserve_high(edit self, size: Size) -> u32? {
-  if size > @gap_end - @gap_start { return @reserve(size) }
+  if size > @gap_size() { return @reserve(size) }
   span = @gap_end - size
   @gap_end = span
   @store(span, size)
@@ -158,10 +165,13 @@ pub inline fn Region.release(edit self, span: Extent) {
   next_tag = @load(end)
   @free_space += size
 
-  // Most spans are small, and have no free neighbor to merge with.
-  needs_more = (tag & (follows_hole | ~(small_limit - 1))) | (next_tag & is_hole)
-  if needs_more != 0 or end == @gap_start or span == @gap_end {
+  // Most spans are small, and have no hole beside them.
+  if end == @gap_start and tag & follows_hole == 0 {
+    @gap_start = span
+  } else if (tag & (follows_hole | ~(small_limit - 1))) | (next_tag & is_hole) != 0 {
     @merge(span, tag)
+  } else if span == @gap_end {
+    @gap_end = end
   } else {
     @store(end, next_tag | follows_hole)
     @file_small(span, size)
