@@ -91,3 +91,15 @@ test "a region that's smaller than a granule has no space" {
   var region = Region.new(each(0, 15))
   expect region.free_space == 0 and region.reserve(16) is none
 }
+
+test "a mark is only seen where it was set, and changes none of the region's bytes" {
+  size = each(16, 1008, 1024, 1040, 2048)
+  var region = Region.new(size)
+  span = each(0, size - granule)
+  region.mark(span)
+  for at in 0..size + 2048 { expect region.is_marked(at) == (at == span) }
+  expect not region.is_marked(max_size)
+  expect region.bytes[..size + margin].all(byte => byte == 0)
+  region.unmark(span)
+  expect not region.is_marked(span)
+}

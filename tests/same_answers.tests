@@ -191,3 +191,8 @@ test "an import gets the same answers as from the plain version" (seed: u32) {
     pair.compare_all()
   }
 }
+
+test "a handle is stored as the plain version stored it" (bytes: [u8; handle_size]) {
+  expect Block.from_bytes(bytes)?.to_bytes() == bytes
+  expect plain.Block.from_bytes(bytes)?.to_bytes() == bytes
+}
