@@ -7,7 +7,6 @@
 // Each kind of change has a list, newest first, that all the savepoints share. A savepoint only
 // remembers where each list stood when it was opened.
 
-import hint
 import ./blocks { Blocks, round_up, serial_field, storage_for }
 import ./region { Extent }
 import ./trail { Trail }
@@ -362,7 +361,6 @@ pub fn Journal.resize(edit self, edit blocks: Blocks, home: Extent, size: Extent
 }
 
 fn Journal.resize_older(edit self, edit blocks: Blocks, home: Extent, size: Extent) -> Bool {
-  hint.no_inline()
   if size == blocks.size(home) { return true }
   old_footprint = blocks.footprint(home)
   if not @resize_storage(edit blocks, home, size) { return false }
@@ -448,10 +446,8 @@ pub inline fn Journal.free(edit self, edit blocks: Blocks, home: Extent) {
   }
 }
 
-// This is kept out of line so that a caller's loop of frees is short, and the processor can wait
-// for several of their headers at once.
+// Frees a hidden block that was made inside the outermost savepoint, or any block if none is open.
 fn Journal.free_recent(edit self, edit blocks: Blocks, home: Extent) {
-  hint.no_inline()
   if @is_older(blocks, home) {
     @note_change(blocks.serial(home))
     @postpone_free(edit blocks, home)
