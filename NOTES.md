@@ -1,6 +1,7 @@
 # Notes
 
 ## Open questions
+- **May tuning change where blocks are put?** The spec doesn't say where they go, but that decides offsets, held space and which calls are refused. So it counts as an answer, and stays as it is in tests/plain. If it may change, taking undo records by `reserve` in place of `reserve_high` cut the import's peak from 258 MiB to 143 MiB in a trial. That was without huge pages, and so about a tenth slower than today.
 - **What counts as "space that uncommitted work is holding"?** New blocks come back on a rollback, postponed frees come back on a commit, and undo records come back either way. So the heap reports both outcomes, and the undo records' share, for all the open savepoints together.
 - **May a savepoint be closed while others are open inside it?** The spec doesn't say. As in SQL, they're committed or rolled back with it.
 - **How large may a region be?** The spec gives no size. Offsets are stored in 32 bits to keep headers small, so a region has to be under 4 GiB.

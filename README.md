@@ -34,7 +34,7 @@ A block is *older* if it was made before the innermost open savepoint. A call th
 
 | Call | What it does | Space that it needs |
 |-|-|-|
-| `SavepointHeap.new(size)` | Makes a heap whose region is under 4 GiB. | Outside the region, 1/128 of its size and 3 KiB |
+| `SavepointHeap.new(size)` | Makes a heap whose region is under 4 GiB. | Outside the region, 1/128 of its size and 4 KiB |
 | `allocate(size)` | Makes a block of zeros, and returns its handle. | The size, plus 32 |
 | `write(block, at, bytes)` | Overwrites part of a block. | For an older block, the bytes written, plus 24, on each call |
 | `edit_bytes(block, at, size)` | Lends part of a block to change in place. | The same as a write |
@@ -50,9 +50,20 @@ A block is *older* if it was made before the innermost open savepoint. A call th
 Space is in bytes, and is rounded up to a multiple of 16. A block or an undo record needs one unbroken run of it.
 
 ## Speed
-A rollback takes time in proportion to the changes that it undoes. A commit visits the savepoint's undo records and postponed frees, including those that inner commits handed to it. Other calls take constant time, apart from the bytes that they fill or copy, except that a nearly full region may search the holes of about the right size before it refuses a call.
+A rollback takes time in proportion to the changes that it undoes. A commit may visit the savepoint's undo records and postponed frees, including those that inner commits handed to it. An inner commit usually skips that if the enclosing savepoint needs them all. Other calls take constant time, apart from the bytes that they fill or copy, except that a nearly full region may search the holes of about the right size before it refuses a call.
 
-On one machine, bench/main.stet opened a savepoint, made and wrote four blocks, wrote to an older one and rolled it all back in about 100 ns, whether the heap held a thousand blocks or four million. Freeing a block and allocating another took about 60 ns.
+`SavepointHeap.new` writes the whole of a region that's over 64 MiB and up to 512 MiB, so that it gets huge pages. That takes all of its memory at once, and about 0.1 s for 256 MiB. Other large regions take memory as they're used.
+
+These times are from one shared machine, where the import's varied by a factor of two with the load. To run a benchmark, build it as you would the demo.
+
+| Benchmark | Work | Time | Before tuning |
+|-|-|-|-|
+| bench/importer.stet | Import three million records into 256 MiB, with a peak of 258 MiB | 6 s | 13 s |
+| bench/main.stet | Free a block and allocate another | 50 ns | 70 ns |
+| bench/main.stet | Open a savepoint, make and write four blocks, write to an older one and roll it all back, among a thousand blocks | 90 ns | 100 ns |
+| bench/main.stet | The same, among four million blocks | 110 ns | 120 ns |
+
+About half of the import's time is spent waiting for memory, as it follows the links from an index slot to the old record and its fields.
 
 ## What's proved, and what's tested
 These are proved:
@@ -62,6 +73,7 @@ These are proved:
 
 The rules in NOTES.md are otherwise only tested:
 - tests/model.tests makes random calls, often in a full region, beside a plain version that copies every block at each savepoint. After each call it compares offsets, sizes, contents, handles and held space, and it checks that no block is placed over one that a rollback could revive.
+- tests/same_answers.tests makes random calls and small imports beside the untuned package, which is kept in tests/plain. Every handle, offset, byte, count of space and refusal has to be the same. test/importer.sh checks that the full import prints what it did with that version.
 - region.tests checks that the free space is exactly what isn't in use, and that a request is refused only if no free run is large enough.
 - test/full_size.stet tries the largest region and a million nested savepoints, and checks that millions of other blocks and records don't slow a rollback.
 

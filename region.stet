@@ -34,8 +34,7 @@ type Small = Int where 0 <= it < small_limit
 
 // The bytes go on this far past the region, where they pass for a span that's in use. So the last
 // span has a neighbor like any other. The bins' lists end there too, and it takes their stray
-// links.
-// It's as long as a block's header, so reading one at any offset in the region needs no guard.
+// links. It's as long as a block's header, so reading one anywhere in the region needs no guard.
 const margin = 32
 
 // After the margin there's a bit for each granule, which the owner of a span may set as a mark.
