@@ -2,17 +2,20 @@
 // what a user of the package does.
 import random { Rng }
 import savepoints { Block, Held, Savepoint, SavepointHeap }
+import ./space { Space }
 
-data Contents { offset: Int, bytes: List<u8>, has_moved: Bool = false }
+data Contents { offset: Int, bytes: List<u8>, has_moved: Bool = false, has_shrunk: Bool = false }
 type State = Map<Block, Contents>
-data Snapshot { savepoint: Savepoint, blocks: State, free_space: Int }
+data Snapshot { savepoint: Savepoint, blocks: State, space: Space, free_space: Int }
 
 data Trial {
   heap: SavepointHeap,
   region_size: Int,
+  size_limit: Int,
   rng: Rng,
   refusals: Int = 0,
   blocks: State = Map(),
+  space: Space = Space.new(),
   snapshots: List<Snapshot> = [],
   // Whether a block in a snapshot has been resized since the outermost savepoint was opened.
   has_resized_older: Bool = false,
@@ -22,8 +25,9 @@ data Trial {
 }
 
 // Returns how many calls were refused for lack of space.
-fn run_trial(seed: Int, region_size: Int, steps: Int) -> Int {
-  var trial = Trial { heap: SavepointHeap.new(region_size), region_size, rng: random.new(seed) }
+fn run_trial(seed: Int, region_size: Int, steps: Int, size_limit: Int = 400) -> Int {
+  heap = SavepointHeap.new(region_size)
+  var trial = Trial { heap, region_size, size_limit, rng: random.new(seed) }
   for _ in 0..steps {
     trial.step()
     trial.compare()
@@ -51,7 +55,7 @@ fn Trial.step(edit self) {
 }
 
 fn Trial.some_size(edit self) -> Int {
-  @rng.below(if @rng.chance(0.8) { 50 } else { 400 })
+  @rng.below(if @rng.chance(0.8) { @size_limit / 8 } else { @size_limit })
 }
 
 fn Trial.some_block(edit self) -> Block? { @rng.choice(@blocks.keys()) }
@@ -62,12 +66,17 @@ fn Trial.allocate(edit self) {
   block = @heap.allocate(size) catch :out_of_space {
     @refusals += 1
     expect @heap.free_space() == before
+    if @space.undo_records() == 0 {
+      expect @space.runs_between(@region_size).all(run => run < 32 + size)
+    }
+
     return
   }
 
   expect not @handles.has(block)
   @handles.push(block)
   @blocks[block] = Contents { offset: @heap.offset_of(block), bytes: List.filled(size, u8(0)) }
+  @space.allocate(block, @heap.offset_of(block), size)
   @expect_own_space(block)
 }
 
@@ -75,6 +84,7 @@ fn Trial.free(edit self) {
   block = @some_block() else return
   before = @heap.free_space()
   @heap.free(block)
+  @space.free(block)
   freed = @blocks.swap_remove(block) else panic("the block came from this map")
   if @snapshots.any(snapshot => snapshot.blocks.has(block)) {
     expect @heap.free_space() == before
@@ -98,6 +108,7 @@ fn Trial.write(edit self) {
   }
 
   contents.bytes[at..at + bytes.size].copy_from(bytes)
+  @space.write(block, bytes.size)
 }
 
 fn Trial.resize(edit self) {
@@ -105,6 +116,7 @@ fn Trial.resize(edit self) {
   size = @some_size()
   edit contents = @blocks.get(block) else panic("the block came from this map")
   before = @heap.free_space()
+  records_before = @heap.held().undo_records
   @heap.resize(block, size) catch :out_of_space {
     @refusals += 1
     expect size > contents.bytes.size or @snapshots.any(snapshot => snapshot.blocks.has(block))
@@ -116,8 +128,14 @@ fn Trial.resize(edit self) {
     expect size > contents.bytes.size
     contents.offset = @heap.offset_of(block)
     contents.has_moved = true
+  } else if @heap.held().undo_records > records_before + 32 {
+    // The model doesn't keep the bytes that were cut off, so it can't tell if they needed saving.
+    expect contents.has_shrunk and size > contents.bytes.size
+    @space.write(block, @space.regrowth(block, contents.bytes.size, size))
   }
 
+  if size != contents.bytes.size { @space.resize(block, contents.offset, size) }
+  if size < contents.bytes.size { contents.has_shrunk = true }
   if @snapshots.any(snapshot => snapshot.blocks.has(block)) { @has_resized_older = true }
   contents.bytes.truncate(size)
   contents.bytes.grow_to(size, 0)
@@ -133,7 +151,8 @@ fn Trial.open(edit self) {
   }
 
   @savepoints.push(savepoint)
-  @snapshots.push(Snapshot { savepoint, blocks: @blocks, free_space })
+  @snapshots.push(Snapshot { savepoint, blocks: @blocks, space: @space, free_space })
+  @space.open()
 }
 
 fn Trial.close(edit self, level: Int, keep: Bool) {
@@ -142,9 +161,11 @@ fn Trial.close(edit self, level: Int, keep: Bool) {
   if level == 0 { @has_resized_older = false }
   if keep {
     @heap.commit(snapshot.savepoint)
+    @space.commit(level)
   } else {
     @heap.rollback(snapshot.savepoint)
     @blocks = snapshot.blocks
+    @space = snapshot.space
     expect @heap.free_space() == snapshot.free_space
   }
 }
@@ -177,6 +198,8 @@ fn Trial.compare(self) {
 fn Trial.compare_space(self) {
   held = @heap.held()
   free_space = @heap.free_space()
+  expect free_space == @region_size - @space.used() and held.undo_records == @space.undo_records()
+  expect @space.runs_between(@region_size).all(run => run >= 0)
   expect free_space + held.freed_by_commit == @region_size - total_footprint(@blocks)
   outermost = @snapshots.first() else {
     expect held == Held {}
@@ -189,7 +212,8 @@ fn Trial.compare_space(self) {
   expect committed.free_space() == free_space + held.freed_by_commit
   expect rolled_back.free_space() == free_space + held.freed_by_rollback
 
-  // Nothing is held but undo records and blocks that a rollback could revive.
+  // This doesn't rest on space.tests. Until an older block is resized, nothing is held but undo
+  // records and blocks that a rollback could revive.
   if not @has_resized_older {
     var kept = copy @blocks
     for snapshot in @snapshots {
@@ -226,6 +250,12 @@ test "the heap agrees with snapshots in a region that's often full" (seed: u32) 
 
 test "the heap agrees with snapshots in a roomy region" (seed: u32) {
   _ = run_trial(seed, 8192, 300)
+}
+
+// Spans of 1 KiB and more share their bins, and these reach the first four words of the bitmap.
+test "the heap agrees with snapshots when blocks are large" (seed: u32) {
+  size_limit = [3000, 8000, 24_000][seed % 3]
+  _ = run_trial(seed, size_limit * 4, 200, size_limit)
 }
 
 // No step takes more than 512 bytes.
