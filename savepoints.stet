@@ -105,11 +105,21 @@ pub inline fn SavepointHeap.write(edit self, block: Block, at: Int, bytes: [u8])
 // Lends part of a block to be changed in place. It costs the same as writing all of that part.
 pub inline fn SavepointHeap.edit_bytes(edit self, block: Block, at: Int, size: Int) -> edit [u8]
     fails Problem {
+  offset = @prepare_edit(block, at, size)
+  @blocks.region.bytes[offset..offset + size]
+}
+
+// Returns the part's offset. A function that lends a place can't have claims, so edit_bytes has its
+// claims here.
+inline fn SavepointHeap.prepare_edit(edit self, block: Block, at: Int, size: Int) -> Extent
+    fails Problem {
+  claim never allocates
+
   home = @home_of(block)
   if at < 0 or size < 0 or size > @blocks.size(home) - at { fail :out_of_bounds }
   offset = @blocks.offset(home) + at
   if not @journal.prepare_write(edit @blocks, home, offset, size) { fail :out_of_space }
-  @blocks.region.bytes[offset..offset + size]
+  offset
 }
 
 // Keeps the contents that fit, and any new bytes are zeros. A block that can't grow where it is

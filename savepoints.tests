@@ -326,3 +326,16 @@ test "an attempt's lack of space can be caught, whether the work or its savepoin
   heap.attempt((edit work) => { _ = work.allocate(100) }) catch :out_of_space { was_caught = true }
   expect was_caught and heap.depth() == 1
 }
+
+test "an attempt fails if its work closes an outer savepoint, and what the work did stands" {
+  var heap = SavepointHeap.new(1024)
+  block = heap.holding("old")
+  outer = heap.savepoint()
+  expect heap.attempt((edit work) => {
+    work.write(block, 0, "new")
+    work.commit(outer)
+    if each(false, true) { fail Invalid {} }
+  }) fails :savepoint_closed
+
+  expect heap.bytes(block) == "new".bytes and heap.depth() == 0
+}

@@ -6,7 +6,10 @@ import ./space { Space }
 
 data Contents { offset: Int, bytes: List<u8>, has_moved: Bool = false, has_shrunk: Bool = false }
 type State = Map<Block, Contents>
-data Snapshot { savepoint: Savepoint, blocks: State, space: Space, free_space: Int }
+
+// An attempt keeps its savepoint's handle to itself.
+data Snapshot { savepoint: Savepoint?, blocks: State, space: Space, free_space: Int }
+data Abandoned {}
 
 data Trial {
   heap: SavepointHeap,
@@ -28,15 +31,18 @@ data Trial {
 fn run_trial(seed: Int, region_size: Int, steps: Int, size_limit: Int = 400) -> Int {
   heap = SavepointHeap.new(region_size)
   var trial = Trial { heap, region_size, size_limit, rng: random.new(seed) }
-  for _ in 0..steps {
-    trial.step()
-    trial.compare()
-  }
-
+  trial.take_steps(steps)
   if not trial.snapshots.is_empty() { trial.close(0, keep: trial.rng.chance(0.5)) }
   for block in trial.blocks.keys() { trial.heap.free(block) }
   expect trial.heap.allocate(region_size - 32) succeeds
   trial.refusals
+}
+
+fn Trial.take_steps(edit self, count: Int) {
+  for _ in 0..count {
+    if @rng.chance(0.04) { @attempt() } else { @step() }
+    @compare()
+  }
 }
 
 fn Trial.step(edit self) {
@@ -46,7 +52,8 @@ fn Trial.step(edit self) {
     7..=8 => @open()
     9..=10 => if not @snapshots.is_empty() {
       level = if @rng.chance(0.9) { @snapshots.size - 1 } else { @rng.below(@snapshots.size) }
-      @close(level, keep: @rng.chance(0.6))
+      is_outside_attempt = @snapshots[level..].any(snapshot => snapshot.savepoint is none)
+      if not is_outside_attempt { @close(level, keep: @rng.chance(0.6)) }
     }
     11..=14 => @write()
     15..=19 => @resize()
@@ -101,7 +108,15 @@ fn Trial.write(edit self) {
   at = @rng.below(contents.bytes.size + 1)
   bytes = @rng.bytes(@rng.below(contents.bytes.size - at + 1))
   before = @heap.free_space()
-  @heap.write(block, at, bytes) catch :out_of_space {
+  {
+    if @rng.chance(0.5) {
+      @heap.write(block, at, bytes)
+    } else {
+      edit part = @heap.edit_bytes(block, at, bytes.size)
+      expect part == contents.bytes[at..at + bytes.size]
+      part.copy_from(bytes)
+    }
+  } catch :out_of_space {
     @refusals += 1
     expect @snapshots.any(snapshot => snapshot.blocks.has(block)) and @heap.free_space() == before
     return
@@ -151,22 +166,56 @@ fn Trial.open(edit self) {
   }
 
   @savepoints.push(savepoint)
+  @take_snapshot(savepoint, free_space)
+}
+
+fn Trial.take_snapshot(edit self, savepoint: Savepoint?, free_space: Int) {
   @snapshots.push(Snapshot { savepoint, blocks: @blocks, space: @space, free_space })
   @space.open()
 }
 
 fn Trial.close(edit self, level: Int, keep: Bool) {
+  savepoint = @snapshots[level].savepoint else panic("an attempt closes its own savepoint")
+  if keep { @heap.commit(savepoint) } else { @heap.rollback(savepoint) }
+  @drop_snapshots(level, keep)
+}
+
+fn Trial.drop_snapshots(edit self, level: Int, keep: Bool) {
   snapshot = copy @snapshots[level]
   @snapshots.truncate(level)
   if level == 0 { @has_resized_older = false }
   if keep {
-    @heap.commit(snapshot.savepoint)
     @space.commit(level)
   } else {
-    @heap.rollback(snapshot.savepoint)
     @blocks = snapshot.blocks
     @space = snapshot.space
     expect @heap.free_space() == snapshot.free_space
+  }
+}
+
+// The work is a few more steps, which may leave savepoints open or make attempts of their own.
+fn Trial.attempt(edit self) {
+  level = @snapshots.size
+  free_space = @heap.free_space()
+  keep = @rng.chance(0.6)
+  var heap = replace(edit @heap, SavepointHeap.new(0)), was_kept = true
+  (heap.attempt((edit work) => {
+    swap(edit work, edit @heap)
+    @take_snapshot(none, free_space)
+    @take_steps(@rng.below(8))
+    swap(edit work, edit @heap)
+    if not keep { fail Abandoned {} }
+  }) catch Abandoned(_) {
+    was_kept = false
+  }) catch :out_of_space {
+    @refusals += 1
+    expect level > 0 and @snapshots.size == level and heap.free_space() == free_space
+  }
+
+  @heap = heap
+  if @snapshots.size > level {
+    expect was_kept == keep
+    @drop_snapshots(level, keep)
   }
 }
 
@@ -175,6 +224,7 @@ fn Trial.misuse(edit self) {
     expect @heap.free(block) fails :no_such_block
     expect @heap.resize(block, 1) fails :no_such_block
     expect @heap.write(block, 0, "") fails :no_such_block
+    expect @heap.edit_bytes(block, 0, 0) fails :no_such_block
   }
 
   savepoint = @rng.choice(@savepoints) else return
@@ -206,11 +256,14 @@ fn Trial.compare_space(self) {
     return
   }
 
-  var committed = copy @heap, rolled_back = copy @heap
-  committed.commit(outermost.savepoint)
-  rolled_back.rollback(outermost.savepoint)
-  expect committed.free_space() == free_space + held.freed_by_commit
-  expect rolled_back.free_space() == free_space + held.freed_by_rollback
+  expect outermost.free_space == free_space + held.freed_by_rollback
+  if outermost.savepoint is some(savepoint) {
+    var committed = copy @heap, rolled_back = copy @heap
+    committed.commit(savepoint)
+    rolled_back.rollback(savepoint)
+    expect committed.free_space() == free_space + held.freed_by_commit
+    expect rolled_back.free_space() == free_space + held.freed_by_rollback
+  }
 
   // This doesn't rest on space.tests. Until an older block is resized, nothing is held but undo
   // records and blocks that a rollback could revive.

@@ -35,6 +35,19 @@ fn Pair.write(edit self, block: Int, at: Int, bytes: [u8]) {
   @compare_block(block)
 }
 
+// Flips every bit, so that the result depends on which bytes were lent.
+fn Pair.edit_bytes(edit self, block: Int, at: Int, size: Int) {
+  var fast = "done", slow = "done"
+  flip(edit @fast.edit_bytes(@blocks[block].0, at, size)) catch problem { fast = problem.name }
+  flip(edit @slow.edit_bytes(@blocks[block].1, at, size)) catch problem { slow = problem.name }
+  expect fast == slow
+  @compare_block(block)
+}
+
+fn flip(edit bytes: [u8]) {
+  for edit byte in bytes { byte = ~byte }
+}
+
 fn Pair.resize(edit self, block: Int, size: Int) {
   var fast = "done", slow = "done"
   @fast.resize(@blocks[block].0, size) catch problem { fast = problem.name }
@@ -73,6 +86,32 @@ fn Pair.close(edit self, depth: Int, keep: Bool) {
   }
 
   @savepoints.truncate(depth)
+  @compare_space()
+}
+
+data Abandoned {}
+
+// The plain version has no `attempt`, so it opens and closes a savepoint by hand.
+fn Pair.attempt(edit self, edit rng: Rng) {
+  slow = @slow.savepoint() catch :out_of_space {
+    expect @fast.attempt((edit _) => {}) fails :out_of_space
+    return
+  }
+
+  // The work can only close the savepoints that it opens.
+  outside = replace(edit @savepoints, [])
+  keep = rng.chance(0.6)
+  var fast = replace(edit @fast, SavepointHeap.new(0))
+  fast.attempt((edit work) => {
+    swap(edit work, edit @fast)
+    for _ in 0..rng.below(8) { @make_any_call(edit rng) }
+    swap(edit work, edit @fast)
+    if not keep { fail Abandoned {} }
+  }) catch Abandoned(_) {}
+
+  if keep { @slow.commit(slow) } else { @slow.rollback(slow) }
+  @fast = fast
+  @savepoints = outside
   @compare_space()
 }
 
@@ -121,7 +160,7 @@ fn Pair.make_any_call(edit self, edit rng: Rng) {
   }
 
   old_size = @size_of(block) else 0
-  match rng.below(20) {
+  match rng.below(23) {
     0..=4 => { _ = @allocate(size) }
     5..=7 => @free(block)
     8..=9 => @open()
@@ -134,7 +173,12 @@ fn Pair.make_any_call(edit self, edit rng: Rng) {
       @write(block, at, rng.bytes(rng.below(old_size - at + 2)))
     }
     16..=17 => @resize(block, old_size + rng.between(-20, 40))
-    else => @resize(block, size)
+    18..=19 => @resize(block, size)
+    20..=21 => {
+      at = rng.below(old_size + 1)
+      @edit_bytes(block, at, rng.between(-1, old_size - at + 1))
+    }
+    else => @attempt(edit rng)
   }
 }
 
