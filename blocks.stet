@@ -132,10 +132,7 @@ pub fn Blocks.trim(edit self, home: Extent) {
 }
 
 pub inline fn Blocks.reserve_annex(edit self, size: Extent) -> u32? {
-  annex = try @region.reserve(storage_for(size))
-  serial = @next_serial()
-  @region.bytes.store_le64(Int(annex) + serial_field, serial)
-  annex
+  @region.reserve(storage_for(size))
 }
 
 // Copies the contents to an annex, and grows them to this size. The storage that they leave is
@@ -145,6 +142,10 @@ pub inline fn Blocks.grow_into(edit self, home: Extent, annex: Extent, size: Ext
   old_size = @size(home)
   offset = annex + header_size
   end = offset + round_up(size)
+
+  // The annex only gets its serial now, so that a move that's refused doesn't use one up.
+  serial = @next_serial()
+  @region.bytes.store_le64(annex + serial_field, serial)
 
   // A short tail is cleared in one step. What else that clears is unused, or is about to be copied.
   if round_up(size) - old_size <= 32 {

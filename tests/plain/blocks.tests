@@ -111,14 +111,13 @@ pub fn Blocks.set_size(edit self, home: Int, size: Extent) {
 pub fn Blocks.trim(edit self, home: Int) { @region.trim(@storage(home), storage_for(@size(home))) }
 
 pub fn Blocks.reserve_annex(edit self, size: Extent) -> Extent? {
-  annex = try @region.reserve(storage_for(size))
-  serial = @next_serial()
-  @region.bytes.store_le64(annex + serial_field, serial)
-  annex
+  @region.reserve(storage_for(size))
 }
 
 // Copies the contents to an annex. The storage that they leave is untouched, until it's vacated.
 pub fn Blocks.move_to(edit self, home: Int, annex: Int) {
+  serial = @next_serial()
+  @region.bytes.store_le64(annex + serial_field, serial)
   @region.bytes.copy_items(@offset(home), annex + header_size, @size(home))
   @set_contents(home, annex + header_size, @size(home))
 }

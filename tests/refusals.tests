@@ -1,0 +1,61 @@
+// A refused call changes nothing, so it can't make a difference to any later answer either.
+import random { Rng }
+import savepoints { Block, Problem, Savepoint, SavepointHeap }
+
+// Two heaps answer alike if they put the same blocks in the same places until they're full.
+fn expect_same_future(take a: SavepointHeap, take b: SavepointHeap, size: Int) {
+  expect a.free_space() == b.free_space() and a.held() == b.held() and a.depth() == b.depth()
+  loop {
+    block = a.allocate(size) catch :out_of_space { break }
+    expect b.allocate(size) == block
+  }
+
+  expect b.allocate(size) fails :out_of_space
+}
+
+fn make_any_call(
+  edit heap: SavepointHeap,
+  edit rng: Rng,
+  edit blocks: List<Block>,
+  edit savepoints: List<Savepoint>,
+) fails Problem {
+  size = rng.below(if rng.chance(0.7) { 40 } else { 200 })
+  block = rng.choice(blocks) else {
+    blocks.push(heap.allocate(size))
+    return
+  }
+
+  match rng.below(20) {
+    0..=4 => blocks.push(heap.allocate(size))
+    5..=6 => heap.free(block)
+    7..=8 => savepoints.push(heap.savepoint())
+    9 => if savepoints.pop() is some(savepoint) { heap.commit(savepoint) }
+    10 => if savepoints.pop() is some(savepoint) { heap.rollback(savepoint) }
+    11..=13 => heap.write(block, 0, List.filled(heap.size_of(block), u8(0xff)))
+    else => heap.resize(block, size)
+  }
+}
+
+test "a refused call makes no difference to later ones" (seed: u32) {
+  var rng = random.new(seed), heap = SavepointHeap.new(rng.between(300, 1500))
+  var blocks = List<Block>(), savepoints = List<Savepoint>()
+  for _ in 0..400 {
+    before = copy heap
+    make_any_call(edit heap, edit rng, edit blocks, edit savepoints) catch _ {
+      expect blocks.all(block => heap.has(block) and heap.bytes(block) == before.bytes(block))
+      expect_same_future(heap, before, rng.below(40))
+    }
+
+    blocks.retain(block => heap.has(block))
+  }
+}
+
+test "a move with no room for its record uses up no handle" {
+  var heap = SavepointHeap.new(32 + 32 + 48)
+  block = heap.allocate(0)
+  _ = heap.allocate(0)
+  _ = heap.savepoint()
+  before = copy heap
+  expect heap.resize(block, 16) fails :out_of_space
+  expect_same_future(heap, before, 0)
+}
