@@ -247,6 +247,32 @@ fn Region.release_tail(edit self, span: Extent, tail: Extent, size: Extent) {
   @merge(tail, size)
 }
 
+// If a hole follows this span and isn't first in its bin, returns the one that's just ahead of it.
+pub inline fn Region.hole_ahead_of_next(self, span: Extent) -> Extent? {
+  end = span + @span_size(span)
+  if end == @gap_start or @load(end) & is_hole == 0 { return none }
+  if @first_in_bin[bin_of(@span_size(end))] == end { none } else { @load(end + previous_hole) }
+}
+
+// Extending a span and trimming it again leaves the hole that follows it first in its bin. This
+// puts it back behind the one that was ahead of it, so later spans go where they would have.
+pub fn Region.put_back_behind(edit self, ahead: Extent) {
+  bin = bin_of(@span_size(ahead))
+  var previous: Extent = @first_in_bin[bin]
+  loop {
+    if previous == @size { panic("the hole that was ahead has left its bin") }
+    previous = @load(previous + next_hole)
+    if previous == ahead { break }
+  }
+
+  hole = @pop(bin)
+  next = @load(ahead + next_hole)
+  @store(hole + next_hole, next)
+  @store(hole + previous_hole, ahead)
+  @store(next + previous_hole, hole)
+  @store(ahead + next_hole, hole)
+}
+
 // Each size under 1 KiB has its own bin, and above that there are 32 bins for each doubling.
 inline fn bin_of(size: Extent) -> Bin {
   granules = size / granule

@@ -16,6 +16,7 @@ fn unused(spans: [Span], region_size: Int) -> List<Span> {
   found
 }
 
+// The holes are in the order that they'd be taken.
 fn Region.free_spans(self) -> List<Span> {
   var found = List<Span>()
   for word in 0..bin_count / 64 {
@@ -36,7 +37,16 @@ fn Region.free_spans(self) -> List<Span> {
     found.push(Span { at: @gap_start, size: @gap_end - @gap_start })
   }
 
-  found.sorted_by(span => span.at)
+  found
+}
+
+// Takes the steps of a resize that's refused for lack of room for its last record.
+fn Region.extend_and_undo(edit self, span: Span, size: Int) {
+  ahead = @hole_ahead_of_next(span.at)
+  if size <= span.size or not @extend(span.at, size) { return }
+  if @reserve_high(32) is some(record) { @release(record) }
+  @trim(span.at, span.size)
+  if ahead is some(hole) { @put_back_behind(hole) }
 }
 
 test "the free spans are exactly what lies between those in use" (seed: u32) {
@@ -71,9 +81,25 @@ test "the free spans are exactly what lies between those in use" (seed: u32) {
     }
 
     after = unused(spans, 16_384)
-    expect region.free_spans() == after
+    expect region.free_spans().sorted_by(free => free.at) == after
     expect region.free_space == after.sum(free => free.size)
     expect spans.all(span => region.span_size(span.at) == span.size)
+  }
+}
+
+test "an extension that's undone leaves every hole where it was in line" (seed: u32) {
+  var rng = random.new(seed), region = Region.new(32_768), spans = List<Span>()
+  sizes = [16, 32, 48, 2048, 2064]
+  while rng.choice(sizes) is some(size) and region.reserve(size) is some(at) {
+    spans.push(Span { at, size })
+  }
+
+  rng.shuffle(edit spans)
+  for span in spans.split_off(spans.size / 2) { region.release(span.at) }
+  before = region.free_spans()
+  for span in spans {
+    region.extend_and_undo(span, span.size + sizes[rng.below(sizes.size)])
+    expect region.free_spans() == before
   }
 }
 

@@ -59,3 +59,25 @@ test "a move with no room for its record uses up no handle" {
   expect heap.resize(block, 16) fails :out_of_space
   expect_same_future(heap, before, 0)
 }
+
+test "a refused resize leaves the hole that it would have grown into where it was in line" {
+  // The shrink's record takes 32 bytes. If that's all there is, the next record goes in a hole.
+  gap = each(32, 64)
+  var heap = SavepointHeap.new(240 + 4 * (48 + 32) + gap), holes = List<Block>()
+  block = heap.allocate(208)
+  heap.write(block, 0, List.filled(208, u8(0xff)))
+  for _ in 0..4 {
+    holes.push(heap.allocate(16))
+    _ = heap.allocate(0)
+  }
+
+  holes.swap(0, each(0..4))
+  for hole in holes { heap.free(hole) }
+  _ = heap.savepoint()
+  heap.resize(block, 0)
+
+  // There's room to grow, and to record that, but not to save the bytes that were cut off.
+  before = copy heap
+  expect heap.resize(block, 208 + each(16, 48)) fails :out_of_space
+  expect_same_future(heap, before, 16)
+}

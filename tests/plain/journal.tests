@@ -302,6 +302,7 @@ pub fn Journal.resize(edit self, edit blocks: Blocks, home: Extent, size: Extent
 fn Journal.resize_storage(edit self, edit blocks: Blocks, home: Extent, size: Extent) -> Bool {
   storage = blocks.storage(home)
   storage_size = blocks.region.span_size(storage)
+  hole_ahead = blocks.region.hole_ahead_of_next(storage)
   if not blocks.region.extend(storage, storage_for(size)) {
     return @move_and_grow(edit blocks, home, size)
   }
@@ -319,10 +320,17 @@ fn Journal.resize_storage(edit self, edit blocks: Blocks, home: Extent, size: Ex
       return true
     }
 
-    @undo_resize(edit blocks)
+    record = @lists.resized
+    @lists.resized = blocks.region.load(record + next_field)
+    @release_record(edit blocks, record)
   }
 
-  blocks.region.trim(storage, storage_size)
+  // The space goes back in the opposite order, which leaves every bin as it was.
+  if storage_for(size) > storage_size {
+    blocks.region.trim(storage, storage_size)
+    if hole_ahead is some(ahead) { blocks.region.put_back_behind(ahead) }
+  }
+
   false
 }
 

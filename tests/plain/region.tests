@@ -138,6 +138,25 @@ pub fn Region.trim(edit self, span: Int, size: Int) {
   @release(span + size)
 }
 
+// If a hole follows this span and isn't first in its bin, returns the one that's just ahead of it.
+pub fn Region.hole_ahead_of_next(self, span: Int) -> Extent? {
+  end = span + @span_size(span)
+  if end == @gap_start or @hole_size_at(end) == 0 { return none }
+  if @load(end + previous_hole) == nowhere { none } else { @load(end + previous_hole) }
+}
+
+// Makes the first hole in a bin come just after this one, by filing those up to it again.
+pub fn Region.put_back_behind(edit self, ahead: Int) {
+  first = @first_in_bin[bin_of(@span_size(ahead))]
+  var hole = ahead
+  while hole != first {
+    previous = @load(hole + previous_hole)
+    @unfile(hole, @span_size(hole))
+    @file(hole, @span_size(hole))
+    hole = previous
+  }
+}
+
 // Each size under 1 KiB has its own bin, and above that there are 32 bins for each doubling.
 inline fn bin_of(size: Extent) -> Bin {
   granules = size / granule
