@@ -6,6 +6,7 @@ const short_run = 128
 // Clears all but the first 16 bytes, and may clear some of those too.
 pub inline fn clear_after_16(edit bytes: [u8]) {
   require bytes.size >= 32
+  claim every at in 16..bytes.size { bytes[at] == 0 }
 
   if bytes.size > 16 + short_run {
     bytes[16..].fill(0)
@@ -23,6 +24,7 @@ pub inline fn clear_32(edit bytes: [u8], at: Size) { bytes[at..at + 32].fill(0) 
 
 pub inline fn copy_run(edit to: [u8], from: [u8]) {
   require to.size == from.size
+  claim to == from
 
   if from.size < 16 or from.size > short_run {
     to.copy_from(from)

@@ -79,6 +79,7 @@ pub fn SavepointHeap.new(region_size: RegionSize) -> SavepointHeap {
 // Makes a block of zeros, which takes its size, rounded up to a multiple of 16, plus 32 bytes.
 pub fn SavepointHeap.allocate(edit self, size: Int) -> Block fails Problem {
   claim never allocates
+  claim if fails { identical(self, old self) }
 
   home = @journal.allocate(edit @blocks, checked_size(size)) else fail :out_of_space
   Block { home: u32(home), serial: @blocks.serial(home) }
@@ -88,6 +89,7 @@ pub fn SavepointHeap.allocate(edit self, size: Int) -> Block fails Problem {
 // revive it. Otherwise the space can be reused at once. This never needs memory.
 pub fn SavepointHeap.free(edit self, block: Block) fails Problem {
   claim never allocates
+  claim if fails { identical(self, old self) }
 
   home = @home_of(block)
   @journal.free(edit @blocks, home)
@@ -97,6 +99,7 @@ pub fn SavepointHeap.free(edit self, block: Block) fails Problem {
 // what was there, which takes that many bytes plus 24, rounded up to a multiple of 16.
 pub inline fn SavepointHeap.write(edit self, block: Block, at: Int, bytes: [u8]) fails Problem {
   claim never allocates
+  claim if fails { identical(self, old self) }
 
   edit target = @edit_bytes(block, at, bytes.size)
   copy_run(edit target, bytes)
@@ -114,6 +117,7 @@ pub inline fn SavepointHeap.edit_bytes(edit self, block: Block, at: Int, size: I
 inline fn SavepointHeap.prepare_edit(edit self, block: Block, at: Int, size: Int) -> Extent
     fails Problem {
   claim never allocates
+  claim if fails { identical(self, old self) }
 
   home = @home_of(block)
   if at < 0 or size < 0 or size > @blocks.size(home) - at { fail :out_of_bounds }
@@ -135,6 +139,7 @@ pub fn SavepointHeap.resize(edit self, block: Block, size: Int) fails Problem {
 // Opens a savepoint inside any that are open. The outermost one takes no space, and so can't fail.
 pub fn SavepointHeap.savepoint(edit self) -> Savepoint fails Problem {
   claim never allocates
+  claim if fails { identical(self, old self) }
 
   Savepoint { serial: @journal.open(edit @blocks) else fail :out_of_space }
 }
@@ -143,6 +148,7 @@ pub fn SavepointHeap.savepoint(edit self) -> Savepoint fails Problem {
 // enclosing savepoint can still roll that work back. This never needs memory.
 pub fn SavepointHeap.commit(edit self, savepoint: Savepoint) fails Problem {
   claim never allocates
+  claim if fails { identical(self, old self) }
 
   depth = @depth_outside(savepoint)
   @journal.commit(edit @blocks, depth)
@@ -152,6 +158,7 @@ pub fn SavepointHeap.commit(edit self, savepoint: Savepoint) fails Problem {
 // never needs memory, and takes time in proportion to the changes.
 pub fn SavepointHeap.rollback(edit self, savepoint: Savepoint) fails Problem {
   claim never allocates
+  claim if fails { identical(self, old self) }
 
   depth = @depth_outside(savepoint)
   while @journal.depth > depth { @journal.roll_back(edit @blocks) }
