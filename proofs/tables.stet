@@ -1,0 +1,86 @@
+// Tables by offset, which only proofs use.
+
+// Has a value for every number. Those below 0 are always blank.
+pub spec type Table<T: Exact> { items: List<T>, blank: T }
+
+pub spec fn table_of<T: Exact>(blank: T) -> Table<T> {
+  opaque
+
+  claim every at: Int { identical(result.get(at), blank) }
+
+  Table { items: [], blank }
+}
+
+pub spec fn Table.get<T: Exact>(self, at: Int) -> T {
+  opaque
+
+  if 0 <= at < @items.size { @items[at] } else { @blank }
+}
+
+pub spec fn Table.set<T: Exact>(self, at: Int, value: T) -> Table<T> {
+  opaque
+
+  claim every other: Int {
+    identical(result.get(other), if other == at >= 0 { value } else { @get(other) })
+  }
+
+  if at < 0 { return self }
+  if at < @items.size {
+    return Table { ..self, items: @items.with_item_at(at, value) }
+  }
+
+  Table { ..self, items: @items + range_list(@items.size, at).map(_ => @blank) + [value] }
+}
+
+// Adds 1 to every value that's above this one.
+pub spec fn raised_above(table: Table<Int>, limit: Int) -> Table<Int> {
+  opaque
+
+  claim every at: Int { result.get(at) == raise(table.get(at), limit) }
+
+  Table { items: table.items.map(item => raise(item, limit)), blank: raise(table.blank, limit) }
+}
+
+pub spec fn raise(value: Int, limit: Int) -> Int {
+  if value > limit { value + 1 } else { value }
+}
+
+// Has the size of the span that starts at each offset, or 0 if none does.
+pub spec type Sizes { items: List<Int> } where every size in items { size >= 0 }
+
+pub spec fn no_sizes() -> Sizes {
+  opaque
+
+  claim result.total() == 0 and every at: Int { result.get(at) == 0 }
+
+  Sizes { items: [] }
+}
+
+pub spec fn Sizes.get(self, at: Int) -> Int {
+  opaque
+
+  claim 0 <= result <= @total()
+
+  if 0 <= at < @items.size { @items[at] } else { 0 }
+}
+
+pub spec fn Sizes.total(self) -> Int {
+  opaque
+
+  @items.sum()
+}
+
+pub spec fn Sizes.set(self, at: Int, size: Int) -> Sizes {
+  opaque
+
+  claim if at >= 0 and size >= 0 { result.total() == @total() - @get(at) + size }
+  claim if at >= 0 and size >= 0 {
+    every other: Int {
+      result.get(other) == if other == at { size } else { @get(other) }
+    }
+  }
+
+  if at < 0 or size < 0 { return self }
+  if at < @items.size { return Sizes { items: @items.with_item_at(at, size) } }
+  Sizes { items: @items + range_list(@items.size, at).map(_ => 0) + [size] }
+}
