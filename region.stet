@@ -7,7 +7,7 @@
 // One free span, the gap, is in no bin and has no tag. It starts as the whole region, and taking
 // from either end of it, or giving back, just moves that end. The other free spans are holes.
 
-part proofs/bins, proofs/region
+part proofs/bins, proofs/marks, proofs/region
 
 import ./proofs/layout as layouts { Holes, Layout, are_apart, fits, is_unused, no_holes }
 import ./proofs/tables { Sizes, Table, no_sizes, raised_above, table_of }
@@ -40,7 +40,7 @@ type Small = Int where 0 <= it < small_limit
 // The bytes go on this far past the region, where they pass for a span that's in use. So the last
 // span has a neighbor like any other. The bins' lists end there too, and it takes their stray
 // links. It's as long as a block's header, so reading one anywhere in the region needs no guard.
-const margin = 32
+pub const margin = 32
 
 // After the margin there's a bit for each granule, which the owner of a span may set as a mark.
 const bytes_per_mark_word = 64 * granule
@@ -116,7 +116,11 @@ inline fn store_word(edit bytes: [u8], at: Size, value: Extent) {
   bytes.store_le32(at, u32(value))
 }
 
-pub inline fn Region.span_size(self, span: Size) -> Extent { size_in(@load(span)) }
+pub inline fn Region.span_size(self, span: Size) -> Extent {
+  claim result == @word(span) - @word(span) % granule
+
+  size_in(@load(span))
+}
 
 // Starts loading a span's mark, its two ends and its middle, which is all of a short span.
 pub inline fn Region.prefetch(self, span: Extent, size: Size) {
@@ -127,17 +131,27 @@ pub inline fn Region.prefetch(self, span: Extent, size: Size) {
 }
 
 pub inline fn Region.is_marked(self, at: Extent) -> Bool {
+  claim result == @has_mark(at)
+
   at < @size and at % granule == 0 and @bytes.load_le64(@marks_at(at)) & mark_of(at) != 0
 }
 
 pub inline fn Region.mark(edit self, span: Extent) {
+  proved require span < @size, span % granule == 0
+  claim @is_remarked(old self, span, true)
+
   at = @marks_at(span)
   @bytes.store_le64(at, @bytes.load_le64(at) | mark_of(span))
+  proof one_mark_changes(old @bytes, @bytes, @size, span, true)
 }
 
 pub inline fn Region.unmark(edit self, span: Extent) {
+  proved require span < @size, span % granule == 0
+  claim @is_remarked(old self, span, false)
+
   at = @marks_at(span)
   @bytes.store_le64(at, @bytes.load_le64(at) & ~mark_of(span))
+  proof one_mark_changes(old @bytes, @bytes, @size, span, false)
 }
 
 inline fn Region.marks_at(self, span: Extent) -> Size {
@@ -673,7 +687,7 @@ inline fn Region.leave_no_hole(edit self, at: Size) {
   @bytes[at] &= ~u8(follows_hole)
   proof {
     flag_is_cleared(old @bytes, @bytes, at)
-    bins_ignore_other_bytes((old self).bins(), @bins(), at)
+    bins_ignore_other_bytes((old self).bins(), @bins(), at, at + 4)
   }
 }
 
@@ -686,7 +700,7 @@ inline fn Region.set_tag(edit self, at: Size, tag: Extent) {
   }
 
   @store(at, tag)
-  proof bins_ignore_other_bytes((old self).bins(), @bins(), at)
+  proof bins_ignore_other_bytes((old self).bins(), @bins(), at, at + 4)
 }
 
 // Marks a span as a hole, and puts it first in its bin.

@@ -183,10 +183,13 @@ spec fn Bins.same_links_except(self, before: Bins, next_of: Int, previous_of: In
   }
 }
 
-proof fn bins_ignore_other_bytes(before: Bins, after: Bins, at: Int) {
-  require before.have_holes(), is_unused(before.sizes, at, 4)
-  require identical(after, Bins { ..before, bytes: after.bytes }),
-    same_words_except(after.bytes, before.bytes, at, at)
+proof fn bins_ignore_other_bytes(before: Bins, after: Bins, from: Int, to: Int) {
+  require before.have_holes(), is_unused(before.sizes, from, to - from), before.size <= max_size
+  require identical(after, Bins { ..before, bytes: after.bytes })
+  require every at in 0..1 << 40 {
+    if at + 4 <= from or to <= at { word_at(after.bytes, at) == word_at(before.bytes, at) }
+  }
+
   claim after.have_holes()
 
   prove are_tagged(after.bytes, after.sizes, after.size)

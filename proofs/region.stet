@@ -312,3 +312,73 @@ proof fn flag_is_cleared(before: [u8], after: [u8], at: Int) {
     other == at or byte_at(after, other) == byte_at(before, other)
   }
 }
+
+// What the owner of a span needs to know.
+
+pub proof fn span_is_in_region(region: Region, span: Int) {
+  require region.is_valid(), 0 <= span <= max_size
+  claim if region.used(span) > 0 {
+    fits(span, region.used(span), region.size)
+      and region.word(span) - region.word(span) % granule == region.used(span)
+  }
+
+  open_up(region)
+  if region.used(span) > 0 { look_around(region, -1, span) }
+}
+
+pub proof fn spans_are_apart(region: Region) {
+  require region.is_valid()
+  claim every a: Int {
+    if region.used(a) > 0 { fits(a, region.used(a), region.size) }
+  }
+
+  claim every a: Int {
+    every b: Int {
+      if a < b and region.used(a) > 0 and region.used(b) > 0 { a + region.used(a) <= b }
+    }
+  }
+
+  claim region.free_space + region.taken.total() == region.size
+
+  open_up(region)
+}
+
+pub spec fn Region.differs_only_in_bytes(self, before: Region) -> Bool {
+  identical(@layout(), before.layout())
+    and @free_space == before.free_space
+    and identical(@bins(), Bins { ..before.bins(), bytes: @bytes })
+}
+
+// Nothing has changed but the bytes in this range.
+pub spec fn Region.is_written(self, before: Region, from: Int, to: Int) -> Bool {
+  @differs_only_in_bytes(before)
+    and every at: Int { from <= at < to or @byte(at) == before.byte(at) }
+}
+
+pub proof fn words_are_kept(after: [u8], before: [u8], from: Int, to: Int) {
+  require every at: Int { from <= at < to or byte_at(after, at) == byte_at(before, at) }
+  claim every at in 0..1 << 40 {
+    if at + 4 <= from or to <= at { word_at(after, at) == word_at(before, at) }
+  }
+}
+
+pub proof fn writing_is_valid(before: Region, after: Region, span: Int, from: Int, to: Int) {
+  require before.is_valid(), after.is_written(before, from, to), 0 <= span <= max_size, from <= to
+  require span + 4 <= from and to <= span + before.used(span) or from >= before.size + margin
+  claim after.is_valid()
+
+  open_up(before)
+  words_are_kept(after.bytes, before.bytes, from, to)
+  prove is_unused(before.holes.starts, from, to - from) by {
+    owned_bytes_are_in_no_hole(before.layout(), span, from, to)
+  }
+
+  bins_ignore_other_bytes(before.bins(), after.bins(), from, to)
+  prove has_tags_except(after.bytes, after.layout(), -1)
+}
+
+proof fn owned_bytes_are_in_no_hole(layout: Layout, span: Int, from: Int, to: Int) {
+  require layout.is_aligned(), layout.has_no_overlap(), 0 <= span <= max_size, from <= to
+  require span + 4 <= from and to <= span + layout.used(span) or from >= layout.size
+  claim is_unused(layout.holes.starts, from, to - from)
+}
