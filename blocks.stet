@@ -11,23 +11,42 @@
 // block's storage. An annex uses only the tag and the serial, but it has a whole header, so that
 // once it's freed, a new block of the same size fits there.
 
-import ./region { Extent, Region, granule }
-import ./runs { clear_32, clear_after_16 }
+part proofs/blocks
 
-pub const serial_field = 8
+import ./proofs/tables { Table }
+import ./proofs/views as viewing {
+  Head, View, is_field, no_view, rounded, same_views_except, space_for, views_of,
+}
+import ./region as regions { Extent, Region, byte_at, granule, is_span_size }
+import ./runs { clear_after_16 }
+
+const serial_field = 8
 const size_field = 16
 const offset_field = 20
 const header_size = 32
 
+// A write's record has the bytes that it saves from here on.
+pub const saved_field = 24
+
 pub type Blocks {
   pub region: Region,
   // Serials only go up, even across a rollback, so they tell which of two things is older.
-  last_serial: u64 = 0,
+  pub readonly last_serial: u64 = 0,
 }
 
-pub fn Blocks.new(region_size: Extent) -> Blocks { Blocks { region: Region.new(region_size) } }
+pub fn Blocks.new(region_size: Extent) -> Blocks {
+  claim result.is_valid() and every span: Int { identical(result.view(span), no_view(false)) }
 
-pub inline fn round_up(size: Size) -> Size { (size + granule - 1) & ~(granule - 1) }
+  region = Region.new(region_size)
+  proof new_region_is_blank(region)
+  Blocks { region }
+}
+
+pub inline fn round_up(size: Size) -> Size {
+  claim result == rounded(size)
+
+  (size + granule - 1) & ~(granule - 1)
+}
 
 pub inline fn storage_for(size: Extent) -> Size { header_size + round_up(size) }
 
@@ -36,12 +55,195 @@ pub inline fn Blocks.next_serial(edit self) -> u64 {
   @last_serial
 }
 
+// Reads one of the words in a span's header.
+pub inline fn Blocks.field(self, span: Extent, field: Size) -> Extent {
+  claim if @has_span(span) and is_field(field) { result == @head(span).field(field) }
+
+  proof if @is_valid() { viewing.read_view(@region, span) }
+  @region.load(span + field)
+}
+
+pub inline fn Blocks.set_field(edit self, span: Extent, field: Size, value: Extent) {
+  proved require @has_span(span), is_field(field)
+  claim @only_has_new_head(old self, span, (old self).head(span).set(field, value))
+
+  @region.store(span + field, value)
+  proof viewing.after_write(old @region, @region, span, field, field + 4)
+}
+
 pub inline fn Blocks.serial(self, span: Extent) -> u64 {
+  claim if @has_span(span) { result == @head(span).serial }
+
+  proof if @is_valid() {
+    viewing.read_view(@region, span)
+    viewing.loading_a_long(@region.bytes, span + serial_field)
+  }
+
   @region.bytes.load_le64(span + serial_field)
 }
 
-pub inline fn Blocks.size(self, home: Extent) -> Extent { @region.load(home + size_field) }
-pub inline fn Blocks.offset(self, home: Extent) -> Extent { @region.load(home + offset_field) }
+pub inline fn Blocks.set_serial(edit self, span: Extent, serial: u64) {
+  proved require @has_span(span)
+  claim @only_has_new_head(old self, span, Head { ..(old self).head(span), serial })
+
+  @region.bytes.store_le64(span + serial_field, serial)
+  proof {
+    viewing.after_write(old @region, @region, span, serial_field, serial_field + 8)
+    viewing.loading_a_long(@region.bytes, span + serial_field)
+  }
+}
+
+// These are the region's own calls, with claims in the terms that the journal's proofs use.
+
+pub inline fn Blocks.span_size(self, span: Extent) -> Extent {
+  claim if @has_span(span) { result == @view(span).size and result % granule == 0 }
+
+  proof if @is_valid() { viewing.read_view(@region, span) }
+  @region.span_size(span)
+}
+
+pub inline fn Blocks.reserve(edit self, size: Size) -> u32? {
+  proved require @is_valid(), is_span_size(size)
+  claim if result is some(span) { @has_gained(old self, span, size) }
+  claim if result is none { identical(self, old self) and @has_no_room_for(size) }
+
+  span = try @region.reserve(size)
+  proof {
+    viewing.after_region_call(old @region, @region, span)
+    viewing.read_view(@region, span)
+    viewing.read_view(old @region, span)
+  }
+
+  span
+}
+
+pub inline fn Blocks.reserve_high(edit self, size: Size) -> u32? {
+  proved require @is_valid(), is_span_size(size)
+  claim if result is some(span) { @has_gained(old self, span, size) }
+  claim if result is none { identical(self, old self) and @has_no_room_for(size) }
+
+  span = try @region.reserve_high(size)
+  proof {
+    viewing.after_region_call(old @region, @region, span)
+    viewing.read_view(@region, span)
+    viewing.read_view(old @region, span)
+  }
+
+  span
+}
+
+pub inline fn Blocks.release(edit self, span: Extent) {
+  proved require @has_span(span)
+  claim @only_changed(old self, span, span, span) and @has_lost(old self, span)
+
+  proof viewing.read_view(@region, span)
+  @region.release(span)
+  proof viewing.after_region_call(old @region, @region, span)
+}
+
+pub inline fn Blocks.extend(edit self, span: Extent, size: Size) -> Bool {
+  proved require @has_span(span), is_span_size(size)
+  claim if result {
+    @only_resized(old self, span, max(size, (old self).view(span).size))
+  }
+
+  claim if not result { identical(self, old self) and size > @view(span).size }
+
+  proof viewing.read_view(@region, span)
+  has_room = @region.extend(span, size)
+  proof if has_room and size > (old self).view(span).size {
+    viewing.after_region_call(old @region, @region, span)
+  }
+
+  has_room
+}
+
+pub inline fn Blocks.trim_span(edit self, span: Extent, size: Size) {
+  proved require @has_span(span), size >= header_size, size % granule == 0
+  claim @only_resized(old self, span, size) and size <= (old self).view(span).size
+
+  proof viewing.read_view(@region, span)
+  @region.trim(span, size)
+  proof viewing.after_region_call(old @region, @region, span)
+}
+
+pub fn Blocks.put_back_behind(edit self, ahead: Extent) {
+  proved require @is_valid()
+  claim @only_changed(old self, -1, -1, -1) and identical(@view(-1), (old self).view(-1))
+
+  @region.put_back_behind(ahead)
+  proof viewing.after_region_call(old @region, @region, 0)
+}
+
+// Copies some of one span's contents to the end of a write's record.
+pub inline fn Blocks.save(
+  edit self,
+  storage: ProofOnly<Int>,
+  offset: Extent,
+  record: Extent,
+  size: Extent,
+) {
+  spec at = offset - storage - header_size
+  proved require @has_span(record), saved_field + size <= @view(record).size, record != storage
+  proved require @has_bytes(storage, at, at + size)
+  claim @only_changed(old self, record, record, record)
+    and @view(record).size == (old self).view(record).size
+  claim @view(record).is_marked == (old self).view(record).is_marked
+  claim identical(@head(record), Head {
+    ..(old self).head(record),
+    word_24: @head(record).word_24,
+    word_28: @head(record).word_28,
+  })
+
+  claim every part in 0..size { @view(record).saved(part) == @view(storage).byte(at + part) }
+
+  move_bytes(edit @region.bytes, offset, record + saved_field, size)
+  proof {
+    viewing.after_write(old @region, @region, record, saved_field, saved_field + size)
+    viewing.read_contents(old @region, storage)
+    viewing.read_saved(@region, record)
+  }
+}
+
+// Copies them back.
+pub inline fn Blocks.restore(
+  edit self,
+  storage: ProofOnly<Int>,
+  offset: Extent,
+  record: Extent,
+  size: Extent,
+) {
+  spec at = offset - storage - header_size
+  proved require @has_span(record), saved_field + size <= @view(record).size, record != storage
+  proved require @has_bytes(storage, at, at + size)
+  claim @only_written(old self, storage, at, at + size)
+  claim every part in at..at + size { @view(storage).byte(part) == @view(record).saved(part - at) }
+
+  move_bytes(edit @region.bytes, record + saved_field, offset, size)
+  proof {
+    after_writing_contents(old self, self, storage, at, at + size)
+    viewing.read_saved(old @region, record)
+  }
+}
+
+inline fn move_bytes(edit bytes: [u8], from: Size, to: Size, size: Size) {
+  claim every at: Int {
+    byte_at(bytes, at) == byte_at(old bytes, if to <= at < to + size { at - to + from } else { at })
+  }
+
+  bytes.copy_items(from, to, size)
+}
+
+inline fn clear_bytes(edit bytes: [u8], from: Size, to: Size) {
+  claim from <= to and every at: Int {
+    byte_at(bytes, at) == if from <= at < to { 0 } else { byte_at(old bytes, at) }
+  }
+
+  bytes[from..to].fill(0)
+}
+
+pub inline fn Blocks.size(self, home: Extent) -> Extent { @field(home, size_field) }
+pub inline fn Blocks.offset(self, home: Extent) -> Extent { @field(home, offset_field) }
 
 pub inline fn Blocks.storage(self, home: Extent) -> Extent { @offset(home) - header_size }
 
@@ -51,31 +253,80 @@ pub inline fn Blocks.footprint(self, home: Extent) -> Int {
 }
 
 pub inline fn Blocks.set_contents(edit self, home: Extent, offset: Extent, size: Extent) {
-  @region.store(home + size_field, size)
-  @region.store(home + offset_field, offset)
+  proved require @has_span(home)
+  claim @only_has_new_head(old self, home, (old self).head(home).holding(offset, size))
+
+  @set_field(home, size_field, size)
+  @set_field(home, offset_field, offset)
 }
 
 // Accepts any numbers at all. A header can't vouch for itself, since a later block's contents could
 // imitate one. So the home of each block that a handle may reach is marked.
 pub inline fn Blocks.has(self, home: u32, serial: u64) -> Bool {
+  claim if @is_valid() and (@view(home).size >= header_size or not @view(home).is_marked) {
+    result == (@view(home).is_marked and @head(home).serial == serial)
+  }
+
+  proof if @is_valid() { viewing.read_view(@region, home) }
   @region.is_marked(home) and @serial(home) == serial
 }
 
-pub inline fn Blocks.show(edit self, home: Extent) { @region.mark(home) }
-pub inline fn Blocks.hide(edit self, home: Extent) { @region.unmark(home) }
+pub inline fn Blocks.show(edit self, home: Extent) {
+  proved require @has_span(home)
+  claim @only_marked(old self, home, true)
+
+  proof viewing.read_view(@region, home)
+  @region.mark(home)
+  proof viewing.after_marking(old @region, @region, home, true)
+}
+
+pub inline fn Blocks.hide(edit self, home: Extent) {
+  proved require @has_span(home)
+  claim @only_marked(old self, home, false)
+
+  proof viewing.read_view(@region, home)
+  @region.unmark(home)
+  proof viewing.after_marking(old @region, @region, home, false)
+}
 
 // Makes a block of zeros, and returns its home.
 pub inline fn Blocks.create(edit self, size: Extent) -> u32? {
+  proved require @is_valid()
+  claim if result is some(home) { @has_created(old self, home, size) }
+  claim if result is none {
+    identical(self, old self) and @has_no_room_for(space_for(size))
+  }
+
   span_size = storage_for(size)
-  home = try @region.reserve(span_size)
+  home = try @reserve(span_size)
   serial = @next_serial()
-  edit span = @region.bytes[home..Int(home) + span_size]
+  spec reserved = @region
+  start_block(edit @region.bytes, home, size, serial)
+  proof {
+    viewing.after_write(reserved, @region, home, 4, span_size)
+    viewing.read_contents(@region, home)
+  }
+
+  @show(home)
+  home
+}
+
+inline fn start_block(edit bytes: [u8], home: u32, size: Extent, serial: u64) {
+  spec end = home + space_for(size)
+  claim viewing.long_at(bytes, home + serial_field) == serial
+  claim regions.word_at(bytes, home + size_field) == size
+    and regions.word_at(bytes, home + offset_field) == home + header_size
+  claim every at in home + header_size..end { byte_at(bytes, at) == 0 }
+  claim every at: Int {
+    home + 4 <= at < end or byte_at(bytes, at) == byte_at(old bytes, at)
+  }
+
+  edit span = bytes[home..Int(home) + storage_for(size)]
   if size > 0 { clear_after_16(edit span[header_size - 16..]) }
   span.store_le64(serial_field, serial)
   span.store_le32(size_field, u32(size))
   span.store_le32(offset_field, home + header_size)
-  @show(home)
-  home
+  proof viewing.loading_a_long(bytes, home + serial_field)
 }
 
 // Starts loading a header, and the start of what follows it.
@@ -93,23 +344,40 @@ pub inline fn Blocks.prefetch_to_destroy(self, home: Extent) {
 
 // The block has to be hidden first.
 pub inline fn Blocks.destroy(edit self, home: Extent) {
+  spec was = (old self).head(home).storage()
+  proved require @has_block(home)
+  claim @only_changed(old self, home, was, was)
+    and @has_lost(old self, home)
+    and @has_lost(old self, was)
+
   storage = @storage(home)
-  if storage != home { @region.release(storage) }
-  @region.release(home)
+  if storage != home { @release(storage) }
+  @release(home)
 }
 
 // Returns how much the block's footprint grew, or none, with nothing changed, if there's no room.
 pub inline fn Blocks.resize(edit self, home: Extent, size: Extent) -> Int? {
+  spec was = (old self).head(home)
+  proved require @has_block(home)
+  claim if result is some(growth) {
+    @has_resized(old self, home, size)
+      and growth == @head(home).footprint(home) - was.footprint(home)
+  }
+
+  claim if result is none {
+    identical(self, old self) and size > was.size() and @has_no_room_for(space_for(size))
+  }
+
   offset = @offset(home)
   storage = @storage(home)
   growth = round_up(size) - round_up(@size(home))
-  if growth <= 0 or @region.extend(storage, storage_for(size)) {
+  if growth <= 0 or @extend(storage, storage_for(size)) {
     @set_size(home, size)
     if growth < 0 { @trim(home) }
     return growth
   }
 
-  annex = try @reserve_annex(size)
+  annex = try @reserve(storage_for(size))
   @grow_into(home, annex, size)
   @vacate(home, offset)
   if storage == home { growth + header_size } else { growth }
@@ -117,10 +385,15 @@ pub inline fn Blocks.resize(edit self, home: Extent, size: Extent) -> Int? {
 
 // Changes the size of a block whose storage is large enough. Any new bytes are zeros.
 pub inline fn Blocks.set_size(edit self, home: Extent, size: Extent) {
+  proved require @has_block(home), space_for(size) <= @view(@head(home).storage()).size
+  claim @has_set_size(old self, home, size)
+
   offset = @offset(home)
   old_size = @size(home)
   if size > old_size {
-    @region.bytes[offset + old_size..offset + round_up(size)].fill(0)
+    clear_bytes(edit @region.bytes, offset + old_size, offset + round_up(size))
+    proof after_writing_contents(old self, self, offset - header_size, old_size, rounded(size))
+    prove every at in old_size..rounded(size) { @view(offset - header_size).byte(at) == 0 }
   }
 
   @set_contents(home, offset, size)
@@ -128,38 +401,72 @@ pub inline fn Blocks.set_size(edit self, home: Extent, size: Extent) {
 
 // Releases any of the block's storage that its contents don't need.
 pub fn Blocks.trim(edit self, home: Extent) {
-  @region.trim(@storage(home), storage_for(@size(home)))
-}
+  spec was = (old self).head(home)
+  proved require @has_block(home)
+  claim @only_resized(old self, was.storage(), space_for(was.size()))
 
-pub inline fn Blocks.reserve_annex(edit self, size: Extent) -> u32? {
-  @region.reserve(storage_for(size))
+  @trim_span(@storage(home), storage_for(@size(home)))
 }
 
 // Copies the contents to an annex, and grows them to this size. The storage that they leave is
 // untouched, until it's vacated.
 pub inline fn Blocks.grow_into(edit self, home: Extent, annex: Extent, size: Extent) {
+  proved require @has_block(home), @view(annex).size == space_for(size), size > @head(home).size()
+  proved require annex != home, annex != @head(home).storage()
+  claim @has_moved(old self, home, annex, size)
+
   old_offset = @offset(home)
   old_size = @size(home)
-  offset = annex + header_size
-  end = offset + round_up(size)
+  @fill_annex(annex, size, old_offset, old_size)
 
   // The annex only gets its serial now, so that a move that's refused doesn't use one up.
   serial = @next_serial()
-  @region.bytes.store_le64(annex + serial_field, serial)
+  @set_serial(annex, serial)
+  @set_contents(home, annex + header_size, size)
+}
+
+inline fn Blocks.fill_annex(
+  edit self,
+  annex: Extent,
+  size: Extent,
+  old_offset: Extent,
+  old_size: Extent,
+) {
+  spec storage = old_offset - header_size
+  proved require @has_bytes(storage, 0, old_size),
+    @view(annex).size == space_for(size),
+    size > old_size,
+    annex != storage
+  claim @only_changed(old self, annex, annex, annex)
+    and @view(annex).size == (old self).view(annex).size
+  claim @view(annex).is_marked == (old self).view(annex).is_marked
+  claim @view(annex).has_contents_of(@view(storage), old_size, size)
+
+  offset = annex + header_size
+  end = offset + round_up(size)
+  proof views_are_apart(self, annex, storage)
 
   // A short tail is cleared in one step. What else that clears is unused, or is about to be copied.
   if round_up(size) - old_size <= 32 {
-    clear_32(edit @region.bytes, end - 32)
+    clear_bytes(edit @region.bytes, end - 32, end)
   } else {
-    @region.bytes[offset + old_size..end].fill(0)
+    clear_bytes(edit @region.bytes, offset + old_size, end)
   }
 
-  @set_contents(home, offset, size)
-  @region.bytes.copy_items(old_offset, offset, old_size)
+  move_bytes(edit @region.bytes, old_offset, offset, old_size)
+  proof {
+    viewing.after_write(old @region, @region, annex, 16, space_for(size))
+    viewing.read_contents(old @region, storage)
+    viewing.read_contents(@region, annex)
+  }
 }
 
 // Releases the space where a block's contents used to be.
 pub inline fn Blocks.vacate(edit self, home: Extent, old_offset: Extent) {
+  spec was = old_offset - header_size
+  proved require @has_span(was)
+  claim @only_changed(old self, was, was, was) and @has_vacated(old self, home, was)
+
   storage = old_offset - header_size
-  if storage == home { @region.trim(home, header_size) } else { @region.release(storage) }
+  if storage == home { @trim_span(home, header_size) } else { @release(storage) }
 }

@@ -7,7 +7,7 @@
 // Each kind of change has a list, newest first, that all the savepoints share. A savepoint only
 // remembers where each list stood when it was opened.
 
-import ./blocks { Blocks, round_up, serial_field, storage_for }
+import ./blocks { Blocks, round_up, saved_field, storage_for }
 import ./region { Extent }
 import ./trail { Trail }
 
@@ -33,7 +33,6 @@ const scout_lead = 12
 // A write's record has these fields, and then the bytes that were overwritten.
 const write_offset_field = 16
 const write_size_field = 20
-const write_header = 24
 
 // A resize's record has the block's home, and what its size, offset and storage's size were before.
 const resize_home_field = 16
@@ -121,7 +120,7 @@ pub fn Journal.depth_outside(self, blocks: Blocks, serial: u64) -> Int? {
   var found = @frame.serial, outer = @frame.outer, depth = @depth
   while found > serial and outer != nowhere {
     found = blocks.serial(outer)
-    outer = blocks.region.load(outer + next_field)
+    outer = blocks.field(outer, next_field)
     depth -= 1
   }
 
@@ -135,24 +134,24 @@ inline fn Journal.new_record(
   next: Extent,
   serial: u64,
 ) -> Extent? {
-  record: Extent = try blocks.region.reserve_high(size)
-  blocks.region.store(record + next_field, next)
-  blocks.region.bytes.store_le64(record + serial_field, serial)
+  record: Extent = try blocks.reserve_high(size)
+  blocks.set_field(record, next_field, next)
+  blocks.set_serial(record, serial)
   @record_space += size
   record
 }
 
 inline fn Journal.release_record(edit self, edit blocks: Blocks, record: Extent) {
-  @record_space -= blocks.region.span_size(record)
-  blocks.region.release(record)
+  @record_space -= blocks.span_size(record)
+  blocks.release(record)
 }
 
 fn Journal.save_frame(edit self, edit blocks: Blocks) -> Extent? {
   record = try @new_record(edit blocks, frame_record_size, @frame.outer, @frame.serial)
-  blocks.region.store(record + frame_written_field, @frame.lists_at_start.written)
-  blocks.region.store(record + frame_resized_field, @frame.lists_at_start.resized)
-  blocks.region.store(record + frame_freed_field, @frame.lists_at_start.freed)
-  blocks.region.store(record + frame_live_space_field, @frame.live_space_at_start)
+  blocks.set_field(record, frame_written_field, @frame.lists_at_start.written)
+  blocks.set_field(record, frame_resized_field, @frame.lists_at_start.resized)
+  blocks.set_field(record, frame_freed_field, @frame.lists_at_start.freed)
+  blocks.set_field(record, frame_live_space_field, @frame.live_space_at_start)
   record
 }
 
@@ -170,12 +169,12 @@ fn Journal.pop_frame(edit self, edit blocks: Blocks) {
   @frame = Frame {
     serial: blocks.serial(record),
     lists_at_start: Lists {
-      written: blocks.region.load(record + frame_written_field),
-      resized: blocks.region.load(record + frame_resized_field),
-      freed: blocks.region.load(record + frame_freed_field),
+      written: blocks.field(record, frame_written_field),
+      resized: blocks.field(record, frame_resized_field),
+      freed: blocks.field(record, frame_freed_field),
     },
-    live_space_at_start: blocks.region.load(record + frame_live_space_field),
-    outer: blocks.region.load(record + next_field),
+    live_space_at_start: blocks.field(record, frame_live_space_field),
+    outer: blocks.field(record, next_field),
   }
 
   @release_record(edit blocks, record)
@@ -198,19 +197,19 @@ pub fn Journal.roll_back(edit self, edit blocks: Blocks) {
 
 inline fn Journal.undo_write(edit self, edit blocks: Blocks) {
   record = @lists.written
-  @lists.written = blocks.region.load(record + next_field)
-  offset = blocks.region.load(record + write_offset_field)
-  size = blocks.region.load(record + write_size_field)
-  blocks.region.bytes.copy_items(record + write_header, offset, size)
+  @lists.written = blocks.field(record, next_field)
+  offset = blocks.field(record, write_offset_field)
+  size = blocks.field(record, write_size_field)
+  blocks.restore(proof_only(0), offset, record, size)
   @release_record(edit blocks, record)
 }
 
 inline fn Journal.undo_free(edit self, edit blocks: Blocks) {
   home = @lists.freed
-  @lists.freed = blocks.region.load(home + next_field)
+  @lists.freed = blocks.field(home, next_field)
   blocks.show(home)
   if blocks.serial(home) < @outermost_serial {
-    ahead = blocks.region.load(home + ahead_field)
+    ahead = blocks.field(home, ahead_field)
     @recent_frees.retreat(ahead)
     blocks.prefetch_header(ahead)
   }
@@ -218,17 +217,17 @@ inline fn Journal.undo_free(edit self, edit blocks: Blocks) {
 
 fn Journal.undo_resize(edit self, edit blocks: Blocks) {
   record = @lists.resized
-  @lists.resized = blocks.region.load(record + next_field)
-  home = blocks.region.load(record + resize_home_field)
-  storage_size = blocks.region.load(record + resize_storage_field)
+  @lists.resized = blocks.field(record, next_field)
+  home = blocks.field(record, resize_home_field)
+  storage_size = blocks.field(record, resize_storage_field)
   if storage_size == moved {
-    blocks.region.release(blocks.storage(home))
+    blocks.release(blocks.storage(home))
   } else {
-    blocks.region.trim(blocks.storage(home), storage_size)
+    blocks.trim_span(blocks.storage(home), storage_size)
   }
 
-  offset = blocks.region.load(record + resize_offset_field)
-  blocks.set_contents(home, offset, blocks.region.load(record + resize_size_field))
+  offset = blocks.field(record, resize_offset_field)
+  blocks.set_contents(home, offset, blocks.field(record, resize_size_field))
   @release_record(edit blocks, record)
 }
 
@@ -264,25 +263,25 @@ inline fn Journal.settle(
   var new_first = first, last_kept: Extent = nowhere, entry = first, scout = first
   if change is :free {
     for _ in 0..scout_lead {
-      if scout != end { scout = blocks.region.load(scout + next_field) }
+      if scout != end { scout = blocks.field(scout, next_field) }
     }
   }
 
   while entry != end {
     if change is :free and scout != end {
-      blocks.prefetch_header(blocks.region.load(scout + ahead_field))
+      blocks.prefetch_header(blocks.field(scout, ahead_field))
       blocks.prefetch_to_destroy(scout)
-      scout = blocks.region.load(scout + next_field)
+      scout = blocks.field(scout, next_field)
     }
 
-    next = blocks.region.load(entry + next_field)
+    next = blocks.field(entry, next_field)
     if @is_older(blocks, entry) {
       last_kept = entry
     } else {
       if last_kept == nowhere {
         new_first = next
       } else {
-        blocks.region.store(last_kept + next_field, next)
+        blocks.set_field(last_kept, next_field, next)
       }
 
       match change {
@@ -299,9 +298,9 @@ inline fn Journal.settle(
 }
 
 fn Journal.settle_resize(edit self, edit blocks: Blocks, record: Extent) {
-  home = blocks.region.load(record + resize_home_field)
-  if blocks.region.load(record + resize_storage_field) == moved {
-    blocks.vacate(home, blocks.region.load(record + resize_offset_field))
+  home = blocks.field(record, resize_home_field)
+  if blocks.field(record, resize_storage_field) == moved {
+    blocks.vacate(home, blocks.field(record, resize_offset_field))
   } else {
     blocks.trim(home)
   }
@@ -313,8 +312,8 @@ pub inline fn Journal.allocate(edit self, edit blocks: Blocks, size: Extent) -> 
   home: Extent = try blocks.create(size)
   @live_space += storage_for(size)
   if @depth > 0 {
-    blocks.region.store(home + earlier_field, @newest_block)
-    if @newest_block != nowhere { blocks.region.store(@newest_block + later_field, home) }
+    blocks.set_field(home, earlier_field, @newest_block)
+    if @newest_block != nowhere { blocks.set_field(@newest_block, later_field, home) }
     @newest_block = home
   }
 
@@ -342,11 +341,11 @@ fn Journal.save_bytes(
 ) -> Bool {
   serial = blocks.serial(blocks.storage(home))
   if size == 0 or serial >= @frame.serial { return true }
-  record_size = round_up(write_header + size)
+  record_size = round_up(saved_field + size)
   record = @new_record(edit blocks, record_size, @lists.written, serial) else return false
-  blocks.region.store(record + write_offset_field, offset)
-  blocks.region.store(record + write_size_field, size)
-  blocks.region.bytes.copy_items(offset, record + write_header, size)
+  blocks.set_field(record, write_offset_field, offset)
+  blocks.set_field(record, write_size_field, size)
+  blocks.save(proof_only(0), offset, record, size)
   @lists.written = record
   @note_change(serial)
   true
@@ -370,9 +369,9 @@ fn Journal.resize_older(edit self, edit blocks: Blocks, home: Extent, size: Exte
 
 fn Journal.resize_storage(edit self, edit blocks: Blocks, home: Extent, size: Extent) -> Bool {
   storage = blocks.storage(home)
-  storage_size = blocks.region.span_size(storage)
+  storage_size = blocks.span_size(storage)
   hole_ahead = blocks.region.hole_ahead_of_next(storage)
-  if not blocks.region.extend(storage, storage_for(size)) {
+  if not blocks.extend(storage, storage_for(size)) {
     return @move_and_grow(edit blocks, home, size)
   }
 
@@ -384,14 +383,14 @@ fn Journal.resize_storage(edit self, edit blocks: Blocks, home: Extent, size: Ex
     }
 
     record = @lists.resized
-    @lists.resized = blocks.region.load(record + next_field)
+    @lists.resized = blocks.field(record, next_field)
     @release_record(edit blocks, record)
   }
 
   // The space goes back in the opposite order, which leaves every bin as it was.
   if storage_for(size) > storage_size {
-    blocks.region.trim(storage, storage_size)
-    if hole_ahead is some(ahead) { blocks.region.put_back_behind(ahead) }
+    blocks.trim_span(storage, storage_size)
+    if hole_ahead is some(ahead) { blocks.put_back_behind(ahead) }
   }
 
   false
@@ -399,9 +398,9 @@ fn Journal.resize_storage(edit self, edit blocks: Blocks, home: Extent, size: Ex
 
 // The annex is a new span, so later changes to the block in this savepoint need no records.
 fn Journal.move_and_grow(edit self, edit blocks: Blocks, home: Extent, size: Extent) -> Bool {
-  annex = blocks.reserve_annex(size) else return false
+  annex = blocks.reserve(storage_for(size)) else return false
   if not @record_resize(edit blocks, home, moved) {
-    blocks.region.release(annex)
+    blocks.release(annex)
     return false
   }
 
@@ -417,10 +416,10 @@ fn Journal.record_resize(
 ) -> Bool {
   serial = blocks.serial(blocks.storage(home))
   record = @new_record(edit blocks, resize_record_size, @lists.resized, serial) else return false
-  blocks.region.store(record + resize_home_field, home)
-  blocks.region.store(record + resize_size_field, blocks.size(home))
-  blocks.region.store(record + resize_offset_field, blocks.offset(home))
-  blocks.region.store(record + resize_storage_field, storage_size)
+  blocks.set_field(record, resize_home_field, home)
+  blocks.set_field(record, resize_size_field, blocks.size(home))
+  blocks.set_field(record, resize_offset_field, blocks.offset(home))
+  blocks.set_field(record, resize_storage_field, storage_size)
   @lists.resized = record
   @note_change(serial)
   true
@@ -447,7 +446,7 @@ pub inline fn Journal.free(edit self, edit blocks: Blocks, home: Extent) {
   @live_space -= blocks.footprint(home)
   blocks.hide(home)
   if blocks.serial(home) < @outermost_serial {
-    blocks.region.store(home + ahead_field, @recent_frees.advance(home))
+    blocks.set_field(home, ahead_field, @recent_frees.advance(home))
     @postpone_free(edit blocks, home)
   } else {
     @free_recent(edit blocks, home)
@@ -465,7 +464,7 @@ fn Journal.free_recent(edit self, edit blocks: Blocks, home: Extent) {
 }
 
 inline fn Journal.postpone_free(edit self, edit blocks: Blocks, home: Extent) {
-  blocks.region.store(home + next_field, @lists.freed)
+  blocks.set_field(home, next_field, @lists.freed)
   @lists.freed = home
 }
 
@@ -473,13 +472,13 @@ inline fn Journal.postpone_free(edit self, edit blocks: Blocks, home: Extent) {
 // new ones.
 inline fn Journal.destroy(edit self, edit blocks: Blocks, home: Extent) {
   if @depth > 0 {
-    earlier = blocks.region.load(home + earlier_field)
+    earlier = blocks.field(home, earlier_field)
     if home == @newest_block {
       @newest_block = earlier
     } else {
-      later = blocks.region.load(home + later_field)
-      blocks.region.store(later + earlier_field, earlier)
-      if earlier != nowhere { blocks.region.store(earlier + later_field, later) }
+      later = blocks.field(home, later_field)
+      blocks.set_field(later, earlier_field, earlier)
+      if earlier != nowhere { blocks.set_field(earlier, later_field, later) }
     }
   }
 

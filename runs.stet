@@ -20,7 +20,7 @@ pub inline fn clear_after_16(edit bytes: [u8]) {
   clear_32(edit bytes, last)
 }
 
-pub inline fn clear_32(edit bytes: [u8], at: Size) { bytes[at..at + 32].fill(0) }
+inline fn clear_32(edit bytes: [u8], at: Size) { bytes[at..at + 32].fill(0) }
 
 pub inline fn copy_run(edit to: [u8], from: [u8]) {
   require to.size == from.size

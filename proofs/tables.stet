@@ -11,6 +11,16 @@ pub spec fn table_of<T: Exact>(blank: T) -> Table<T> {
   Table { items: [], blank }
 }
 
+pub spec fn table_from<T: Exact>(items: List<T>, blank: T) -> Table<T> {
+  opaque
+
+  claim every at: Int {
+    identical(result.get(at), if 0 <= at < items.size { items[at] } else { blank })
+  }
+
+  Table { items, blank }
+}
+
 pub spec fn Table.get<T: Exact>(self, at: Int) -> T {
   opaque
 
