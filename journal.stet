@@ -7,8 +7,15 @@
 // Each kind of change has a list, newest first, that all the savepoints share. A savepoint only
 // remembers where each list stood when it was opened.
 
-import ./blocks { Blocks, round_up, saved_field, storage_for }
-import ./region { Extent }
+part proofs/ledger, proofs/snapshots, proofs/changes, proofs/closing, proofs/journal
+
+import ./blocks { Blocks, after_writing_contents, round_up, saved_field, storage_for }
+import ./proofs/tables { Table, table_of }
+import ./proofs/views as viewing {
+  Head, View, block_at, is_resize, keeps_block, no_view, same_blocks_except, rounded,
+  same_views_except, space_for,
+}
+import ./region { Extent, byte_at }
 import ./trail { Trail }
 
 // Ends a list. It isn't a multiple of the granule, so no span can be there.
@@ -54,6 +61,22 @@ data Lists {
   freed: Extent = nowhere,
 }
 
+inline fn Lists.first(self, change: Change) -> Extent {
+  match change {
+    :write => @written
+    :resize => @resized
+    :free => @freed
+  }
+}
+
+inline fn Lists.set_first(edit self, change: Change, entry: Extent) {
+  match change {
+    :write => @written = entry
+    :resize => @resized = entry
+    :free => @freed = entry
+  }
+}
+
 data Frame {
   // This is 0 if no savepoint is open, and then nothing is older.
   serial: u64 = 0,
@@ -87,9 +110,14 @@ pub type Journal {
   // What live_space was when the outermost savepoint was opened.
   pub readonly committed_space: Int = 0,
   pub readonly record_space: Int = 0,
+  ledger: ProofOnly<Ledger> = proof_only(new_ledger()),
 }
 
-pub fn Journal.new() -> Journal { Journal {} }
+pub fn Journal.new() -> Journal {
+  claim result.is_new()
+
+  Journal {}
+}
 
 inline fn Journal.is_older(self, blocks: Blocks, span: Int) -> Bool {
   blocks.serial(span) < @frame.serial
@@ -101,6 +129,26 @@ inline fn Journal.note_change(edit self, serial: u64) {
 
 // Returns the new savepoint's serial, or none if there's no room.
 pub fn Journal.open(edit self, edit blocks: Blocks) -> u64? {
+  spec before = (old self).state(old blocks)
+  proved require @is_valid(blocks)
+  claim if result is none {
+    identical(self, old self)
+      and identical(blocks, old blocks)
+      and @depth > 0
+      and blocks.has_no_room_for(frame_record_size)
+  }
+
+  claim if result is some(serial) {
+    @is_valid(blocks)
+      and same_blocks_except(blocks.views(), before.views, nowhere)
+      and blocks.last_serial > before.last_serial
+      and @depth == before.depth + 1
+      and @shares_savepoints(old self, before.depth)
+      and @serial_at(@depth) == serial == blocks.last_serial
+      and identical(@snapshot(@depth), before.views)
+  }
+
+  proof look_at_levels(before)
   outer = if @depth == 0 { nowhere } else { try @save_frame(edit blocks) }
   if @depth == 0 { @committed_space = @live_space }
   @frame = Frame {
@@ -112,18 +160,34 @@ pub fn Journal.open(edit self, edit blocks: Blocks) -> u64? {
 
   if @depth == 0 { @outermost_serial = @frame.serial }
   @depth += 1
+  @ledger = proof_only(@ledger.open(@depth, @frame, before.views))
+  proof opening_is_sound(before, @state(blocks))
   @frame.serial
 }
 
 // How many savepoints enclose the one with this serial, or none if it isn't open.
 pub fn Journal.depth_outside(self, blocks: Blocks, serial: u64) -> Int? {
+  proved require @is_valid(blocks)
+  claim if result is some(outside) { 0 <= outside < @depth and @serial_at(outside + 1) == serial }
+  claim if result is none {
+    every level in 1..=@depth { @serial_at(level) != serial }
+  }
+
   var found = @frame.serial, outer = @frame.outer, depth = @depth
+  proof look_at_levels(@state(blocks))
   while found > serial and outer != nowhere {
+    invariant 0 <= depth <= @depth
+      and found == @serial_at(depth)
+      and outer == @ledger.levels.get(depth).frame.outer
+    invariant every level in depth + 1..=@depth { @serial_at(level) > serial }
+
+    proof look_at_level(@state(blocks), depth)
     found = blocks.serial(outer)
     outer = blocks.field(outer, next_field)
     depth -= 1
   }
 
+  proof look_at_level(@state(blocks), depth)
   if depth > 0 and found == serial { depth - 1 } else { none }
 }
 
@@ -134,6 +198,17 @@ inline fn Journal.new_record(
   next: Extent,
   serial: u64,
 ) -> Extent? {
+  proved require blocks.is_valid(), size >= 32, size % 16 == 0
+  claim if result is some(record) {
+    blocks.has_gained(old blocks, record, size)
+      and blocks.head(record).word_4 == next
+      and blocks.head(record).serial == serial
+  }
+
+  claim if result is none {
+    identical(self, old self) and identical(blocks, old blocks) and blocks.has_no_room_for(size)
+  }
+
   record: Extent = try blocks.reserve_high(size)
   blocks.set_field(record, next_field, next)
   blocks.set_serial(record, serial)
@@ -142,11 +217,27 @@ inline fn Journal.new_record(
 }
 
 inline fn Journal.release_record(edit self, edit blocks: Blocks, record: Extent) {
+  proved require blocks.has_span(record)
+  claim blocks.only_changed(old blocks, record, record, record)
+    and blocks.has_lost(old blocks, record)
+
   @record_space -= blocks.span_size(record)
   blocks.release(record)
 }
 
 fn Journal.save_frame(edit self, edit blocks: Blocks) -> Extent? {
+  proved require blocks.is_valid()
+  claim if result is some(record) {
+    blocks.has_gained(old blocks, record, frame_record_size)
+      and @state(blocks).holds_frame(record, @frame)
+  }
+
+  claim if result is none {
+    identical(self, old self)
+      and identical(blocks, old blocks)
+      and blocks.has_no_room_for(frame_record_size)
+  }
+
   record = try @new_record(edit blocks, frame_record_size, @frame.outer, @frame.serial)
   blocks.set_field(record, frame_written_field, @frame.lists_at_start.written)
   blocks.set_field(record, frame_resized_field, @frame.lists_at_start.resized)
@@ -157,12 +248,19 @@ fn Journal.save_frame(edit self, edit blocks: Blocks) -> Extent? {
 
 // Makes the enclosing savepoint the innermost one.
 fn Journal.pop_frame(edit self, edit blocks: Blocks) {
+  spec before = (old self).state(old blocks)
+  proved require @is_sound(blocks), @depth > 0
+  claim @has_closed(blocks, before, before.depth - 1)
+    and @state(blocks).is_settling(before.opened(before.depth), before.frame.lists_at_start)
+
+  proof look_at_levels(before)
   @depth -= 1
   record = @frame.outer
   if record == nowhere {
     @frame = Frame {}
     @outermost_serial = 0
     @newest_block = nowhere
+    proof popping_is_sound(before, @state(blocks))
     return
   }
 
@@ -178,36 +276,124 @@ fn Journal.pop_frame(edit self, edit blocks: Blocks) {
   }
 
   @release_record(edit blocks, record)
+  @ledger = proof_only(@ledger.remove(record))
+  proof popping_is_sound(before, @state(blocks))
+}
+
+// Undoes the work of the savepoints beyond this depth, and closes them.
+pub inline fn Journal.roll_back_to(edit self, edit blocks: Blocks, depth: Int) {
+  proved require @is_valid(blocks), 0 <= depth < @depth
+  claim @is_valid(blocks) and @depth == depth and @shares_savepoints(old self, depth)
+  claim same_blocks_except(blocks.views(), (old self).snapshot(depth + 1), nowhere)
+
+  while @depth > depth {
+    invariant @is_valid(blocks)
+      and depth <= @depth <= old @depth
+      and @shares_savepoints(old self, @depth)
+    invariant @depth == old @depth
+      or same_blocks_except(blocks.views(), (old self).snapshot(@depth + 1), nowhere)
+
+    @roll_back(edit blocks)
+  }
 }
 
 // Undoes the innermost savepoint's work, and closes it.
-pub fn Journal.roll_back(edit self, edit blocks: Blocks) {
+fn Journal.roll_back(edit self, edit blocks: Blocks) {
+  proved require @is_valid(blocks), @depth > 0
+  claim @is_valid(blocks) and @depth == old @depth - 1 and @shares_savepoints(old self, @depth)
+  claim same_blocks_except(blocks.views(), (old self).snapshot(old @depth), nowhere)
+
   // Writes go first, since one may be in space that undoing a resize releases.
-  while @lists.written != @frame.lists_at_start.written { @undo_write(edit blocks) }
-  while @lists.resized != @frame.lists_at_start.resized { @undo_resize(edit blocks) }
-  while @lists.freed != @frame.lists_at_start.freed { @undo_free(edit blocks) }
+  while @lists.written != @frame.lists_at_start.written {
+    invariant @is_undoing(blocks, old self, 0)
+
+    @undo_write(edit blocks)
+  }
+
+  while @lists.resized != @frame.lists_at_start.resized {
+    invariant @is_undoing(blocks, old self, 1)
+
+    @undo_resize(edit blocks)
+  }
+
+  while @lists.freed != @frame.lists_at_start.freed {
+    invariant @is_undoing(blocks, old self, 2)
+
+    @undo_free(edit blocks)
+  }
+
   while @newest_block != nowhere and not @is_older(blocks, @newest_block) {
-    blocks.hide(@newest_block)
-    @destroy(edit blocks, @newest_block)
+    invariant @is_undoing(blocks, old self, 3)
+
+    proof look_at_levels(@state(blocks))
+    @undo_allocation(edit blocks)
+  }
+
+  proof {
+    look_at_levels(@state(blocks))
+    look_at(@state(blocks), @newest_block)
+    rollback_matches_snapshot(@state(blocks))
   }
 
   @live_space = @frame.live_space_at_start
   @pop_frame(edit blocks)
+  proof nothing_is_left_to_settle(@state(blocks), (old self).ledger.levels.get(old @depth).time)
+}
+
+inline fn Journal.undo_allocation(edit self, edit blocks: Blocks) {
+  spec before = (old self).state(old blocks)
+  proved require @is_undoing(blocks, self, 3),
+    @newest_block != nowhere,
+    blocks.head(@newest_block).serial >= @frame.serial
+  claim @is_undoing(blocks, old self, 3)
+
+  home = @newest_block
+  proof {
+    look_at_levels(before)
+    look_at(before, home)
+    list_is_as_it_stood(before, :freed)
+  }
+
+  @hide(edit blocks, home)
+  @destroy(edit blocks, home)
 }
 
 inline fn Journal.undo_write(edit self, edit blocks: Blocks) {
+  spec before = (old self).state(old blocks)
+  proved require @is_undoing(blocks, self, 0), before.can_undo(:write)
+  claim @is_undoing(blocks, old self, 0)
+
   record = @lists.written
+  proof {
+    first_entry_is_since_opening(before, :write)
+    look_at(before, record)
+    look_at(before, before.owner(record))
+  }
+
   @lists.written = blocks.field(record, next_field)
   offset = blocks.field(record, write_offset_field)
   size = blocks.field(record, write_size_field)
-  blocks.restore(proof_only(0), offset, record, size)
+  blocks.restore(proof_only(before.owner(record)), offset, record, size)
   @release_record(edit blocks, record)
+  @ledger = proof_only(@ledger.remove(record))
+  proof undoing_write_is_sound(before, @state(blocks))
 }
 
 inline fn Journal.undo_free(edit self, edit blocks: Blocks) {
+  spec before = (old self).state(old blocks)
+  proved require @is_undoing(blocks, self, 2), before.can_undo(:freed)
+  claim @is_undoing(blocks, old self, 2)
+
   home = @lists.freed
+  proof {
+    first_entry_is_since_opening(before, :freed)
+    look_at(before, home)
+  }
+
   @lists.freed = blocks.field(home, next_field)
   blocks.show(home)
+  @ledger = proof_only(@ledger.revive(home))
+  proof undoing_free_is_sound(before, @state(blocks))
   if blocks.serial(home) < @outermost_serial {
     ahead = blocks.field(home, ahead_field)
     @recent_frees.retreat(ahead)
@@ -216,12 +402,23 @@ inline fn Journal.undo_free(edit self, edit blocks: Blocks) {
 }
 
 fn Journal.undo_resize(edit self, edit blocks: Blocks) {
+  spec before = (old self).state(old blocks)
+  proved require @is_undoing(blocks, self, 1), before.can_undo(:resize)
+  claim @is_undoing(blocks, old self, 1)
+
   record = @lists.resized
+  proof {
+    look_at_last_resize(before)
+    look_at(before, record)
+    look_at(before, before.home(record))
+  }
+
   @lists.resized = blocks.field(record, next_field)
   home = blocks.field(record, resize_home_field)
   storage_size = blocks.field(record, resize_storage_field)
   if storage_size == moved {
     blocks.release(blocks.storage(home))
+    @ledger = proof_only(@ledger.remove(before.storage(home)))
   } else {
     blocks.trim_span(blocks.storage(home), storage_size)
   }
@@ -229,87 +426,197 @@ fn Journal.undo_resize(edit self, edit blocks: Blocks) {
   offset = blocks.field(record, resize_offset_field)
   blocks.set_contents(home, offset, blocks.field(record, resize_size_field))
   @release_record(edit blocks, record)
+  @ledger = proof_only(@ledger.remove(record))
+  proof undoing_resize_is_sound(before, @state(blocks))
 }
 
 // Closes the savepoints beyond this depth, and hands their work to the enclosing one. A change to a
 // span that isn't older than that one is settled now, since no rollback can bring back what it
 // replaced.
 pub fn Journal.commit(edit self, edit blocks: Blocks, depth: Int) {
+  spec before = (old self).state(old blocks)
   require 0 <= depth < @depth
+  proved require @is_valid(blocks)
+  claim @is_valid(blocks) and @depth == depth and @shares_savepoints(old self, depth)
+  claim same_blocks_except(blocks.views(), (old blocks).views(), nowhere)
 
-  while @depth > depth + 1 { @pop_frame(edit blocks) }
+  while @depth > depth + 1 {
+    invariant @depth > depth and @has_closed(blocks, before, @depth)
+
+    @pop_frame(edit blocks)
+  }
+
   start = @frame.lists_at_start
   @pop_frame(edit blocks)
-  if depth == 0 or @newest_changed > @frame.serial { @settle_since(edit blocks, start) }
+  if depth == 0 or @newest_changed > @frame.serial {
+    @settle_since(edit blocks, start)
+  } else {
+    proof newest_changed_tells(@state(blocks))
+  }
 }
 
 fn Journal.settle_since(edit self, edit blocks: Blocks, start: Lists) {
-  @newest_changed = @frame.serial
-  @lists.written = @settle(edit blocks, :write, @lists.written, start.written)
-  @lists.resized = @settle(edit blocks, :resize, @lists.resized, start.resized)
+  spec before = (old self).state(old blocks)
+  spec since = before.opened(before.depth + 1)
+  proved require @is_sound(blocks), before.is_settling(since, start)
+  claim @has_closed(blocks, before, @depth) and @state(blocks).is_settled()
+
+  @settle(edit blocks, :write, start)
+  @settle(edit blocks, :resize, start)
 
   // Frees go last, since settling a resize reads the block's header.
-  @lists.freed = @settle(edit blocks, :free, @lists.freed, start.freed)
+  @settle(edit blocks, :free, start)
+  spec settled = @state(blocks)
+  @newest_changed = @frame.serial
+  proof lowering_newest_changed_is_sound(settled, @state(blocks))
 }
 
-// Settles the entries from first up to end whose spans aren't older, and returns the new first one.
-inline fn Journal.settle(
-  edit self,
-  edit blocks: Blocks,
-  change: Change,
-  first: Extent,
-  end: Extent,
-) -> Extent {
-  var new_first = first, last_kept: Extent = nowhere, entry = first, scout = first
+// Settles the entries that a list has gained since the start, if their spans aren't older.
+inline fn Journal.settle(edit self, edit blocks: Blocks, change: Change, start: Lists) {
+  spec before = (old self).state(old blocks)
+  spec since = before.opened(before.depth + 1)
+  spec role = role_of(change)
+  proved require @is_sound(blocks),
+    before.is_settling(since, start),
+    before.has_settled(turn_of(role))
+  claim @has_closed(blocks, before, before.depth)
+    and @state(blocks).is_settling(since, start)
+    and @state(blocks).has_settled(turn_of(role) + 1)
+
+  end = start.first(change)
+  var last_kept: Extent = nowhere, entry = @lists.first(change), scout = entry
   if change is :free {
     for _ in 0..scout_lead {
       if scout != end { scout = blocks.field(scout, next_field) }
     }
   }
 
+  proof walk_starts(before, role, since)
   while entry != end {
+    invariant @has_closed(blocks, before, before.depth)
+      and @state(blocks).is_walking(role, since, start, last_kept, entry)
+
     if change is :free and scout != end {
       blocks.prefetch_header(blocks.field(scout, ahead_field))
       blocks.prefetch_to_destroy(scout)
       scout = blocks.field(scout, next_field)
     }
 
+    spec state = @state(blocks)
+    proof {
+      walk_goes_on(state, role, since, start, last_kept, entry)
+      look_at(state, entry)
+    }
+
     next = blocks.field(entry, next_field)
     if @is_older(blocks, entry) {
       last_kept = entry
     } else {
-      if last_kept == nowhere {
-        new_first = next
-      } else {
-        blocks.set_field(last_kept, next_field, next)
-      }
-
-      match change {
-        :write => @release_record(edit blocks, entry)
-        :resize => @settle_resize(edit blocks, entry)
-        :free => @destroy(edit blocks, entry)
-      }
+      @settle_entry(edit blocks, change, last_kept, entry, next)
+      proof walk_drops_entry(state, @state(blocks), role, since, start, last_kept, entry)
     }
 
     entry = next
   }
 
-  new_first
+  proof walk_ends(@state(blocks), role, since, start, last_kept)
+}
+
+inline fn Journal.settle_entry(
+  edit self,
+  edit blocks: Blocks,
+  change: Change,
+  last_kept: Extent,
+  entry: Extent,
+  next: Extent,
+) {
+  spec before = (old self).state(old blocks)
+  spec role = role_of(change)
+  proved require @is_sound(blocks),
+    before.has_settled(turn_of(role)),
+    before.leads_to(role, last_kept, entry)
+  proved require not before.is_older(entry), next == before.head(entry).word_4
+  claim @has_closed(blocks, before, before.depth) and @ledger.has_dropped(before.ledger, entry)
+
+  proof {
+    look_at(before, entry)
+    look_at(before, last_kept)
+  }
+
+  if last_kept == nowhere {
+    @lists.set_first(change, next)
+  } else {
+    blocks.set_field(last_kept, next_field, next)
+  }
+
+  @ledger = proof_only(@ledger.unlist(entry))
+  proof unlinking_is_sound(before, @state(blocks), role, last_kept, entry)
+  match change {
+    :write => @discard_record(edit blocks, entry)
+    :resize => @settle_resize(edit blocks, entry)
+    :free => @destroy(edit blocks, entry)
+  }
+}
+
+// Releases a record that has left its list.
+inline fn Journal.discard_record(edit self, edit blocks: Blocks, record: Extent) {
+  spec before = (old self).state(old blocks)
+  proved require @is_sound(blocks), before.is_loose(record)
+  claim @has_closed(blocks, before, before.depth) and identical(@ledger, before.ledger)
+
+  @release_record(edit blocks, record)
+  proof releasing_is_sound(before, @state(blocks), record)
 }
 
 fn Journal.settle_resize(edit self, edit blocks: Blocks, record: Extent) {
+  spec before = (old self).state(old blocks)
+  proved require @is_sound(blocks), before.is_loose(record), before.can_settle_resize(record)
+  claim @has_closed(blocks, before, before.depth) and @ledger.has_dropped(before.ledger, record)
+
   home = blocks.field(record, resize_home_field)
-  if blocks.field(record, resize_storage_field) == moved {
-    blocks.vacate(home, blocks.field(record, resize_offset_field))
-  } else {
-    blocks.trim(home)
+  proof {
+    look_at(before, home)
+    look_at(before, before.old_storage(record))
   }
 
-  @release_record(edit blocks, record)
+  if blocks.field(record, resize_storage_field) == moved {
+    blocks.vacate(home, blocks.field(record, resize_offset_field))
+    @ledger = proof_only(@ledger.vacate(home, before.old_storage(record)))
+    proof shrinking_is_sound(before, @state(blocks), home, before.old_storage(record))
+  } else {
+    blocks.trim(home)
+    proof shrinking_is_sound(before, @state(blocks), home, before.storage(home))
+  }
+
+  @discard_record(edit blocks, record)
 }
 
 pub inline fn Journal.allocate(edit self, edit blocks: Blocks, size: Extent) -> Extent? {
+  spec before = (old self).state(old blocks)
+  proved require @is_valid(blocks)
+  claim if result is none {
+    identical(self, old self)
+      and identical(blocks, old blocks)
+      and blocks.has_no_room_for(space_for(size))
+  }
+
+  claim if result is some(home) {
+    @only_changed_block(blocks, old self, old blocks, home)
+      and not before.view(home).is_marked
+      and blocks.has_span(home)
+      and blocks.view(home).is_marked
+      and blocks.head(home).serial == blocks.last_serial > before.last_serial
+      and blocks.head(home).size() == size
+      and blocks.head(home).storage() == home
+      and every at in 0..size { blocks.view(home).byte(at) == 0 }
+  }
+
   home: Extent = try blocks.create(size)
+  proof {
+    look_at_levels(before)
+    look_at(before, home)
+  }
+
   @live_space += storage_for(size)
   if @depth > 0 {
     blocks.set_field(home, earlier_field, @newest_block)
@@ -317,6 +624,8 @@ pub inline fn Journal.allocate(edit self, edit blocks: Blocks, size: Extent) -> 
     @newest_block = home
   }
 
+  @ledger = proof_only(@ledger.add_storage(home, :live, home))
+  proof allocating_is_sound(before, @state(blocks), home, size)
   home
 }
 
@@ -328,6 +637,25 @@ pub inline fn Journal.prepare_write(
   offset: Extent,
   size: Extent,
 ) -> Bool {
+  spec before = (old self).state(old blocks)
+  spec storage = before.storage(home)
+  spec at = offset - storage - 32
+  proved require @is_valid(blocks),
+    blocks.view(home).is_marked,
+    blocks.has_bytes(storage, at, at + size)
+  claim if result {
+    @only_added_records(blocks, old self, old blocks) and @can_write(blocks, home, at, at + size)
+  }
+
+  claim if not result {
+    identical(self, old self)
+      and identical(blocks, old blocks)
+      and blocks.has_no_room_for(rounded(saved_field + size))
+      and @is_older_block(blocks, home)
+  }
+
+  proof look_at(before, home)
+
   // A block's storage is never older than its home.
   not @is_older(blocks, home) or @save_bytes(edit blocks, home, offset, size)
 }
@@ -339,27 +667,90 @@ fn Journal.save_bytes(
   offset: Extent,
   size: Extent,
 ) -> Bool {
+  spec before = (old self).state(old blocks)
+  spec storage = before.storage(home)
+  spec at = offset - storage - 32
+  proved require @is_valid(blocks),
+    blocks.view(home).is_marked,
+    blocks.has_bytes(storage, at, at + size)
+  claim if result {
+    @only_added_records(blocks, old self, old blocks) and @can_write(blocks, home, at, at + size)
+  }
+
+  claim if not result {
+    identical(self, old self)
+      and identical(blocks, old blocks)
+      and blocks.has_no_room_for(rounded(saved_field + size))
+      and @is_older_block(blocks, home)
+  }
+
+  proof {
+    look_at(before, home)
+    look_at(before, storage)
+  }
+
   serial = blocks.serial(blocks.storage(home))
   if size == 0 or serial >= @frame.serial { return true }
   record_size = round_up(saved_field + size)
   record = @new_record(edit blocks, record_size, @lists.written, serial) else return false
+  proof look_at(before, record)
   blocks.set_field(record, write_offset_field, offset)
   blocks.set_field(record, write_size_field, size)
-  blocks.save(proof_only(0), offset, record, size)
+  blocks.save(proof_only(storage), offset, record, size)
   @lists.written = record
   @note_change(serial)
+  @ledger = proof_only(@ledger.add_record(record, :write, storage))
+  proof saving_is_sound(before, @state(blocks), record, storage, at, at + size)
   true
 }
 
 // Returns false, with nothing changed, if there's no room.
 pub fn Journal.resize(edit self, edit blocks: Blocks, home: Extent, size: Extent) -> Bool {
+  spec before = (old self).state(old blocks)
+  proved require @is_valid(blocks), blocks.view(home).is_marked
+  claim if result {
+    @only_changed_block(blocks, old self, old blocks, home)
+      and viewing.has_new_size(blocks.views(), before.views, home, size)
+  }
+
+  claim if not result {
+    @only_changed_block(blocks, old self, old blocks, nowhere)
+      and blocks.last_serial == before.last_serial
+  }
+
+  proof {
+    look_at(before, home)
+    look_at(before, before.storage(home))
+  }
+
   if @is_older(blocks, blocks.storage(home)) { return @resize_older(edit blocks, home, size) }
   growth = blocks.resize(home, size) else return false
   @live_space += growth
+  @ledger = proof_only(@ledger.resize(home, before.storage(home), blocks.head(home).storage()))
+  proof {
+    viewing.read_view(blocks.region, blocks.head(home).storage())
+    resizing_new_storage_is_sound(before, @state(blocks), home, size)
+  }
+
   true
 }
 
 fn Journal.resize_older(edit self, edit blocks: Blocks, home: Extent, size: Extent) -> Bool {
+  spec before = (old self).state(old blocks)
+  proved require @is_valid(blocks),
+    blocks.view(home).is_marked,
+    before.is_older(before.storage(home))
+  claim if result {
+    @only_changed_block(blocks, old self, old blocks, home)
+      and viewing.has_new_size(blocks.views(), before.views, home, size)
+  }
+
+  claim if not result {
+    @only_changed_block(blocks, old self, old blocks, nowhere)
+      and blocks.last_serial == before.last_serial
+  }
+
+  proof look_at(before, home)
   if size == blocks.size(home) { return true }
   old_footprint = blocks.footprint(home)
   if not @resize_storage(edit blocks, home, size) { return false }
@@ -368,6 +759,25 @@ fn Journal.resize_older(edit self, edit blocks: Blocks, home: Extent, size: Exte
 }
 
 fn Journal.resize_storage(edit self, edit blocks: Blocks, home: Extent, size: Extent) -> Bool {
+  spec before = (old self).state(old blocks)
+  proved require @is_valid(blocks),
+    blocks.view(home).is_marked,
+    before.is_older(before.storage(home))
+  claim if result {
+    @only_changed_block(blocks, old self, old blocks, home)
+      and viewing.has_new_size(blocks.views(), before.views, home, size)
+  }
+
+  claim if not result {
+    @only_changed_block(blocks, old self, old blocks, nowhere)
+      and blocks.last_serial == before.last_serial
+  }
+
+  proof {
+    look_at(before, home)
+    look_at(before, before.storage(home))
+  }
+
   storage = blocks.storage(home)
   storage_size = blocks.span_size(storage)
   hole_ahead = blocks.region.hole_ahead_of_next(storage)
@@ -375,10 +785,21 @@ fn Journal.resize_storage(edit self, edit blocks: Blocks, home: Extent, size: Ex
     return @move_and_grow(edit blocks, home, size)
   }
 
+  spec extended = @state(blocks)
+  proof extending_is_sound(before, extended, storage)
+
   // The records are made after the storage is extended, so that they can't get in its way.
   if @record_resize(edit blocks, home, storage_size) {
+    spec recorded = @state(blocks)
+    proof {
+      look_at(extended, @lists.resized)
+      recording_is_sound(extended, recorded, @lists.resized, home, storage_size)
+    }
+
     if @save_cut_off_bytes(edit blocks, home, size, storage + storage_size) {
+      spec saved = @state(blocks)
       blocks.set_size(home, size)
+      proof setting_size_is_sound(saved, @state(blocks), recorded.lists.resized, home, size)
       return true
     }
 
@@ -393,18 +814,43 @@ fn Journal.resize_storage(edit self, edit blocks: Blocks, home: Extent, size: Ex
     if hole_ahead is some(ahead) { blocks.put_back_behind(ahead) }
   }
 
+  @ledger = proof_only(before.ledger)
+  proof extending_is_sound(before, @state(blocks), storage)
   false
 }
 
 // The annex is a new span, so later changes to the block in this savepoint need no records.
 fn Journal.move_and_grow(edit self, edit blocks: Blocks, home: Extent, size: Extent) -> Bool {
+  spec before = (old self).state(old blocks)
+  proved require @is_valid(blocks),
+    blocks.view(home).is_marked,
+    before.is_older(before.storage(home)),
+    size > before.head(home).size()
+  claim if result {
+    @only_changed_block(blocks, old self, old blocks, home)
+      and viewing.has_new_size(blocks.views(), before.views, home, size)
+  }
+
+  claim if not result {
+    @only_changed_block(blocks, old self, old blocks, nowhere)
+      and blocks.last_serial == before.last_serial
+  }
+
+  proof {
+    look_at(before, home)
+    look_at(before, before.storage(home))
+  }
+
   annex = blocks.reserve(storage_for(size)) else return false
   if not @record_resize(edit blocks, home, moved) {
     blocks.release(annex)
+    proof extending_is_sound(before, @state(blocks), home)
     return false
   }
 
   blocks.grow_into(home, annex, size)
+  @ledger = proof_only(@ledger.add_storage(annex, :annex, home))
+  proof moving_is_sound(before, @state(blocks), @lists.resized, home, annex, size)
   true
 }
 
@@ -414,6 +860,18 @@ fn Journal.record_resize(
   home: Extent,
   storage_size: Extent,
 ) -> Bool {
+  spec before = (old self).state(old blocks)
+  proved require blocks.has_block(home)
+  claim if result {
+    blocks.is_valid() and @state(blocks).has_recorded(before, @lists.resized, home, storage_size)
+  }
+
+  claim if result {
+    blocks.has_gained(old blocks, @lists.resized, resize_record_size)
+  }
+
+  claim if not result { identical(self, old self) and identical(blocks, old blocks) }
+
   serial = blocks.serial(blocks.storage(home))
   record = @new_record(edit blocks, resize_record_size, @lists.resized, serial) else return false
   blocks.set_field(record, resize_home_field, home)
@@ -422,6 +880,7 @@ fn Journal.record_resize(
   blocks.set_field(record, resize_storage_field, storage_size)
   @lists.resized = record
   @note_change(serial)
+  @ledger = proof_only(@ledger.add_record(record, :resize, before.storage(home)))
   true
 }
 
@@ -434,30 +893,103 @@ fn Journal.save_cut_off_bytes(
   size: Extent,
   storage_end: Int,
 ) -> Bool {
+  spec before = (old self).state(old blocks)
+  spec storage = before.storage(home)
+  spec old_size = before.head(home).size()
+  proved require @is_valid(blocks),
+    blocks.view(home).is_marked,
+    before.is_older(storage),
+    blocks.has_bytes(storage, old_size, storage_end - storage - 32)
+  claim if result { @only_added_records(blocks, old self, old blocks) }
+  claim if result and size > old_size {
+    every at in old_size..min(rounded(size), storage_end - storage - 32) {
+      before.view(storage).byte(at) == 0
+        or @state(blocks).is_saved_before(@depth, storage, at, @ledger.clock)
+    }
+  }
+
+  claim if not result { identical(self, old self) and identical(blocks, old blocks) }
+
+  proof {
+    look_at(before, home)
+    viewing.read_contents(blocks.region, storage)
+  }
+
   if size < blocks.size(home) { return true }
   start = blocks.offset(home) + blocks.size(home)
   end = min(blocks.offset(home) + round_up(size), storage_end)
-  blocks.region.bytes[start..end].all(byte => byte == 0)
+  are_zeros(blocks.region.bytes, start, end)
     or @prepare_write(edit blocks, home, start, end - start)
+}
+
+inline fn are_zeros(bytes: [u8], from: Size, to: Size) -> Bool {
+  claim if result {
+    every at in from..to { byte_at(bytes, at) == 0 }
+  }
+
+  bytes[from..to].all(byte => byte == 0)
 }
 
 // A postponed free is recorded in the block's own header, so freeing never needs memory.
 pub inline fn Journal.free(edit self, edit blocks: Blocks, home: Extent) {
+  spec before = (old self).state(old blocks)
+  proved require @is_valid(blocks), blocks.view(home).is_marked
+  claim @only_changed_block(blocks, old self, old blocks, home) and not blocks.view(home).is_marked
+  claim if not (old self).is_older_block(old blocks, home) { blocks.has_released(old blocks, home) }
+
+  proof {
+    look_at(before, home)
+    look_at_levels(before)
+  }
+
   @live_space -= blocks.footprint(home)
-  blocks.hide(home)
+  @hide(edit blocks, home)
   if blocks.serial(home) < @outermost_serial {
+    spec hidden = @state(blocks)
     blocks.set_field(home, ahead_field, @recent_frees.advance(home))
     @postpone_free(edit blocks, home)
+    proof postponing_is_sound(hidden, @state(blocks), home)
   } else {
     @free_recent(edit blocks, home)
   }
 }
 
+inline fn Journal.hide(edit self, edit blocks: Blocks, home: Extent) {
+  spec before = (old self).state(old blocks)
+  proved require @is_valid(blocks), before.role(home) is :live
+  claim blocks.only_marked(old blocks, home, false) and identical(@ledger, before.ledger.hide(home))
+  claim @state(blocks).is_sound()
+    and @state(blocks).is_settled()
+    and same_blocks_except(blocks.views(), before.views, home)
+
+  proof look_at(before, home)
+  blocks.hide(home)
+  @ledger = proof_only(@ledger.hide(home))
+  proof hiding_is_sound(before, @state(blocks), home)
+}
+
 // Frees a hidden block that was made inside the outermost savepoint, or any block if none is open.
 fn Journal.free_recent(edit self, edit blocks: Blocks, home: Extent) {
+  spec before = (old self).state(old blocks)
+  proved require blocks.is_valid(),
+    before.is_sound(),
+    before.is_settled(),
+    @ledger.limbo == home,
+    home != nowhere,
+    before.head(home).serial >= @outermost_serial
+  claim @only_changed_block(blocks, old self, old blocks, nowhere)
+    and not blocks.view(home).is_marked
+  claim if not before.is_older(home) { blocks.has_released(old blocks, home) }
+
+  proof {
+    look_at_levels(before)
+    look_at(before, home)
+  }
+
   if @is_older(blocks, home) {
     @note_change(blocks.serial(home))
     @postpone_free(edit blocks, home)
+    proof postponing_is_sound(before, @state(blocks), home)
   } else {
     @destroy(edit blocks, home)
   }
@@ -466,12 +998,26 @@ fn Journal.free_recent(edit self, edit blocks: Blocks, home: Extent) {
 inline fn Journal.postpone_free(edit self, edit blocks: Blocks, home: Extent) {
   blocks.set_field(home, next_field, @lists.freed)
   @lists.freed = home
+  @ledger = proof_only(@ledger.postpone(home))
 }
 
 // Releases a hidden block that isn't older. If any savepoint is open, the block is on the list of
 // new ones.
 inline fn Journal.destroy(edit self, edit blocks: Blocks, home: Extent) {
+  spec before = (old self).state(old blocks)
+  proved require blocks.is_valid(), before.can_destroy(home)
+  claim @has_closed(blocks, before, before.depth) and @ledger.has_dropped(before.ledger, home)
+  claim blocks.has_released(old blocks, home)
+    and not blocks.view(home).is_marked
+    and (not before.is_settled() or @state(blocks).is_settled())
+
+  proof {
+    look_at_levels(before)
+    look_at(before, home)
+  }
+
   if @depth > 0 {
+    proof look_at_neighbors(before, home)
     earlier = blocks.field(home, earlier_field)
     if home == @newest_block {
       @newest_block = earlier
@@ -483,4 +1029,6 @@ inline fn Journal.destroy(edit self, edit blocks: Blocks, home: Extent) {
   }
 
   blocks.destroy(home)
+  @ledger = proof_only(@ledger.destroy(home, before.storage(home)))
+  proof destroying_is_sound(before, @state(blocks), home)
 }

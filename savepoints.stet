@@ -3,15 +3,22 @@
 
 pub module
 
+part promises
+
 import ./blocks { Blocks }
-import ./journal { Journal }
-import ./region { Extent }
+import ./journal as journals { Journal }
+import ./proofs/layout { is_unused }
+import ./proofs/tables { Table }
+import ./proofs/views as viewing { View, block_at, space_for }
+import ./region { Extent, max_size }
 import ./runs { copy_run }
 
 // A region is under 4 GiB, since offsets are stored in 32 bits.
 pub type RegionSize = Extent
 
 pub type SavepointHeap { blocks: Blocks, journal: Journal }
+  // This holds between any two calls, whatever they were, and whatever was stored in lent bytes.
+  claim @journal.is_valid_with(@blocks)
 
 // Refers to a block, even after a resize moves it. Once the block is gone, its handle never finds
 // another. Nothing ties a handle to one heap, so use it only with the heap that it came from.
@@ -73,15 +80,38 @@ pub Problem is Shown {
 
 // The size is rounded down to a multiple of 16. No other call asks the system for memory.
 pub fn SavepointHeap.new(region_size: RegionSize) -> SavepointHeap {
-  SavepointHeap { blocks: Blocks.new(region_size), journal: Journal.new() }
+  claim result.depth() == 0 and every block: Block { result.find(block) is none }
+
+  (blocks, journal) = (Blocks.new(region_size), Journal.new())
+  proof journals.new_journal_is_valid(journal, blocks)
+  SavepointHeap { blocks, journal }
 }
 
 // Makes a block of zeros, which takes its size, rounded up to a multiple of 16, plus 32 bytes.
 pub fn SavepointHeap.allocate(edit self, size: Int) -> Block fails Problem {
   claim never allocates
   claim if fails { identical(self, old self) }
+  claim if fails {
+    size < 0 or size > max_size or @has_no_room_for(space_for(size))
+  }
 
+  claim if succeeds {
+    @only_changed(old self, result)
+      and (old self).is_yet_to_come(result)
+      and not @is_yet_to_come(result)
+      and @find(result) is some(new)
+      and new.bytes.size == size
+      and every byte in new.bytes { byte == 0 }
+  }
+
+  proof journals.open_up(@journal, @blocks)
   home = @journal.allocate(edit @blocks, checked_size(size)) else fail :out_of_space
+  proof viewing.read_view(@blocks.region, home)
+  proof {
+    show_block((old self).blocks.views(), u32(home))
+    show_block(@blocks.views(), u32(home))
+  }
+
   Block { home: u32(home), serial: @blocks.serial(home) }
 }
 
@@ -90,9 +120,26 @@ pub fn SavepointHeap.allocate(edit self, size: Int) -> Block fails Problem {
 pub fn SavepointHeap.free(edit self, block: Block) fails Problem {
   claim never allocates
   claim if fails { identical(self, old self) }
+  claim fails == ((old self).find(block) is none)
+  claim if succeeds { @only_changed(old self, block) and @find(block) is none }
+
+  // A block that was made and freed in the same savepoint leaves room for another of its size.
+  claim if (old self).find(block) is some(freed) and not (old self).is_older(block) {
+    not @has_no_room_for(space_for(freed.bytes.size))
+  }
 
   home = @home_of(block)
+  proof journals.open_up(@journal, @blocks)
+  proof journals.older_blocks_are_in_snapshot(@journal, @blocks, block.home)
   @journal.free(edit @blocks, home)
+  proof {
+    show_block(@blocks.views(), block.home)
+    show_block((old self).journal.snapshot(@journal.depth), block.home)
+  }
+
+  proof if not (old self).is_older(block) {
+    released_block_leaves_room(old @blocks, @blocks, block.home)
+  }
 }
 
 // Overwrites part of a block. If the block is older than the innermost savepoint, this first saves
@@ -100,9 +147,26 @@ pub fn SavepointHeap.free(edit self, block: Block) fails Problem {
 pub inline fn SavepointHeap.write(edit self, block: Block, at: Int, bytes: [u8]) fails Problem {
   claim never allocates
   claim if fails { identical(self, old self) }
+  claim if (old self).find(block) is some(was) and 0 <= at and at + bytes.size <= was.bytes.size {
+    succeeds or (old self).is_older(block) and @has_no_room_for(record_for(bytes.size))
+  } else {
+    fails
+  }
 
-  edit target = @edit_bytes(block, at, bytes.size)
-  copy_run(edit target, bytes)
+  claim if succeeds {
+    @only_changed(old self, block) and is_written(@find(block), (old self).find(block), at, bytes)
+  }
+
+  offset = @prepare_edit(block, at, bytes.size)
+  spec prepared = @blocks
+  copy_run(edit @blocks.region.bytes[offset..offset + bytes.size], bytes)
+  proof {
+    journals.after_lending(@journal, prepared, @blocks, block.home, offset, bytes.size)
+    show_block(prepared.views(), block.home)
+    show_block(@blocks.views(), block.home)
+  }
+
+  prove every part in 0..bytes.size { @blocks.region.byte(offset + part) == bytes[part] }
 }
 
 // Lends part of a block to be changed in place. It costs the same as writing all of that part.
@@ -118,8 +182,29 @@ inline fn SavepointHeap.prepare_edit(edit self, block: Block, at: Int, size: Int
     fails Problem {
   claim never allocates
   claim if fails { identical(self, old self) }
+  claim if (old self).find(block) is some(was)
+      and 0 <= at
+      and 0 <= size
+      and at + size <= was.bytes.size {
+    succeeds or (old self).is_older(block) and @has_no_room_for(record_for(size))
+  } else {
+    fails
+  }
+
+  claim if succeeds {
+    @looks_like(old self)
+      and @journal.can_lend(@blocks, block.home, result, size)
+      and @find(block) is some(found)
+      and result == found.offset + at
+  }
 
   home = @home_of(block)
+  proof journals.open_up(@journal, @blocks)
+  proof {
+    journals.older_blocks_are_in_snapshot(@journal, @blocks, block.home)
+    show_block(@journal.snapshot(@journal.depth), block.home)
+  }
+
   if at < 0 or size < 0 or size > @blocks.size(home) - at { fail :out_of_bounds }
   offset = @blocks.offset(home) + at
   if not @journal.prepare_write(edit @blocks, home, offset, size) { fail :out_of_space }
@@ -131,16 +216,36 @@ inline fn SavepointHeap.prepare_edit(edit self, block: Block, at: Int, size: Int
 // needs an undo record, even to shrink it, and the space that it gives up is held as a free's is.
 pub fn SavepointHeap.resize(edit self, block: Block, size: Int) fails Problem {
   claim never allocates
+  claim if fails {
+    @looks_like(old self) and @blocks.last_serial == old @blocks.last_serial
+  }
+
+  claim if succeeds {
+    @only_changed(old self, block) and is_resized(@find(block), (old self).find(block), size)
+  }
 
   home = @home_of(block)
+  proof journals.open_up(@journal, @blocks)
   if not @journal.resize(edit @blocks, home, checked_size(size)) { fail :out_of_space }
+  proof show_block(@blocks.views(), block.home)
 }
 
 // Opens a savepoint inside any that are open. The outermost one takes no space, and so can't fail.
 pub fn SavepointHeap.savepoint(edit self) -> Savepoint fails Problem {
   claim never allocates
   claim if fails { identical(self, old self) }
+  claim if fails { @depth() > 0 and @has_no_room_for(32) }
+  claim if succeeds {
+    @depth() == (old self).depth() + 1
+      and @is_at(result, @depth())
+      and @keeps_savepoints(old self, (old self).depth())
+      and every block: Block {
+        identical(@find(block), (old self).find(block))
+          and identical(@saved(@depth(), block), (old self).find(block))
+      }
+  }
 
+  proof journals.open_up(@journal, @blocks)
   Savepoint { serial: @journal.open(edit @blocks) else fail :out_of_space }
 }
 
@@ -149,8 +254,17 @@ pub fn SavepointHeap.savepoint(edit self) -> Savepoint fails Problem {
 pub fn SavepointHeap.commit(edit self, savepoint: Savepoint) fails Problem {
   claim never allocates
   claim if fails { identical(self, old self) }
+  claim fails == not (old self).is_open(savepoint)
+  claim every level in 1..=(old self).depth() {
+    if (old self).is_at(savepoint, level) {
+      @depth() == level - 1
+        and @keeps_savepoints(old self, level - 1)
+        and every block: Block { identical(@find(block), (old self).find(block)) }
+    }
+  }
 
   depth = @depth_outside(savepoint)
+  proof journals.open_up(@journal, @blocks)
   @journal.commit(edit @blocks, depth)
 }
 
@@ -159,9 +273,21 @@ pub fn SavepointHeap.commit(edit self, savepoint: Savepoint) fails Problem {
 pub fn SavepointHeap.rollback(edit self, savepoint: Savepoint) fails Problem {
   claim never allocates
   claim if fails { identical(self, old self) }
+  claim fails == not (old self).is_open(savepoint)
+
+  // Every block has the offset, size and contents that it had when the savepoint was opened, and
+  // there are no others.
+  claim every level in 1..=(old self).depth() {
+    if (old self).is_at(savepoint, level) {
+      @depth() == level - 1
+        and @keeps_savepoints(old self, level - 1)
+        and every block: Block { identical(@find(block), (old self).saved(level, block)) }
+    }
+  }
 
   depth = @depth_outside(savepoint)
-  while @journal.depth > depth { @journal.roll_back(edit @blocks) }
+  proof journals.open_up(@journal, @blocks)
+  @journal.roll_back_to(edit @blocks, depth)
 }
 
 // Runs work in a savepoint of its own, which is committed if work returns and rolled back if it
@@ -195,22 +321,46 @@ pub fn SavepointHeap.held(self) -> Held {
 pub fn SavepointHeap.depth(self) -> Int { @journal.depth }
 
 pub inline fn SavepointHeap.has(self, block: Block) -> Bool {
+  claim result == (@find(block) is not none)
+
+  proof look_up(self, block)
   @blocks.has(block.home, block.serial)
 }
 
 // Lends the block's contents, without copying them.
 pub inline fn SavepointHeap.bytes(self, block: Block) -> [u8] fails Problem {
+  claim if @find(block) is some(found) {
+    succeeds
+      and result.size == found.bytes.size
+      and every at in 0..result.size { result[at] == found.bytes[at] }
+  } else {
+    fails :no_such_block
+  }
+
   home = @home_of(block)
   offset = @blocks.offset(home)
+  proof viewing.read_contents(@blocks.region, @blocks.head(home).storage())
   @blocks.region.bytes[offset..offset + @blocks.size(home)]
 }
 
 pub fn SavepointHeap.size_of(self, block: Block) -> Size fails Problem {
+  claim if @find(block) is some(found) {
+    succeeds and result == found.bytes.size
+  } else {
+    fails :no_such_block
+  }
+
   @blocks.size(@home_of(block))
 }
 
 // Where the block's contents begin in the region, which is a multiple of 16.
 pub fn SavepointHeap.offset_of(self, block: Block) -> Size fails Problem {
+  claim if @find(block) is some(found) {
+    succeeds and result == found.offset
+  } else {
+    fails :no_such_block
+  }
+
   @blocks.offset(@home_of(block))
 }
 
@@ -218,11 +368,26 @@ pub fn SavepointHeap.offset_of(self, block: Block) -> Size fails Problem {
 pub fn SavepointHeap.free_space(self) -> Int { @blocks.region.free_space }
 
 inline fn SavepointHeap.home_of(self, block: Block) -> Extent fails Problem {
+  claim if @find(block) is none {
+    fails :no_such_block
+  } else {
+    succeeds and result == block.home and @has_found(block)
+  }
+
+  proof look_up(self, block)
   if not @has(block) { fail :no_such_block }
   block.home
 }
 
 inline fn SavepointHeap.depth_outside(self, savepoint: Savepoint) -> Int fails Problem {
+  claim fails == not @is_open(savepoint)
+  claim if succeeds {
+    0 <= result < @depth()
+      and every level in 1..=@depth() { @is_at(savepoint, level) == (level == result + 1) }
+  }
+
+  proof journals.open_up(@journal, @blocks)
+  proof journals.serials_tell_depths(@journal, @blocks)
   @journal.depth_outside(@blocks, savepoint.serial) else fail :savepoint_closed
 }
 

@@ -150,3 +150,11 @@ proof fn new_region_is_blank(region: Region) {
   regions.zeros_have_no_marks(region)
   viewing.views_are_at_spans(region)
 }
+
+// Nothing is in use where the block's home and storage were.
+pub spec fn Blocks.has_released(self, before: Blocks, home: Int) -> Bool {
+  storage = before.head(home).storage()
+  @view(home).size == 0
+    and @view(storage).size == 0
+    and every span: Int { @view(span).size <= before.view(span).size }
+}

@@ -436,3 +436,76 @@ pub proof fn after_marking(before: Region, after: Region, span: Int, is_marked: 
     same_bytes_look_the_same(after.bytes, before.bytes, span, before.used(span))
   }
 }
+
+// A block, as its handle finds it.
+pub spec data Contents { serial: Int, offset: Int, bytes: List<Int> }
+
+pub spec fn block_at(views: Table<View>, home: Int) -> Contents? {
+  opaque
+  head = views.get(home).head
+  if not views.get(home).is_marked { return none }
+  Contents {
+    serial: head.serial,
+    offset: head.offset(),
+    bytes: first_bytes(views.get(head.storage()), head.size()),
+  }
+}
+
+pub spec fn first_bytes(view: View, size: Int) -> List<Int> {
+  opaque
+
+  claim result.size == max(size, 0) and every at in 0..size { result[at] == view.byte(at) }
+
+  range_list(0, max(size, 0)).map(at => view.byte(at))
+}
+
+pub spec fn keeps_block(after: Table<View>, before: Table<View>, home: Int) -> Bool {
+  was = before.get(home).head
+  now = after.get(home).head
+  after.get(home).is_marked == before.get(home).is_marked
+    and (not before.get(home).is_marked
+      or now.serial == was.serial
+        and now.size() == was.size()
+        and now.offset() == was.offset()
+        and every at in 0..was.size() {
+          after.get(was.storage()).byte(at) == before.get(was.storage()).byte(at)
+        })
+}
+
+pub spec fn same_blocks_except(after: Table<View>, before: Table<View>, home: Int) -> Bool {
+  every other: Int {
+    other == home or identical(block_at(after, other), block_at(before, other))
+  }
+}
+
+pub proof fn blocks_are_kept(after: Table<View>, before: Table<View>, home: Int) {
+  require every other: Int { other == home or keeps_block(after, before, other) }
+  claim same_blocks_except(after, before, home)
+
+  prove every other: Int {
+    other == home or identical(block_at(after, other), block_at(before, other))
+  } by {
+    if other != home { block_is_kept(after, before, other) }
+  }
+}
+
+proof fn block_is_kept(after: Table<View>, before: Table<View>, home: Int) {
+  require keeps_block(after, before, home)
+  claim identical(block_at(after, home), block_at(before, home))
+
+  head = before.get(home).head
+  if before.get(home).is_marked {
+    prove first_bytes(after.get(head.storage()), head.size())
+      == first_bytes(before.get(head.storage()), head.size())
+  }
+}
+
+// It's the same block, with as many of its bytes as fit, and then zeros.
+pub spec fn has_new_size(after: Table<View>, before: Table<View>, home: Int, size: Int) -> Bool {
+  was = before.get(home).head
+  now = after.get(home).head
+  after.get(home).is_marked
+    and now.serial == was.serial
+    and now.size() == size
+    and after.get(now.storage()).has_contents_of(before.get(was.storage()), was.size(), size)
+}

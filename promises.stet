@@ -1,0 +1,166 @@
+// The terms that savepoints.stet's claims use, and the promises that aren't about any one call.
+part of savepoints
+
+// Where a block is, and all of its bytes.
+pub spec data Found { offset: Int, bytes: List<Int> }
+
+// What a handle finds now. The calls that read a block are proved to give exactly this.
+pub spec fn SavepointHeap.find(self, block: Block) -> Found? { found_in(@blocks.views(), block) }
+
+// What it found when the savepoint at this level was opened. The outermost is at level 1.
+pub spec fn SavepointHeap.saved(self, level: Int, block: Block) -> Found? {
+  found_in(@journal.snapshot(level), block)
+}
+
+spec fn found_in(views: Table<View>, block: Block) -> Found? {
+  contents = block_at(views, block.home) else return none
+  if block.home % 16 == 0 and contents.serial == block.serial {
+    Found { offset: contents.offset, bytes: contents.bytes }
+  } else {
+    none
+  }
+}
+
+pub spec fn SavepointHeap.is_at(self, savepoint: Savepoint, level: Int) -> Bool {
+  @journal.serial_at(level) == savepoint.serial
+}
+
+pub spec fn SavepointHeap.is_open(self, savepoint: Savepoint) -> Bool {
+  any level in 1..=@journal.depth { @is_at(savepoint, level) }
+}
+
+pub spec fn SavepointHeap.is_older(self, block: Block) -> Bool {
+  @journal.depth > 0 and @saved(@journal.depth, block) is not none
+}
+
+// No call has returned this handle so far.
+pub spec fn SavepointHeap.is_yet_to_come(self, block: Block) -> Bool {
+  block.serial > @blocks.last_serial
+}
+
+// The region has no unused run of this many bytes.
+pub spec fn SavepointHeap.has_no_room_for(self, size: Int) -> Bool { @blocks.has_no_room_for(size) }
+
+pub spec fn record_for(size: Int) -> Int { viewing.rounded(24 + size) }
+
+// The savepoints up to this level have the same handles, and would restore the same blocks.
+pub spec fn SavepointHeap.keeps_savepoints(self, before: SavepointHeap, depth: Int) -> Bool {
+  @blocks.last_serial >= before.blocks.last_serial and every level in 1..=depth {
+    @journal.serial_at(level) == before.journal.serial_at(level)
+      and identical(@journal.snapshot(level), before.journal.snapshot(level))
+  }
+}
+
+pub spec fn SavepointHeap.has_savepoints_of(self, before: SavepointHeap) -> Bool {
+  @journal.depth == before.journal.depth and @keeps_savepoints(before, @journal.depth)
+}
+
+pub spec fn SavepointHeap.only_changed(self, before: SavepointHeap, block: Block) -> Bool {
+  @has_savepoints_of(before) and every other: Block {
+    other == block or identical(@find(other), before.find(other))
+  }
+}
+
+pub spec fn SavepointHeap.looks_like(self, before: SavepointHeap) -> Bool {
+  @has_savepoints_of(before) and every block: Block { identical(@find(block), before.find(block)) }
+}
+
+pub spec fn is_written(after: Found?, before: Found?, start: Int, bytes: [u8]) -> Bool {
+  after is some(now)
+    and before is some(was)
+    and now.offset == was.offset
+    and now.bytes.size == was.bytes.size
+    and every at in 0..was.bytes.size {
+      now.bytes[at]
+        == if start <= at < start + bytes.size { bytes[at - start] } else { was.bytes[at] }
+    }
+}
+
+pub spec fn is_resized(after: Found?, before: Found?, size: Int) -> Bool {
+  after is some(now) and before is some(was) and now.bytes.size == size and every at in 0..size {
+    now.bytes[at] == if at < was.bytes.size { was.bytes[at] } else { 0 }
+  }
+}
+
+spec fn are_apart(a: Found, b: Found) -> Bool {
+  a.offset + a.bytes.size <= b.offset or b.offset + b.bytes.size <= a.offset
+}
+
+// No two blocks share a byte, and each is inside the region, at a multiple of 16.
+pub proof fn blocks_never_overlap(heap: SavepointHeap, a: Block, b: Block) {
+  claim if heap.find(a) is some(first) and heap.find(b) is some(second) {
+    (a == b or are_apart(first, second))
+      and second.offset % 16 == 0
+      and 0 <= second.offset
+      and second.offset + second.bytes.size <= heap.blocks.region.size
+  }
+
+  look_up(heap, a)
+  look_up(heap, b)
+  if heap.find(a) is not none and heap.find(b) is not none {
+    journals.blocks_are_apart(heap.journal, heap.blocks, 0, a.home, b.home)
+  }
+}
+
+// No block has a byte of another that a rollback could bring back.
+pub proof fn revivable_space_is_never_reused(heap: SavepointHeap, level: Int, a: Block, b: Block) {
+  require 1 <= level <= heap.depth()
+  claim if heap.saved(level, a) is some(first) and heap.find(b) is some(second) {
+    a == b or are_apart(first, second)
+  }
+
+  look_up(heap, b)
+  show_block(heap.journal.snapshot(level), a.home)
+  if heap.saved(level, a) is not none and heap.find(b) is not none {
+    journals.blocks_are_apart(heap.journal, heap.blocks, level, a.home, b.home)
+  }
+}
+
+spec fn shows(views: Table<View>, home: u32) -> Bool {
+  head = views.get(home).head
+  if block_at(views, home) is some(contents) {
+    views.get(home).is_marked
+      and contents.serial == head.serial
+      and contents.offset == head.offset()
+      and contents.bytes.size == max(head.size(), 0)
+      and every at in 0..head.size() { contents.bytes[at] == views.get(head.storage()).byte(at) }
+  } else {
+    not views.get(home).is_marked
+  }
+}
+
+proof fn show_block(views: Table<View>, home: u32) { claim shows(views, home) }
+
+spec fn SavepointHeap.has_found(self, block: Block) -> Bool {
+  @blocks.view(block.home).is_marked
+    and @blocks.has_block(block.home)
+    and @blocks.head(block.home).size() >= 0
+    and shows(@blocks.views(), block.home)
+}
+
+proof fn look_up(heap: SavepointHeap, block: Block) {
+  claim heap.journal.is_valid(heap.blocks) and shows(heap.blocks.views(), block.home)
+  claim if heap.blocks.view(block.home).is_marked { heap.has_found(block) and block.home % 16 == 0 }
+
+  journals.open_up(heap.journal, heap.blocks)
+  journals.look_at_block(heap.journal, heap.blocks, block.home)
+  viewing.read_view(heap.blocks.region, block.home)
+  show_block(heap.blocks.views(), block.home)
+}
+
+proof fn released_block_leaves_room(before: Blocks, after: Blocks, home: u32) {
+  spec storage = before.head(home).storage()
+  spec size = space_for(before.head(home).size())
+
+  require before.has_block(home),
+    after.is_valid(),
+    after.has_released(before, home),
+    after.region.size == before.region.size
+
+  claim not after.has_no_room_for(size)
+
+  viewing.views_are_placed(before.region)
+  viewing.views_are_placed(after.region)
+  viewing.read_view(before.region, storage)
+  prove is_unused(after.region.taken, storage, size)
+}
