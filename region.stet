@@ -64,7 +64,7 @@ pub type Region {
   // Only proofs have these.
   pub readonly taken: ProofOnly<Sizes> = proof_only(no_sizes()),
   holes: ProofOnly<Holes> = proof_only(no_holes()),
-  ranks: ProofOnly<Table<Int>> = proof_only(table_of(0)),
+  ranks: ProofOnly<Ranks> = proof_only(Ranks { table: table_of(0) }),
 } where bytes.size == size_with_marks(size)
 
 pub fn Region.new(size: Extent) -> Region {
@@ -504,7 +504,7 @@ inline fn Region.link_behind(edit self, ahead: Extent, hole: Extent, size: Proof
   @store(next + previous_hole, hole)
   @store(ahead + next_hole, hole)
   @holes = proof_only(@holes.add(hole, size))
-  @ranks = proof_only(raised_above(@ranks, @ranks.get(ahead)).set(hole, @ranks.get(ahead) + 1))
+  @ranks = proof_only(@ranks.insert(hole, @ranks.table.get(ahead) + 1))
   prove @bins().same_links_except(was, ahead, next)
   prove are_tagged(@bytes, @holes.starts, @size)
   proof linking_keeps_links(was, @bins(), ahead, hole, size)
@@ -751,7 +751,7 @@ inline fn Region.push(edit self, bin: Bin, span: Extent, size: Extent) {
   @store(span + size - 4, size)
   @store(next + previous_hole, span)
   @holes = proof_only(@holes.add(span, size))
-  @ranks = proof_only(raised_above(@ranks, -1).set(span, 0))
+  @ranks = proof_only(@ranks.insert(span, 0))
   prove @bins().same_links_except(was, -1, next)
   prove are_tagged(@bytes, @holes.starts, @size)
   proof pushing_keeps_links(was, @bins(), span, size)

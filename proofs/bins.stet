@@ -13,6 +13,14 @@ spec data Bins {
   ranks: Table<Int>,
 }
 
+// This wraps the table because a build keeps every guard if a ProofOnly holds a generic type
+// itself.
+spec data Ranks { table: Table<Int> }
+
+spec fn Ranks.insert(self, hole: Int, rank: Int) -> Ranks {
+  Ranks { table: raised_above(@table, rank - 1).set(hole, rank) }
+}
+
 spec fn Region.bins(self) -> Bins {
   Bins {
     bytes: @bytes,
@@ -21,7 +29,7 @@ spec fn Region.bins(self) -> Bins {
     bitmap: @filled_bins,
     words: @filled_words,
     sizes: @holes.starts,
-    ranks: @ranks,
+    ranks: @ranks.table,
   }
 }
 
