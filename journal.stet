@@ -7,15 +7,15 @@
 // Each kind of change has a list, newest first, that all the savepoints share. A savepoint only
 // remembers where each list stood when it was opened.
 
-part proofs/ledger, proofs/snapshots, proofs/changes, proofs/closing, proofs/journal
+part proofs/ledger, proofs/snapshots, proofs/changes, proofs/closing, proofs/space, proofs/journal
 
 import ./blocks { Blocks, after_writing_contents, round_up, saved_field, storage_for }
-import ./proofs/tables { Table, table_of }
+import ./proofs/tables { Sizes, Table, table_of }
 import ./proofs/views as viewing {
-  Head, View, block_at, is_resize, keeps_block, no_view, same_blocks_except, rounded,
-  same_views_except, space_for,
+  Head, View, block_at, footprint_at, space_below, space_of, is_resize, keeps_block, no_view,
+  same_blocks_except, rounded, same_views_except, space_for,
 }
-import ./region { Extent, byte_at }
+import ./region as regions { Extent, byte_at }
 import ./trail { Trail }
 
 // Ends a list. It isn't a multiple of the granule, so no span can be there.
@@ -561,7 +561,7 @@ inline fn Journal.settle_entry(
 // Releases a record that has left its list.
 inline fn Journal.discard_record(edit self, edit blocks: Blocks, record: Extent) {
   spec before = (old self).state(old blocks)
-  proved require @is_sound(blocks), before.is_loose(record)
+  proved require @is_sound_but_for(blocks, before.slack_of(:write, record)), before.is_loose(record)
   claim @has_closed(blocks, before, before.depth) and identical(@ledger, before.ledger)
 
   @release_record(edit blocks, record)
@@ -570,7 +570,9 @@ inline fn Journal.discard_record(edit self, edit blocks: Blocks, record: Extent)
 
 fn Journal.settle_resize(edit self, edit blocks: Blocks, record: Extent) {
   spec before = (old self).state(old blocks)
-  proved require @is_sound(blocks), before.is_loose(record), before.can_settle_resize(record)
+  proved require @is_sound_but_for(blocks, before.slack_of(:resize, record)),
+    before.is_loose(record),
+    before.can_settle_resize(record)
   claim @has_closed(blocks, before, before.depth) and @ledger.has_dropped(before.ledger, record)
 
   home = blocks.field(record, resize_home_field)
@@ -582,10 +584,10 @@ fn Journal.settle_resize(edit self, edit blocks: Blocks, record: Extent) {
   if blocks.field(record, resize_storage_field) == moved {
     blocks.vacate(home, blocks.field(record, resize_offset_field))
     @ledger = proof_only(@ledger.vacate(home, before.old_storage(record)))
-    proof shrinking_is_sound(before, @state(blocks), home, before.old_storage(record))
+    proof shrinking_is_sound(before, @state(blocks), record, home, before.old_storage(record))
   } else {
     blocks.trim(home)
-    proof shrinking_is_sound(before, @state(blocks), home, before.storage(home))
+    proof shrinking_is_sound(before, @state(blocks), record, home, before.storage(home))
   }
 
   @discard_record(edit blocks, record)
@@ -959,6 +961,7 @@ inline fn Journal.hide(edit self, edit blocks: Blocks, home: Extent) {
   proved require @is_valid(blocks), before.role(home) is :live
   claim blocks.only_marked(old blocks, home, false) and identical(@ledger, before.ledger.hide(home))
   claim @state(blocks).is_sound()
+    and @state(blocks).is_tight()
     and @state(blocks).is_settled()
     and same_blocks_except(blocks.views(), before.views, home)
 
@@ -973,6 +976,7 @@ fn Journal.free_recent(edit self, edit blocks: Blocks, home: Extent) {
   spec before = (old self).state(old blocks)
   proved require blocks.is_valid(),
     before.is_sound(),
+    before.is_tight(),
     before.is_settled(),
     @ledger.limbo == home,
     home != nowhere,
@@ -1005,7 +1009,7 @@ inline fn Journal.postpone_free(edit self, edit blocks: Blocks, home: Extent) {
 // new ones.
 inline fn Journal.destroy(edit self, edit blocks: Blocks, home: Extent) {
   spec before = (old self).state(old blocks)
-  proved require blocks.is_valid(), before.can_destroy(home)
+  proved require blocks.is_valid(), before.can_destroy(home), before.is_tight()
   claim @has_closed(blocks, before, before.depth) and @ledger.has_dropped(before.ledger, home)
   claim blocks.has_released(old blocks, home)
     and not blocks.view(home).is_marked

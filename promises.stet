@@ -164,3 +164,16 @@ proof fn released_block_leaves_room(before: Blocks, after: Blocks, home: u32) {
   viewing.read_view(before.region, storage)
   prove is_unused(after.region.taken, storage, size)
 }
+
+// What the blocks take when nothing is held back: each one's size, rounded up to a multiple of 16,
+// plus 32, and 32 more if it has moved.
+pub spec fn SavepointHeap.space_of_blocks(self) -> Int { viewing.space_of(@blocks.views()) }
+
+// With no savepoint open, every byte of the region is free or is part of a block.
+pub proof fn no_space_is_lost(heap: SavepointHeap) {
+  require heap.depth() == 0
+  claim heap.free_space() + heap.space_of_blocks() == heap.blocks.region.size
+
+  journals.open_up(heap.journal, heap.blocks)
+  journals.no_space_is_lost(heap.journal, heap.blocks)
+}

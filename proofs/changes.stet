@@ -66,6 +66,7 @@ proof fn saving_is_sound(
   require after.has_saved(before, record, storage, from, to)
   claim after.is_valid()
   claim same_blocks_except(after.views, before.views, nowhere)
+  claim if before.is_tight() { after.is_tight() }
 
   times_are_in_order(before)
   look_at(before, record)
@@ -83,6 +84,7 @@ proof fn saving_is_sound(
   prove after.is_settled()
   snapshots_can_be_restored(before, after, nowhere, record, nowhere, 0)
   viewing.blocks_are_kept(after.views, before.views, nowhere)
+  if before.is_tight() { tightness_is_kept(before, no_slack(), after, no_slack()) }
 }
 
 // No rollback needs these bytes to stay as they are.
@@ -101,6 +103,7 @@ proof fn writing_is_sound(before: State, after: State, home: Int, from: Int, to:
 
   claim after.is_valid()
   claim same_blocks_except(after.views, before.views, home)
+  claim if before.is_tight() { after.is_tight() }
 
   times_are_in_order(before)
   look_at(before, home)
@@ -118,6 +121,7 @@ proof fn writing_is_sound(before: State, after: State, home: Int, from: Int, to:
   prove after.is_settled()
   snapshots_can_be_restored(before, after, nowhere, nowhere, storage, before.size(storage))
   viewing.blocks_are_kept(after.views, before.views, home)
+  if before.is_tight() { tightness_is_kept(before, no_slack(), after, no_slack()) }
 }
 
 spec fn State.has_allocated(self, before: State, home: Int, size: Int) -> Bool {
@@ -152,6 +156,7 @@ proof fn allocating_is_sound(before: State, after: State, home: Int, size: Int) 
   require before.is_valid(), size >= 0, after.has_allocated(before, home, size)
   claim after.is_valid()
   claim same_blocks_except(after.views, before.views, home)
+  claim if before.is_tight() { after.is_tight() }
 
   times_are_in_order(before)
   look_at(before, home)
@@ -169,6 +174,7 @@ proof fn allocating_is_sound(before: State, after: State, home: Int, size: Int) 
   prove after.is_settled()
   snapshots_can_be_restored(before, after, nowhere, nowhere, nowhere, 0)
   viewing.blocks_are_kept(after.views, before.views, home)
+  if before.is_tight() { allocating_is_tight(before, after, home, size) }
 }
 
 proof fn hiding_is_sound(before: State, after: State, home: Int) {
@@ -178,6 +184,7 @@ proof fn hiding_is_sound(before: State, after: State, home: Int) {
   require identical(after.view(home), View { ..before.view(home), is_marked: false })
   claim after.is_sound() and after.is_settled()
   claim same_blocks_except(after.views, before.views, home)
+  claim if before.is_tight() { after.is_tight() }
 
   times_are_in_order(before)
   look_at(before, home)
@@ -194,6 +201,7 @@ proof fn hiding_is_sound(before: State, after: State, home: Int) {
   prove after.is_settled()
   snapshots_can_be_restored(before, after, nowhere, nowhere, nowhere, 0)
   viewing.blocks_are_kept(after.views, before.views, home)
+  if before.is_tight() { tightness_is_kept(before, no_slack(), after, no_slack()) }
 }
 
 spec fn State.has_postponed(self, before: State, home: Int) -> Bool {
@@ -227,6 +235,7 @@ proof fn postponing_is_sound(before: State, after: State, home: Int) {
   require after.has_postponed(before, home)
   claim after.is_valid()
   claim same_blocks_except(after.views, before.views, nowhere)
+  claim if before.is_tight() { after.is_tight() }
 
   times_are_in_order(before)
   look_at(before, home)
@@ -244,6 +253,7 @@ proof fn postponing_is_sound(before: State, after: State, home: Int) {
   prove after.is_settled()
   snapshots_can_be_restored(before, after, nowhere, nowhere, nowhere, 0)
   viewing.blocks_are_kept(after.views, before.views, nowhere)
+  if before.is_tight() { tightness_is_kept(before, no_slack(), after, no_slack()) }
 }
 
 // A recent block's neighbors on the list of those now lead to each other.
@@ -287,6 +297,7 @@ proof fn destroying_is_sound(before: State, after: State, home: Int) {
   require before.can_destroy(home), after.has_destroyed(before, home)
   claim after.is_sound() and (not before.is_settled() or after.is_settled())
   claim same_blocks_except(after.views, before.views, nowhere)
+  claim if before.is_tight() { after.is_tight() }
 
   times_are_in_order(before)
   look_at(before, home)
@@ -303,6 +314,7 @@ proof fn destroying_is_sound(before: State, after: State, home: Int) {
   prove after.has_records_in_order()
   snapshots_can_be_restored(before, after, nowhere, nowhere, nowhere, 0)
   viewing.blocks_are_kept(after.views, before.views, nowhere)
+  if before.is_tight() { destroying_is_tight(before, after, home) }
 }
 
 spec fn State.has_destroyed_block(self, before: State, home: Int) -> Bool {
@@ -403,6 +415,7 @@ proof fn resizing_new_storage_is_sound(before: State, after: State, home: Int, s
 
   claim after.is_valid()
   claim same_blocks_except(after.views, before.views, home)
+  claim if before.is_tight() { after.is_tight() }
 
   times_are_in_order(before)
   look_at(before, home)
@@ -421,6 +434,7 @@ proof fn resizing_new_storage_is_sound(before: State, after: State, home: Int, s
   prove after.is_settled()
   snapshots_can_be_restored(before, after, nowhere, nowhere, nowhere, 0)
   viewing.blocks_are_kept(after.views, before.views, home)
+  if before.is_tight() { resizing_new_storage_is_tight(before, after, home, size) }
 }
 
 // No record or snapshot needs more of the storage than this.
@@ -438,6 +452,12 @@ spec fn State.needs_only(self, storage: Int, extent: Int) -> Bool {
 }
 
 proof fn extending_is_sound(before: State, after: State, storage: Int) {
+  spec slack = if after.size(storage) == before.size(storage) {
+    no_slack()
+  } else {
+    Slack { record: nowhere, storage, size: before.size(storage) }
+  }
+
   require before.is_valid(), before.is_storage(storage), after.size(storage) >= before.size(storage)
   require identical(after, State {
     ..before,
@@ -447,8 +467,10 @@ proof fn extending_is_sound(before: State, after: State, storage: Int) {
     after.newest_changed >= before.newest_changed
   require after.same_views_except(before, storage, storage, storage),
     after.view(storage).is_resized(before.view(storage), after.size(storage))
+
   claim after.is_valid() and after.needs_only(storage, before.size(storage))
   claim same_blocks_except(after.views, before.views, nowhere)
+  claim if before.is_tight() { after.is_tight_but_for(slack) }
 
   times_are_in_order(before)
   look_at(before, storage)
@@ -466,6 +488,7 @@ proof fn extending_is_sound(before: State, after: State, storage: Int) {
   snapshots_can_be_restored(before, after, nowhere, nowhere, storage, before.size(storage))
   viewing.blocks_are_kept(after.views, before.views, nowhere)
   prove after.needs_only(storage, before.size(storage))
+  if before.is_tight() { tightness_is_kept(before, no_slack(), after, slack) }
 }
 
 spec fn State.has_resize_record(self, before: State, record: Int, home: Int, extent: Int) -> Bool {
@@ -491,6 +514,12 @@ spec fn State.has_recorded(self, before: State, record: Int, home: Int, extent: 
 proof fn recording_is_sound(before: State, after: State, record: Int, home: Int, extent: Int) {
   spec storage = before.storage(home)
 
+  spec slack = if extent == before.size(storage) {
+    no_slack()
+  } else {
+    Slack { record: nowhere, storage, size: extent }
+  }
+
   require before.is_valid(),
     before.role(home) is :live,
     before.is_older(storage),
@@ -500,6 +529,7 @@ proof fn recording_is_sound(before: State, after: State, record: Int, home: Int,
 
   claim after.is_valid()
   claim same_blocks_except(after.views, before.views, nowhere)
+  claim if before.is_tight_but_for(slack) { after.is_tight() }
 
   times_are_in_order(before)
   look_at(before, home)
@@ -518,6 +548,9 @@ proof fn recording_is_sound(before: State, after: State, record: Int, home: Int,
   prove after.is_settled()
   snapshots_can_be_restored(before, after, record, nowhere, nowhere, 0)
   viewing.blocks_are_kept(after.views, before.views, nowhere)
+  if before.is_tight_but_for(slack) {
+    recording_is_tight(before, after, record, home, extent, slack)
+  }
 }
 
 proof fn setting_size_is_sound(before: State, after: State, record: Int, home: Int, size: Int) {
@@ -550,6 +583,7 @@ proof fn setting_size_is_sound(before: State, after: State, record: Int, home: I
 
   claim after.is_valid()
   claim same_blocks_except(after.views, before.views, home)
+  claim if before.is_tight() { after.is_tight() }
 
   times_are_in_order(before)
   look_at(before, home)
@@ -569,6 +603,7 @@ proof fn setting_size_is_sound(before: State, after: State, record: Int, home: I
   prove after.is_settled()
   snapshots_can_be_restored(before, after, record, nowhere, storage, before.old_extent(record))
   viewing.blocks_are_kept(after.views, before.views, home)
+  if before.is_tight() { setting_size_is_tight(before, after, record, home) }
 }
 
 proof fn moving_is_sound(
@@ -608,6 +643,7 @@ proof fn moving_is_sound(
 
   claim after.is_valid()
   claim same_blocks_except(after.views, before.views, home)
+  claim if before.is_tight() { after.is_tight() }
 
   times_are_in_order(before)
   look_at(before, home)
@@ -627,4 +663,5 @@ proof fn moving_is_sound(
   prove after.is_settled()
   snapshots_can_be_restored(before, after, record, nowhere, nowhere, 0)
   viewing.blocks_are_kept(after.views, before.views, home)
+  if before.is_tight() { moving_is_tight(before, after, record, home, annex) }
 }

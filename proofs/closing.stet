@@ -39,6 +39,7 @@ proof fn opening_is_sound(before: State, after: State) {
   require before.is_valid(), after.has_opened(before)
   claim after.is_valid()
   claim same_blocks_except(after.views, before.views, nowhere)
+  claim if before.is_tight() { after.is_tight() }
 
   times_are_in_order(before)
   look_at_levels(before)
@@ -65,6 +66,7 @@ proof fn opening_is_sound(before: State, after: State) {
 
   prove after.can_restore_bytes()
   viewing.blocks_are_kept(after.views, before.views, nowhere)
+  if before.is_tight() { opening_is_tight(before, after) }
 }
 
 spec fn State.has_popped(self, before: State) -> Bool {
@@ -95,6 +97,7 @@ proof fn popping_is_sound(before: State, after: State) {
   claim after.is_sound()
   claim after.is_settling(before.opened(before.depth), before.frame.lists_at_start)
   claim same_blocks_except(after.views, before.views, nowhere)
+  claim if before.is_tight() { after.is_tight() }
 
   times_are_in_order(before)
   look_at_levels(before)
@@ -119,6 +122,7 @@ proof fn popping_is_sound(before: State, after: State) {
 
   prove after.can_restore_bytes()
   viewing.blocks_are_kept(after.views, before.views, nowhere)
+  if before.is_tight() { popping_is_tight(before, after) }
 }
 
 // Rolling back
@@ -173,6 +177,7 @@ spec fn State.has_undone_write(self, before: State) -> Bool {
 proof fn undoing_write_is_sound(before: State, after: State) {
   require before.can_undo(:write), after.has_undone_write(before)
   claim after.is_valid()
+  claim if before.is_tight() { after.is_tight() }
 
   times_are_in_order(before)
   first_entry_is_since_opening(before, :write)
@@ -194,6 +199,7 @@ proof fn undoing_write_is_sound(before: State, after: State) {
   }
 
   prove after.can_restore_bytes()
+  if before.is_tight() { tightness_is_kept(before, no_slack(), after, no_slack()) }
 }
 
 proof fn undoing_write_restores_bytes(before: State, after: State, depth: Int) {
@@ -267,6 +273,7 @@ proof fn undoing_resize_is_sound(before: State, after: State) {
     before.lists.written == before.frame.lists_at_start.written,
     after.has_undone_resize(before)
   claim after.is_valid()
+  claim if before.is_tight() { after.is_tight() }
 
   times_are_in_order(before)
   first_entry_is_since_opening(before, :resize)
@@ -295,6 +302,10 @@ proof fn undoing_resize_is_sound(before: State, after: State) {
   }
 
   prove after.can_restore_places()
+  if before.is_tight() {
+    undoing_resize_leaves_no_strays(before, after)
+    undoing_resize_leaves_no_excess(before, after)
+  }
 }
 
 spec fn State.has_undone_last_resize(self, before: State) -> Bool {
@@ -386,6 +397,7 @@ proof fn undoing_free_is_sound(before: State, after: State) {
     identical(after.view(home), View { ..before.view(home), is_marked: true })
 
   claim after.is_valid()
+  claim if before.is_tight() { after.is_tight() }
 
   times_are_in_order(before)
   first_entry_is_since_opening(before, :freed)
@@ -402,6 +414,7 @@ proof fn undoing_free_is_sound(before: State, after: State) {
   prove after.holds_snapshots()
   prove after.is_settled()
   snapshots_can_be_restored(before, after, nowhere, nowhere, nowhere, 0)
+  if before.is_tight() { tightness_is_kept(before, no_slack(), after, no_slack()) }
 }
 
 // Nothing that was done since the innermost savepoint is left.
@@ -475,6 +488,7 @@ proof fn lowering_newest_changed_is_sound(before: State, after: State) {
   require before.is_valid(),
     identical(after, State { ..before, newest_changed: before.frame.serial })
   claim after.is_valid()
+  claim if before.is_tight() { after.is_tight() }
 
   times_are_in_order(before)
   look_at_levels(before)
@@ -490,6 +504,7 @@ proof fn lowering_newest_changed_is_sound(before: State, after: State) {
   prove after.holds_snapshots()
   prove after.is_settled()
   snapshots_can_be_restored(before, after, nowhere, nowhere, nowhere, 0)
+  if before.is_tight() { tightness_is_kept(before, no_slack(), after, no_slack()) }
 }
 
 // The walk down this list has settled every entry that's newer than this one.
@@ -638,6 +653,7 @@ proof fn unlinking_is_sound(before: State, after: State, role: Role, last_kept: 
   claim after.is_sound() and after.has_settled(turn_of(role))
   claim if role is :resize { after.can_settle_resize(entry) }
   claim same_blocks_except(after.views, before.views, nowhere)
+  claim if before.is_tight() { after.is_tight_but_for(after.slack_of(role, entry)) }
 
   times_are_in_order(before)
   look_at(before, entry)
@@ -654,6 +670,13 @@ proof fn unlinking_is_sound(before: State, after: State, role: Role, last_kept: 
   prove after.has_settled(turn_of(role))
   snapshots_can_be_restored(before, after, nowhere, nowhere, nowhere, 0)
   viewing.blocks_are_kept(after.views, before.views, nowhere)
+  if before.is_tight() {
+    if role is :resize {
+      unlinking_resize_is_tight(before, after, last_kept, entry)
+    } else {
+      tightness_is_kept(before, no_slack(), after, after.slack_of(role, entry))
+    }
+  }
 }
 
 proof fn releasing_is_sound(before: State, after: State, span: Int) {
@@ -661,6 +684,7 @@ proof fn releasing_is_sound(before: State, after: State, span: Int) {
   require after.only_has_ledger(before, before.ledger), after.has_released(before, span)
   claim after.is_sound()
   claim same_blocks_except(after.views, before.views, nowhere)
+  claim if before.is_tight_but_for(Slack { ..no_slack(), record: span }) { after.is_tight() }
 
   times_are_in_order(before)
   look_at(before, span)
@@ -676,19 +700,19 @@ proof fn releasing_is_sound(before: State, after: State, span: Int) {
   prove after.holds_snapshots()
   snapshots_can_be_restored(before, after, nowhere, nowhere, nowhere, 0)
   viewing.blocks_are_kept(after.views, before.views, nowhere)
+  if before.is_tight_but_for(Slack { ..no_slack(), record: span }) {
+    tightness_is_kept(before, Slack { ..no_slack(), record: span }, after, no_slack())
+  }
 }
 
 // The storage is trimmed to what its block needs, or released if it needs none of it.
-proof fn shrinking_is_sound(before: State, after: State, home: Int, storage: Int) {
-  spec size = if storage == before.storage(home) {
-    space_for(before.head(home).size())
-  } else if storage == home {
-    32
-  } else {
-    0
-  }
+proof fn shrinking_is_sound(before: State, after: State, record: Int, home: Int, storage: Int) {
+  spec size = before.needed(home, storage)
+  spec was = Slack { record, storage, size }
+  spec now = Slack { ..no_slack(), record }
 
-  require before.is_sound(),
+  require before.role(record) is :loose,
+    before.is_sound(),
     before.is_home(home),
     before.belongs_to(storage, home),
     before.can_shrink(storage)
@@ -705,6 +729,7 @@ proof fn shrinking_is_sound(before: State, after: State, home: Int, storage: Int
 
   claim after.is_sound()
   claim same_blocks_except(after.views, before.views, nowhere)
+  claim if before.is_tight_but_for(was) { after.is_tight_but_for(now) }
 
   times_are_in_order(before)
   look_at(before, home)
@@ -721,4 +746,11 @@ proof fn shrinking_is_sound(before: State, after: State, home: Int, storage: Int
   prove after.holds_snapshots()
   snapshots_can_be_restored(before, after, nowhere, nowhere, nowhere, 0)
   viewing.blocks_are_kept(after.views, before.views, nowhere)
+  if before.is_tight_but_for(was) {
+    if size == 0 {
+      vacating_is_tight(before, after, record, storage)
+    } else {
+      tightness_is_kept(before, was, after, now)
+    }
+  }
 }

@@ -2,13 +2,18 @@
 part of journal
 
 pub spec fn Journal.is_valid(self, blocks: Blocks) -> Bool {
-  blocks.is_valid() and @state(blocks).is_valid()
+  blocks.is_valid() and @state(blocks).is_valid() and @state(blocks).is_tight()
 }
 
 // This also holds partway through a commit.
-spec fn Journal.is_sound(self, blocks: Blocks) -> Bool {
-  blocks.is_valid() and @state(blocks).is_sound() and @ledger.limbo == nowhere
+spec fn Journal.is_sound_but_for(self, blocks: Blocks, slack: Slack) -> Bool {
+  blocks.is_valid()
+    and @state(blocks).is_sound()
+    and @state(blocks).is_tight_but_for(slack)
+    and @ledger.limbo == nowhere
 }
+
+spec fn Journal.is_sound(self, blocks: Blocks) -> Bool { @is_sound_but_for(blocks, no_slack()) }
 
 pub spec fn Journal.is_new(self) -> Bool {
   identical(@ledger, new_ledger())

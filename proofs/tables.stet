@@ -56,7 +56,8 @@ pub spec fn raise(value: Int, limit: Int) -> Int {
 }
 
 // Has the size of the span that starts at each offset, or 0 if none does.
-pub spec type Sizes { items: List<Int> } where every size in items { size >= 0 }
+pub spec type Sizes { items: List<Int> }
+  where items.size <= 1 << 62, every size in items { size >= 0 }
 
 pub spec fn no_sizes() -> Sizes {
   opaque
@@ -83,14 +84,21 @@ pub spec fn Sizes.total(self) -> Int {
 pub spec fn Sizes.set(self, at: Int, size: Int) -> Sizes {
   opaque
 
-  claim if at >= 0 and size >= 0 { result.total() == @total() - @get(at) + size }
-  claim if at >= 0 and size >= 0 {
+  claim if 0 <= at < 1 << 62 and size >= 0 { result.total() == @total() - @get(at) + size }
+  claim if 0 <= at < 1 << 62 and size >= 0 {
     every other: Int {
       result.get(other) == if other == at { size } else { @get(other) }
     }
   }
 
-  if at < 0 or size < 0 { return self }
+  if at < 0 or at >= 1 << 62 or size < 0 { return self }
   if at < @items.size { return Sizes { items: @items.with_item_at(at, size) } }
   Sizes { items: @items + range_list(@items.size, at).map(_ => 0) + [size] }
+}
+
+pub proof fn zeros_add_up_to_zero(sizes: Sizes) {
+  require every at: Int { sizes.get(at) == 0 }
+  claim sizes.total() == 0
+
+  prove every at in 0..sizes.items.size { sizes.items[at] == 0 } by { prove sizes.get(at) == 0 }
 }

@@ -509,3 +509,46 @@ pub spec fn has_new_size(after: Table<View>, before: Table<View>, home: Int, siz
     and now.size() == size
     and after.get(now.storage()).has_contents_of(before.get(was.storage()), was.size(), size)
 }
+
+// The space that a block takes when nothing is held back for a rollback, or 0 if there's none here.
+pub spec fn footprint_at(views: Table<View>, home: Int) -> Int {
+  block = block_at(views, home) else return 0
+  space_for(block.bytes.size) + if block.offset == home + 32 { 0 } else { 32 }
+}
+
+pub spec fn space_below(views: Table<View>, end: Int) -> Int {
+  decreases max(end, 0)
+
+  if end <= 0 { 0 } else { space_below(views, end - 1) + footprint_at(views, end - 1) }
+}
+
+// The sum of all the blocks' footprints.
+pub spec fn space_of(views: Table<View>) -> Int {
+  opaque
+  space_below(views, max_size)
+}
+
+pub proof fn space_follows_blocks(after: Table<View>, before: Table<View>, home: Int) {
+  require same_blocks_except(after, before, home)
+  claim space_of(after) - space_of(before)
+    == if 0 <= home < max_size { footprint_at(after, home) - footprint_at(before, home) } else { 0 }
+
+  space_below_follows_blocks(after, before, home, max_size)
+}
+
+proof fn space_below_follows_blocks(after: Table<View>, before: Table<View>, home: Int, end: Int) {
+  require same_blocks_except(after, before, home), 0 <= end <= max_size
+  decreases end
+  claim space_below(after, end) - space_below(before, end)
+    == if 0 <= home < end { footprint_at(after, home) - footprint_at(before, home) } else { 0 }
+
+  if end > 0 { space_below_follows_blocks(after, before, home, end - 1) }
+}
+
+pub proof fn no_blocks_take_no_space(views: Table<View>, end: Int) {
+  require every home: Int { not views.get(home).is_marked }, 0 <= end <= max_size
+  decreases end
+  claim space_below(views, end) == 0
+
+  if end > 0 { no_blocks_take_no_space(views, end - 1) }
+}
