@@ -148,6 +148,11 @@ pub fn Journal.open(edit self, edit blocks: Blocks) -> u64? {
       and identical(@snapshot(@depth), before.views)
   }
 
+  claim if result is not none {
+    @live_space_at(@depth) == @live_space
+      and @committed_space == if @depth == 1 { @live_space } else { old @committed_space }
+  }
+
   proof look_at_levels(before)
   outer = if @depth == 0 { nowhere } else { try @save_frame(edit blocks) }
   if @depth == 0 { @committed_space = @live_space }
@@ -285,6 +290,7 @@ pub inline fn Journal.roll_back_to(edit self, edit blocks: Blocks, depth: Int) {
   proved require @is_valid(blocks), 0 <= depth < @depth
   claim @is_valid(blocks) and @depth == depth and @shares_savepoints(old self, depth)
   claim same_blocks_except(blocks.views(), (old self).snapshot(depth + 1), nowhere)
+  claim @live_space == (old self).live_space_at(depth + 1)
 
   while @depth > depth {
     invariant @is_valid(blocks)
@@ -292,6 +298,7 @@ pub inline fn Journal.roll_back_to(edit self, edit blocks: Blocks, depth: Int) {
       and @shares_savepoints(old self, @depth)
     invariant @depth == old @depth
       or same_blocks_except(blocks.views(), (old self).snapshot(@depth + 1), nowhere)
+    invariant @depth == old @depth or @live_space == (old self).live_space_at(@depth + 1)
 
     @roll_back(edit blocks)
   }
@@ -302,6 +309,7 @@ fn Journal.roll_back(edit self, edit blocks: Blocks) {
   proved require @is_valid(blocks), @depth > 0
   claim @is_valid(blocks) and @depth == old @depth - 1 and @shares_savepoints(old self, @depth)
   claim same_blocks_except(blocks.views(), (old self).snapshot(old @depth), nowhere)
+  claim @live_space == (old self).live_space_at(old @depth)
 
   // Writes go first, since one may be in space that undoing a resize releases.
   while @lists.written != @frame.lists_at_start.written {
@@ -613,6 +621,8 @@ pub inline fn Journal.allocate(edit self, edit blocks: Blocks, size: Extent) -> 
       and every at in 0..size { blocks.view(home).byte(at) == 0 }
   }
 
+  claim if result is not none { @live_space == old @live_space + space_for(size) }
+
   home: Extent = try blocks.create(size)
   proof {
     look_at_levels(before)
@@ -720,6 +730,17 @@ pub fn Journal.resize(edit self, edit blocks: Blocks, home: Extent, size: Extent
       and blocks.last_serial == before.last_serial
   }
 
+  claim @live_space - old @live_space
+    == if result {
+      blocks.head(home).footprint(home) - before.head(home).footprint(home)
+    } else {
+      0
+    }
+
+  claim result
+    or (old self).is_older_block(old blocks, home)
+    or size > before.head(home).size() and blocks.has_no_room_for(space_for(size))
+
   proof {
     look_at(before, home)
     look_at(before, before.storage(home))
@@ -752,10 +773,18 @@ fn Journal.resize_older(edit self, edit blocks: Blocks, home: Extent, size: Exte
       and blocks.last_serial == before.last_serial
   }
 
+  claim @live_space - old @live_space
+    == if result {
+      blocks.head(home).footprint(home) - before.head(home).footprint(home)
+    } else {
+      0
+    }
+
   proof look_at(before, home)
   if size == blocks.size(home) { return true }
   old_footprint = blocks.footprint(home)
   if not @resize_storage(edit blocks, home, size) { return false }
+  proof look_at(@state(blocks), home)
   @live_space += blocks.footprint(home) - old_footprint
   true
 }
@@ -938,6 +967,7 @@ pub inline fn Journal.free(edit self, edit blocks: Blocks, home: Extent) {
   proved require @is_valid(blocks), blocks.view(home).is_marked
   claim @only_changed_block(blocks, old self, old blocks, home) and not blocks.view(home).is_marked
   claim if not (old self).is_older_block(old blocks, home) { blocks.has_released(old blocks, home) }
+  claim @live_space == old @live_space - before.head(home).footprint(home)
 
   proof {
     look_at(before, home)

@@ -177,3 +177,40 @@ pub proof fn no_space_is_lost(heap: SavepointHeap) {
   journals.open_up(heap.journal, heap.blocks)
   journals.no_space_is_lost(heap.journal, heap.blocks)
 }
+
+// Ends the proof of a call that changes at most one block.
+proof fn counts_follow(before: SavepointHeap, journal: Journal, blocks: Blocks, home: u32) {
+  spec was = before.blocks.view(home)
+  spec now = blocks.view(home)
+
+  require journal.only_changed_block(blocks, before.journal, before.blocks, home),
+    journal.committed_space == before.journal.committed_space
+  require journal.live_space - before.journal.live_space
+    == (if now.is_marked { now.head.footprint(home) } else { 0 })
+      - if was.is_marked { was.head.footprint(home) } else { 0 }
+
+  claim journal.is_valid_with(blocks)
+
+  journals.open_up(before.journal, before.blocks)
+  journals.look_at_block(before.journal, before.blocks, home)
+  journals.look_at_block(journal, blocks, home)
+  viewing.read_view(before.blocks.region, home)
+  viewing.read_view(blocks.region, home)
+  viewing.read_footprint(before.blocks.views(), home)
+  viewing.read_footprint(blocks.views(), home)
+  journals.counts_stay_true(before.journal, before.blocks, journal, blocks, home)
+}
+
+// Ends the proof of a call that changes no block, and opens no savepoint.
+proof fn counts_stay(before: SavepointHeap, journal: Journal, blocks: Blocks) {
+  require journal.is_valid(blocks),
+    viewing.same_blocks_except(blocks.views(), before.blocks.views(), max_size)
+  require 0 <= journal.depth <= before.journal.depth,
+    journal.shares_savepoints(before.journal, journal.depth)
+  require journal.live_space == before.journal.live_space,
+    journal.committed_space == before.journal.committed_space
+  claim journal.is_valid_with(blocks)
+
+  journals.open_up(before.journal, before.blocks)
+  journals.counts_stay_true(before.journal, before.blocks, journal, blocks, max_size)
+}

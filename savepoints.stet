@@ -106,6 +106,7 @@ pub fn SavepointHeap.allocate(edit self, size: Int) -> Block fails Problem {
 
   proof journals.open_up(@journal, @blocks)
   home = @journal.allocate(edit @blocks, checked_size(size)) else fail :out_of_space
+  proof counts_follow(old self, @journal, @blocks, u32(home))
   proof viewing.read_view(@blocks.region, home)
   proof {
     show_block((old self).blocks.views(), u32(home))
@@ -132,6 +133,7 @@ pub fn SavepointHeap.free(edit self, block: Block) fails Problem {
   proof journals.open_up(@journal, @blocks)
   proof journals.older_blocks_are_in_snapshot(@journal, @blocks, block.home)
   @journal.free(edit @blocks, home)
+  proof counts_follow(old self, @journal, @blocks, block.home)
   proof {
     show_block(@blocks.views(), block.home)
     show_block((old self).journal.snapshot(@journal.depth), block.home)
@@ -208,6 +210,7 @@ inline fn SavepointHeap.prepare_edit(edit self, block: Block, at: Int, size: Int
   if at < 0 or size < 0 or size > @blocks.size(home) - at { fail :out_of_bounds }
   offset = @blocks.offset(home) + at
   if not @journal.prepare_write(edit @blocks, home, offset, size) { fail :out_of_space }
+  proof counts_stay(old self, @journal, @blocks)
   offset
 }
 
@@ -224,9 +227,25 @@ pub fn SavepointHeap.resize(edit self, block: Block, size: Int) fails Problem {
     @only_changed(old self, block) and is_resized(@find(block), (old self).find(block), size)
   }
 
+  claim if (old self).find(block) is some(was)
+      and 0 <= size <= max_size
+      and not (old self).is_older(block) {
+    succeeds or size > was.bytes.size and @has_no_room_for(space_for(size))
+  }
+
   home = @home_of(block)
   proof journals.open_up(@journal, @blocks)
-  if not @journal.resize(edit @blocks, home, checked_size(size)) { fail :out_of_space }
+  if not @journal.resize(edit @blocks, home, checked_size(size)) {
+    proof {
+      counts_stay(old self, @journal, @blocks)
+      journals.older_blocks_are_in_snapshot(old @journal, old @blocks, block.home)
+      show_block((old @journal).snapshot(@journal.depth), block.home)
+    }
+
+    fail :out_of_space
+  }
+
+  proof counts_follow(old self, @journal, @blocks, block.home)
   proof show_block(@blocks.views(), block.home)
 }
 
@@ -246,7 +265,9 @@ pub fn SavepointHeap.savepoint(edit self) -> Savepoint fails Problem {
   }
 
   proof journals.open_up(@journal, @blocks)
-  Savepoint { serial: @journal.open(edit @blocks) else fail :out_of_space }
+  serial = @journal.open(edit @blocks) else fail :out_of_space
+  proof viewing.space_follows_blocks(@blocks.views(), (old @blocks).views(), max_size)
+  Savepoint { serial }
 }
 
 // Keeps the work done since the savepoint was opened, and closes it along with any inside it. An
@@ -263,9 +284,18 @@ pub fn SavepointHeap.commit(edit self, savepoint: Savepoint) fails Problem {
     }
   }
 
+  claim if succeeds and @depth() == 0 {
+    @free_space() == (old self).free_space() + (old self).held().freed_by_commit
+  }
+
   depth = @depth_outside(savepoint)
   proof journals.open_up(@journal, @blocks)
   @journal.commit(edit @blocks, depth)
+  proof counts_stay(old self, @journal, @blocks)
+  proof if depth == 0 {
+    journals.open_up(@journal, @blocks)
+    journals.no_space_is_lost(@journal, @blocks)
+  }
 }
 
 // Undoes the work done since the savepoint was opened, and closes it along with any inside it. This
@@ -285,9 +315,16 @@ pub fn SavepointHeap.rollback(edit self, savepoint: Savepoint) fails Problem {
     }
   }
 
+  claim if succeeds and @depth() == 0 {
+    @free_space() == (old self).free_space() + (old self).held().freed_by_rollback
+  }
+
   depth = @depth_outside(savepoint)
   proof journals.open_up(@journal, @blocks)
   @journal.roll_back_to(edit @blocks, depth)
+  proof viewing.space_follows_blocks(@blocks.views(), (old @journal).snapshot(depth + 1), max_size)
+  prove @journal.is_valid_with(@blocks)
+  proof if depth == 0 { journals.no_space_is_lost(@journal, @blocks) }
 }
 
 // Runs work in a savepoint of its own, which is committed if work returns and rolled back if it

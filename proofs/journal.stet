@@ -20,6 +20,7 @@ pub spec fn Journal.is_new(self) -> Bool {
     and identical(@frame, Frame {})
     and identical(@lists, Lists {})
     and @depth == 0
+    and @live_space == 0
     and @newest_block == nowhere
     and @outermost_serial == 0
 }
@@ -28,9 +29,11 @@ pub proof fn new_journal_is_valid(journal: Journal, blocks: Blocks) {
   require journal.is_new(),
     blocks.is_valid(),
     every span: Int { identical(blocks.view(span), no_view(false)) }
-  claim journal.is_valid(blocks)
+  claim journal.is_valid(blocks) and journal.has_true_counts(blocks)
 
   prove every span: Int { journal.ledger.role(span) is :loose }
+
+  viewing.no_blocks_take_no_space(blocks.views(), nowhere)
 }
 
 // The open savepoints are numbered from 1, by their depths.
@@ -120,6 +123,7 @@ pub spec fn Journal.can_lend(self, blocks: Blocks, home: u32, offset: Int, size:
   opaque
   at = offset - blocks.head(home).offset()
   @is_valid(blocks)
+    and @has_true_counts(blocks)
     and blocks.view(home).is_marked
     and 0 <= at
     and 0 <= size
@@ -127,9 +131,10 @@ pub spec fn Journal.can_lend(self, blocks: Blocks, home: u32, offset: Int, size:
     and @can_write(blocks, home, at, at + size)
 }
 
+// This is all that holds between calls.
 pub spec fn Journal.is_valid_with(self, blocks: Blocks) -> Bool {
   opaque
-  @is_valid(blocks)
+  @is_valid(blocks) and @has_true_counts(blocks)
 }
 
 // A borrower may store any bytes at all in what it's lent.
@@ -174,6 +179,7 @@ pub proof fn after_lending(
   require journal.can_lend(before, home, offset, size), is_lent(after, before, offset, size)
 
   claim journal.only_changed_block(after, journal, before, home)
+  claim journal.has_true_counts(after)
   claim after.view(home).is_marked and identical(after.head(home), before.head(home))
   claim every at in 0..before.head(home).size() {
     after.view(storage).byte(at)
@@ -189,6 +195,9 @@ pub proof fn after_lending(
   prove after.region.is_written(before.region, offset, offset + size)
   after_writing_contents(before, after, storage, start, start + size)
   writing_is_sound(journal.state(before), journal.state(after), home, start, start + size)
+  viewing.read_footprint(before.views(), home)
+  viewing.read_footprint(after.views(), home)
+  counts_stay_true(journal, before, journal, after, home)
 }
 
 // The views of now, at depth 0, or else of a snapshot.
@@ -250,7 +259,7 @@ pub proof fn serials_tell_depths(journal: Journal, blocks: Blocks) {
 
 pub proof fn open_up(journal: Journal, blocks: Blocks) {
   require journal.is_valid_with(blocks)
-  claim journal.is_valid(blocks) and journal.depth >= 0
+  claim journal.is_valid(blocks) and journal.has_true_counts(blocks) and journal.depth >= 0
 
   look_at_levels(journal.state(blocks))
 }

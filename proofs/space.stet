@@ -1,4 +1,4 @@
-// Shows that no space is lost.
+// Shows that no space is lost, and that the counts behind `held` are right.
 part of journal
 
 // The home of the block that this storage belongs to.
@@ -509,4 +509,43 @@ pub proof fn no_space_is_lost(journal: Journal, blocks: Blocks) {
   viewing.read_view(blocks.region, nowhere)
   regions.spans_are_apart(blocks.region)
   spans_add_up(journal.state(blocks), blocks.region.taken, nowhere)
+}
+
+pub spec fn Journal.has_true_counts(self, blocks: Blocks) -> Bool {
+  @live_space == space_of(blocks.views())
+    and (@depth == 0 or @committed_space == space_of(@snapshot(1)))
+    and every level in 1..=@depth { @live_space_at(level) == space_of(@snapshot(level)) }
+}
+
+pub spec fn Journal.live_space_at(self, depth: Int) -> Int {
+  @ledger.levels.get(depth).frame.live_space_at_start
+}
+
+// For a call that changes at most one block, and opens no savepoint.
+pub proof fn counts_stay_true(
+  before: Journal,
+  blocks_before: Blocks,
+  after: Journal,
+  blocks: Blocks,
+  home: Int,
+) {
+  spec was = blocks_before.views()
+
+  require before.has_true_counts(blocks_before),
+    same_blocks_except(blocks.views(), was, home),
+    0 <= home <= nowhere
+  require after.live_space - before.live_space
+    == if home == nowhere {
+      0
+    } else {
+      footprint_at(blocks.views(), home) - footprint_at(was, home)
+    }
+
+  require 0 <= after.depth <= before.depth,
+    after.shares_savepoints(before, after.depth),
+    after.committed_space == before.committed_space
+
+  claim after.has_true_counts(blocks)
+
+  viewing.space_follows_blocks(blocks.views(), was, home)
 }
