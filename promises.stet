@@ -214,3 +214,10 @@ proof fn counts_stay(before: SavepointHeap, journal: Journal, blocks: Blocks) {
   journals.open_up(before.journal, before.blocks)
   journals.counts_stay_true(before.journal, before.blocks, journal, blocks, max_size)
 }
+
+// The handle has been returned, and neither the heap nor any open savepoint has its block.
+pub spec fn SavepointHeap.is_gone(self, block: Block) -> Bool {
+  not @is_yet_to_come(block)
+    and @find(block) is none
+    and every level in 1..=@journal.depth { @saved(level, block) is none }
+}

@@ -19,6 +19,13 @@ pub type RegionSize = Extent
 pub type SavepointHeap { blocks: Blocks, journal: Journal }
   // This holds between any two calls, whatever they were, and whatever was stored in lent bytes.
   claim @journal.is_valid_with(@blocks)
+  // Once a block is gone, its handle never finds another. The two that are left out only make the
+  // other calls, or let their caller change a block's bytes.
+  claim every pub method except [edit_bytes, attempt] {
+    every block: Block {
+      if (old self).is_gone(block) { @is_gone(block) }
+    }
+  }
 
 // Refers to a block, even after a resize moves it. Once the block is gone, its handle never finds
 // another. Nothing ties a handle to one heap, so use it only with the heap that it came from.
