@@ -19,6 +19,7 @@
 - With no savepoint open, every change takes effect at once.
 - A block that has moved takes 32 more bytes for as long as it exists, unless the move is rolled back. Shrinking never moves a block.
 - Once an older block has moved, later writes and resizes in the same savepoint need no undo records.
+- A refused call makes no difference to where later blocks go, or to their handles.
 - Shrinking an older block needs an undo record, so it's refused in a full region.
 - A handle of all zeros never finds a block.
 - The closure given to `attempt` mustn't close a savepoint from outside it. If it does, `attempt` fails with `savepoint_closed`, and what the closure did stands.

@@ -50,7 +50,7 @@ A block is *older* if it was made before the innermost open savepoint. A call th
 Space is in bytes, and is rounded up to a multiple of 16. A block or an undo record needs one unbroken run of it.
 
 ## Speed
-A rollback takes time in proportion to the changes that it undoes. A commit may visit the savepoint's undo records and postponed frees, including those that inner commits handed to it. An inner commit usually skips that if the enclosing savepoint needs them all. Other calls take constant time, apart from the bytes that they fill or copy, except that a nearly full region may search the holes of about the right size before it refuses a call.
+A rollback takes time in proportion to the changes that it undoes. A commit may visit the savepoint's undo records and postponed frees, including those that inner commits handed to it. An inner commit usually skips that if the enclosing savepoint needs them all. Other calls take constant time, apart from the bytes that they fill or copy, except that a nearly full region may search the holes of about the right size before it refuses a call. Refusing a closed savepoint steps through the open ones that are newer.
 
 `SavepointHeap.new` writes the whole of a region that's over 64 MiB and up to 512 MiB, so that it gets huge pages. That takes all of its memory at once, and about 0.1 s for 256 MiB. Other large regions take memory as they're used.
 
@@ -66,15 +66,28 @@ These times are from one shared machine, where the import's varied by a factor o
 About half of the import's time is spent waiting for memory, as it follows the links from an index slot to the old record and its fields.
 
 ## What's proved, and what's tested
-These are proved:
+These are proved of the tuned code, for any region and any order of calls. The claims are in savepoints.stet, and promises.stet has their terms.
+- **A rollback restores everything.** Each block has the offset, size and contents that it had when the savepoint was opened, and the blocks made since are gone. It's refused only if the savepoint isn't open, so it works in a full region. The same goes for a commit, which changes no block.
+- **No two blocks share a byte,** and no block has a byte of another that a rollback could bring back.
+- **A block that's made and freed in one savepoint leaves room for another of its size** at once. `allocate` refuses a valid size only if no unused run is large enough.
+- **Each call does its job, and changes no other block.** A new block is all zeros, a write changes just its bytes, and a resize keeps what fits and adds zeros. `has`, `bytes`, `size_of` and `offset_of` report exactly that.
+- **No space is lost.** With no savepoint open, each byte is free or is part of a block. Closing the outermost savepoint frees exactly what `held()` said that it would.
+- **A refused call changes nothing.** For `resize`, what's proved is that every block and savepoint is as it was. That its free space is too is only tested.
+- **The handle of a block that's gone never finds another.** A handle that's stored as bytes reads back the same.
 - `allocate`, `write`, `resize`, `free`, `savepoint`, `commit` and `rollback` never ask the system for memory.
-- A handle that's stored as bytes reads back the same.
-- A larger size never maps to a lower bin of free space. The search through those bins is only tested.
 
-The rules in NOTES.md are otherwise only tested:
-- tests/model.tests makes random calls, often in a full region, beside a plain version that copies every block at each savepoint. After each call it compares offsets, sizes, contents, handles and held space, and it checks that no block is placed over one that a rollback could revive.
+The proofs stop here:
+- They're about calls that return. That no call panics or loops forever is only tested. Indexes and sums that aren't proved safe are checked at run time, and so is the place that a refused resize puts a hole back in.
+- `edit_bytes` can't have claims of its own. Its helper is proved to find the right part, to change no block and to ask for no memory, and whatever you store in the lent bytes leaves every rollback correct. Its last line, which lends that part, is otherwise only tested.
+- That `attempt` commits or rolls back at the right times is only tested.
+- These are only tested too: the time that a rollback takes, where each block is put, when resizing an older block is refused, how much is held while savepoints are open (`undo_records`, and what closing an inner one frees), and that a closed savepoint's handle isn't used again.
+
+The tests:
+- tests/model.tests makes random calls, often in a full region and with blocks of up to 24 KB, beside a plain version that copies every block at each savepoint. After each call it compares offsets, sizes, contents and handles, and checks the free space and the undo records to the byte. The model doesn't say whether cut-off bytes need saving, only what that may cost.
 - tests/same_answers.tests makes random calls and small imports beside the untuned package, which is kept in tests/plain. Every handle, offset, byte, count of space and refusal has to be the same. test/importer.sh checks that the full import prints what it did with that version.
+- tests/refusals.tests checks that a refused call makes no difference to later handles and offsets.
 - region.tests checks that the free space is exactly what isn't in use, and that a request is refused only if no free run is large enough.
-- test/full_size.stet tries the largest region and a million nested savepoints, and checks that millions of other blocks and records don't slow a rollback.
+- test/rollback_work.sh counts a rollback's work without a clock. It may grow by at most a tenth with a thousand times as much in the heap, and has to be in proportion to the changes.
+- test/full_size.stet tries the largest region and a million nested savepoints, and times a rollback among millions of other blocks and records.
 
 Handles, savepoints and ranges are checked on every call. A handle isn't tied to its heap, so one from another heap may find a block.
