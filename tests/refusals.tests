@@ -81,3 +81,38 @@ test "a refused resize leaves the hole that it would have grown into where it wa
   expect heap.resize(block, 208 + each(16, 48)) fails :out_of_space
   expect_same_future(heap, before, 16)
 }
+
+test "a block grows back if there's a run for each of its two records" {
+  // The shrink's record leaves a run of 128, and saving the cut-off bytes takes all of it.
+  var heap = SavepointHeap.new(240 + 32 + 32 + 32 + 32 + 128)
+  block = heap.allocate(208)
+  heap.write(block, 0, List.filled(208, u8(0xff)))
+  _ = heap.allocate(0)
+  hole = heap.allocate(0)
+  _ = heap.allocate(0)
+  heap.free(hole)
+  savepoint = heap.savepoint()
+  heap.resize(block, 104)
+
+  expect heap.resize(block, 208) succeeds
+  expect heap.free_space() == 0 and heap.bytes(block)[104..].all(byte => byte == 0)
+  heap.rollback(savepoint)
+  expect heap.bytes(block) == List.filled(208, u8(0xff))
+}
+
+test "a block moves if growing where it is would leave no room for its records" {
+  // The shrink's record leaves a run of 80, and there's one of 32 just after the block.
+  var heap = SavepointHeap.new(64 + 32 + 32 + 32 + 80)
+  block = heap.allocate(32)
+  heap.write(block, 0, List.filled(32, u8(0xff)))
+  hole = heap.allocate(0)
+  _ = heap.allocate(0)
+  heap.free(hole)
+  savepoint = heap.savepoint()
+  heap.resize(block, 0)
+
+  expect heap.resize(block, 48) succeeds
+  expect heap.free_space() == 0 and heap.bytes(block) == List.filled(48, u8(0))
+  heap.rollback(savepoint)
+  expect heap.offset_of(block) == 32 and heap.bytes(block) == List.filled(32, u8(0xff))
+}
