@@ -1,3 +1,5 @@
+import random { Rng }
+
 test "a block is all zeros, and takes a header and whole granules" {
   var heap = SavepointHeap.new(256)
   block = heap.allocate(17)
@@ -338,4 +340,77 @@ test "an attempt fails if its work closes an outer savepoint, and what the work 
   }) fails :savepoint_closed
 
   expect heap.bytes(block) == "new".bytes and heap.depth() == 0
+}
+
+// The size of each free run, by its offset.
+fn SavepointHeap.free_runs(self) -> Map<Int, Int> {
+  var region = copy @blocks.region, granules = List<Int>()
+  while region.reserve(16) is some(at) { granules.push(at) }
+
+  var runs = Map<Int, Int>(), start = 0
+  for at in granules.sorted() {
+    if at != start + (runs.get(start) else 0) { start = at }
+    runs.get_or_insert(start, 0) += 16
+  }
+
+  runs
+}
+
+// Tries every way to share the runs out.
+fn can_hold(runs: Map<Int, Int>, needs: [Int]) -> Bool {
+  need = needs.first() else return true
+  runs.any((at, size) => {
+    var rest = copy runs
+    rest[at] = size - need
+    size >= need and can_hold(rest, needs[1..])
+  })
+}
+
+// Whether there's room for what README.md says that this resize needs, in place or for a move.
+fn SavepointHeap.has_room_to_resize(self, block: Block, size: Int, is_older: Bool) -> Bool {
+  (offset, old_size, rounded) = (@offset_of(block), @size_of(block), size.round_up(16))
+  if size == old_size { return true }
+  var runs = @free_runs(), records: List<Int> = if is_older { [32] } else { [] }
+  if size > old_size and can_hold(runs, records + [rounded + 32]) { return true }
+
+  end = offset - 32 + @blocks.region.span_size(offset - 32)
+  if is_older and size > old_size {
+    cut_off = @blocks.region.bytes[offset + old_size..min(offset + rounded, end)]
+    if cut_off.any(byte => byte != 0) { records.push((cut_off.size + 24).round_up(16)) }
+  }
+
+  runs[end] = (runs.get(end) else 0) - max(offset + rounded - end, 0)
+  runs[end] >= 0 and can_hold(runs, records)
+}
+
+// Fills most of a region with blocks that have no zeros, and frees some of them.
+fn SavepointHeap.scatter_blocks(edit self, edit rng: Rng) -> List<Block> {
+  var blocks = List<Block>()
+  while @free_space() > 250 {
+    size = rng.below(if rng.chance(0.6) { 20 } else { 150 })
+    blocks.push(@holding("x".repeat(size)))
+  }
+
+  rng.shuffle(edit blocks)
+  for block in blocks.split_off(blocks.size - rng.below(blocks.size / 2 + 1)) { @free(block) }
+  blocks
+}
+
+test "a resize is refused only if no choice of runs has room for it" (seed: u32) {
+  var rng = random.new(seed), heap = SavepointHeap.new(rng.between(400, 1000))
+  blocks = heap.scatter_blocks(edit rng)
+  offsets = blocks.map(block => heap.offset_of(block))
+  if rng.chance(0.9) { _ = heap.savepoint() }
+  for _ in 0..12 {
+    pick = rng.below(blocks.size)
+    block = blocks[pick]
+    is_older = heap.depth() > 0 and heap.offset_of(block) == offsets[pick]
+    for size in rng.below(16)..200 by 16 {
+      var trial = copy heap, was_refused = false
+      trial.resize(block, size) catch :out_of_space { was_refused = true }
+      expect was_refused == not heap.has_room_to_resize(block, size, is_older)
+    }
+
+    heap.resize(block, rng.below(if rng.chance(0.7) { 8 } else { 150 })) catch :out_of_space {}
+  }
 }
