@@ -47,7 +47,7 @@ A block is *older* if it was made before the innermost open savepoint. A call th
 | `bytes(block)`, `size_of(block)`, `offset_of(block)`, `has(block)`, `free_space()`, `depth()` | These only read. | |
 | `block.to_bytes()`, `Block.from_bytes(bytes)` | Convert a handle to and from 12 bytes, so that blocks can link to each other. | |
 
-Space is in bytes, and is rounded up to a multiple of 16. A block or an undo record needs one unbroken run of it.
+Space is in bytes, and is rounded up to a multiple of 16. A block or an undo record needs one unbroken run of it. A resize is refused for lack of space only if there's room neither in place nor for a move.
 
 ## Speed
 A rollback takes time in proportion to the changes that it undoes. A commit may visit the savepoint's undo records and postponed frees, including those that inner commits handed to it. An inner commit usually skips that if the enclosing savepoint needs them all. Other calls take constant time, apart from the bytes that they fill or copy, except that a nearly full region may search the holes of about the right size before it refuses a call. Refusing a closed savepoint steps through the open ones that are newer.
@@ -86,6 +86,7 @@ The tests:
 - tests/model.tests makes random calls, often in a full region and with blocks of up to 24 KB, beside a plain version that copies every block at each savepoint. After each call it compares offsets, sizes, contents and handles, and checks the free space and the undo records to the byte. The model doesn't say whether cut-off bytes need saving, only what that may cost.
 - tests/same_answers.tests makes random calls and small imports beside the untuned package, which is kept in tests/plain. Every handle, offset, byte, count of space and refusal has to be the same. test/importer.sh checks that the full import prints what it did with that version.
 - tests/refusals.tests checks that a refused call makes no difference to later handles and offsets.
+- savepoints.tests checks that a resize is refused exactly when no choice of free runs has room for what it needs.
 - region.tests checks that the free space is exactly what isn't in use, and that a request is refused only if no free run is large enough.
 - test/rollback_work.sh counts a rollback's work without a clock. It may grow by at most a tenth with a thousand times as much in the heap, and has to be in proportion to the changes.
 - test/full_size.stet tries the largest region and a million nested savepoints, and times a rollback among millions of other blocks and records.

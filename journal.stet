@@ -701,8 +701,41 @@ fn Journal.save_bytes(
     look_at(before, storage)
   }
 
+  if size == 0 or not @is_older(blocks, blocks.storage(home)) { return true }
+  @record_write(edit blocks, home, offset, size, proof_only(no_slack()))
+}
+
+inline fn Journal.record_write(
+  edit self,
+  edit blocks: Blocks,
+  home: Extent,
+  offset: Extent,
+  size: Extent,
+  slack: ProofOnly<Slack>,
+) -> Bool {
+  spec before = (old self).state(old blocks)
+  spec storage = before.storage(home)
+  spec at = offset - storage - 32
+  proved require @can_record(blocks, home, slack), blocks.has_bytes(storage, at, at + size)
+  claim if result {
+    @can_record(blocks, home, slack)
+      and @state(blocks).has_saved(before, @lists.written, storage, at, at + size)
+      and blocks.has_gained(old blocks, @lists.written, rounded(saved_field + size))
+      and same_blocks_except(blocks.views(), before.views, nowhere)
+  }
+
+  claim if not result {
+    identical(self, old self)
+      and identical(blocks, old blocks)
+      and blocks.has_no_room_for(rounded(saved_field + size))
+  }
+
+  proof {
+    look_at(before, home)
+    look_at(before, storage)
+  }
+
   serial = blocks.serial(blocks.storage(home))
-  if size == 0 or serial >= @frame.serial { return true }
   record_size = round_up(saved_field + size)
   record = @new_record(edit blocks, record_size, @lists.written, serial) else return false
   proof look_at(before, record)
@@ -712,7 +745,7 @@ fn Journal.save_bytes(
   @lists.written = record
   @note_change(serial)
   @ledger = proof_only(@ledger.add_record(record, :write, storage))
-  proof saving_is_sound(before, @state(blocks), record, storage, at, at + size)
+  proof saving_is_sound(before, @state(blocks), record, storage, at, at + size, slack)
   true
 }
 
@@ -783,13 +816,15 @@ fn Journal.resize_older(edit self, edit blocks: Blocks, home: Extent, size: Exte
   proof look_at(before, home)
   if size == blocks.size(home) { return true }
   old_footprint = blocks.footprint(home)
-  if not @resize_storage(edit blocks, home, size) { return false }
+  is_resized = @resize_in_place(edit blocks, home, size)
+    or size > blocks.size(home) and @move_and_grow(edit blocks, home, size)
+  if not is_resized { return false }
   proof look_at(@state(blocks), home)
   @live_space += blocks.footprint(home) - old_footprint
   true
 }
 
-fn Journal.resize_storage(edit self, edit blocks: Blocks, home: Extent, size: Extent) -> Bool {
+fn Journal.resize_in_place(edit self, edit blocks: Blocks, home: Extent, size: Extent) -> Bool {
   spec before = (old self).state(old blocks)
   proved require @is_valid(blocks),
     blocks.view(home).is_marked,
@@ -802,6 +837,8 @@ fn Journal.resize_storage(edit self, edit blocks: Blocks, home: Extent, size: Ex
   claim if not result {
     @only_changed_block(blocks, old self, old blocks, nowhere)
       and blocks.last_serial == before.last_serial
+      and identical(@ledger, before.ledger)
+      and keeps_block(blocks.views(), before.views, home)
   }
 
   proof {
@@ -812,31 +849,37 @@ fn Journal.resize_storage(edit self, edit blocks: Blocks, home: Extent, size: Ex
   storage = blocks.storage(home)
   storage_size = blocks.span_size(storage)
   hole_ahead = blocks.region.hole_ahead_of_next(storage)
-  if not blocks.extend(storage, storage_for(size)) {
-    return @move_and_grow(edit blocks, home, size)
-  }
+  if not blocks.extend(storage, storage_for(size)) { return false }
 
   spec extended = @state(blocks)
+  spec slack = slack_for(storage, storage_size, extended.size(storage))
   proof extending_is_sound(before, extended, storage)
 
-  // The records are made after the storage is extended, so that they can't get in its way.
-  if @record_resize(edit blocks, home, storage_size) {
-    spec recorded = @state(blocks)
-    proof {
-      look_at(extended, @lists.resized)
-      recording_is_sound(extended, recorded, @lists.resized, home, storage_size)
-    }
+  // The records are made after the storage is extended, so that they can't get in its way. The
+  // larger goes first, since the other could split the only run that fits it.
+  written = @lists.written
+  if @save_cut_off_bytes(edit blocks, home, size, storage + storage_size, proof_only(slack)) {
+    spec saved = @state(blocks)
+    if @record_resize(edit blocks, home, storage_size) {
+      spec recorded = @state(blocks)
+      proof {
+        look_at(saved, @lists.resized)
+        recording_is_sound(saved, recorded, @lists.resized, home, storage_size)
+        if @lists.written != written {
+          look_at_levels(extended)
+          new_record_saves_its_bytes(recorded, @lists.written)
+        }
+      }
 
-    if @save_cut_off_bytes(edit blocks, home, size, storage + storage_size) {
-      spec saved = @state(blocks)
       blocks.set_size(home, size)
-      proof setting_size_is_sound(saved, @state(blocks), recorded.lists.resized, home, size)
+      proof setting_size_is_sound(recorded, @state(blocks), @lists.resized, home, size)
       return true
     }
 
-    record = @lists.resized
-    @lists.resized = blocks.field(record, next_field)
-    @release_record(edit blocks, record)
+    if @lists.written != written {
+      @release_record(edit blocks, @lists.written)
+      @lists.written = written
+    }
   }
 
   // The space goes back in the opposite order, which leaves every bin as it was.
@@ -923,26 +966,37 @@ fn Journal.save_cut_off_bytes(
   home: Extent,
   size: Extent,
   storage_end: Int,
+  slack: ProofOnly<Slack>,
 ) -> Bool {
   spec before = (old self).state(old blocks)
   spec storage = before.storage(home)
   spec old_size = before.head(home).size()
-  proved require @is_valid(blocks),
-    blocks.view(home).is_marked,
-    before.is_older(storage),
-    blocks.has_bytes(storage, old_size, storage_end - storage - 32)
-  claim if result { @only_added_records(blocks, old self, old blocks) }
-  claim if result and size > old_size {
-    every at in old_size..min(rounded(size), storage_end - storage - 32) {
-      before.view(storage).byte(at) == 0
-        or @state(blocks).is_saved_before(@depth, storage, at, @ledger.clock)
-    }
+  spec extent = storage_end - storage
+  spec reach = min(rounded(size), extent - 32)
+  proved require @can_record(blocks, home, slack),
+    blocks.has_bytes(storage, old_size, extent - 32),
+    before.needs_only(storage, extent)
+  claim if result {
+    @can_record(blocks, home, slack)
+      and @state(blocks).needs_only(storage, extent)
+      and same_blocks_except(blocks.views(), before.views, nowhere)
   }
 
-  claim if not result { identical(self, old self) and identical(blocks, old blocks) }
+  claim if @lists.written == before.lists.written {
+    identical(self, old self)
+      and identical(blocks, old blocks)
+      and (not result
+        or size <= old_size
+        or every at in old_size..reach { before.view(storage).byte(at) == 0 })
+  } else {
+    result
+      and @state(blocks).has_saved(before, @lists.written, storage, old_size, reach)
+      and blocks.has_gained(old blocks, @lists.written, rounded(saved_field + reach - old_size))
+  }
 
   proof {
     look_at(before, home)
+    look_at(before, storage)
     viewing.read_contents(blocks.region, storage)
   }
 
@@ -950,7 +1004,7 @@ fn Journal.save_cut_off_bytes(
   start = blocks.offset(home) + blocks.size(home)
   end = min(blocks.offset(home) + round_up(size), storage_end)
   are_zeros(blocks.region.bytes, start, end)
-    or @prepare_write(edit blocks, home, start, end - start)
+    or @record_write(edit blocks, home, start, end - start, slack)
 }
 
 inline fn are_zeros(bytes: [u8], from: Size, to: Size) -> Bool {

@@ -58,6 +58,7 @@ proof fn saving_is_sound(
   storage: Int,
   from: Int,
   to: Int,
+  slack: Slack,
 ) {
   require before.is_valid(),
     before.is_storage(storage),
@@ -66,7 +67,7 @@ proof fn saving_is_sound(
   require after.has_saved(before, record, storage, from, to)
   claim after.is_valid()
   claim same_blocks_except(after.views, before.views, nowhere)
-  claim if before.is_tight() { after.is_tight() }
+  claim if before.is_tight_but_for(slack) { after.is_tight_but_for(slack) }
 
   times_are_in_order(before)
   look_at(before, record)
@@ -84,7 +85,15 @@ proof fn saving_is_sound(
   prove after.is_settled()
   snapshots_can_be_restored(before, after, nowhere, record, nowhere, 0)
   viewing.blocks_are_kept(after.views, before.views, nowhere)
-  if before.is_tight() { tightness_is_kept(before, no_slack(), after, no_slack()) }
+  if before.is_tight_but_for(slack) { tightness_is_kept(before, slack, after, slack) }
+}
+
+proof fn new_record_saves_its_bytes(state: State, write: Extent) {
+  require state.role(write) is :write,
+    state.opened(state.depth) <= state.time(write) < state.ledger.clock
+  claim every at in state.start(write)..state.end(write) {
+    state.is_saved_before(state.depth, state.owner(write), at, state.ledger.clock)
+  }
 }
 
 // No rollback needs these bytes to stay as they are.
@@ -452,11 +461,7 @@ spec fn State.needs_only(self, storage: Int, extent: Int) -> Bool {
 }
 
 proof fn extending_is_sound(before: State, after: State, storage: Int) {
-  spec slack = if after.size(storage) == before.size(storage) {
-    no_slack()
-  } else {
-    Slack { record: nowhere, storage, size: before.size(storage) }
-  }
+  spec slack = slack_for(storage, before.size(storage), after.size(storage))
 
   require before.is_valid(), before.is_storage(storage), after.size(storage) >= before.size(storage)
   require identical(after, State {
@@ -513,12 +518,7 @@ spec fn State.has_recorded(self, before: State, record: Int, home: Int, extent: 
 
 proof fn recording_is_sound(before: State, after: State, record: Int, home: Int, extent: Int) {
   spec storage = before.storage(home)
-
-  spec slack = if extent == before.size(storage) {
-    no_slack()
-  } else {
-    Slack { record: nowhere, storage, size: extent }
-  }
+  spec slack = slack_for(storage, extent, before.size(storage))
 
   require before.is_valid(),
     before.role(home) is :live,

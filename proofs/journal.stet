@@ -15,6 +15,14 @@ spec fn Journal.is_sound_but_for(self, blocks: Blocks, slack: Slack) -> Bool {
 
 spec fn Journal.is_sound(self, blocks: Blocks) -> Bool { @is_sound_but_for(blocks, no_slack()) }
 
+// A change to this block needs a record, and may be partway through a resize.
+spec fn Journal.can_record(self, blocks: Blocks, home: Int, slack: Slack) -> Bool {
+  @is_sound_but_for(blocks, slack)
+    and @state(blocks).is_settled()
+    and blocks.view(home).is_marked
+    and @state(blocks).is_older(blocks.head(home).storage())
+}
+
 pub spec fn Journal.is_new(self) -> Bool {
   identical(@ledger, new_ledger())
     and identical(@frame, Frame {})

@@ -12,6 +12,11 @@ spec data Slack { record: Int, storage: Int, size: Int }
 
 spec fn no_slack() -> Slack { Slack { record: nowhere, storage: nowhere, size: 0 } }
 
+// The storage has been extended to a new size, which no record has yet.
+spec fn slack_for(storage: Int, size: Int, new_size: Int) -> Slack {
+  if new_size == size { no_slack() } else { Slack { record: nowhere, storage, size } }
+}
+
 spec fn State.held(self, slack: Slack, span: Int) -> Int {
   if span == slack.record or span == nowhere {
     0

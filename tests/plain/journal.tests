@@ -294,18 +294,18 @@ pub inline fn Journal.prepare_write(
 pub fn Journal.resize(edit self, edit blocks: Blocks, home: Extent, size: Extent) -> Bool {
   if size == blocks.size(home) { return true }
   old_footprint = blocks.footprint(home)
-  if not @resize_storage(edit blocks, home, size) { return false }
+  is_resized = @resize_in_place(edit blocks, home, size)
+    or size > blocks.size(home) and @move_and_grow(edit blocks, home, size)
+  if not is_resized { return false }
   @live_space += blocks.footprint(home) - old_footprint
   true
 }
 
-fn Journal.resize_storage(edit self, edit blocks: Blocks, home: Extent, size: Extent) -> Bool {
+fn Journal.resize_in_place(edit self, edit blocks: Blocks, home: Extent, size: Extent) -> Bool {
   storage = blocks.storage(home)
   storage_size = blocks.region.span_size(storage)
   hole_ahead = blocks.region.hole_ahead_of_next(storage)
-  if not blocks.region.extend(storage, storage_for(size)) {
-    return @move_and_grow(edit blocks, home, size)
-  }
+  if not blocks.region.extend(storage, storage_for(size)) { return false }
 
   if not @is_older(blocks, storage) {
     blocks.set_size(home, size)
@@ -313,16 +313,19 @@ fn Journal.resize_storage(edit self, edit blocks: Blocks, home: Extent, size: Ex
     return true
   }
 
-  // The records are made after the storage is extended, so that they can't get in its way.
-  if @record_resize(edit blocks, home, storage_size) {
-    if @save_cut_off_bytes(edit blocks, home, size, storage + storage_size) {
+  // The records are made after the storage is extended, so that they can't get in its way. The
+  // larger goes first, since the other could split the only run that fits it.
+  written = @lists.written
+  if @save_cut_off_bytes(edit blocks, home, size, storage + storage_size) {
+    if @record_resize(edit blocks, home, storage_size) {
       blocks.set_size(home, size)
       return true
     }
 
-    record = @lists.resized
-    @lists.resized = blocks.region.load(record + next_field)
-    @release_record(edit blocks, record)
+    if @lists.written != written {
+      @release_record(edit blocks, @lists.written)
+      @lists.written = written
+    }
   }
 
   // The space goes back in the opposite order, which leaves every bin as it was.
