@@ -77,7 +77,7 @@ These are proved of the tuned code, for any region and any order of calls. The c
 - `allocate`, `write`, `resize`, `free`, `savepoint`, `commit` and `rollback` never ask the system for memory.
 
 The proofs stop here:
-- They're about calls that return. That no call panics or loops forever is only tested. Indexes and sums that aren't proved safe are checked at run time, and so is the place that a refused resize puts a hole back in.
+- They're about calls that return. That no call panics or loops forever is only tested. Indexes and sums that aren't proved safe are checked at run time.
 - `edit_bytes` can't have claims of its own. Its helper is proved to find the right part, to change no block and to ask for no memory, and whatever you store in the lent bytes leaves every rollback correct. Its last line, which lends that part, is otherwise only tested.
 - That `attempt` commits or rolls back at the right times is only tested.
 - These are only tested too: the time that a rollback takes, where each block is put, when resizing an older block is refused, how much is held while savepoints are open (`undo_records`, and what closing an inner one frees), and that a closed savepoint's handle isn't used again.
@@ -89,6 +89,7 @@ The tests:
 - savepoints.tests checks that a resize is refused exactly when no choice of free runs has room for what it needs.
 - region.tests checks that the free space is exactly what isn't in use, and that a request is refused only if no free run is large enough.
 - test/rollback_work.sh counts a rollback's work without a clock. It may grow by at most a tenth with a thousand times as much in the heap, and has to be in proportion to the changes.
+- test/call_work.sh does the same for the other calls that take or free space, granted and refused, among a hundred times as many small holes.
 - test/full_size.stet tries the largest region and a million nested savepoints, and times a rollback among millions of other blocks and records.
 
 Handles, savepoints and ranges are checked on every call. A handle isn't tied to its heap, so one from another heap may find a block.

@@ -168,7 +168,7 @@ pub inline fn Blocks.trim_span(edit self, span: Extent, size: Size) {
 }
 
 pub fn Blocks.put_back_behind(edit self, ahead: Extent) {
-  proved require @is_valid()
+  proved require @is_valid(), @region.starts_free_run(ahead)
   claim @only_changed(old self, -1, -1, -1) and identical(@view(-1), (old self).view(-1))
 
   @region.put_back_behind(ahead)

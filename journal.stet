@@ -9,7 +9,9 @@
 
 part proofs/ledger, proofs/snapshots, proofs/changes, proofs/closing, proofs/space, proofs/journal
 
-import ./blocks { Blocks, after_writing_contents, round_up, saved_field, storage_for }
+import ./blocks {
+  Blocks, after_writing_contents, free_run_is_kept, round_up, saved_field, storage_for,
+}
 import ./proofs/tables { Sizes, Table, table_of }
 import ./proofs/views as viewing {
   Head, View, block_at, footprint_at, space_below, space_of, is_resize, keeps_block, no_view,
@@ -844,6 +846,7 @@ fn Journal.resize_in_place(edit self, edit blocks: Blocks, home: Extent, size: E
   proof {
     look_at(before, home)
     look_at(before, before.storage(home))
+    viewing.read_view(blocks.region, before.storage(home))
   }
 
   storage = blocks.storage(home)
@@ -885,7 +888,10 @@ fn Journal.resize_in_place(edit self, edit blocks: Blocks, home: Extent, size: E
   // The space goes back in the opposite order, which leaves every bin as it was.
   if storage_for(size) > storage_size {
     blocks.trim_span(storage, storage_size)
-    if hole_ahead is some(ahead) { blocks.put_back_behind(ahead) }
+    if hole_ahead is some(ahead) {
+      proof free_run_is_kept(old blocks, blocks, ahead)
+      blocks.put_back_behind(ahead)
+    }
   }
 
   @ledger = proof_only(before.ledger)

@@ -445,7 +445,17 @@ fn Region.release_tail(edit self, span: Extent, tail: Extent, size: Extent) {
 
 // If a hole follows this span and isn't first in its bin, returns the one that's just ahead of it.
 pub inline fn Region.hole_ahead_of_next(self, span: Extent) -> Extent? {
+  proved require @is_valid(), @used(span) > 0
+  claim if result is some(ahead) { @has_hole(ahead) }
+
   end = span + @span_size(span)
+  proof {
+    open_up(self)
+    look_around(self, -1, span)
+    tag_has_flags(@load(end))
+    hole_is_sound(@bins(), end)
+  }
+
   if end == @gap_start or @load(end) & is_hole == 0 { return none }
   if @first_in_bin[bin_of(@span_size(end))] == end { none } else { @load(end + previous_hole) }
 }
@@ -453,24 +463,16 @@ pub inline fn Region.hole_ahead_of_next(self, span: Extent) -> Extent? {
 // Extending a span and trimming it again leaves the hole that follows it first in its bin. This
 // puts it back behind the one that was ahead of it, so later spans go where they would have.
 pub fn Region.put_back_behind(edit self, ahead: Extent) {
-  proved require @is_valid()
+  proved require @is_valid(), @starts_free_run(ahead)
+  require ahead != @gap_start, ahead != @first_in_bin[bin_of(@span_size(ahead))]
   claim @follows(old self) and identical(@taken, old @taken)
 
   bin = bin_of(@span_size(ahead))
-  var previous: Extent = @first_in_bin[bin]
   proof {
     open_up(self)
+    hole_is_sound(@bins(), ahead)
+    hole_is_mapped(@bins(), ahead)
     first_is_sound(@bins(), bin)
-  }
-
-  loop {
-    invariant previous == @size or @hole(previous) > 0 and @bins().bin(previous) == bin
-    invariant previous == @size or @first_in_bin[bin] != @size
-
-    proof hole_is_sound(@bins(), previous)
-    if previous != @size { previous = @load(previous + next_hole) }
-    if previous == @size { panic("the hole that was ahead has left its bin") }
-    if previous == ahead { break }
   }
 
   hole = @pop(bin)

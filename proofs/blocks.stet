@@ -136,6 +136,17 @@ pub proof fn after_writing_contents(before: Blocks, after: Blocks, span: Int, fr
   viewing.read_contents(after.region, span)
 }
 
+pub proof fn free_run_is_kept(before: Blocks, after: Blocks, at: Extent) {
+  require before.is_valid(), after.is_valid(), after.region.size == before.region.size
+  require before.region.has_hole(at),
+    every span: Int { after.view(span).size == before.view(span).size }
+  claim after.region.starts_free_run(at)
+
+  viewing.views_are_placed(before.region)
+  viewing.views_are_placed(after.region)
+  regions.free_run_is_kept(before.region, after.region, at)
+}
+
 proof fn views_are_apart(blocks: Blocks, a: Int, b: Int) {
   require blocks.has_span(a), blocks.has_span(b), a != b
   claim a + blocks.view(a).size <= b or b + blocks.view(b).size <= a

@@ -300,3 +300,26 @@ pub proof fn no_room_is_hidden(layout: Layout, at: Int, size: Int, from: Int) {
   prove layout.used(from) > 0 or layout.used(end) > 0 or end == layout.size
   if end <= at { no_room_is_hidden(layout, at, size, end) }
 }
+
+// A hole starts at 0 or where a span ends, so that's a boundary of any layout with the same spans.
+pub proof fn hole_starts_at_a_boundary(layout: Layout, other: Layout, hole: Int, from: Int) {
+  require layout.is_valid(), other.is_valid(), every at: Int { other.used(at) == layout.used(at) }
+  require 0 <= from <= hole <= 0xffff_ffff, layout.hole(hole) > 0, layout.is_boundary(from)
+  require from < hole or other.is_boundary(hole)
+  decreases hole - from
+  claim other.is_boundary(hole)
+
+  end = if layout.used(from) > 0 {
+    from + layout.used(from)
+  } else if layout.hole(from) > 0 {
+    from + layout.hole(from)
+  } else {
+    layout.gap_end
+  }
+
+  if from < hole {
+    prove from < end <= hole
+    prove layout.used(from) > 0 or layout.used(end) > 0
+    hole_starts_at_a_boundary(layout, other, hole, end)
+  }
+}

@@ -28,6 +28,9 @@ pub spec fn Region.used(self, at: Int) -> Int { @taken.get(at) }
 
 spec fn Region.hole(self, at: Int) -> Int { @holes.starts.get(at) }
 
+pub spec fn Region.has_hole(self, at: Int) -> Bool { @hole(at) > 0 }
+pub spec fn Region.starts_free_run(self, at: Int) -> Bool { @has_hole(at) or at == @gap_start }
+
 spec fn Region.layout(self) -> Layout {
   Layout { size: @size, gap_start: @gap_start, gap_end: @gap_end, taken: @taken, holes: @holes }
 }
@@ -341,6 +344,19 @@ pub proof fn spans_are_apart(region: Region) {
   claim region.free_space + region.taken.total() == region.size
 
   open_up(region)
+}
+
+// However the spans came to be where they are, they leave the same free runs between them.
+pub proof fn free_run_is_kept(before: Region, after: Region, at: Extent) {
+  require before.is_valid(), after.is_valid(), after.size == before.size, before.has_hole(at)
+  require every span: Int { after.used(span) == before.used(span) }
+  claim after.starts_free_run(at)
+
+  open_up(before)
+  open_up(after)
+  layouts.hole_is_surrounded(before.layout(), at)
+  prove before.layout().is_boundary(0) and after.layout().is_boundary(0)
+  layouts.hole_starts_at_a_boundary(before.layout(), after.layout(), at, 0)
 }
 
 pub spec fn Region.differs_only_in_bytes(self, before: Region) -> Bool {
