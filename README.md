@@ -71,16 +71,16 @@ These are proved of the tuned code, for any region and any order of calls. The c
 - **No two blocks share a byte,** and no block has a byte of another that a rollback could bring back.
 - **A block that's made and freed in one savepoint leaves room for another of its size** at once. `allocate` refuses a valid size only if no unused run is large enough.
 - **Each call does its job, and changes no other block.** A new block is all zeros, a write changes just its bytes, and a resize keeps what fits and adds zeros. `has`, `bytes`, `size_of` and `offset_of` report exactly that.
-- **No space is lost.** With no savepoint open, each byte is free or is part of a block. Closing the outermost savepoint frees exactly what `held()` said that it would.
+- **No space is lost.** A new heap has all of the size that you asked for, rounded down to a multiple of 16. With no savepoint open, each byte is free or is part of a block. Closing the outermost savepoint frees exactly what `held()` said that it would.
 - **A refused call changes nothing.** For `resize`, what's proved is that every block and savepoint is as it was. That its free space is too is only tested.
-- **The handle of a block that's gone never finds another.** A handle that's stored as bytes reads back the same.
+- **The handle of a block that's gone never finds another.** A handle that's stored as bytes reads back the same. A savepoint that has been closed, by itself or with one that encloses it, is refused from then on.
 - `allocate`, `write`, `resize`, `free`, `savepoint`, `commit` and `rollback` never ask the system for memory.
 
 The proofs stop here:
 - They're about calls that return. That no call panics or loops forever is only tested. Indexes and sums that aren't proved safe are checked at run time.
 - `edit_bytes` can't have claims of its own. Its helper is proved to find the right part, to change no block and to ask for no memory, and whatever you store in the lent bytes leaves every rollback correct. Its last line, which lends that part, is otherwise only tested.
 - That `attempt` commits or rolls back at the right times is only tested.
-- These are only tested too: the time that a rollback takes, where each block is put, when resizing an older block is refused, how much is held while savepoints are open (`undo_records`, and what closing an inner one frees), and that a closed savepoint's handle isn't used again.
+- These are only tested too: the time that a rollback takes, where each block is put, when resizing an older block is refused, and how much is held while savepoints are open (`undo_records`, and what closing an inner one frees).
 
 The tests:
 - tests/model.tests makes random calls, often in a full region and with blocks of up to 24 KB, beside a plain version that copies every block at each savepoint. After each call it compares offsets, sizes, contents and handles, and checks the free space and the undo records to the byte. The model doesn't say whether cut-off bytes need saving, only what that may cost.

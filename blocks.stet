@@ -36,6 +36,7 @@ pub type Blocks {
 
 pub fn Blocks.new(region_size: Extent) -> Blocks {
   claim result.is_valid() and every span: Int { identical(result.view(span), no_view(false)) }
+  claim result.region.free_space == result.region.size == region_size - region_size % granule
 
   region = Region.new(region_size)
   proof new_region_is_blank(region)

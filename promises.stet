@@ -29,6 +29,24 @@ pub spec fn SavepointHeap.is_open(self, savepoint: Savepoint) -> Bool {
   any level in 1..=@journal.depth { @is_at(savepoint, level) }
 }
 
+// This handle isn't one that a later savepoint could be given.
+pub spec fn SavepointHeap.has_issued(self, savepoint: Savepoint) -> Bool {
+  savepoint.serial <= @blocks.last_serial
+}
+
+pub spec fn SavepointHeap.is_closed(self, savepoint: Savepoint) -> Bool {
+  @has_issued(savepoint) and not @is_open(savepoint)
+}
+
+// The savepoint that was at this level is closed, and so is each that was inside it.
+pub spec fn SavepointHeap.has_closed_from(self, before: SavepointHeap, level: Int) -> Bool {
+  every inner in level..=before.journal.depth {
+    every savepoint: Savepoint {
+      if before.is_at(savepoint, inner) { @is_closed(savepoint) }
+    }
+  }
+}
+
 pub spec fn SavepointHeap.is_older(self, block: Block) -> Bool {
   @journal.depth > 0 and @saved(@journal.depth, block) is not none
 }
@@ -37,6 +55,8 @@ pub spec fn SavepointHeap.is_older(self, block: Block) -> Bool {
 pub spec fn SavepointHeap.is_yet_to_come(self, block: Block) -> Bool {
   block.serial > @blocks.last_serial
 }
+
+pub spec fn SavepointHeap.region_size(self) -> Int { @blocks.region.size }
 
 // The region has no unused run of this many bytes.
 pub spec fn SavepointHeap.has_no_room_for(self, size: Int) -> Bool { @blocks.has_no_room_for(size) }
@@ -92,7 +112,7 @@ pub proof fn blocks_never_overlap(heap: SavepointHeap, a: Block, b: Block) {
     (a == b or are_apart(first, second))
       and second.offset % 16 == 0
       and 0 <= second.offset
-      and second.offset + second.bytes.size <= heap.blocks.region.size
+      and second.offset + second.bytes.size <= heap.region_size()
   }
 
   look_up(heap, a)
@@ -172,7 +192,7 @@ pub spec fn SavepointHeap.space_of_blocks(self) -> Int { viewing.space_of(@block
 // With no savepoint open, every byte of the region is free or is part of a block.
 pub proof fn no_space_is_lost(heap: SavepointHeap) {
   require heap.depth() == 0
-  claim heap.free_space() + heap.space_of_blocks() == heap.blocks.region.size
+  claim heap.free_space() + heap.space_of_blocks() == heap.region_size()
 
   journals.open_up(heap.journal, heap.blocks)
   journals.no_space_is_lost(heap.journal, heap.blocks)

@@ -69,6 +69,7 @@ pub type Region {
 
 pub fn Region.new(size: Extent) -> Region {
   claim result.is_valid() and identical(result.taken, no_sizes())
+  claim result.free_space == result.size == size - size % granule
   claim every at: Int { result.byte(at) == 0 }
 
   usable = size - size % granule

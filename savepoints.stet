@@ -26,6 +26,12 @@ pub type SavepointHeap { blocks: Blocks, journal: Journal }
       if (old self).is_gone(block) { @is_gone(block) }
     }
   }
+  // Nor does a closed savepoint's handle find another savepoint, or the region change its size.
+  claim every pub method except [edit_bytes, attempt] {
+    @region_size() == (old self).region_size() and every savepoint: Savepoint {
+      if (old self).is_closed(savepoint) { @is_closed(savepoint) }
+    }
+  }
 
 // Refers to a block, even after a resize moves it. Once the block is gone, its handle never finds
 // another. Nothing ties a handle to one heap, so use it only with the heap that it came from.
@@ -88,6 +94,7 @@ pub Problem is Shown {
 // The size is rounded down to a multiple of 16. No other call asks the system for memory.
 pub fn SavepointHeap.new(region_size: RegionSize) -> SavepointHeap {
   claim result.depth() == 0 and every block: Block { result.find(block) is none }
+  claim result.free_space() == result.region_size() == region_size - region_size % 16
 
   (blocks, journal) = (Blocks.new(region_size), Journal.new())
   proof journals.new_journal_is_valid(journal, blocks)
@@ -264,6 +271,8 @@ pub fn SavepointHeap.savepoint(edit self) -> Savepoint fails Problem {
   claim if succeeds {
     @depth() == (old self).depth() + 1
       and @is_at(result, @depth())
+      and not (old self).has_issued(result)
+      and @has_issued(result)
       and @keeps_savepoints(old self, (old self).depth())
       and every block: Block {
         identical(@find(block), (old self).find(block))
@@ -287,6 +296,7 @@ pub fn SavepointHeap.commit(edit self, savepoint: Savepoint) fails Problem {
     if (old self).is_at(savepoint, level) {
       @depth() == level - 1
         and @keeps_savepoints(old self, level - 1)
+        and @has_closed_from(old self, level)
         and every block: Block { identical(@find(block), (old self).find(block)) }
     }
   }
@@ -297,6 +307,7 @@ pub fn SavepointHeap.commit(edit self, savepoint: Savepoint) fails Problem {
 
   depth = @depth_outside(savepoint)
   proof journals.open_up(@journal, @blocks)
+  proof journals.serials_tell_depths(@journal, @blocks)
   @journal.commit(edit @blocks, depth)
   proof counts_stay(old self, @journal, @blocks)
   proof if depth == 0 {
@@ -318,6 +329,7 @@ pub fn SavepointHeap.rollback(edit self, savepoint: Savepoint) fails Problem {
     if (old self).is_at(savepoint, level) {
       @depth() == level - 1
         and @keeps_savepoints(old self, level - 1)
+        and @has_closed_from(old self, level)
         and every block: Block { identical(@find(block), (old self).saved(level, block)) }
     }
   }
@@ -328,6 +340,7 @@ pub fn SavepointHeap.rollback(edit self, savepoint: Savepoint) fails Problem {
 
   depth = @depth_outside(savepoint)
   proof journals.open_up(@journal, @blocks)
+  proof journals.serials_tell_depths(@journal, @blocks)
   @journal.roll_back_to(edit @blocks, depth)
   proof viewing.space_follows_blocks(@blocks.views(), (old @journal).snapshot(depth + 1), max_size)
   prove @journal.is_valid_with(@blocks)
