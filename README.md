@@ -72,7 +72,7 @@ These are proved of the tuned code, for any region and any order of calls. The c
 - **A block that's made and freed in one savepoint leaves room for another of its size** at once. `allocate` refuses a valid size only if no unused run is large enough.
 - **Each call does its job, and changes no other block.** A new block is all zeros, a write changes just its bytes, and a resize keeps what fits and adds zeros. `has`, `bytes`, `size_of` and `offset_of` report exactly that.
 - **No space is lost.** A new heap has all of the size that you asked for, rounded down to a multiple of 16. With no savepoint open, each byte is free or is part of a block. Closing the outermost savepoint frees exactly what `held()` said that it would.
-- **A refused call changes nothing.** For `resize`, what's proved is that every block and savepoint is as it was. That its free space is too is only tested.
+- **A refused call changes nothing.** For `resize`, what's proved is that every block, savepoint and free run is as it was. That later blocks go where they would have, and that `held()` counts the same undo records, is only tested.
 - **The handle of a block that's gone never finds another.** A handle that's stored as bytes reads back the same. A savepoint that has been closed, by itself or with one that encloses it, is refused from then on.
 - `allocate`, `write`, `resize`, `free`, `savepoint`, `commit` and `rollback` never ask the system for memory.
 

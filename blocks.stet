@@ -13,7 +13,7 @@
 
 part proofs/blocks
 
-import ./proofs/tables { Table }
+import ./proofs/tables { Table, same_sizes_add_up_alike }
 import ./proofs/views as viewing {
   Head, View, is_field, no_view, rounded, same_views_except, space_for, views_of,
 }

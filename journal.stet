@@ -763,6 +763,7 @@ pub fn Journal.resize(edit self, edit blocks: Blocks, home: Extent, size: Extent
   claim if not result {
     @only_changed_block(blocks, old self, old blocks, nowhere)
       and blocks.last_serial == before.last_serial
+      and blocks.has_spans_of(old blocks)
   }
 
   claim @live_space - old @live_space
@@ -806,6 +807,7 @@ fn Journal.resize_older(edit self, edit blocks: Blocks, home: Extent, size: Exte
   claim if not result {
     @only_changed_block(blocks, old self, old blocks, nowhere)
       and blocks.last_serial == before.last_serial
+      and blocks.has_spans_of(old blocks)
   }
 
   claim @live_space - old @live_space
@@ -839,6 +841,7 @@ fn Journal.resize_in_place(edit self, edit blocks: Blocks, home: Extent, size: E
   claim if not result {
     @only_changed_block(blocks, old self, old blocks, nowhere)
       and blocks.last_serial == before.last_serial
+      and blocks.has_spans_of(old blocks)
       and identical(@ledger, before.ledger)
       and keeps_block(blocks.views(), before.views, home)
   }
@@ -914,6 +917,7 @@ fn Journal.move_and_grow(edit self, edit blocks: Blocks, home: Extent, size: Ext
   claim if not result {
     @only_changed_block(blocks, old self, old blocks, nowhere)
       and blocks.last_serial == before.last_serial
+      and blocks.has_spans_of(old blocks)
   }
 
   proof {

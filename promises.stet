@@ -61,6 +61,10 @@ pub spec fn SavepointHeap.region_size(self) -> Int { @blocks.region.size }
 // The region has no unused run of this many bytes.
 pub spec fn SavepointHeap.has_no_room_for(self, size: Int) -> Bool { @blocks.has_no_room_for(size) }
 
+pub spec fn SavepointHeap.has_free_runs_of(self, before: SavepointHeap) -> Bool {
+  @free_space() == before.free_space() and @blocks.has_spans_of(before.blocks)
+}
+
 pub spec fn record_for(size: Int) -> Int { viewing.rounded(24 + size) }
 
 // The savepoints up to this level have the same handles, and would restore the same blocks.

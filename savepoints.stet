@@ -5,7 +5,7 @@ pub module
 
 part promises
 
-import ./blocks { Blocks }
+import ./blocks { Blocks, same_spans_leave_same_space }
 import ./journal as journals { Journal }
 import ./proofs/layout { is_unused }
 import ./proofs/tables { Table }
@@ -234,7 +234,9 @@ inline fn SavepointHeap.prepare_edit(edit self, block: Block, at: Int, size: Int
 pub fn SavepointHeap.resize(edit self, block: Block, size: Int) fails Problem {
   claim never allocates
   claim if fails {
-    @looks_like(old self) and @blocks.last_serial == old @blocks.last_serial
+    @looks_like(old self)
+      and @blocks.last_serial == old @blocks.last_serial
+      and @has_free_runs_of(old self)
   }
 
   claim if succeeds {
@@ -252,6 +254,7 @@ pub fn SavepointHeap.resize(edit self, block: Block, size: Int) fails Problem {
   if not @journal.resize(edit @blocks, home, checked_size(size)) {
     proof {
       counts_stay(old self, @journal, @blocks)
+      same_spans_leave_same_space(old @blocks, @blocks)
       journals.older_blocks_are_in_snapshot(old @journal, old @blocks, block.home)
       show_block((old @journal).snapshot(@journal.depth), block.home)
     }

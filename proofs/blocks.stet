@@ -136,10 +136,26 @@ pub proof fn after_writing_contents(before: Blocks, after: Blocks, span: Int, fr
   viewing.read_contents(after.region, span)
 }
 
+// The same parts of the region are in use.
+pub spec fn Blocks.has_spans_of(self, before: Blocks) -> Bool {
+  every span: Int { @view(span).size == before.view(span).size }
+}
+
+pub proof fn same_spans_leave_same_space(before: Blocks, after: Blocks) {
+  require before.is_valid(), after.is_valid(), after.region.size == before.region.size
+  require after.has_spans_of(before)
+  claim after.region.free_space == before.region.free_space
+
+  viewing.views_are_placed(before.region)
+  viewing.views_are_placed(after.region)
+  regions.spans_are_apart(before.region)
+  regions.spans_are_apart(after.region)
+  same_sizes_add_up_alike(before.region.taken, after.region.taken)
+}
+
 pub proof fn free_run_is_kept(before: Blocks, after: Blocks, at: Extent) {
   require before.is_valid(), after.is_valid(), after.region.size == before.region.size
-  require before.region.has_hole(at),
-    every span: Int { after.view(span).size == before.view(span).size }
+  require before.region.has_hole(at), after.has_spans_of(before)
   claim after.region.starts_free_run(at)
 
   viewing.views_are_placed(before.region)

@@ -102,3 +102,21 @@ pub proof fn zeros_add_up_to_zero(sizes: Sizes) {
 
   prove every at in 0..sizes.items.size { sizes.items[at] == 0 } by { prove sizes.get(at) == 0 }
 }
+
+pub proof fn same_sizes_add_up_alike(a: Sizes, b: Sizes) {
+  require every at: Int { a.get(at) == b.get(at) }
+  claim a.total() == b.total()
+
+  same_starts_add_up_alike(a, b, max(a.items.size, b.items.size))
+}
+
+proof fn same_starts_add_up_alike(a: Sizes, b: Sizes, count: Int) {
+  require count >= 0, every at: Int { a.get(at) == b.get(at) }
+  decreases count
+  claim a.items[..min(count, a.items.size)].sum() == b.items[..min(count, b.items.size)].sum()
+
+  if count > 0 {
+    same_starts_add_up_alike(a, b, count - 1)
+    prove a.get(count - 1) == b.get(count - 1)
+  }
+}
