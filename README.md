@@ -50,7 +50,10 @@ A block is *older* if it was made before the innermost open savepoint. A call th
 Space is in bytes, and is rounded up to a multiple of 16. A block or an undo record needs one unbroken run of it. A resize is refused for lack of space only if there's room neither in place nor for a move.
 
 ## Speed
-A rollback takes time in proportion to the changes that it undoes. A commit may visit the savepoint's undo records and postponed frees, including those that inner commits handed to it. An inner commit usually skips that if the enclosing savepoint needs them all. Other calls take constant time, apart from the bytes that they fill or copy, except that a nearly full region may search the holes of about the right size before it refuses a call. Refusing a closed savepoint steps through the open ones that are newer.
+A rollback takes time in proportion to the changes that it undoes. Other calls take constant time, apart from the bytes that they fill or copy, with three exceptions:
+- A commit may visit the savepoint's undo records and postponed frees, including those that inner commits handed to it. An inner commit usually skips that if the enclosing savepoint needs them all. But once one has had to visit them, so does each commit around it, so deep nesting can cost the depth times the records: 0.4 s for 10,000 levels with a record each, and 7 s for 40,000.
+- A call that needs a run of over 1 KiB, when no free run is much larger than that, may search all the holes of about that size. That can happen in a region that's mostly free, and whether or not the call is refused. It takes about 20 ms for 100,000 holes.
+- Refusing a closed savepoint steps through the open ones that are newer.
 
 `SavepointHeap.new` writes the whole of a region that's over 64 MiB and up to 512 MiB, so that it gets huge pages. That takes all of its memory at once, and about 0.1 s for 256 MiB. Other large regions take memory as they're used.
 
@@ -92,4 +95,4 @@ The tests:
 - test/call_work.sh does the same for the other calls that take or free space, granted and refused, among a hundred times as many small holes.
 - test/full_size.stet tries the largest region and a million nested savepoints, and times a rollback among millions of other blocks and records.
 
-Handles, savepoints and ranges are checked on every call. A handle isn't tied to its heap, so one from another heap may find a block.
+Handles, savepoints and ranges are checked on every call. Neither a block's handle nor a savepoint's is tied to its heap, so one from another heap may find a block or close a savepoint.

@@ -62,7 +62,7 @@ pub proof fn handles_survive_being_stored(block: Block) {
   claim Block.from_bytes(block.to_bytes()) == block
 }
 
-// Refers to a savepoint, until that is committed or rolled back.
+// Refers to a savepoint, until that is committed or rolled back. Use it only with its own heap.
 pub type Savepoint { serial: u64 }
 
 // How many of the region's bytes the open savepoints are holding, headers included.
