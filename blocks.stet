@@ -60,7 +60,6 @@ pub inline fn Blocks.next_serial(edit self) -> u64 {
 pub inline fn Blocks.field(self, span: Extent, field: Size) -> Extent {
   claim if @has_span(span) and is_field(field) { result == @head(span).field(field) }
 
-  proof if @is_valid() { viewing.read_view(@region, span) }
   @region.load(span + field)
 }
 
@@ -75,10 +74,7 @@ pub inline fn Blocks.set_field(edit self, span: Extent, field: Size, value: Exte
 pub inline fn Blocks.serial(self, span: Extent) -> u64 {
   claim if @has_span(span) { result == @head(span).serial }
 
-  proof if @is_valid() {
-    viewing.read_view(@region, span)
-    viewing.loading_a_long(@region.bytes, span + serial_field)
-  }
+  proof if @is_valid() { viewing.read_view(@region, span) }
 
   @region.bytes.load_le64(span + serial_field)
 }
@@ -137,7 +133,6 @@ pub inline fn Blocks.release(edit self, span: Extent) {
   proved require @has_span(span)
   claim @only_changed(old self, span, span, span) and @has_lost(old self, span)
 
-  proof viewing.read_view(@region, span)
   @region.release(span)
   proof viewing.after_region_call(old @region, @region, span)
 }
@@ -150,7 +145,6 @@ pub inline fn Blocks.extend(edit self, span: Extent, size: Size) -> Bool {
 
   claim if not result { identical(self, old self) and size > @view(span).size }
 
-  proof viewing.read_view(@region, span)
   has_room = @region.extend(span, size)
   proof if has_room and size > (old self).view(span).size {
     viewing.after_region_call(old @region, @region, span)
@@ -163,7 +157,6 @@ pub inline fn Blocks.trim_span(edit self, span: Extent, size: Size) {
   proved require @has_span(span), size >= header_size, size % granule == 0
   claim @only_resized(old self, span, size) and size <= (old self).view(span).size
 
-  proof viewing.read_view(@region, span)
   @region.trim(span, size)
   proof viewing.after_region_call(old @region, @region, span)
 }
@@ -268,7 +261,6 @@ pub inline fn Blocks.has(self, home: u32, serial: u64) -> Bool {
     result == (@view(home).is_marked and @head(home).serial == serial)
   }
 
-  proof if @is_valid() { viewing.read_view(@region, home) }
   @region.is_marked(home) and @serial(home) == serial
 }
 
@@ -327,7 +319,6 @@ inline fn start_block(edit bytes: [u8], home: u32, size: Extent, serial: u64) {
   span.store_le64(serial_field, serial)
   span.store_le32(size_field, u32(size))
   span.store_le32(offset_field, home + header_size)
-  proof viewing.loading_a_long(bytes, home + serial_field)
 }
 
 // Starts loading a header, and the start of what follows it.
@@ -394,7 +385,6 @@ pub inline fn Blocks.set_size(edit self, home: Extent, size: Extent) {
   if size > old_size {
     clear_bytes(edit @region.bytes, offset + old_size, offset + round_up(size))
     proof after_writing_contents(old self, self, offset - header_size, old_size, rounded(size))
-    prove every at in old_size..rounded(size) { @view(offset - header_size).byte(at) == 0 }
   }
 
   @set_contents(home, offset, size)

@@ -181,7 +181,6 @@ pub fn Journal.depth_outside(self, blocks: Blocks, serial: u64) -> Int? {
   }
 
   var found = @frame.serial, outer = @frame.outer, depth = @depth
-  proof look_at_levels(@state(blocks))
   while found > serial and outer != nowhere {
     invariant 0 <= depth <= @depth
       and found == @serial_at(depth)
@@ -361,7 +360,6 @@ inline fn Journal.undo_allocation(edit self, edit blocks: Blocks) {
   proof {
     look_at_levels(before)
     look_at(before, home)
-    list_is_as_it_stood(before, :freed)
   }
 
   @hide(edit blocks, home)
@@ -377,7 +375,6 @@ inline fn Journal.undo_write(edit self, edit blocks: Blocks) {
   proof {
     first_entry_is_since_opening(before, :write)
     look_at(before, record)
-    look_at(before, before.owner(record))
   }
 
   @lists.written = blocks.field(record, next_field)
@@ -395,10 +392,7 @@ inline fn Journal.undo_free(edit self, edit blocks: Blocks) {
   claim @is_undoing(blocks, old self, 2)
 
   home = @lists.freed
-  proof {
-    first_entry_is_since_opening(before, :freed)
-    look_at(before, home)
-  }
+  proof first_entry_is_since_opening(before, :freed)
 
   @lists.freed = blocks.field(home, next_field)
   blocks.show(home)
@@ -451,6 +445,7 @@ pub fn Journal.commit(edit self, edit blocks: Blocks, depth: Int) {
   claim same_blocks_except(blocks.views(), (old blocks).views(), nowhere)
 
   while @depth > depth + 1 {
+    // Closing an inner savepoint changes no block, and leaves its entries to be settled below.
     invariant @depth > depth and @has_closed(blocks, before, @depth)
 
     @pop_frame(edit blocks)
@@ -501,7 +496,6 @@ inline fn Journal.settle(edit self, edit blocks: Blocks, change: Change, start: 
     }
   }
 
-  proof walk_starts(before, role, since)
   while entry != end {
     invariant @has_closed(blocks, before, before.depth)
       and @state(blocks).is_walking(role, since, start, last_kept, entry)
@@ -548,10 +542,7 @@ inline fn Journal.settle_entry(
   proved require not before.is_older(entry), next == before.head(entry).word_4
   claim @has_closed(blocks, before, before.depth) and @ledger.has_dropped(before.ledger, entry)
 
-  proof {
-    look_at(before, entry)
-    look_at(before, last_kept)
-  }
+  proof look_at(before, entry)
 
   if last_kept == nowhere {
     @lists.set_first(change, next)
@@ -586,10 +577,7 @@ fn Journal.settle_resize(edit self, edit blocks: Blocks, record: Extent) {
   claim @has_closed(blocks, before, before.depth) and @ledger.has_dropped(before.ledger, record)
 
   home = blocks.field(record, resize_home_field)
-  proof {
-    look_at(before, home)
-    look_at(before, before.old_storage(record))
-  }
+  proof look_at(before, home)
 
   if blocks.field(record, resize_storage_field) == moved {
     blocks.vacate(home, blocks.field(record, resize_offset_field))
@@ -698,10 +686,7 @@ fn Journal.save_bytes(
       and @is_older_block(blocks, home)
   }
 
-  proof {
-    look_at(before, home)
-    look_at(before, storage)
-  }
+  proof look_at(before, home)
 
   if size == 0 or not @is_older(blocks, blocks.storage(home)) { return true }
   @record_write(edit blocks, home, offset, size, proof_only(no_slack()))
@@ -732,10 +717,7 @@ inline fn Journal.record_write(
       and blocks.has_no_room_for(rounded(saved_field + size))
   }
 
-  proof {
-    look_at(before, home)
-    look_at(before, storage)
-  }
+  proof look_at(before, home)
 
   serial = blocks.serial(blocks.storage(home))
   record_size = round_up(saved_field + size)
@@ -920,10 +902,7 @@ fn Journal.move_and_grow(edit self, edit blocks: Blocks, home: Extent, size: Ext
       and blocks.has_spans_of(old blocks)
   }
 
-  proof {
-    look_at(before, home)
-    look_at(before, before.storage(home))
-  }
+  proof look_at(before, home)
 
   annex = blocks.reserve(storage_for(size)) else return false
   if not @record_resize(edit blocks, home, moved) {
@@ -1006,7 +985,6 @@ fn Journal.save_cut_off_bytes(
 
   proof {
     look_at(before, home)
-    look_at(before, storage)
     viewing.read_contents(blocks.region, storage)
   }
 
@@ -1033,10 +1011,7 @@ pub inline fn Journal.free(edit self, edit blocks: Blocks, home: Extent) {
   claim if not (old self).is_older_block(old blocks, home) { blocks.has_released(old blocks, home) }
   claim @live_space == old @live_space - before.head(home).footprint(home)
 
-  proof {
-    look_at(before, home)
-    look_at_levels(before)
-  }
+  proof look_at(before, home)
 
   @live_space -= blocks.footprint(home)
   @hide(edit blocks, home)
@@ -1059,7 +1034,6 @@ inline fn Journal.hide(edit self, edit blocks: Blocks, home: Extent) {
     and @state(blocks).is_settled()
     and same_blocks_except(blocks.views(), before.views, home)
 
-  proof look_at(before, home)
   blocks.hide(home)
   @ledger = proof_only(@ledger.hide(home))
   proof hiding_is_sound(before, @state(blocks), home)
@@ -1079,10 +1053,7 @@ fn Journal.free_recent(edit self, edit blocks: Blocks, home: Extent) {
     and not blocks.view(home).is_marked
   claim if not before.is_older(home) { blocks.has_released(old blocks, home) }
 
-  proof {
-    look_at_levels(before)
-    look_at(before, home)
-  }
+  proof look_at(before, home)
 
   if @is_older(blocks, home) {
     @note_change(blocks.serial(home))

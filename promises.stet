@@ -120,7 +120,6 @@ pub proof fn blocks_never_overlap(heap: SavepointHeap, a: Block, b: Block) {
   }
 
   look_up(heap, a)
-  look_up(heap, b)
   if heap.find(a) is not none and heap.find(b) is not none {
     journals.blocks_are_apart(heap.journal, heap.blocks, 0, a.home, b.home)
   }
@@ -166,10 +165,8 @@ proof fn look_up(heap: SavepointHeap, block: Block) {
   claim heap.journal.is_valid(heap.blocks) and shows(heap.blocks.views(), block.home)
   claim if heap.blocks.view(block.home).is_marked { heap.has_found(block) and block.home % 16 == 0 }
 
-  journals.open_up(heap.journal, heap.blocks)
   journals.look_at_block(heap.journal, heap.blocks, block.home)
   viewing.read_view(heap.blocks.region, block.home)
-  show_block(heap.blocks.views(), block.home)
 }
 
 proof fn released_block_leaves_room(before: Blocks, after: Blocks, home: u32) {
@@ -198,7 +195,6 @@ pub proof fn no_space_is_lost(heap: SavepointHeap) {
   require heap.depth() == 0
   claim heap.free_space() + heap.space_of_blocks() == heap.region_size()
 
-  journals.open_up(heap.journal, heap.blocks)
   journals.no_space_is_lost(heap.journal, heap.blocks)
 }
 
@@ -215,13 +211,8 @@ proof fn counts_follow(before: SavepointHeap, journal: Journal, blocks: Blocks, 
 
   claim journal.is_valid_with(blocks)
 
-  journals.open_up(before.journal, before.blocks)
   journals.look_at_block(before.journal, before.blocks, home)
   journals.look_at_block(journal, blocks, home)
-  viewing.read_view(before.blocks.region, home)
-  viewing.read_view(blocks.region, home)
-  viewing.read_footprint(before.blocks.views(), home)
-  viewing.read_footprint(blocks.views(), home)
   journals.counts_stay_true(before.journal, before.blocks, journal, blocks, home)
 }
 
@@ -235,7 +226,6 @@ proof fn counts_stay(before: SavepointHeap, journal: Journal, blocks: Blocks) {
     journal.committed_space == before.journal.committed_space
   claim journal.is_valid_with(blocks)
 
-  journals.open_up(before.journal, before.blocks)
   journals.counts_stay_true(before.journal, before.blocks, journal, blocks, max_size)
 }
 

@@ -176,7 +176,6 @@ pub inline fn Region.reserve(edit self, size: Size) -> u32? {
     identical(self, old self) and has_no_run_of(@taken, @size, size)
   }
 
-  proof open_up(self)
   if size < small_limit {
     if @first_in_bin[size / granule] != @size { return u32(@take_exact_fit(size)) }
     has_larger_hole = (@filled_bins[0] >> (size / granule)) | @filled_words != 0
@@ -193,7 +192,6 @@ fn Region.reserve_by_search(edit self, size: Size) -> u32? {
     identical(self, old self) and has_no_run_of(@taken, @size, size)
   }
 
-  proof open_up(self)
   if size > @free_space {
     proof full_layout_has_no_run(@layout(), size)
     return none
@@ -325,7 +323,6 @@ fn Region.merge(edit self, span: Extent, tag: Extent) {
   precedes_hole = next_tag & is_hole != 0
   prove precedes_hole == ((old self).hole(end) > 0)
   if precedes_hole {
-    prove size_in(next_tag) == @hole(end)
     @unfile(end, size_in(next_tag))
     end += size_in(next_tag)
   }
@@ -355,10 +352,7 @@ pub inline fn Region.extend(edit self, span: Extent, size: Size) -> Bool {
   claim if size <= (old self).used(span) { result }
   claim if not result or size <= (old self).used(span) { identical(self, old self) }
 
-  proof {
-    open_up(self)
-    look_around(self, -1, span)
-  }
+  proof look_around(self, -1, span)
 
   old_size = @span_size(span)
   if size <= old_size { return true }
@@ -388,7 +382,6 @@ fn Region.take_following(edit self, span: Extent, end: Extent, extra: Size) -> B
     @gap_start += extra
   } else {
     available = @span_size(end)
-    prove available == @hole(end)
     if available < extra { return false }
     proof layouts.take_from_hole_is_valid(@layout(), span, end, extra)
     @unfile(end, available)
@@ -414,10 +407,7 @@ pub inline fn Region.trim(edit self, span: Extent, size: Size) {
     @used(at) == if at == span { size } else { (old self).used(at) }
   }
 
-  proof {
-    open_up(self)
-    look_around(self, -1, span)
-  }
+  proof open_up(self)
 
   excess = @span_size(span) - size
   if excess > 0 { @release_tail(span, span + size, excess) }
@@ -430,7 +420,6 @@ fn Region.release_tail(edit self, span: Extent, tail: Extent, size: Extent) {
     and (old self).used(tail) == 0
 
   proof {
-    open_up(self)
     look_around(self, -1, span)
     layouts.cut_is_valid(@layout(), span, tail - span)
   }
@@ -451,7 +440,6 @@ pub inline fn Region.hole_ahead_of_next(self, span: Extent) -> Extent? {
 
   end = span + @span_size(span)
   proof {
-    open_up(self)
     look_around(self, -1, span)
     tag_has_flags(@load(end))
     hole_is_sound(@bins(), end)
@@ -470,7 +458,6 @@ pub fn Region.put_back_behind(edit self, ahead: Extent) {
 
   bin = bin_of(@span_size(ahead))
   proof {
-    open_up(self)
     hole_is_sound(@bins(), ahead)
     hole_is_mapped(@bins(), ahead)
     first_is_sound(@bins(), bin)
@@ -478,10 +465,6 @@ pub fn Region.put_back_behind(edit self, ahead: Extent) {
 
   hole = @pop(bin)
   spec size = (old self).hole(hole)
-  proof {
-    hole_is_sound((old self).bins(), hole)
-    hole_can_be_refiled((old self).layout(), hole)
-  }
 
   @link_behind(ahead, hole, proof_only(size))
   proof refiling_is_valid(old self, self, hole)
@@ -498,8 +481,6 @@ inline fn Region.link_behind(edit self, ahead: Extent, hole: Extent, size: Proof
   proof {
     hole_is_sound(was, ahead)
     hole_is_sound(was, next)
-    unfold are_tagged(was.bytes, was.sizes, was.size)
-    unfold is_unused(was.sizes, hole, size)
   }
 
   @store(hole + next_hole, next)
@@ -541,10 +522,6 @@ inline fn Region.find_bin(self, size: Extent) -> Bin? {
 
   bin = bin_of(size)
   first = @first_in_bin[bin]
-  proof {
-    first_is_sound(@bins(), bin)
-    hole_is_sound(@bins(), first)
-  }
 
   if first != @size and @span_size(first) >= size { return bin }
   above = @filled_bin_above(bin)
@@ -581,10 +558,7 @@ fn Region.reserve_any_hole(edit self, size: Extent) -> u32? {
 
   var hole: Extent = @first_in_bin[bin_of(size)]
   spec var seen = table_of(false)
-  proof {
-    open_up(self)
-    first_is_sound(@bins(), bin_for(size))
-  }
+  proof first_is_sound(@bins(), bin_for(size))
 
   while hole != @size {
     invariant identical(self, old self) and (hole == @size or @hole(hole) > 0)
@@ -638,10 +612,7 @@ inline fn Region.take_first(edit self, bin: Bin, size: Extent) -> Extent {
   proved require @is_valid(), is_span_size(size), @hole(@first_in_bin[bin]) >= size
   claim @has_gained(old self, result, size)
 
-  proof {
-    open_up(self)
-    hole_is_sound(@bins(), @first_in_bin[bin])
-  }
+  proof hole_is_sound(@bins(), @first_in_bin[bin])
 
   hole = @pop(bin)
   available = @span_size(hole)
@@ -743,8 +714,6 @@ inline fn Region.push(edit self, bin: Bin, span: Extent, size: Extent) {
   proof {
     first_is_sound(was, bin)
     hole_is_sound(was, next)
-    unfold are_tagged(was.bytes, was.sizes, was.size)
-    unfold is_unused(was.sizes, span, size)
   }
 
   @first_in_bin[bin] = u32(span)
@@ -780,7 +749,6 @@ inline fn Region.unfile(edit self, span: Extent, size: Extent) {
   proved require @bins().are_sound(), size == @hole(span), size > 0
   claim @has_unfiled(old self, span)
 
-  proof hole_is_sound(@bins(), span)
   bin = bin_of(size)
   if @first_in_bin[bin] == span { _ = @pop(bin) } else { @unlink(span) }
 }
@@ -796,7 +764,6 @@ inline fn Region.unlink(edit self, span: Extent) {
     hole_is_sound(was, span)
     hole_is_sound(was, previous)
     hole_is_sound(was, next)
-    unfold are_tagged(was.bytes, was.sizes, was.size)
   }
 
   @store(next + previous_hole, previous)

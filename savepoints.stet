@@ -118,7 +118,6 @@ pub fn SavepointHeap.allocate(edit self, size: Int) -> Block fails Problem {
       and every byte in new.bytes { byte == 0 }
   }
 
-  proof journals.open_up(@journal, @blocks)
   home = @journal.allocate(edit @blocks, checked_size(size)) else fail :out_of_space
   proof counts_follow(old self, @journal, @blocks, u32(home))
   proof viewing.read_view(@blocks.region, home)
@@ -144,7 +143,6 @@ pub fn SavepointHeap.free(edit self, block: Block) fails Problem {
   }
 
   home = @home_of(block)
-  proof journals.open_up(@journal, @blocks)
   proof journals.older_blocks_are_in_snapshot(@journal, @blocks, block.home)
   @journal.free(edit @blocks, home)
   proof counts_follow(old self, @journal, @blocks, block.home)
@@ -215,7 +213,6 @@ inline fn SavepointHeap.prepare_edit(edit self, block: Block, at: Int, size: Int
   }
 
   home = @home_of(block)
-  proof journals.open_up(@journal, @blocks)
   proof {
     journals.older_blocks_are_in_snapshot(@journal, @blocks, block.home)
     show_block(@journal.snapshot(@journal.depth), block.home)
@@ -250,13 +247,11 @@ pub fn SavepointHeap.resize(edit self, block: Block, size: Int) fails Problem {
   }
 
   home = @home_of(block)
-  proof journals.open_up(@journal, @blocks)
   if not @journal.resize(edit @blocks, home, checked_size(size)) {
     proof {
       counts_stay(old self, @journal, @blocks)
       same_spans_leave_same_space(old @blocks, @blocks)
       journals.older_blocks_are_in_snapshot(old @journal, old @blocks, block.home)
-      show_block((old @journal).snapshot(@journal.depth), block.home)
     }
 
     fail :out_of_space
@@ -309,14 +304,10 @@ pub fn SavepointHeap.commit(edit self, savepoint: Savepoint) fails Problem {
   }
 
   depth = @depth_outside(savepoint)
-  proof journals.open_up(@journal, @blocks)
   proof journals.serials_tell_depths(@journal, @blocks)
   @journal.commit(edit @blocks, depth)
   proof counts_stay(old self, @journal, @blocks)
-  proof if depth == 0 {
-    journals.open_up(@journal, @blocks)
-    journals.no_space_is_lost(@journal, @blocks)
-  }
+  proof if depth == 0 { journals.no_space_is_lost(@journal, @blocks) }
 }
 
 // Undoes the work done since the savepoint was opened, and closes it along with any inside it. This
@@ -447,7 +438,6 @@ inline fn SavepointHeap.depth_outside(self, savepoint: Savepoint) -> Int fails P
   }
 
   proof journals.open_up(@journal, @blocks)
-  proof journals.serials_tell_depths(@journal, @blocks)
   @journal.depth_outside(@blocks, savepoint.serial) else fail :savepoint_closed
 }
 

@@ -201,9 +201,7 @@ proof fn bins_ignore_other_bytes(before: Bins, after: Bins, from: Int, to: Int) 
   claim after.have_holes()
 
   prove are_tagged(after.bytes, after.sizes, after.size)
-  prove after.same_links_except(before, -1, -1) by {
-    unfold are_tagged(before.bytes, before.sizes, before.size)
-  }
+  prove after.same_links_except(before, -1, -1)
 }
 
 proof fn pushing_keeps_links(before: Bins, after: Bins, hole: Int, size: Int) {
@@ -290,7 +288,6 @@ proof fn higher_bin_has_room(bins: Bins, bin: Int, size: Int) {
     has_bin(bins.bitmap, bin)
   claim bins.hole(bins.first(bin)) >= size
 
-  first_is_sound(bins, bin)
   bins_follow_sizes(bins.hole(bins.first(bin)), size)
 }
 
@@ -309,13 +306,8 @@ proof fn all_holes_are_too_small(bins: Bins, seen: Table<Bool>, size: Int) {
   claim every at: Int { bins.hole(at) < size }
 
   prove every at: Int {
-    if bins.hole(at) > 0 { 0 <= at and at + bins.hole(at) <= max_size }
-  }
-
-  prove every at: Int {
     if bins.hole(at) >= size { seen.get(at) }
   } by {
-    hole_is_mapped(bins, at)
     bins_follow_sizes(size, bins.hole(at))
     bin_leads_to(bins, seen, at)
   }

@@ -148,8 +148,6 @@ pub proof fn same_spans_leave_same_space(before: Blocks, after: Blocks) {
 
   viewing.views_are_placed(before.region)
   viewing.views_are_placed(after.region)
-  regions.spans_are_apart(before.region)
-  regions.spans_are_apart(after.region)
   same_sizes_add_up_alike(before.region.taken, after.region.taken)
 }
 
@@ -175,7 +173,6 @@ proof fn new_region_is_blank(region: Region) {
   claim every span: Int { identical(views_of(region).get(span), no_view(false)) }
 
   regions.zeros_have_no_marks(region)
-  viewing.views_are_at_spans(region)
 }
 
 // Nothing is in use where the block's home and storage were.

@@ -82,7 +82,6 @@ proof fn saving_is_sound(
   prove after.has_resizes()
   prove after.has_records_in_order()
   prove after.holds_snapshots()
-  prove after.is_settled()
   snapshots_can_be_restored(before, after, nowhere, record, nowhere, 0)
   viewing.blocks_are_kept(after.views, before.views, nowhere)
   if before.is_tight_but_for(slack) { tightness_is_kept(before, slack, after, slack) }
@@ -127,7 +126,6 @@ proof fn writing_is_sound(before: State, after: State, home: Int, from: Int, to:
   prove after.has_resizes()
   prove after.has_records_in_order()
   prove after.holds_snapshots()
-  prove after.is_settled()
   snapshots_can_be_restored(before, after, nowhere, nowhere, storage, before.size(storage))
   viewing.blocks_are_kept(after.views, before.views, home)
   if before.is_tight() { tightness_is_kept(before, no_slack(), after, no_slack()) }
@@ -180,9 +178,7 @@ proof fn allocating_is_sound(before: State, after: State, home: Int, size: Int) 
   prove after.has_resizes()
   prove after.has_records_in_order()
   prove after.holds_snapshots()
-  prove after.is_settled()
   snapshots_can_be_restored(before, after, nowhere, nowhere, nowhere, 0)
-  viewing.blocks_are_kept(after.views, before.views, home)
   if before.is_tight() { allocating_is_tight(before, after, home, size) }
 }
 
@@ -195,7 +191,6 @@ proof fn hiding_is_sound(before: State, after: State, home: Int) {
   claim same_blocks_except(after.views, before.views, home)
   claim if before.is_tight() { after.is_tight() }
 
-  times_are_in_order(before)
   look_at(before, home)
   prove after.has_roles()
   prove after.has_levels()
@@ -205,11 +200,8 @@ proof fn hiding_is_sound(before: State, after: State, home: Int) {
   prove after.has_recent_blocks()
   prove after.has_writes()
   prove after.has_resizes()
-  prove after.has_records_in_order()
   prove after.holds_snapshots()
-  prove after.is_settled()
   snapshots_can_be_restored(before, after, nowhere, nowhere, nowhere, 0)
-  viewing.blocks_are_kept(after.views, before.views, home)
   if before.is_tight() { tightness_is_kept(before, no_slack(), after, no_slack()) }
 }
 
@@ -259,9 +251,7 @@ proof fn postponing_is_sound(before: State, after: State, home: Int) {
   prove after.has_resizes()
   prove after.has_records_in_order()
   prove after.holds_snapshots()
-  prove after.is_settled()
   snapshots_can_be_restored(before, after, nowhere, nowhere, nowhere, 0)
-  viewing.blocks_are_kept(after.views, before.views, nowhere)
   if before.is_tight() { tightness_is_kept(before, no_slack(), after, no_slack()) }
 }
 
@@ -320,7 +310,6 @@ proof fn destroying_is_sound(before: State, after: State, home: Int) {
   prove after.has_roles()
   prove after.has_levels()
   prove after.has_serials()
-  prove after.has_records_in_order()
   snapshots_can_be_restored(before, after, nowhere, nowhere, nowhere, 0)
   viewing.blocks_are_kept(after.views, before.views, nowhere)
   if before.is_tight() { destroying_is_tight(before, after, home) }
@@ -345,7 +334,6 @@ proof fn destroying_keeps_lists(before: State, after: State, home: Int) {
 
   prove after.ledger.has_entries_of(before.ledger)
   prove after.has_lists()
-  prove after.has_starts()
 }
 
 proof fn destroying_keeps_records(before: State, after: State, home: Int) {
@@ -363,8 +351,6 @@ proof fn destroying_keeps_records(before: State, after: State, home: Int) {
         and after.has_same_record(before, span)
     }
   }
-
-  prove after.has_writes()
 }
 
 proof fn destroying_keeps_recent_blocks(before: State, after: State, home: Int) {
@@ -440,9 +426,7 @@ proof fn resizing_new_storage_is_sound(before: State, after: State, home: Int, s
   prove after.has_resizes()
   prove after.has_records_in_order()
   prove after.holds_snapshots()
-  prove after.is_settled()
   snapshots_can_be_restored(before, after, nowhere, nowhere, nowhere, 0)
-  viewing.blocks_are_kept(after.views, before.views, home)
   if before.is_tight() { resizing_new_storage_is_tight(before, after, home, size) }
 }
 
@@ -477,7 +461,6 @@ proof fn extending_is_sound(before: State, after: State, storage: Int) {
   claim same_blocks_except(after.views, before.views, nowhere)
   claim if before.is_tight() { after.is_tight_but_for(slack) }
 
-  times_are_in_order(before)
   look_at(before, storage)
   prove after.has_roles()
   prove after.has_levels()
@@ -491,8 +474,6 @@ proof fn extending_is_sound(before: State, after: State, storage: Int) {
   prove after.holds_snapshots()
   prove after.is_settled()
   snapshots_can_be_restored(before, after, nowhere, nowhere, storage, before.size(storage))
-  viewing.blocks_are_kept(after.views, before.views, nowhere)
-  prove after.needs_only(storage, before.size(storage))
   if before.is_tight() { tightness_is_kept(before, no_slack(), after, slack) }
 }
 
@@ -545,7 +526,6 @@ proof fn recording_is_sound(before: State, after: State, record: Int, home: Int,
   prove after.has_resizes()
   prove after.has_records_in_order()
   prove after.holds_snapshots()
-  prove after.is_settled()
   snapshots_can_be_restored(before, after, record, nowhere, nowhere, 0)
   viewing.blocks_are_kept(after.views, before.views, nowhere)
   if before.is_tight_but_for(slack) {
@@ -600,7 +580,6 @@ proof fn setting_size_is_sound(before: State, after: State, record: Int, home: I
   prove after.has_resizes()
   prove after.has_records_in_order()
   prove after.holds_snapshots()
-  prove after.is_settled()
   snapshots_can_be_restored(before, after, record, nowhere, storage, before.old_extent(record))
   viewing.blocks_are_kept(after.views, before.views, home)
   if before.is_tight() { setting_size_is_tight(before, after, record, home) }
@@ -660,8 +639,6 @@ proof fn moving_is_sound(
   prove after.has_resizes()
   prove after.has_records_in_order()
   prove after.holds_snapshots()
-  prove after.is_settled()
   snapshots_can_be_restored(before, after, record, nowhere, nowhere, 0)
-  viewing.blocks_are_kept(after.views, before.views, home)
   if before.is_tight() { moving_is_tight(before, after, record, home, annex) }
 }

@@ -52,20 +52,15 @@ proof fn opening_is_sound(before: State, after: State) {
   prove after.has_recent_blocks()
   prove after.has_writes()
   prove after.has_resizes()
-  prove after.has_records_in_order()
   prove after.holds_snapshots()
-  prove after.is_settled()
   prove every depth in 1..=after.depth { after.can_restore_places_at(depth) } by {
     places_outlast_frames(before, after, depth)
   }
 
-  prove after.can_restore_places()
   prove every depth in 1..=after.depth { after.can_restore_bytes_at(depth) } by {
     bytes_outlast_frames(before, after, depth)
   }
 
-  prove after.can_restore_bytes()
-  viewing.blocks_are_kept(after.views, before.views, nowhere)
   if before.is_tight() { opening_is_tight(before, after) }
 }
 
@@ -109,19 +104,15 @@ proof fn popping_is_sound(before: State, after: State) {
   prove after.has_recent_blocks()
   prove after.has_writes()
   prove after.has_resizes()
-  prove after.has_records_in_order()
   prove after.holds_snapshots()
   prove every depth in 1..=after.depth { after.can_restore_places_at(depth) } by {
     places_outlast_frames(before, after, depth)
   }
 
-  prove after.can_restore_places()
   prove every depth in 1..=after.depth { after.can_restore_bytes_at(depth) } by {
     bytes_outlast_frames(before, after, depth)
   }
 
-  prove after.can_restore_bytes()
-  viewing.blocks_are_kept(after.views, before.views, nowhere)
   if before.is_tight() { popping_is_tight(before, after) }
 }
 
@@ -192,13 +183,11 @@ proof fn undoing_write_is_sound(before: State, after: State) {
   prove after.has_resizes()
   prove after.has_records_in_order()
   prove after.holds_snapshots()
-  prove after.is_settled()
   places_can_be_restored(before, after, nowhere)
   prove every depth in 1..=after.depth { after.can_restore_bytes_at(depth) } by {
     undoing_write_restores_bytes(before, after, depth)
   }
 
-  prove after.can_restore_bytes()
   if before.is_tight() { tightness_is_kept(before, no_slack(), after, no_slack()) }
 }
 
@@ -265,7 +254,6 @@ proof fn look_at_last_resize(state: State) {
 
   first_entry_is_since_opening(state, :resize)
   look_at(state, state.lists.resized)
-  look_at(state, state.home(state.lists.resized))
 }
 
 proof fn undoing_resize_is_sound(before: State, after: State) {
@@ -301,7 +289,6 @@ proof fn undoing_resize_is_sound(before: State, after: State) {
     undoing_resize_restores_places(before, after, depth)
   }
 
-  prove after.can_restore_places()
   if before.is_tight() {
     undoing_resize_leaves_no_strays(before, after)
     undoing_resize_leaves_no_excess(before, after)
@@ -412,7 +399,6 @@ proof fn undoing_free_is_sound(before: State, after: State) {
   prove after.has_resizes()
   prove after.has_records_in_order()
   prove after.holds_snapshots()
-  prove after.is_settled()
   snapshots_can_be_restored(before, after, nowhere, nowhere, nowhere, 0)
   if before.is_tight() { tightness_is_kept(before, no_slack(), after, no_slack()) }
 }
@@ -435,8 +421,6 @@ proof fn rollback_matches_snapshot(state: State) {
   } by {
     block_matches_snapshot(state, home)
   }
-
-  viewing.blocks_are_kept(state.views, state.level(state.depth).snapshot, nowhere)
 }
 
 proof fn block_matches_snapshot(state: State, home: Int) {
@@ -448,13 +432,11 @@ proof fn block_matches_snapshot(state: State, home: Int) {
 
   list_is_as_it_stood(state, :write)
   list_is_as_it_stood(state, :resize)
-  list_is_as_it_stood(state, :freed)
   look_at(state, home)
   prove state.holds_snapshot(depth)
     and state.can_restore_places_at(depth)
     and state.can_restore_bytes_at(depth)
   prove not state.is_home(home) or state.is_older(home)
-  prove state.view(home).is_marked == state.was(depth, home).is_marked
   if state.view(home).is_marked {
     prove state.can_restore_place(depth, home)
     prove state.can_restore_storage(depth, state.storage(home))
@@ -490,7 +472,6 @@ proof fn lowering_newest_changed_is_sound(before: State, after: State) {
   claim after.is_valid()
   claim if before.is_tight() { after.is_tight() }
 
-  times_are_in_order(before)
   look_at_levels(before)
   prove after.has_roles()
   prove after.has_levels()
@@ -502,7 +483,6 @@ proof fn lowering_newest_changed_is_sound(before: State, after: State) {
   prove after.has_resizes()
   prove after.has_records_in_order()
   prove after.holds_snapshots()
-  prove after.is_settled()
   snapshots_can_be_restored(before, after, nowhere, nowhere, nowhere, 0)
   if before.is_tight() { tightness_is_kept(before, no_slack(), after, no_slack()) }
 }
@@ -516,11 +496,6 @@ spec fn State.has_reached(self, role: Role, since: Int, last_kept: Int, entry: I
     and every other: Int {
       if @role(other) == role and @time(other) >= time { @is_older(other) }
     }
-}
-
-proof fn walk_starts(state: State, role: Role, since: Int) {
-  require state.is_sound(), is_list(role)
-  claim state.has_reached(role, since, nowhere, state.lists.of(role))
 }
 
 spec fn State.is_walking(
@@ -665,9 +640,7 @@ proof fn unlinking_is_sound(before: State, after: State, role: Role, last_kept: 
   prove after.has_recent_blocks()
   prove after.has_writes()
   prove after.has_resizes()
-  prove after.has_records_in_order()
   prove after.holds_snapshots()
-  prove after.has_settled(turn_of(role))
   snapshots_can_be_restored(before, after, nowhere, nowhere, nowhere, 0)
   viewing.blocks_are_kept(after.views, before.views, nowhere)
   if before.is_tight() {
@@ -686,20 +659,15 @@ proof fn releasing_is_sound(before: State, after: State, span: Int) {
   claim same_blocks_except(after.views, before.views, nowhere)
   claim if before.is_tight_but_for(Slack { ..no_slack(), record: span }) { after.is_tight() }
 
-  times_are_in_order(before)
-  look_at(before, span)
   prove after.has_roles()
   prove after.has_levels()
   prove after.has_serials()
-  prove after.has_lists()
-  prove after.has_starts()
   prove after.has_recent_blocks()
   prove after.has_writes()
   prove after.has_resizes()
-  prove after.has_records_in_order()
   prove after.holds_snapshots()
+
   snapshots_can_be_restored(before, after, nowhere, nowhere, nowhere, 0)
-  viewing.blocks_are_kept(after.views, before.views, nowhere)
   if before.is_tight_but_for(Slack { ..no_slack(), record: span }) {
     tightness_is_kept(before, Slack { ..no_slack(), record: span }, after, no_slack())
   }
@@ -742,10 +710,8 @@ proof fn shrinking_is_sound(before: State, after: State, record: Int, home: Int,
   prove after.has_recent_blocks()
   prove after.has_writes()
   prove after.has_resizes()
-  prove after.has_records_in_order()
   prove after.holds_snapshots()
   snapshots_can_be_restored(before, after, nowhere, nowhere, nowhere, 0)
-  viewing.blocks_are_kept(after.views, before.views, nowhere)
   if before.is_tight_but_for(was) {
     if size == 0 {
       vacating_is_tight(before, after, record, storage)

@@ -198,13 +198,9 @@ pub proof fn after_lending(
       }
   }
 
-  unfold journal.can_lend(before, home, offset, size)
   look_at_block(journal, before, home)
-  prove after.region.is_written(before.region, offset, offset + size)
   after_writing_contents(before, after, storage, start, start + size)
   writing_is_sound(journal.state(before), journal.state(after), home, start, start + size)
-  viewing.read_footprint(before.views(), home)
-  viewing.read_footprint(after.views(), home)
   counts_stay_true(journal, before, journal, after, home)
 }
 
@@ -250,8 +246,6 @@ pub proof fn older_blocks_are_in_snapshot(journal: Journal, blocks: Blocks, home
   }
 
   state = journal.state(blocks)
-  look_at(state, home)
-  look_at_levels(state)
   prove journal.depth == 0 or state.holds_snapshot(journal.depth)
 }
 
@@ -268,6 +262,4 @@ pub proof fn serials_tell_depths(journal: Journal, blocks: Blocks) {
 pub proof fn open_up(journal: Journal, blocks: Blocks) {
   require journal.is_valid_with(blocks)
   claim journal.is_valid(blocks) and journal.has_true_counts(blocks) and journal.depth >= 0
-
-  look_at_levels(journal.state(blocks))
 }

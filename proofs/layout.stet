@@ -296,7 +296,6 @@ pub proof fn no_room_is_hidden(layout: Layout, at: Int, size: Int, from: Int) {
     layout.gap_end
   }
 
-  prove end > from
   prove layout.used(from) > 0 or layout.used(end) > 0 or end == layout.size
   if end <= at { no_room_is_hidden(layout, at, size, end) }
 }
@@ -317,9 +316,5 @@ pub proof fn hole_starts_at_a_boundary(layout: Layout, other: Layout, hole: Int,
     layout.gap_end
   }
 
-  if from < hole {
-    prove from < end <= hole
-    prove layout.used(from) > 0 or layout.used(end) > 0
-    hole_starts_at_a_boundary(layout, other, hole, end)
-  }
+  if from < hole { hole_starts_at_a_boundary(layout, other, hole, end) }
 }

@@ -39,24 +39,6 @@ proof fn one_mark_changes(before: [u8], after: [u8], size: Extent, span: Extent,
   claim every at: Int {
     size + margin <= at < 1 << 40 or byte_at(after, at) == byte_at(before, at)
   }
-
-  one_bit_changes(before.load_le64(word), span / granule % 64)
-  prove every at in 0..size {
-    if at / bytes_per_mark_word != span / bytes_per_mark_word {
-      after.load_le64(mark_word(size, at)) == before.load_le64(mark_word(size, at))
-    }
-  }
-}
-
-proof fn one_bit_changes(word: u64, bit: Int) {
-  require 0 <= bit < 64
-  claim every other in 0..64 {
-    has_bit(word | (u64(1) << bit), other) == (other == bit or has_bit(word, other))
-  }
-
-  claim every other in 0..64 {
-    has_bit(word & ~(u64(1) << bit), other) == (other != bit and has_bit(word, other))
-  }
 }
 
 pub proof fn marks_are_kept(before: Region, after: Region) {
@@ -67,16 +49,7 @@ pub proof fn marks_are_kept(before: Region, after: Region) {
 
   claim every at: Int { after.has_mark(at) == before.has_mark(at) }
 
-  prove every at in before.size + margin..before.bytes.size {
-    after.bytes[at] == before.bytes[at]
-  } by {
-    prove after.byte(at) == before.byte(at)
-  }
-
-  prove every at in 0..before.size {
-    after.bytes.load_le64(mark_word(before.size, at))
-      == before.bytes.load_le64(mark_word(before.size, at))
-  }
+  prove every at in before.size + margin..before.bytes.size { after.bytes[at] == before.bytes[at] }
 }
 
 pub proof fn zeros_have_no_marks(region: Region) {
@@ -84,5 +57,4 @@ pub proof fn zeros_have_no_marks(region: Region) {
   claim every at: Int { not region.has_mark(at) }
 
   prove every at in 0..region.bytes.size { region.bytes[at] == 0 } by { prove region.byte(at) == 0 }
-  prove every at in 0..region.size { region.bytes.load_le64(mark_word(region.size, at)) == 0 }
 }

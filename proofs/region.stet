@@ -106,7 +106,6 @@ proof fn full_layout_has_no_run(layout: Layout, size: Int) {
   require layout.is_valid(), size > 0, layout.has_no_room_for(size)
   claim has_no_run_of(layout.taken, layout.size, size)
 
-  prove layout.is_boundary(0) and layout.size <= max_size
   prove every at in 0..layout.size - size + 1 { not is_unused(layout.taken, at, size) } by {
     layouts.no_room_is_hidden(layout, at, size, 0)
   }
@@ -201,16 +200,6 @@ proof fn bytes_are_kept(before: Region, after: Region, span: Int, from: Int, to:
     only_changed(after.bytes, before, span, from, to + 4)
 
   claim keeps_bytes(after.bytes, after.taken, before.bytes, before.taken, after.size)
-
-  prove every owner: Int {
-    every at: Int {
-      if owner <= at < owner + was.used(owner) { not may_be_link(was.holes.starts, was.size, at) }
-    }
-  }
-
-  prove every at: Int {
-    if at >= was.size { was.hole(granule_of(at)) == 0 }
-  }
 }
 
 proof fn cutting_keeps_tags(before: Region, after: Region, span: Int, tail: Int) {
@@ -254,7 +243,6 @@ proof fn refiling_is_valid(before: Region, after: Region, hole: Int) {
 
   claim after.follows(before)
 
-  open_up(before)
   look_past(before, hole)
   hole_can_be_refiled(before.layout(), hole)
   prove after.used(hole + granule) == 0 and hole + granule != after.size
@@ -282,7 +270,6 @@ proof fn look_around(region: Region, untagged: Int, span: Int) {
 
   layouts.span_is_surrounded(layout, span)
   hole_is_sound(region.bins(), end)
-  hole_is_sound(region.bins(), span - layout.hole_before(span))
 }
 
 proof fn look_past(region: Region, hole: Int) {
@@ -296,8 +283,6 @@ proof fn look_past(region: Region, hole: Int) {
     and region.word(end) == layout.used(end) + follows_hole
 
   open_up(region)
-  layouts.hole_is_surrounded(layout, hole)
-  hole_is_sound(region.bins(), hole)
 }
 
 proof fn tag_has_flags(tag: Extent) {
@@ -324,9 +309,6 @@ pub proof fn span_is_in_region(region: Region, span: Int) {
     fits(span, region.used(span), region.size)
       and region.word(span) - region.word(span) % granule == region.used(span)
   }
-
-  open_up(region)
-  if region.used(span) > 0 { look_around(region, -1, span) }
 }
 
 pub proof fn spans_are_apart(region: Region) {
@@ -342,8 +324,6 @@ pub proof fn spans_are_apart(region: Region) {
   }
 
   claim region.free_space + region.taken.total() == region.size
-
-  open_up(region)
 }
 
 // However the spans came to be where they are, they leave the same free runs between them.
@@ -352,10 +332,7 @@ pub proof fn free_run_is_kept(before: Region, after: Region, at: Extent) {
   require every span: Int { after.used(span) == before.used(span) }
   claim after.starts_free_run(at)
 
-  open_up(before)
-  open_up(after)
   layouts.hole_is_surrounded(before.layout(), at)
-  prove before.layout().is_boundary(0) and after.layout().is_boundary(0)
   layouts.hole_starts_at_a_boundary(before.layout(), after.layout(), at, 0)
 }
 
@@ -383,8 +360,6 @@ pub proof fn writing_is_valid(before: Region, after: Region, span: Int, from: In
   require span + 4 <= from and to <= span + before.used(span) or from >= before.size + margin
   claim after.is_valid()
 
-  open_up(before)
-  words_are_kept(after.bytes, before.bytes, from, to)
   prove is_unused(before.holes.starts, from, to - from) by {
     owned_bytes_are_in_no_hole(before.layout(), span, from, to)
   }

@@ -168,7 +168,6 @@ proof fn snapshots_can_be_restored(
     after.keeps_bytes(before, write, storage, extent)
   claim after.can_restore_places() and after.can_restore_bytes()
 
-  times_are_in_order(before)
   places_can_be_restored(before, after, resize)
   bytes_can_be_restored(before, after, write, storage, extent)
 }

@@ -127,7 +127,6 @@ proof fn no_excess_is_gained(
       and after.time(record) < after.ledger.clock
   claim after.has_no_excess(now)
 
-  prove every other: Int { after.fits_storage(now, other) }
   prove after.fitted_storage(now, record) by {
     if before.is_home(after.home(record)) { prove before.fits_storage(was, after.home(record)) }
   }
@@ -402,8 +401,6 @@ proof fn undoing_resize_leaves_no_strays(before: State, after: State) {
 
   prove every span: Int { after.has_a_use(no_slack(), span) } by {
     prove before.has_a_use(no_slack(), span)
-    cases before.is_move(before.lists.resized),
-      before.home_of(span) == before.home(before.lists.resized)
   }
 }
 
@@ -511,8 +508,6 @@ pub proof fn no_space_is_lost(journal: Journal, blocks: Blocks) {
 
   only_blocks_are_left(journal.state(blocks))
   viewing.views_are_placed(blocks.region)
-  viewing.read_view(blocks.region, nowhere)
-  regions.spans_are_apart(blocks.region)
   spans_add_up(journal.state(blocks), blocks.region.taken, nowhere)
 }
 

@@ -99,8 +99,6 @@ pub spec fn Sizes.set(self, at: Int, size: Int) -> Sizes {
 pub proof fn zeros_add_up_to_zero(sizes: Sizes) {
   require every at: Int { sizes.get(at) == 0 }
   claim sizes.total() == 0
-
-  prove every at in 0..sizes.items.size { sizes.items[at] == 0 } by { prove sizes.get(at) == 0 }
 }
 
 pub proof fn same_sizes_add_up_alike(a: Sizes, b: Sizes) {

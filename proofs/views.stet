@@ -146,11 +146,6 @@ pub spec fn views_of(region: Region) -> Table<View> {
 pub proof fn views_are_at_spans(region: Region) {
   require region.is_valid()
   claim every span: Int { identical(views_of(region).get(span), view_at(region, span)) }
-
-  regions.spans_are_apart(region)
-  prove every span: Int {
-    0 <= span < region.size or not region.has_mark(span) and region.used(span) == 0
-  }
 }
 
 // Ties a span's view to the region's bytes.
@@ -196,14 +191,6 @@ pub proof fn read_saved(region: Region, span: Int) {
 
   read_view(region, span)
   read_contents(region, span)
-  word_has_bytes(region.bytes, span + 24)
-  word_has_bytes(region.bytes, span + 28)
-}
-
-proof fn word_has_bytes(bytes: [u8], at: Int) {
-  claim every part in 0..4 {
-    byte_of_word(word_at(bytes, at), part) == byte_at(bytes, at + part)
-  }
 }
 
 pub proof fn loading_a_long(bytes: [u8], at: Int) {
@@ -233,7 +220,6 @@ pub proof fn views_are_placed(region: Region) {
       and views_of(region).get(span).is_marked == region.has_mark(span)
   }
 
-  views_are_at_spans(region)
   regions.spans_are_apart(region)
 }
 
@@ -299,8 +285,6 @@ proof fn same_bytes_look_the_same(after: [u8], before: [u8], span: Int, size: In
     same_bytes(after, before, span + 4, span + size)
   claim identical(head_at(after, span), head_at(before, span))
   claim identical(contents_at(after, span, size), contents_at(before, span, size))
-
-  same_bytes_are_same_contents(after, before, span, size)
 }
 
 proof fn same_bytes_are_same_contents(after: [u8], before: [u8], span: Int, size: Int) {
@@ -309,12 +293,6 @@ proof fn same_bytes_are_same_contents(after: [u8], before: [u8], span: Int, size
     32 <= size <= max_size,
     same_bytes(after, before, span + 32, span + size)
   claim identical(contents_at(after, span, size), contents_at(before, span, size))
-
-  if span + size <= before.size {
-    prove every at in span + 32..span + size { after[at] == before[at] } by {
-      prove byte_at(after, at) == byte_at(before, at)
-    }
-  }
 }
 
 proof fn view_is_kept(before: Region, after: Region, span: Int) {
@@ -355,16 +333,12 @@ pub proof fn after_region_call(before: Region, after: Region, span: Int) {
       identical(views_of(after).get(other), views_of(before).get(other))
     }
   } by {
-    views_are_at_spans(before)
-    views_are_at_spans(after)
-    regions.spans_are_apart(before)
     view_is_kept(before, after, other)
   }
 
   read_view(before, span)
   read_view(after, span)
   if now.size >= 32 and was.size >= 32 {
-    same_bytes_look_the_same(after.bytes, before.bytes, span, min(now.size, was.size))
     read_contents(before, span)
     read_contents(after, span)
   }
@@ -410,8 +384,6 @@ pub proof fn after_write(before: Region, after: Region, span: Int, from: Int, to
   regions.words_are_kept(after.bytes, before.bytes, span + from, span + to)
   if to <= 32 {
     prove identical(now.contents, was.contents) by {
-      views_are_at_spans(before)
-      views_are_at_spans(after)
       same_bytes_are_same_contents(after.bytes, before.bytes, span, was.size)
     }
   }
@@ -481,23 +453,6 @@ pub spec fn same_blocks_except(after: Table<View>, before: Table<View>, home: In
 pub proof fn blocks_are_kept(after: Table<View>, before: Table<View>, home: Int) {
   require every other: Int { other == home or keeps_block(after, before, other) }
   claim same_blocks_except(after, before, home)
-
-  prove every other: Int {
-    other == home or identical(block_at(after, other), block_at(before, other))
-  } by {
-    if other != home { block_is_kept(after, before, other) }
-  }
-}
-
-proof fn block_is_kept(after: Table<View>, before: Table<View>, home: Int) {
-  require keeps_block(after, before, home)
-  claim identical(block_at(after, home), block_at(before, home))
-
-  head = before.get(home).head
-  if before.get(home).is_marked {
-    prove first_bytes(after.get(head.storage()), head.size())
-      == first_bytes(before.get(head.storage()), head.size())
-  }
 }
 
 // It's the same block, with as many of its bytes as fit, and then zeros.
@@ -540,17 +495,6 @@ pub proof fn space_follows_blocks(after: Table<View>, before: Table<View>, home:
   require same_blocks_except(after, before, home)
   claim space_of(after) - space_of(before)
     == if 0 <= home < max_size { footprint_at(after, home) - footprint_at(before, home) } else { 0 }
-
-  space_below_follows_blocks(after, before, home, max_size)
-}
-
-proof fn space_below_follows_blocks(after: Table<View>, before: Table<View>, home: Int, end: Int) {
-  require same_blocks_except(after, before, home), 0 <= end <= max_size
-  decreases end
-  claim space_below(after, end) - space_below(before, end)
-    == if 0 <= home < end { footprint_at(after, home) - footprint_at(before, home) } else { 0 }
-
-  if end > 0 { space_below_follows_blocks(after, before, home, end - 1) }
 }
 
 pub proof fn no_blocks_take_no_space(views: Table<View>, end: Int) {
