@@ -264,6 +264,11 @@ pub inline fn Blocks.has(self, home: u32, serial: u64) -> Bool {
   @region.is_marked(home) and @serial(home) == serial
 }
 
+// The home of each block that a handle may reach, lowest first.
+pub fn Blocks.homes(self) -> List<Extent> {
+  @region.spans().filter(span => @region.is_marked(span))
+}
+
 pub inline fn Blocks.show(edit self, home: Extent) {
   proved require @has_span(home)
   claim @only_marked(old self, home, true)

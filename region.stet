@@ -123,6 +123,22 @@ pub inline fn Region.span_size(self, span: Size) -> Extent {
   size_in(@load(span))
 }
 
+// The spans that are in use, lowest first. It steps over each free span, and no two of those touch,
+// so its time follows the number that it finds and not the region's size.
+pub fn Region.spans(self) -> List<Extent> {
+  var spans = List<Extent>(), at: Extent = 0
+  while at < @size {
+    if at == @gap_start and at < @gap_end {
+      at = @gap_end
+    } else {
+      if @load(at) & is_hole == 0 { spans.push(at) }
+      at += @span_size(at)
+    }
+  }
+
+  spans
+}
+
 // Starts loading a span's mark, its two ends and its middle, which is all of a short span.
 pub inline fn Region.prefetch(self, span: Extent, size: Size) {
   @bytes.prefetch(span)

@@ -83,6 +83,7 @@ test "the free spans are exactly what lies between those in use" (seed: u32) {
     after = unused(spans, 16_384)
     expect region.free_spans().sorted_by(free => free.at) == after
     expect region.free_space == after.sum(free => free.size)
+    expect region.spans().map(at => Int(at)) == spans.map(span => span.at)
     expect spans.all(span => region.span_size(span.at) == span.size)
   }
 }

@@ -91,7 +91,8 @@ pub Problem is Shown {
   }
 }
 
-// The size is rounded down to a multiple of 16. No other call asks the system for memory.
+// The size is rounded down to a multiple of 16. No call that changes a heap asks the system for
+// more memory.
 pub fn SavepointHeap.new(region_size: RegionSize) -> SavepointHeap {
   claim result.depth() == 0 and every block: Block { result.find(block) is none }
   claim result.free_space() == result.region_size() == region_size - region_size % 16
@@ -376,6 +377,14 @@ pub inline fn SavepointHeap.has(self, block: Block) -> Bool {
 
   proof look_up(self, block)
   @blocks.has(block.home, block.serial)
+}
+
+// The handle of each block that the heap has now, oldest first. A block keeps its place through a
+// resize, a rollback that revives it, and a reopening.
+pub fn SavepointHeap.list(self) -> List<Block> {
+  var handles = @blocks.homes().map(home => Block { home: u32(home), serial: @blocks.serial(home) })
+  handles.sort_by(block => block.serial)
+  handles
 }
 
 // Lends the block's contents, without copying them.

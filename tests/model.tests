@@ -237,6 +237,7 @@ fn Trial.misuse(edit self) {
 fn Trial.compare(self) {
   expect @heap.depth() == @snapshots.size
   expect @handles.all(block => @heap.has(block) == @blocks.has(block))
+  expect @heap.list() == @handles.filter(block => @blocks.has(block))
   for block, contents in @blocks {
     expect @heap.offset_of(block) == contents.offset
     expect @heap.bytes(block) == contents.bytes
