@@ -34,6 +34,11 @@ pub type Blocks {
   pub readonly last_serial: u64 = 0,
 }
 
+// All that there is to a block, apart from its contents.
+pub data Place { home: Extent, serial: u64, offset: Extent, size: Extent }
+
+pub fn Place.storage(self) -> Int { @offset - header_size }
+
 pub fn Blocks.new(region_size: Extent) -> Blocks {
   claim result.is_valid() and every span: Int { identical(result.view(span), no_view(false)) }
   claim result.region.free_space == result.region.size == region_size - region_size % granule

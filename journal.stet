@@ -7,10 +7,11 @@
 // Each kind of change has a list, newest first, that all the savepoints share. A savepoint only
 // remembers where each list stood when it was opened.
 
+part committed
 part proofs/ledger, proofs/snapshots, proofs/changes, proofs/closing, proofs/space, proofs/journal
 
 import ./blocks {
-  Blocks, after_writing_contents, free_run_is_kept, round_up, saved_field, storage_for,
+  Blocks, Place, after_writing_contents, free_run_is_kept, round_up, saved_field, storage_for,
 }
 import ./proofs/tables { Sizes, Table, table_of }
 import ./proofs/views as viewing {

@@ -6,6 +6,7 @@ pub module
 part promises
 
 import ./blocks { Blocks, same_spans_leave_same_space }
+import ./image as images { Index }
 import ./journal as journals { Journal }
 import ./proofs/layout { is_unused }
 import ./proofs/tables { Table }
@@ -100,6 +101,22 @@ pub fn SavepointHeap.new(region_size: RegionSize) -> SavepointHeap {
   (blocks, journal) = (Blocks.new(region_size), Journal.new())
   proof journals.new_journal_is_valid(journal, blocks)
   SavepointHeap { blocks, journal }
+}
+
+// Returns an image of the committed work, which is what a rollback of every open savepoint would
+// leave. It takes 28 bytes, plus each saved block's size and 20.
+pub fn SavepointHeap.save(self) -> List<u8> {
+  // The last serial counts uncommitted work too, so that none of its handles is given out again.
+  index = Index {
+    region_size: @blocks.region.size,
+    last_serial: @blocks.last_serial,
+    places: @journal.committed_places(@blocks),
+  }
+
+  var image = images.start(index)
+  @journal.put_committed(@blocks, index.places, edit image)
+  images.finish(edit image)
+  image
 }
 
 // Makes a block of zeros, which takes its size, rounded up to a multiple of 16, plus 32 bytes.

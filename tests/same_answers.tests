@@ -139,6 +139,8 @@ fn Pair.compare_space(self) {
 
 fn Pair.compare_all(self) {
   for block in 0..@blocks.size { @compare_block(block) }
+  expect @fast.list().map(block => block.to_bytes()) == @slow.list().map(block => block.to_bytes())
+  expect @fast.save() == @slow.save()
 }
 
 // Usually picks a block that exists.

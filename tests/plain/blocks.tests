@@ -24,7 +24,7 @@ pub type Blocks {
   // A header can't vouch for itself, since a later block's contents could imitate one.
   reachable: List<u64>,
   // Serials only go up, even across a rollback, so they tell which of two things is older.
-  last_serial: u64 = 0,
+  pub readonly last_serial: u64 = 0,
 }
 
 pub fn Blocks.new(region_size: Extent) -> Blocks {

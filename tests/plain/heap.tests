@@ -1,6 +1,7 @@
 // This folder is the package as it was before it was tuned, less its claims and a few conveniences.
 // ../same_answers.tests holds the package to its answers, so only change it when a rule changes.
 
+import crc
 import ./blocks { Blocks }
 import ./journal { Journal }
 import ./region { Extent }
@@ -49,9 +50,37 @@ pub data Held {
 // A call that fails with one of these has changed nothing.
 pub type Problem = out_of_space | negative_size | out_of_bounds | no_such_block | savepoint_closed
 
-// The size is rounded down to a multiple of 16. No other call asks the system for memory.
+// The size is rounded down to a multiple of 16.
 pub fn SavepointHeap.new(region_size: RegionSize) -> SavepointHeap {
   SavepointHeap { blocks: Blocks.new(region_size), journal: Journal.new() }
+}
+
+// Rolls back a copy of the whole heap, and writes what's left in the format that README.md gives.
+pub fn SavepointHeap.save(self) -> List<u8> {
+  var kept = copy self, image = copy "SVPT".bytes
+  while kept.depth() > 0 { kept.journal.roll_back(edit kept.blocks) }
+  handles = kept.list()
+  for number in [1, @blocks.region.bytes.size, handles.size] { image.put_le32(u32(number)) }
+  image.put_le64(@blocks.last_serial)
+  for block in handles {
+    image.extend(block.to_bytes())
+    for number in [kept.offset_of(block), kept.size_of(block)] { image.put_le32(u32(number)) }
+  }
+
+  for block in handles { image.extend(kept.bytes(block)) }
+  image.put_le32(crc.crc32(0, image))
+  image
+}
+
+// Tries every place where a block could be.
+pub fn SavepointHeap.list(self) -> List<Block> {
+  var found = List<Block>()
+  for home in 0..@blocks.region.bytes.size by 16 {
+    block = Block { home: u32(home), serial: @blocks.serial(home) }
+    if @has(block) { found.push(block) }
+  }
+
+  found.sorted_by(block => block.serial)
 }
 
 // Makes a block of zeros, which takes its size, rounded up to a multiple of 16, plus 32 bytes.
