@@ -17,7 +17,7 @@ import ./proofs/tables { Table, same_sizes_add_up_alike }
 import ./proofs/views as viewing {
   Head, View, is_field, no_view, rounded, same_views_except, space_for, views_of,
 }
-import ./region as regions { Extent, Region, byte_at, granule, is_span_size }
+import ./region as regions { Extent, Region, Span, byte_at, granule, is_span_size }
 import ./runs { clear_after_16 }
 
 const serial_field = 8
@@ -39,6 +39,18 @@ pub data Place { home: Extent, serial: u64, offset: Extent, size: Extent }
 
 pub fn Place.storage(self) -> Int { @offset - header_size }
 
+// The spans that these blocks take, lowest first.
+pub fn spans_of(places: [Place]) -> List<Span> {
+  var spans = List<Span>()
+  for place in places {
+    spans.push(Span { at: place.storage(), size: storage_for(place.size) })
+    if place.storage() != place.home { spans.push(Span { at: place.home, size: header_size }) }
+  }
+
+  spans.sort_by_int(span => span.at)
+  spans
+}
+
 pub fn Blocks.new(region_size: Extent) -> Blocks {
   claim result.is_valid() and every span: Int { identical(result.view(span), no_view(false)) }
   claim result.region.free_space == result.region.size == region_size - region_size % granule
@@ -46,6 +58,32 @@ pub fn Blocks.new(region_size: Extent) -> Blocks {
   region = Region.new(region_size)
   proof new_region_is_blank(region)
   Blocks { region }
+}
+
+// Puts saved blocks back in their places, in a region that has just their spans in use. Their
+// contents are given one after another.
+pub fn Blocks.reopen(
+  take region: Region,
+  last_serial: u64,
+  places: [Place],
+  contents: [u8],
+) -> Blocks {
+  var blocks = Blocks { region, last_serial }, start = 0
+  for place in places {
+    blocks.put_back(place, contents[start..start + place.size])
+    start += place.size
+  }
+
+  blocks
+}
+
+fn Blocks.put_back(edit self, place: Place, contents: [u8]) {
+  // An annex's own serial isn't saved. Any will do that's older than every savepoint to come.
+  @set_serial(place.storage(), place.serial)
+  @set_serial(place.home, place.serial)
+  @set_contents(place.home, place.offset, place.size)
+  @show(place.home)
+  @region.bytes[place.offset..place.offset + place.size].copy_from(contents)
 }
 
 pub inline fn round_up(size: Size) -> Size {

@@ -2,8 +2,8 @@
 // their contents, and a checksum.
 
 import crc
-import ./blocks { Place }
-import ./region { Extent }
+import ./blocks { Place, spans_of }
+import ./region { Extent, Span, granule }
 
 // These are the bytes "SVPT".
 const magic: u32 = 0x5450_5653
@@ -12,6 +12,10 @@ const version: u32 = 1
 const header_size = 24
 const entry_size = 20
 const checksum_size = 4
+
+// No real heap takes this many serials in centuries. Refusing an image that says it has leaves a
+// reopened heap as many again, where it could otherwise be made to run out.
+const serial_limit: u64 = 1 << 63
 
 // All that an image has, apart from the blocks' contents. The places are oldest first.
 pub data Index { region_size: Extent, last_serial: u64, places: List<Place> }
@@ -36,3 +40,72 @@ pub fn start(index: Index) -> List<u8> {
 }
 
 pub fn finish(edit image: List<u8>) { image.put_le32(crc.crc32(0, image)) }
+
+// An image that has been checked. The spans are those that its blocks take, lowest first.
+pub data Image { index: Index, spans: List<Span>, contents: [u8] }
+
+// Accepts any bytes at all, and returns none unless they describe a sound heap. The checksum only
+// catches accidents, so nothing else relies on it.
+pub fn read(bytes: [u8]) -> Image? {
+  end = bytes.size - checksum_size
+  if end < header_size or bytes.load_le32(end) != crc.crc32(0, bytes[..end]) { return none }
+  if bytes.load_le32(0) != magic or bytes.load_le32(4) != version { return none }
+  count = Int(bytes.load_le32(12))
+  if entry_at(count) > end { return none }
+
+  index = Index {
+    region_size: bytes.load_le32(8),
+    last_serial: bytes.load_le64(16),
+    places: List.filled_by(count, i => read_entry(bytes, entry_at(i))),
+  }
+
+  contents = bytes[entry_at(count)..end]
+  if not index.has_sound_serials() or not index.accounts_for(contents) { return none }
+  spans = spans_of(index.places)
+  if index.region_size % granule != 0 or not fit_in(spans, index.region_size) { return none }
+  Image { index, spans, contents }
+}
+
+fn entry_at(position: Extent) -> Size { header_size + position * entry_size }
+
+fn read_entry(bytes: [u8], at: Size) -> Place {
+  Place {
+    home: bytes.load_le32(at),
+    serial: bytes.load_le64(at + 4),
+    offset: bytes.load_le32(at + 12),
+    size: bytes.load_le32(at + 16),
+  }
+}
+
+// They start above 0, so that a handle of all zeros finds no block.
+fn Index.has_sound_serials(self) -> Bool {
+  var newest: u64 = 0
+  for place in @places {
+    if place.serial <= newest { return false }
+    newest = place.serial
+  }
+
+  newest <= @last_serial < serial_limit
+}
+
+// This subtracts, since forged sizes could overflow a sum.
+fn Index.accounts_for(self, contents: [u8]) -> Bool {
+  var left: Int = contents.size
+  for place in @places {
+    if place.size > left { return false }
+    left -= place.size
+  }
+
+  left == 0
+}
+
+// The spans are aligned and inside the region, and no two overlap.
+fn fit_in(spans: [Span], region_size: Extent) -> Bool {
+  var end = 0
+  for span in spans {
+    if span.at < end or span.at % granule != 0 { return false }
+    end = span.end()
+  }
+
+  end <= region_size
+}

@@ -122,6 +122,11 @@ pub fn Journal.new() -> Journal {
   Journal {}
 }
 
+// Makes the journal for blocks that have been reopened, which are all that their region holds.
+pub fn Journal.reopen(blocks: Blocks) -> Journal {
+  Journal { live_space: blocks.region.size - blocks.region.free_space }
+}
+
 inline fn Journal.is_older(self, blocks: Blocks, span: Int) -> Bool {
   blocks.serial(span) < @frame.serial
 }

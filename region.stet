@@ -83,6 +83,46 @@ pub fn Region.new(size: Extent) -> Region {
   }
 }
 
+pub data Span { at: Int, size: Size }
+
+pub fn Span.end(self) -> Int { @at + @size }
+
+// Makes a region that has just these spans in use. They're lowest first, and don't overlap. The
+// longest free run becomes the gap, since that's the quickest kind to take from.
+pub fn Region.with_spans(size: Extent, spans: [Span]) -> Region {
+  var region = Region.new(size)
+  below_gap = count_below_longest_run(spans, region.size)
+  for i in 0..below_gap { region.raise_gap_above(spans[i]) }
+  for i in reverse below_gap..spans.size { region.lower_gap_below(spans[i]) }
+  region
+}
+
+fn count_below_longest_run(spans: [Span], region_size: Extent) -> Size {
+  var count: Size = 0, longest = 0, end = 0
+  for i, span in spans {
+    if span.at - end > longest { (count, longest) = (i, span.at - end) }
+    end = span.end()
+  }
+
+  if region_size - end >= longest { spans.size } else { count }
+}
+
+// Takes a span from inside the gap. Any of the gap that's below it becomes a hole.
+fn Region.raise_gap_above(edit self, span: Span) {
+  below = @gap_start
+  if below < span.at { _ = @take_from_gap(span.at - below) }
+  _ = @take_from_gap(span.size)
+  if below < span.at { @release(below) }
+}
+
+// The same, but it's any of the gap that's above the span that becomes a hole.
+fn Region.lower_gap_below(edit self, span: Span) {
+  above = @gap_end - span.end()
+  if above > 0 { _ = @take_from_gap_end(above) }
+  _ = @take_from_gap_end(span.size)
+  if above > 0 { @release(span.end()) }
+}
+
 // Scattered blocks are quicker to reach in huge pages. The runtime gives those to a large list only
 // if its items are written, which takes all of its memory at once. A smaller list gets them anyway,
 // and one that's larger still would take too long to write, for a caller who may use little of it.
@@ -248,6 +288,13 @@ pub inline fn Region.reserve_high(edit self, size: Size) -> u32? {
   }
 
   if size > @gap_size() { return @reserve(size) }
+  u32(@take_from_gap_end(size))
+}
+
+inline fn Region.take_from_gap_end(edit self, size: Extent) -> Extent {
+  proved require @is_valid(), is_span_size(size), size <= @gap_size()
+  claim @has_gained(old self, result, size)
+
   span = @gap_end - size
   proof {
     open_up(self)
@@ -259,7 +306,7 @@ pub inline fn Region.reserve_high(edit self, size: Size) -> u32? {
   @free_space -= size
   @taken = proof_only(@taken.set(span, size))
   proof change_is_valid(old self, self, span, span, span)
-  u32(span)
+  span
 }
 
 pub inline fn Region.release(edit self, span: Extent) {

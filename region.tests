@@ -1,8 +1,6 @@
 import random
 
 // The plain version: the spans in use, in order of offset. Whatever lies between them is free.
-data Span { at: Int, size: Int }
-
 fn unused(spans: [Span], region_size: Int) -> List<Span> {
   var found = List<Span>(), at = 0
   for span in spans {
@@ -129,4 +127,27 @@ test "a mark is only seen where it was set, and changes none of the region's byt
   expect region.bytes[..size + margin].all(byte => byte == 0)
   region.unmark(span)
   expect not region.is_marked(span)
+}
+
+test "a region that's made with some spans has the rest free, and its longest run as the gap" (
+  seed: u32,
+) {
+  var rng = random.new(seed), spans = List<Span>(), end = 0
+  runs = [0, 0, 16, 48, 2048]
+  for _ in 0..rng.below(8) {
+    span = Span { at: end + runs[rng.below(5)], size: granule * rng.between(1, 80) }
+    spans.push(span)
+    end = span.at + span.size
+  }
+
+  size = end + runs[rng.below(5)]
+  var region = Region.with_spans(size, spans)
+  free_runs = unused(spans, size)
+  expect region.spans().map(at => Span { at, size: region.span_size(at) }) == spans
+  expect region.free_spans().sorted_by(free => free.at) == free_runs
+  expect free_runs.all(free => free.size <= region.gap_size())
+
+  rng.shuffle(edit spans)
+  for span in spans { region.release(span.at) }
+  expect region.gap_size() == size == region.free_space
 }

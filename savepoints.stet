@@ -11,7 +11,7 @@ import ./journal as journals { Journal }
 import ./proofs/layout { is_unused }
 import ./proofs/tables { Table }
 import ./proofs/views as viewing { View, block_at, space_for }
-import ./region { Extent, max_size }
+import ./region { Extent, Region, max_size }
 import ./runs { copy_run }
 
 // A region is under 4 GiB, since offsets are stored in 32 bits.
@@ -78,7 +78,13 @@ pub data Held {
 }
 
 // A call that fails with one of these has changed nothing.
-pub type Problem = out_of_space | negative_size | out_of_bounds | no_such_block | savepoint_closed
+pub type Problem =
+  | out_of_space
+  | negative_size
+  | out_of_bounds
+  | no_such_block
+  | savepoint_closed
+  | bad_image
 
 pub Problem is Shown {
   fn text(self) -> Text {
@@ -88,6 +94,7 @@ pub Problem is Shown {
       :out_of_bounds => "the bytes aren't all inside the block"
       :no_such_block => "the block has been freed or rolled back"
       :savepoint_closed => "the savepoint has already been committed or rolled back"
+      :bad_image => "bad image: it's damaged, or of an unknown version"
     }
   }
 }
@@ -117,6 +124,21 @@ pub fn SavepointHeap.save(self) -> List<u8> {
   @journal.put_committed(@blocks, index.places, edit image)
   images.finish(edit image)
   image
+}
+
+// Makes a heap from an image, which may be any bytes at all. The region has its old size, unless
+// another is given. Blocks never move, so that has to reach as far as they do.
+pub fn SavepointHeap.reopen(image: [u8], region_size: RegionSize? = none) -> SavepointHeap
+    fails Problem {
+  saved = images.read(image) else fail :bad_image
+  size = region_size else saved.index.region_size
+
+  // A span ends at a multiple of 16, so rounding the size down makes no difference here.
+  if saved.spans.last() is some(highest) and highest.end() > size { fail :out_of_space }
+  region = Region.with_spans(size, saved.spans)
+  blocks = Blocks.reopen(region, saved.index.last_serial, saved.index.places, saved.contents)
+  journal = Journal.reopen(blocks)
+  SavepointHeap { blocks, journal }
 }
 
 // Makes a block of zeros, which takes its size, rounded up to a multiple of 16, plus 32 bytes.

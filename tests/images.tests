@@ -1,5 +1,5 @@
 import codec
-import savepoints { Block, SavepointHeap, handle_size }
+import savepoints { Block, Held, SavepointHeap, handle_size }
 
 // A holds "Ann", and B holds A's handle.
 data Linked { heap: SavepointHeap, a: Block, b: Block }
@@ -40,6 +40,11 @@ test "an image has no contents that were cut off, freed or never committed" {
   _ = store(edit heap, "SECRET")
   image = heap.save()
   expect image.contains("keep") and not image.contains("SECRET")
+
+  var reopened = SavepointHeap.reopen(image)
+  expect reopened.list() == [kept]
+  reopened.resize(kept, 10)
+  expect reopened.bytes(kept) == concat(["keep", [u8(0); 6]])
 }
 
 test "an image has no contents that were overwritten, or written since the savepoint" {
@@ -53,4 +58,113 @@ test "an image has no contents that were overwritten, or written since the savep
   heap.write(block, each(0, 3, 6, 30), "SECRET")
   image = heap.save()
   expect image.contains("public") and not image.contains("SEC") and image.size == 28 + 20 + 6
+}
+
+fn expect_linked(heap: SavepointHeap, original: Linked) {
+  expect heap.list() == [original.a, original.b]
+  expect heap.offset_of(original.a) == 32 and heap.offset_of(original.b) == 80
+  expect Block.from_bytes(heap.bytes(original.b)) is some(link) and heap.bytes(link) == "Ann".bytes
+  expect heap.depth() == 0 and heap.held() == Held {} and heap.free_space() == 4000
+}
+
+test "a reopened heap has the same blocks, and their links work" {
+  original = linked()
+  expect_linked(original.heap, original)
+  expect_linked(SavepointHeap.reopen(linked_image()), original)
+}
+
+test "a checkpoint in a batch has none of the batch's work, and the batch goes on" {
+  var original = linked()
+  outer = original.heap.savepoint()
+  original.heap.write(original.a, 0, "Bob")
+  original.heap.free(original.b)
+  inner = original.heap.savepoint()
+  c = original.heap.allocate(100)
+  original.heap.commit(inner)
+  expect original.heap.list() == [original.a, c]
+
+  var reopened = SavepointHeap.reopen(original.heap.save())
+  expect_linked(reopened, original)
+  original.heap.commit(outer)
+  expect original.heap.bytes(original.a) == "Bob".bytes
+  expect original.heap.list() == [original.a, c] and original.heap.free_space() == 3904
+
+  // No handle from the batch reaches anything that's made in the reopened heap.
+  (new_outer, _) = (reopened.savepoint(), reopened.savepoint())
+  for _ in 0..20 { expect reopened.allocate(100) != c }
+  expect not reopened.has(c)
+  for savepoint in [outer, inner] {
+    expect reopened.commit(savepoint) fails :savepoint_closed
+    expect reopened.rollback(savepoint) fails :savepoint_closed
+  }
+
+  expect reopened.depth() == 2
+  reopened.rollback(new_outer)
+  expect_linked(reopened, original)
+}
+
+test "a committed move is saved, and uncommitted resizes aren't" {
+  var heap = SavepointHeap.new(4096)
+  (a, b) = (heap.allocate(16), heap.allocate(16))
+  heap.resize(a, 200)
+  heap.write(a, 0, [u8(7); 200])
+  offsets = (heap.offset_of(a), heap.offset_of(b))
+  expect offsets.0 > offsets.1
+  _ = heap.savepoint()
+  heap.resize(a, 5)
+  heap.resize(b, 500)
+
+  var reopened = SavepointHeap.reopen(heap.save())
+  expect reopened.list() == [a, b] and (reopened.offset_of(a), reopened.offset_of(b)) == offsets
+  expect reopened.bytes(a) == [u8(7); 200] and reopened.bytes(b) == [u8(0); 16]
+  expect reopened.free_space() == 3776
+  reopened.free(a)
+  reopened.free(b)
+  expect reopened.allocate(4064) succeeds
+}
+
+test "a full region can be saved, and reopened as a larger one" {
+  var heap = SavepointHeap.new(4096)
+  _ = heap.allocate(4064)
+  _ = heap.savepoint()
+  image = heap.save()
+  var larger = SavepointHeap.reopen(image, 8200)
+  expect larger.free_space() == 4096
+  expect larger.allocate(4064) succeeds
+  expect SavepointHeap.reopen(image, 4095) fails :out_of_space
+}
+
+test "an empty heap reopens with no region at all" {
+  reopened = SavepointHeap.reopen(SavepointHeap.new(each(0, 4096)).save(), 0)
+  expect reopened.list().is_empty() and reopened.free_space() == 0
+}
+
+test "a smaller region has to reach the header that a moved block left behind" {
+  var heap = SavepointHeap.new(4096)
+  (low, block, high) = (heap.allocate(96), heap.allocate(16), heap.allocate(0))
+  heap.free(low)
+  heap.resize(block, 48)
+  heap.free(high)
+  expect heap.offset_of(block) == 32
+  expect SavepointHeap.reopen(heap.save(), 159) fails :out_of_space
+  expect SavepointHeap.reopen(heap.save(), 160).free_space() == 48
+}
+
+fn expect_bad(image: [u8]) {
+  expect SavepointHeap.reopen(image) fails :bad_image
+  expect SavepointHeap.reopen(image, 0) fails :bad_image
+  expect SavepointHeap.reopen(image, 8192) fails :bad_image
+}
+
+test "an image that's cut short, lengthened or changed is refused, whatever size is asked for" {
+  image = linked_image()
+  expect_bad(image + [0])
+  for at in 0..image.size {
+    expect_bad(image[..at])
+    for change in 1..=255 {
+      var damaged = copy image
+      damaged[at] ^= u8(change)
+      expect_bad(damaged)
+    }
+  }
 }
