@@ -1,5 +1,6 @@
 import codec
-import savepoints { Block, Held, SavepointHeap, handle_size }
+import savepoints { Block, Held, SavepointHeap }
+import ./forgery { Entry, Forgery, with_checksum }
 
 // A holds "Ann", and B holds A's handle.
 data Linked { heap: SavepointHeap, a: Block, b: Block }
@@ -167,4 +168,72 @@ test "an image that's cut short, lengthened or changed is refused, whatever size
       expect_bad(damaged)
     }
   }
+}
+
+test "a correct checksum doesn't excuse a wrong length or an unknown version" {
+  image = linked_image()
+  var body = copy image[..image.size - 4]
+  for size in 0..body.size { expect_bad(with_checksum(body[..size])) }
+  expect_bad(with_checksum(body + [0]))
+  body[4] = each(0, 2, 255)
+  expect_bad(with_checksum(body))
+}
+
+// Its first block takes the bytes from 64 to 112.
+fn forge_beside_one(entry: Entry, last_serial: u64 = 9) -> List<u8> {
+  entries: List<Entry> = [Entry { home: 64, serial: 5, offset: 96, size: 1 }, entry]
+  contents = List.filled(1 + Int(entry.size), u8(0xff))
+  Forgery { region_size: 256, count: 2, last_serial, entries, contents }.image()
+}
+
+fn is_accepted(home: u32, serial: u64, offset: u32, size: u32) -> Bool {
+  image = forge_beside_one(Entry { home, serial, offset, size })
+  _ = SavepointHeap.reopen(image, 4096) catch :bad_image { return false }
+  true
+}
+
+test is_accepted {
+  // Blocks may touch each other and the ends of the region.
+  0, 6, 32, 32         => true
+  112, 9, 144, 112     => true
+  224, 6, 256, 0       => true
+  224, 6, 32, 32       => true
+  // They may not overlap, or leave the region that they were saved from.
+  0, 6, 32, 33         => false
+  112, 6, 144, 113     => false
+  64, 6, 96, 1         => false
+  96, 6, 32, 0         => false
+  240, 6, 32, 0        => false
+  128, 6, 16, 0        => false
+  128, 6, 176, 0       => false
+  0xffff_ffe0, 6, 0, 0 => false
+  // They have to be aligned.
+  120, 6, 152, 0       => false
+  120, 6, 32, 0        => false
+  // Their serials have to go up, as far as the last one at most.
+  128, 5, 160, 0       => false
+  128, 4, 160, 0       => false
+  128, 10, 160, 0      => false
+}
+
+test "a forged image can't make the handle of all zeros find a block" {
+  entries: List<Entry> = [Entry { home: 0, serial: 0, offset: 32, size: 0 }]
+  expect_bad(Forgery { region_size: 64, count: 1, last_serial: 1, entries, contents: [] }.image())
+}
+
+test "a forged image can't make a heap run out of serials" {
+  entry = Entry { home: 0, serial: 6, offset: 32, size: 32 }
+  expect_bad(forge_beside_one(entry, each(u64(1) << 63, u64.max_value() - 1, u64.max_value())))
+
+  var heap = SavepointHeap.reopen(forge_beside_one(entry, (1 << 63) - 1))
+  saved = heap.list()
+  kept = heap.allocate(0)
+  savepoint = heap.savepoint()
+  abandoned = heap.allocate(0)
+  expect heap.list() == saved + [kept, abandoned]
+  heap.rollback(savepoint)
+  expect heap.list() == saved + [kept]
+
+  // This is the edge that NOTES.md asks about.
+  expect_bad(heap.save())
 }

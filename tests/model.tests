@@ -2,6 +2,7 @@
 // what a user of the package does.
 import random { Rng }
 import savepoints { Block, Held, Savepoint, SavepointHeap }
+import ./forgery { Forgery }
 import ./space { Space }
 
 data Contents { offset: Int, bytes: List<u8>, has_moved: Bool = false, has_shrunk: Bool = false }
@@ -32,10 +33,69 @@ fn run_trial(seed: Int, region_size: Int, steps: Int, size_limit: Int = 400) -> 
   heap = SavepointHeap.new(region_size)
   var trial = Trial { heap, region_size, size_limit, rng: random.new(seed) }
   trial.take_steps(steps)
-  if not trial.snapshots.is_empty() { trial.close(0, keep: trial.rng.chance(0.5)) }
-  for block in trial.blocks.keys() { trial.heap.free(block) }
-  expect trial.heap.allocate(region_size - 32) succeeds
+  trial.finish()
   trial.refusals
+}
+
+fn Trial.finish(edit self) {
+  if not @snapshots.is_empty() { @close(0, keep: @rng.chance(0.5)) }
+  for block in @blocks.keys() { @heap.free(block) }
+  expect @heap.free_space() == @region_size
+  if @region_size >= 32 { expect @heap.allocate(@region_size - 32) succeeds }
+}
+
+// Starts from the blocks that a sound forgery describes.
+fn forged_trial(forgery: Forgery, seed: Int) -> Trial {
+  heap = SavepointHeap.reopen(forgery.image())
+  var trial = Trial {
+    heap,
+    region_size: forgery.region_size,
+    size_limit: 400,
+    rng: random.new(seed),
+  }
+
+  var rest = forgery.contents[..]
+  for entry in forgery.entries {
+    block = Block.from_bytes(entry.handle()) else panic("it's a whole handle")
+    has_moved = entry.offset != entry.home + 32
+    trial.handles.push(block)
+    trial.blocks[block] = Contents { offset: entry.offset, bytes: rest[..entry.size], has_moved }
+    trial.space.allocate(block, entry.home + 32, 0)
+    trial.space.resize(block, entry.offset, entry.size)
+    rest = rest[entry.size..]
+  }
+
+  trial
+}
+
+// Carries on in a reopened heap. The old handles and savepoints stay, for later steps to try.
+fn Trial.reopen(edit self) {
+  image = @heap.save()
+  if @snapshots.first() is some(outermost) {
+    (@blocks, @space) = (outermost.blocks, outermost.space)
+  }
+
+  @snapshots.clear()
+  @has_resized_older = false
+  for _, edit contents in @blocks { contents.has_shrunk = false }
+  expect image.size == 28 + @blocks.values().sum(contents => 20 + contents.bytes.size)
+
+  reach = @space.reach()
+  expect SavepointHeap.reopen(image, reach).free_space() == reach - @space.used()
+  if reach > 0 {
+    expect SavepointHeap.reopen(image, reach - 1) fails :out_of_space
+  }
+
+  if @rng.chance(0.5) {
+    @heap = SavepointHeap.reopen(image)
+    expect @heap.save() == image
+  } else {
+    size = reach + @rng.below(@size_limit * 4)
+    @heap = SavepointHeap.reopen(image, size)
+    @region_size = size - size % 16
+  }
+
+  @compare()
 }
 
 fn Trial.take_steps(edit self, count: Int) {
@@ -315,4 +375,35 @@ test "the heap agrees with snapshots when blocks are large" (seed: u32) {
 // No step takes more than 512 bytes.
 test "nothing is refused while there's room" (seed: u32) {
   expect run_trial(seed, 200 * 512, 200) == 0
+}
+
+test "the heap agrees with snapshots when it's saved and reopened now and then" (seed: u32) {
+  size_limit = [400, 3000][seed % 2]
+  heap = SavepointHeap.new(size_limit * 4)
+  var trial = Trial { heap, region_size: size_limit * 4, size_limit, rng: random.new(seed) }
+  for _ in 0..10 {
+    trial.take_steps(trial.rng.below(60))
+    trial.reopen()
+  }
+
+  trial.finish()
+}
+
+test "a forged image is refused unless it's sound, and then its heap keeps the rules" (seed: u32) {
+  var rng = random.new(seed)
+  for _ in 0..30 {
+    var forgery = Forgery.new(edit rng)
+    for _ in 0..rng.between(1, 2) { forgery.tamper(edit rng) }
+    if forgery.is_sound() {
+      var trial = forged_trial(forgery, rng.below(1 << 32))
+      trial.compare()
+      trial.take_steps(40)
+      trial.finish()
+    } else {
+      expect SavepointHeap.reopen(forgery.image()) fails :bad_image
+      for size in [0, 20_000] {
+        expect SavepointHeap.reopen(forgery.image(), size) fails :bad_image
+      }
+    }
+  }
 }

@@ -99,6 +99,9 @@ pub fn Space.undo_records(self) -> Int {
 
 pub fn Space.used(self) -> Int { @spans.sum(span => span.size) + @undo_records() }
 
+// Where the highest span ends.
+pub fn Space.reach(self) -> Int { @spans.map(span => span.at + span.size).max() else 0 }
+
 // The sizes of the runs between the spans, where a negative one means that two overlap.
 pub fn Space.runs_between(self, region_size: Int) -> List<Int> {
   var runs = List<Int>(), end = 0
