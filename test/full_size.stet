@@ -100,9 +100,24 @@ fn the_largest_region_works_to_its_last_byte() {
   check(heap.free_space() == size - 32 - 48 - 32, "no space was lost")
 }
 
+fn the_largest_region_reopens_to_its_last_byte() {
+  var heap = SavepointHeap.new(0xffff_ffff)
+  size = heap.free_space()
+  (filler, block, empty) = (heap.allocate(size - 112), heap.allocate(3), heap.allocate(0))
+  heap.write(block, 0, "end")
+  heap.free(filler)
+
+  var reopened = SavepointHeap.reopen(heap.save())
+  check(reopened.bytes(block) == "end".bytes, "the contents are back")
+  check(reopened.offset_of(empty) == size, "the empty block ends the region")
+  for listed in reopened.list() { reopened.free(listed) }
+  check(reopened.free_space() == size, "no space was lost")
+}
+
 fn main() {
   rollback_time_ignores_the_rest_of_the_heap()
   a_million_savepoints_close_at_once()
   a_million_savepoints_commit_one_by_one()
   the_largest_region_works_to_its_last_byte()
+  the_largest_region_reopens_to_its_last_byte()
 }
