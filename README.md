@@ -1,5 +1,5 @@
 # savepoints
-An allocator for work that may have to be abandoned, such as importing a record that turns out to be invalid. Open a savepoint, allocate, resize, write and free, and then commit all of it or roll it back. Savepoints nest, and the blocks and the undo records share one region of fixed size.
+An allocator for work that may have to be abandoned, such as importing a record that turns out to be invalid. Open a savepoint, allocate, resize, write and free, and then commit all of it or roll it back. Savepoints nest, and the blocks and the undo records share one region of fixed size. The committed work can be saved as bytes at any time, and reopened later.
 
 Add it with `stet add DIR local/savepoints`, where DIR is this folder.
 
@@ -45,17 +45,74 @@ A block is *older* if it was made before the innermost open savepoint. A call th
 | `attempt(work)` | Runs a closure in a savepoint of its own. | The same as a savepoint |
 | `held()` | Says how much a rollback of all open savepoints would free, how much a commit would, and how much of each is undo records. | |
 | `bytes(block)`, `size_of(block)`, `offset_of(block)`, `has(block)`, `free_space()`, `depth()` | These only read. | |
+| `list()` | Returns the handle of each block that the heap has now, oldest first. That includes uncommitted blocks, but not those whose frees are postponed. | None |
+| `save()` | Returns an image of the committed work. It's never refused, and changes nothing. | None |
+| `SavepointHeap.reopen(image)`, `SavepointHeap.reopen(image, size)` | Makes a heap from an image, with no savepoint open. | Each block takes what it did before |
 | `block.to_bytes()`, `Block.from_bytes(bytes)` | Convert a handle to and from 12 bytes, so that blocks can link to each other. | |
 
 Space is in bytes, and is rounded up to a multiple of 16. A block or an undo record needs one unbroken run of it. A resize is refused for lack of space only if there's room neither in place nor for a move.
 
+## Saving and reopening
+An image has what a rollback of the outermost open savepoint would leave, or everything if none is open. It has no freed, cut-off, overwritten or uncommitted contents. Storing it is up to you, since the package touches no files.
+
+```stet
+import local/savepoints { Block, SavepointHeap, handle_size }
+
+fn main() {
+  var heap = SavepointHeap.new(4096)
+  index = heap.allocate(handle_size)
+  name = heap.allocate(3)
+  heap.write(name, 0, "Ann")
+  heap.write(index, 0, name.to_bytes())
+
+  // A checkpoint in the middle of a batch has none of that batch's work.
+  batch = heap.savepoint()
+  heap.write(name, 0, "Bob")
+  image = heap.save()
+  heap.commit(batch)
+  Console.print("{image.size}")  // 83
+
+  // A later run needs only the image. The index was made first, so it's first in the list.
+  reopened = SavepointHeap.reopen(image, 8192)
+  first = reopened.list()[0]
+  link = Block.from_bytes(reopened.bytes(first)) else panic("the index holds a handle")
+  Console.print(reopened.bytes(link).utf8_lossy())  // Ann
+  Console.print("{reopened.free_space()}")  // 8096
+
+  _ = SavepointHeap.reopen(image[..80]) catch :bad_image { Console.print("refused") }  // refused
+}
+```
+
+- Each saved block has its old handle, offset, size, contents and place in the list. Any other block's handle from before the save never finds a block, and the savepoints from before it are closed. Handles that the original gives out after the save count as another heap's.
+- The region has its old size, unless you give another, which is limited and rounded as for `new`. Blocks never move, so a size that doesn't reach the end of all their space is refused with `out_of_space`. That includes the 32 bytes that a moved block keeps where it was made.
+- Bytes that break any rule of the format are refused with `bad_image`, whatever size you ask for, and before a region is made.
+- An image from a stranger can't break the heap's rules, but its blocks may hold anything. A short one can also ask for a region of nearly 4 GiB, so give a size if that matters. NOTES.md has an open question about one that's forged to be near the limit on serials.
+
+### The image's format
+All numbers are unsigned and little-endian, and there's no padding. So an image takes 28 bytes, plus each block's size and 20.
+
+| Bytes | What they hold |
+|-|-|
+| 4 | `SVPT`, in ASCII |
+| 4 | The version, which is 1 |
+| 4 | The region's size, which is a multiple of 16 |
+| 4 | The number of blocks |
+| 8 | The last serial that the heap gave to a block, a move or a savepoint, committed or not. It's under 2^63 |
+| 20 for each block, oldest first | Its home (4), serial (8), offset (4) and size (4). The first 12 are its handle |
+| The sum of those sizes | The blocks' contents, in the same order |
+| 4 | The CRC-32 of all the bytes before it, as in gzip and PNG |
+
+The serials start above 0, each is above the one before, and none is above the last serial. A block takes the 32 bytes before its offset, and from there its size, rounded up to a multiple of 16. If its offset isn't its home plus 32, it has moved, and also takes the 32 bytes at its home. Homes and offsets are multiples of 16, all of that space is inside the region, and no byte is taken twice.
+
 ## Speed
-A rollback takes time in proportion to the changes that it undoes. Other calls take constant time, apart from the bytes that they fill or copy, with three exceptions:
+A rollback takes time in proportion to the changes that it undoes. Saving, reopening and listing are covered below. Other calls take constant time, apart from the bytes that they fill or copy, with three exceptions:
 - A commit may visit the savepoint's undo records and postponed frees, including those that inner commits handed to it. An inner commit usually skips that if the enclosing savepoint needs them all. But once one has had to visit them, so does each commit around it, so deep nesting can cost the depth times the records: 0.4 s for 10,000 levels with a record each, and 7 s for 40,000.
 - A call that needs a run of over 1 KiB, when no free run is much larger than that, may search all the holes of about that size. That can happen in a region that's mostly free, and whether or not the call is refused. It takes about 20 ms for 100,000 holes.
 - Refusing a closed savepoint steps through the open ones that are newer.
 
 `SavepointHeap.new` writes the whole of a region that's over 64 MiB and up to 512 MiB, so that it gets huge pages. That takes all of its memory at once, and about 0.1 s for 256 MiB. Other large regions take memory as they're used.
+
+`save`, `reopen` and `list` ask the system for memory. Saving and listing visit the blocks and the uncommitted changes, and sort the blocks, but the region's size makes no difference to them. Saving copies each block's contents once, straight into the image. Reopening sorts and copies the blocks, and makes a region as `new` does.
 
 These times are from one shared machine, where the import's varied by a factor of two with the load. To run a benchmark, build it as you would the demo.
 
@@ -65,6 +122,8 @@ These times are from one shared machine, where the import's varied by a factor o
 | bench/main.stet | Free a block and allocate another | 50 ns | 70 ns |
 | bench/main.stet | Open a savepoint, make and write four blocks, write to an older one and roll it all back, among a thousand blocks | 90 ns | 100 ns |
 | bench/main.stet | The same, among four million blocks | 110 ns | 120 ns |
+| test/large_images.stet | Save ten blocks from a region of 3 GiB | 20 us | |
+| test/large_images.stet | Save a million blocks of 64 bytes, reopen them and list them | 0.2 s, 0.2 s and 0.07 s | |
 
 About half of the import's time is spent waiting for memory, as it follows the links from an index slot to the old record and its fields.
 
