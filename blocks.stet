@@ -11,7 +11,7 @@
 // block's storage. An annex uses only the tag and the serial, but it has a whole header, so that
 // once it's freed, a new block of the same size fits there.
 
-part proofs/blocks
+part proofs/blocks, proofs/places
 
 import ./proofs/tables { Table, same_sizes_add_up_alike }
 import ./proofs/views as viewing {
@@ -41,13 +41,23 @@ pub fn Place.storage(self) -> Int { @offset - header_size }
 
 // The spans that these blocks take, lowest first.
 pub fn spans_of(places: [Place]) -> List<Span> {
+  claim has_spans_for(result, places) and has_places_for(places, result)
+  claim every span in result { is_span_size(span.size) }
+  claim if result.all_distinct(span => span.at) { share_no_span(places) }
+
   var spans = List<Span>()
-  for place in places {
+  for i, place in places {
+    invariant has_spans_for(spans, places[..i]) and has_places_for(places, spans)
+    invariant every span in spans { is_span_size(span.size) }
+    invariant if spans.all_distinct(span => span.at) { share_no_span(places[..i]) }
+
     spans.push(Span { at: place.storage(), size: storage_for(place.size) })
     if place.storage() != place.home { spans.push(Span { at: place.home, size: header_size }) }
   }
 
+  spec unsorted = spans
   spans.sort_by_int(span => span.at)
+  proof permutation_distinct(spans, unsorted, span => span.at)
   spans
 }
 
@@ -68,22 +78,63 @@ pub fn Blocks.reopen(
   places: [Place],
   contents: [u8],
 ) -> Blocks {
+  proved require region.is_unmarked(region.size), is_laid_out(region, places)
+  proved require every place in places { 0 < place.serial <= last_serial }
+  claim result.is_valid()
+    and result.last_serial == last_serial
+    and result.region.size == old region.size
+  claim has_only_blocks(result.views(), last_serial) and has_places(result.views(), places)
+  claim has_contents(result.views(), places, places.size, contents, 0)
+
+  spec laid_out = region
+  proof viewing.views_are_placed(region)
   var blocks = Blocks { region, last_serial }, start = 0
-  for place in places {
+  proof sizes_add_up(places, 0)
+  for i, place in places {
+    invariant blocks.is_valid()
+      and blocks.last_serial == last_serial
+      and blocks.region.size == laid_out.size
+    invariant blocks.has_put_back(laid_out, places, i)
+    invariant start == size_before(places, i)
+      and has_contents(blocks.views(), places, i, contents, 0)
+
+    proof {
+      sizes_add_up(places, i)
+      regions.spans_are_apart(laid_out)
+    }
+
+    spec before = blocks
     blocks.put_back(place, contents[start..start + place.size])
+    prove every earlier in places[..i] {
+      identical(blocks.view(earlier.storage()), before.view(earlier.storage()))
+    }
+
+    prove has_content(blocks.views(), place, contents, start)
     start += place.size
   }
 
+  proof only_blocks_were_put_back(blocks, laid_out, places)
   blocks
 }
 
 fn Blocks.put_back(edit self, place: Place, contents: [u8]) {
+  spec storage = place.offset - header_size
+  proved require @has_span(place.home),
+    @has_bytes(storage, 0, place.size),
+    contents.size == place.size
+  claim @only_changed(old self, place.home, storage, storage) and @has_spans_of(old self)
+  claim has_place(@views(), place) and has_content(@views(), place, contents, 0)
+  claim @head(storage).serial == place.serial
+  claim storage == place.home or @view(storage).is_marked == (old self).view(storage).is_marked
+
   // An annex's own serial isn't saved. Any will do that's older than every savepoint to come.
   @set_serial(place.storage(), place.serial)
   @set_serial(place.home, place.serial)
   @set_contents(place.home, place.offset, place.size)
   @show(place.home)
-  @region.bytes[place.offset..place.offset + place.size].copy_from(contents)
+  spec shown = self
+  put_bytes(edit @region.bytes, place.offset, contents)
+  proof after_writing_contents(shown, self, storage, 0, place.size)
 }
 
 pub inline fn round_up(size: Size) -> Size {
@@ -269,6 +320,15 @@ inline fn move_bytes(edit bytes: [u8], from: Size, to: Size, size: Size) {
   }
 
   bytes.copy_items(from, to, size)
+}
+
+inline fn put_bytes(edit bytes: [u8], to: Size, from: [u8]) {
+  claim every at: Int {
+    byte_at(bytes, at)
+      == if to <= at < to + from.size { byte_at(from, at - to) } else { byte_at(old bytes, at) }
+  }
+
+  bytes[to..to + from.size].copy_from(from)
 }
 
 inline fn clear_bytes(edit bytes: [u8], from: Size, to: Size) {

@@ -2,8 +2,8 @@
 // their contents, and a checksum.
 
 import crc
-import ./blocks { Place, spans_of }
-import ./region { Extent, Span, granule }
+import ./blocks { Place, has_places_for, has_spans_for, share_no_span, spans_of }
+import ./region { Extent, Span, are_in_order, granule, is_span_size }
 
 // These are the bytes "SVPT".
 const magic: u32 = 0x5450_5653
@@ -44,9 +44,19 @@ pub fn finish(edit image: List<u8>) { image.put_le32(crc.crc32(0, image)) }
 // An image that has been checked. The spans are those that its blocks take, lowest first.
 pub data Image { index: Index, spans: List<Span>, contents: [u8] }
 
+pub spec fn Image.is_sound(self) -> Bool {
+  are_in_order(@spans, @index.region_size)
+    and has_spans_for(@spans, @index.places)
+    and has_places_for(@index.places, @spans)
+    and share_no_span(@index.places)
+    and every place in @index.places { 0 < place.serial <= @index.last_serial }
+}
+
 // Accepts any bytes at all, and returns none unless they describe a sound heap. The checksum only
 // catches accidents, so nothing else relies on it.
 pub fn read(bytes: [u8]) -> Image? {
+  claim if result is some(image) { image.is_sound() }
+
   end = bytes.size - checksum_size
   if end < header_size or bytes.load_le32(end) != crc.crc32(0, bytes[..end]) { return none }
   if bytes.load_le32(0) != magic or bytes.load_le32(4) != version { return none }
@@ -79,8 +89,14 @@ fn read_entry(bytes: [u8], at: Size) -> Place {
 
 // They start above 0, so that a handle of all zeros finds no block.
 fn Index.has_sound_serials(self) -> Bool {
+  claim if result {
+    every place in @places { 0 < place.serial <= @last_serial }
+  }
+
   var newest: u64 = 0
-  for place in @places {
+  for i, place in @places {
+    invariant every older in @places[..i] { 0 < older.serial <= newest }
+
     if place.serial <= newest { return false }
     newest = place.serial
   }
@@ -101,8 +117,14 @@ fn Index.accounts_for(self, contents: [u8]) -> Bool {
 
 // The spans are aligned and inside the region, and no two overlap.
 fn fit_in(spans: [Span], region_size: Extent) -> Bool {
+  proved require every span in spans { is_span_size(span.size) }
+  claim result == are_in_order(spans, region_size)
+
   var end = 0
-  for span in spans {
+  for i, span in spans {
+    invariant are_in_order(spans[..i], end)
+    invariant end == if i == 0 { 0 } else { spans[i - 1].at + spans[i - 1].size }
+
     if span.at < end or span.at % granule != 0 { return false }
     end = span.end()
   }

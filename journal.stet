@@ -9,9 +9,11 @@
 
 part committed
 part proofs/ledger, proofs/snapshots, proofs/changes, proofs/closing, proofs/space, proofs/journal
+part proofs/reopening
 
 import ./blocks {
-  Blocks, Place, after_writing_contents, free_run_is_kept, round_up, saved_field, storage_for,
+  Blocks, Place, after_writing_contents, free_run_is_kept, has_only_blocks, is_stored_at, round_up,
+  saved_field, storage_for,
 }
 import ./proofs/tables { Sizes, Table, table_of }
 import ./proofs/views as viewing {
@@ -124,7 +126,20 @@ pub fn Journal.new() -> Journal {
 
 // Makes the journal for blocks that have been reopened, which are all that their region holds.
 pub fn Journal.reopen(blocks: Blocks) -> Journal {
-  Journal { live_space: blocks.region.size - blocks.region.free_space }
+  proved require blocks.is_valid(), has_only_blocks(blocks.views(), blocks.last_serial)
+  claim result.is_valid_with(blocks) and result.depth == 0
+
+  journal = Journal {
+    live_space: blocks.region.size - blocks.region.free_space,
+    ledger: proof_only(reopened_ledger(blocks.views())),
+  }
+
+  proof {
+    reopening_is_sound(journal.state(blocks))
+    no_space_is_lost(journal, blocks)
+  }
+
+  journal
 }
 
 inline fn Journal.is_older(self, blocks: Blocks, span: Int) -> Bool {

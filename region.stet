@@ -90,14 +90,30 @@ pub fn Span.end(self) -> Int { @at + @size }
 // Makes a region that has just these spans in use. They're lowest first, and don't overlap. The
 // longest free run becomes the gap, since that's the quickest kind to take from.
 pub fn Region.with_spans(size: Extent, spans: [Span]) -> Region {
+  proved require are_in_order(spans, size)
+  claim result.is_unmarked(size - size % granule) and result.has_spans(spans, 0, 0)
+
   var region = Region.new(size)
+  proof zeros_have_no_marks(region)
   below_gap = count_below_longest_run(spans, region.size)
-  for i in 0..below_gap { region.raise_gap_above(spans[i]) }
-  for i in reverse below_gap..spans.size { region.lower_gap_below(spans[i]) }
+  for i in 0..below_gap {
+    invariant region.is_unmarked(size - size % granule) and region.has_spans(spans, i, spans.size)
+
+    region.raise_gap_above(spans[i])
+  }
+
+  for i in reverse below_gap..spans.size {
+    invariant region.is_unmarked(size - size % granule) and region.has_spans(spans, below_gap, i)
+
+    region.lower_gap_below(spans[i])
+  }
+
   region
 }
 
 fn count_below_longest_run(spans: [Span], region_size: Extent) -> Size {
+  claim result <= spans.size
+
   var count: Size = 0, longest = 0, end = 0
   for i, span in spans {
     if span.at - end > longest { (count, longest) = (i, span.at - end) }
@@ -109,18 +125,30 @@ fn count_below_longest_run(spans: [Span], region_size: Extent) -> Size {
 
 // Takes a span from inside the gap. Any of the gap that's below it becomes a hole.
 fn Region.raise_gap_above(edit self, span: Span) {
+  proved require @is_unmarked(@size), @has_in_gap(span)
+  claim @has_taken(old self, span)
+    and @gap_start == span.at + span.size
+    and @gap_end == old @gap_end
+
+  proof open_up(self)
   below = @gap_start
   if below < span.at { _ = @take_from_gap(span.at - below) }
   _ = @take_from_gap(span.size)
   if below < span.at { @release(below) }
+  proof marks_are_kept(old self, self)
 }
 
 // The same, but it's any of the gap that's above the span that becomes a hole.
 fn Region.lower_gap_below(edit self, span: Span) {
+  proved require @is_unmarked(@size), @has_in_gap(span)
+  claim @has_taken(old self, span) and @gap_start == old @gap_start and @gap_end == span.at
+
+  proof open_up(self)
   above = @gap_end - span.end()
   if above > 0 { _ = @take_from_gap_end(above) }
   _ = @take_from_gap_end(span.size)
   if above > 0 { @release(span.end()) }
+  proof marks_are_kept(old self, self)
 }
 
 // Scattered blocks are quicker to reach in huge pages. The runtime gives those to a large list only
@@ -263,6 +291,7 @@ inline fn Region.gap_size(self) -> Int { @gap_end - @gap_start }
 inline fn Region.take_from_gap(edit self, size: Extent) -> Extent {
   proved require @is_valid(), is_span_size(size), size <= @gap_size()
   claim @has_gained(old self, result, size)
+  claim result == old @gap_start and @gap_start == result + size and @gap_end == old @gap_end
 
   span = @gap_start
   proof {
@@ -294,6 +323,7 @@ pub inline fn Region.reserve_high(edit self, size: Size) -> u32? {
 inline fn Region.take_from_gap_end(edit self, size: Extent) -> Extent {
   proved require @is_valid(), is_span_size(size), size <= @gap_size()
   claim @has_gained(old self, result, size)
+  claim result == @gap_end == old @gap_end - size and @gap_start == old @gap_start
 
   span = @gap_end - size
   proof {
@@ -312,6 +342,7 @@ inline fn Region.take_from_gap_end(edit self, size: Extent) -> Extent {
 pub inline fn Region.release(edit self, span: Extent) {
   proved require @is_valid(), @used(span) > 0
   claim @follows(old self) and identical(@taken, (old @taken).set(span, 0))
+  claim @keeps_gap_unless_beside(old self, span)
 
   proof {
     open_up(self)
@@ -355,6 +386,7 @@ fn Region.merge(edit self, span: Extent, tag: Extent) {
   proved require @is_valid_except(span), @used(span) > 0, tag == tag_in(@layout(), span)
   proved require @free_space == @layout().free_space() + @used(span)
   claim @follows(old self) and identical(@taken, (old @taken).set(span, 0))
+  claim @keeps_gap_unless_beside(old self, span)
 
   proof {
     look_around(self, span, span)

@@ -5,7 +5,7 @@ pub module
 
 part promises
 
-import ./blocks { Blocks, same_spans_leave_same_space }
+import ./blocks { Blocks, same_spans_leave_same_space, spans_lay_places_out }
 import ./image as images { Index }
 import ./journal as journals { Journal }
 import ./proofs/layout { is_unused }
@@ -136,6 +136,7 @@ pub fn SavepointHeap.reopen(image: [u8], region_size: RegionSize? = none) -> Sav
   // A span ends at a multiple of 16, so rounding the size down makes no difference here.
   if saved.spans.last() is some(highest) and highest.end() > size { fail :out_of_space }
   region = Region.with_spans(size, saved.spans)
+  proof spans_lay_places_out(region, saved.spans, saved.index.places)
   blocks = Blocks.reopen(region, saved.index.last_serial, saved.index.places, saved.contents)
   journal = Journal.reopen(blocks)
   SavepointHeap { blocks, journal }

@@ -373,3 +373,45 @@ proof fn owned_bytes_are_in_no_hole(layout: Layout, span: Int, from: Int, to: In
   require span + 4 <= from and to <= span + layout.used(span) or from >= layout.size
   claim is_unused(layout.holes.starts, from, to - from)
 }
+
+// What making a region with some spans in use needs.
+
+spec fn Region.keeps_gap_unless_beside(self, before: Region, span: Int) -> Bool {
+  span + before.used(span) == before.gap_start
+    or span == before.gap_end
+    or @gap_start == before.gap_start and @gap_end == before.gap_end
+}
+
+// The spans are aligned and end by this limit, and each is below the next.
+pub spec fn are_in_order(spans: [Span], limit: Int) -> Bool {
+  every j in 0..spans.size {
+    fits(spans[j].at, spans[j].size, limit)
+      and every i in 0..j { spans[i].at + spans[i].size <= spans[j].at }
+  }
+}
+
+pub spec fn Region.is_unmarked(self, size: Int) -> Bool {
+  @is_valid() and @size == size and every at: Int { not @has_mark(at) }
+}
+
+spec fn Region.has_in_gap(self, span: Span) -> Bool {
+  @gap_start <= span.at and fits(span.at, span.size, @gap_end)
+}
+
+spec fn Region.has_taken(self, before: Region, span: Span) -> Bool {
+  @is_unmarked(before.size) and every at: Int {
+    @used(at) == if at == span.at { span.size } else { before.used(at) }
+  }
+}
+
+// Just these spans are in use, except that those in one range of the list are still in the gap.
+pub spec fn Region.has_spans(self, spans: [Span], from: Int, to: Int) -> Bool {
+  (every i in 0..spans.size {
+    if from <= i < to { @has_in_gap(spans[i]) } else { @used(spans[i].at) == spans[i].size }
+  })
+    and every at: Int {
+      if @used(at) > 0 {
+        any span in spans { span.at == at }
+      }
+    }
+}
