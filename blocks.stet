@@ -369,6 +369,19 @@ pub inline fn Blocks.has(self, home: u32, serial: u64) -> Bool {
 
 // The home of each block that a handle may reach, lowest first.
 pub fn Blocks.homes(self) -> List<Extent> {
+  proved require @is_valid()
+  claim every home in result { @view(home).is_marked }
+  claim every home: Extent {
+    if @view(home).is_marked and @view(home).size > 0 { result.has(home) }
+  }
+
+  claim result.all_distinct(home => home)
+
+  proof {
+    viewing.views_are_placed(@region)
+    regions.spans_are_apart(@region)
+  }
+
   @region.spans().filter(span => @region.is_marked(span))
 }
 

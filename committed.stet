@@ -3,6 +3,8 @@ part of journal
 
 // The committed blocks, oldest first.
 pub fn Journal.committed_places(self, blocks: Blocks) -> List<Place> {
+  proved require @is_valid(blocks)
+
   var homes = blocks.homes().filter(home => @depth == 0 or blocks.serial(home) < @outermost_serial)
   homes.append(@entries_to_undo(blocks, :free))
 
@@ -27,6 +29,8 @@ fn place_before(blocks: Blocks, home: Extent, resize: Extent?) -> Place {
 // Appends the contents of these committed blocks. Each one's storage is still there, even if it has
 // since been resized or freed, so only the writes need undoing, and that's done in the copy.
 pub fn Journal.put_committed(self, blocks: Blocks, places: [Place], edit out: List<u8>) {
+  proved require @is_valid(blocks)
+
   // A write's record doesn't say where its storage begins, so that's found by a search.
   spans = blocks.region.spans()
   writes = @entries_to_undo(blocks, :write)

@@ -194,8 +194,15 @@ pub inline fn Region.span_size(self, span: Size) -> Extent {
 // The spans that are in use, lowest first. It steps over each free span, and no two of those touch,
 // so its time follows the number that it finds and not the region's size.
 pub fn Region.spans(self) -> List<Extent> {
+  proved require @is_valid()
+  claim @has_spans_below(result, @size)
+
+  proof open_up(self)
   var spans = List<Extent>(), at: Extent = 0
   while at < @size {
+    invariant at <= @size and @layout().is_boundary(at) and @has_spans_below(spans, at)
+
+    proof look_ahead(self, at)
     if at == @gap_start and at < @gap_end {
       at = @gap_end
     } else {

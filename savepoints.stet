@@ -422,8 +422,21 @@ pub inline fn SavepointHeap.has(self, block: Block) -> Bool {
 // The handle of each block that the heap has now, oldest first. A block keeps its place through a
 // resize, a rollback that revives it, and a reopening.
 pub fn SavepointHeap.list(self) -> List<Block> {
+  claim every block: Block { result.has(block) == (@find(block) is not none) }
+  claim result.all_distinct(block => block)
+
+  // A new block's serial is above all the earlier ones, and is part of its handle.
+  claim every i in 1..result.size { result[i - 1].serial <= result[i].serial }
+
+  proof journals.look_at_blocks(@journal, @blocks)
   var handles = @blocks.homes().map(home => Block { home: u32(home), serial: @blocks.serial(home) })
+  spec unsorted = handles
+  prove every block: Block { unsorted.has(block) == (@find(block) is not none) } by {
+    look_up(self, block)
+  }
+
   handles.sort_by(block => block.serial)
+  proof permutation_distinct(handles, unsorted, block => block)
   handles
 }
 

@@ -126,6 +126,13 @@ pub proof fn look_at_block(journal: Journal, blocks: Blocks, home: u32) {
   look_at(journal.state(blocks), home)
 }
 
+pub proof fn look_at_blocks(journal: Journal, blocks: Blocks) {
+  require journal.is_valid(blocks)
+  claim every home: Int {
+    if blocks.view(home).is_marked { blocks.has_span(home) }
+  }
+}
+
 // This part of the region is in the block, and has been saved if it needs to be.
 pub spec fn Journal.can_lend(self, blocks: Blocks, home: u32, offset: Int, size: Int) -> Bool {
   opaque

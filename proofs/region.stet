@@ -415,3 +415,34 @@ pub spec fn Region.has_spans(self, spans: [Span], from: Int, to: Int) -> Bool {
       }
     }
 }
+
+// What a walk over the spans needs.
+
+// These are all the spans in use that start below this offset, lowest first.
+pub spec fn Region.has_spans_below(self, spans: [Extent], end: Int) -> Bool {
+  (every span in spans { @used(span) > 0 and span < end })
+    and (every at in 0..end {
+      if @used(at) > 0 {
+        any span in spans { span == at }
+      }
+    })
+    and every j in 0..spans.size {
+      every i in 0..j { spans[i] < spans[j] }
+    }
+}
+
+proof fn look_ahead(region: Region, at: Extent) {
+  spec is_gap = at == region.gap_start and at < region.gap_end
+  spec next = if is_gap { region.gap_end } else { at + region.word(at) - region.word(at) % granule }
+
+  require region.is_valid(), at < region.size, region.layout().is_boundary(at)
+
+  claim at < next <= region.size and region.layout().is_boundary(next)
+  claim (region.used(at) > 0) == (not is_gap and region.word(at) & is_hole == 0)
+  claim every inside in at + 1..next { region.used(inside) == 0 }
+
+  open_up(region)
+  tag_has_flags(region.word(at))
+  if region.hole(at) > 0 { look_past(region, at) }
+  if region.used(at) > 0 { look_around(region, -1, at) }
+}
