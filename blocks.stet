@@ -322,7 +322,7 @@ inline fn move_bytes(edit bytes: [u8], from: Size, to: Size, size: Size) {
   bytes.copy_items(from, to, size)
 }
 
-inline fn put_bytes(edit bytes: [u8], to: Size, from: [u8]) {
+pub inline fn put_bytes(edit bytes: [u8], to: Size, from: [u8]) {
   claim every at: Int {
     byte_at(bytes, at)
       == if to <= at < to + from.size { byte_at(from, at - to) } else { byte_at(old bytes, at) }

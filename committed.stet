@@ -4,68 +4,202 @@ part of journal
 // The committed blocks, oldest first.
 pub fn Journal.committed_places(self, blocks: Blocks) -> List<Place> {
   proved require @is_valid(blocks)
+  claim has_places(@committed_views(blocks), result)
 
-  var homes = blocks.homes().filter(home => @depth == 0 or blocks.serial(home) < @outermost_serial)
-  homes.append(@entries_to_undo(blocks, :free))
+  first_resizes = @first_resizes(blocks)
+  var places =
+    @committed_homes(blocks).map(home => @committed_place(blocks, home, first_resizes.get(home)))
+  prove every home: Int {
+    if @committed_views(blocks).get(home).is_marked { 0 <= home < nowhere }
+  } by {
+    look_at_committed_home(@state(blocks), home)
+  }
 
-  // A block's earliest record comes last, and so replaces its others.
-  resizes = @entries_to_undo(blocks, :resize)
-  first_resizes = Map.of(resizes, record => (blocks.field(record, resize_home_field), record))
-  var places = homes.map(home => place_before(blocks, home, first_resizes.get(home)))
+  prove has_places(@committed_views(blocks), places)
   places.sort_by(place => place.serial)
   places
 }
 
-// Where a block was before this resize, or where it is if there's none.
-fn place_before(blocks: Blocks, home: Extent, resize: Extent?) -> Place {
-  serial = blocks.serial(home)
-  record = resize
-    else return Place { home, serial, offset: blocks.offset(home), size: blocks.size(home) }
+fn Journal.committed_homes(self, blocks: Blocks) -> List<Extent> {
+  spec state = @state(blocks)
+  proved require @is_valid(blocks)
+  claim every home: Extent { result.has(home) == state.committed().get(home).is_marked }
 
-  offset = blocks.field(record, resize_offset_field)
-  Place { home, serial, offset, size: blocks.field(record, resize_size_field) }
+  proof look_at_blocks(self, blocks)
+  homes = blocks.homes()
+  kept = homes.filter(home => @depth == 0 or blocks.serial(home) < @outermost_serial)
+  freed = @entries_to_undo(blocks, :free)
+  prove every home: Extent {
+    (kept.has(home) or freed.has(home)) == state.committed().get(home).is_marked
+  } by {
+    look_at_committed_home(state, home)
+    prove homes.has(home) == state.view(home).is_marked
+    prove kept.has(home)
+      == (homes.has(home) and (@depth == 0 or state.head(home).serial < @outermost_serial))
+    prove freed.has(home) == state.must_undo(:freed, home)
+  }
+
+  kept + freed
+}
+
+// The earliest record of each committed block that has been resized, by its home.
+fn Journal.first_resizes(self, blocks: Blocks) -> Map<Extent, Extent> {
+  proved require @is_valid(blocks)
+  claim every home: Extent { @state(blocks).is_first_resize(home, result.get(home)) }
+
+  spec state = @state(blocks)
+  var firsts = Map<Extent, Extent>()
+  records = @entries_to_undo(blocks, :resize)
+  for i, record in records {
+    invariant every home, first in firsts { records[..i].has(first) and state.home(first) == home }
+    invariant every seen in records[..i] {
+      firsts.get(state.home(seen)) is some(first) and state.time(first) <= state.time(seen)
+    }
+
+    proof look_at_entry(state, record)
+    firsts[blocks.field(record, resize_home_field)] = record
+  }
+
+  firsts
+}
+
+fn Journal.committed_place(self, blocks: Blocks, home: Extent, first_resize: Extent?) -> Place {
+  proved require @is_valid(blocks), @committed_views(blocks).get(home).is_marked
+  proved require @state(blocks).is_first_resize(home, first_resize)
+  claim result.home == home and has_place(@committed_views(blocks), result)
+
+  proof look_at_committed_place(@state(blocks), home, first_resize)
+  (offset, size) = if first_resize is some(record) {
+    (blocks.field(record, resize_offset_field), blocks.field(record, resize_size_field))
+  } else {
+    (blocks.offset(home), blocks.size(home))
+  }
+
+  Place { home, serial: blocks.serial(home), offset, size }
 }
 
 // Appends the contents of these committed blocks. Each one's storage is still there, even if it has
 // since been resized or freed, so only the writes need undoing, and that's done in the copy.
 pub fn Journal.put_committed(self, blocks: Blocks, places: [Place], edit out: List<u8>) {
-  proved require @is_valid(blocks)
+  spec committed = @committed_views(blocks)
+  proved require @is_valid(blocks), has_places(committed, places)
+  claim (old out).is_prefix_of(out) and out.size == old out.size + size_before(places, places.size)
+  claim has_contents(committed, places, places.size, out, old out.size)
 
-  // A write's record doesn't say where its storage begins, so that's found by a search.
-  spans = blocks.region.spans()
-  writes = @entries_to_undo(blocks, :write)
-    .group_by(record => span_around(spans, blocks.field(record, write_offset_field)))
-  for place in places {
-    start = out.size
-    out.extend(blocks.region.bytes[place.offset..place.offset + place.size])
-    if writes.get(place.storage()) is some(records) {
-      undo_writes(blocks, records, place.offset, edit out[start..])
+  writes = @writes_by_storage(blocks)
+  proof sizes_add_up(places, 0)
+  for i, place in places {
+    invariant (old out).is_prefix_of(out) and out.size == old out.size + size_before(places, i)
+    invariant has_contents(committed, places, i, out, old out.size)
+
+    spec before = out
+    @put_undone(blocks, place, writes.get(place.storage()) else [], edit out)
+    proof {
+      sizes_add_up(places, i)
+      appending_keeps_contents(committed, places, i, before, out, old out.size)
     }
   }
 }
 
-fn span_around(spans: [Extent], offset: Extent) -> Int {
+// The records of the writes to each committed storage, newest first.
+fn Journal.writes_by_storage(self, blocks: Blocks) -> Map<Int, List<Extent>> {
+  proved require @is_valid(blocks)
+  claim every storage: Int {
+    @state(blocks).are_writes_to(storage, result.get(storage) else [])
+  }
+
+  spec state = @state(blocks)
+  var writes = Map<Int, List<Extent>>()
+  spans = blocks.region.spans()
+  records = @entries_to_undo(blocks, :write)
+  for i, record in records {
+    invariant every storage: Int {
+      state.are_owned_among(storage, writes.get(storage) else [], records[..i])
+    }
+
+    spec before = writes
+    writes.get_or_insert(@storage_written(blocks, spans, record), []).push(record)
+    prove every storage: Int {
+      state.are_owned_among(storage, writes.get(storage) else [], records[..i + 1])
+    } by {
+      spec group = before.get(storage) else []
+      prove (writes.get(storage) else [])
+        == if storage == state.owner(record) { group + [record] } else { group }
+      one_more_is_owned(state, storage, group, records, i)
+    }
+  }
+
+  writes
+}
+
+// A write's record doesn't say where its storage begins, so that's found by a search.
+fn Journal.storage_written(self, blocks: Blocks, spans: [Extent], record: Extent) -> Int {
+  proved require @is_valid(blocks), @ledger.role(record) is :write
+  proved require blocks.region.has_spans_below(spans, blocks.region.size)
+  claim result == @state(blocks).owner(record)
+
+  proof {
+    look_at(@state(blocks), record)
+    viewing.views_are_placed(blocks.region)
+    regions.spans_are_apart(blocks.region)
+  }
+
+  offset = blocks.field(record, write_offset_field)
   spans[spans.partition_point(span => span < offset) - 1]
 }
 
-// The contents are a copy of the bytes at this offset. A record may reach past their end, if the
-// block has grown.
-fn undo_writes(blocks: Blocks, records: [Extent], offset: Extent, edit contents: [u8]) {
-  for record in records {
-    at = blocks.field(record, write_offset_field) - offset
-    size = min(blocks.field(record, write_size_field), contents.size - at)
+// Appends a committed block's contents, with these writes undone.
+fn Journal.put_undone(self, blocks: Blocks, place: Place, writes: [Extent], edit out: List<u8>) {
+  spec state = @state(blocks)
+  spec storage = place.offset - 32
+  proved require @is_valid(blocks),
+    has_place(state.committed(), place),
+    state.are_writes_to(storage, writes)
+  claim (old out).is_prefix_of(out) and out.size == old out.size + place.size
+  claim has_content(state.committed(), place, out, old out.size)
+
+  proof {
+    look_at_committed_storage(state, place)
+    unsaved_bytes_are_committed(state, storage, place.size, writes)
+    viewing.read_contents(blocks.region, storage)
+  }
+
+  start = out.size
+  out.extend(blocks.region.bytes[place.offset..place.offset + place.size])
+  for i, record in writes {
+    invariant (old out).is_prefix_of(out) and out.size == start + place.size
+    invariant state.has_restored(storage, out[start..], writes, i)
+
+    proof {
+      first_saved_bytes_are_committed(state, storage, place.size, writes, i)
+      viewing.read_saved(blocks.region, record)
+    }
+
+    // If the block has grown, a write may be partly or wholly past its committed size.
+    at = blocks.field(record, write_offset_field) - place.offset
+    size = min(blocks.field(record, write_size_field), place.size - at)
     saved = record + saved_field
     if size > 0 {
-      contents[at..at + size].copy_from(blocks.region.bytes[saved..saved + size])
+      put_bytes(edit out, start + at, blocks.region.bytes[saved..saved + size])
     }
   }
 }
 
 // The entries of a list that are about committed spans, newest first.
 fn Journal.entries_to_undo(self, blocks: Blocks, change: Change) -> List<Extent> {
+  spec state = @state(blocks)
+  spec role = role_of(change)
+  proved require @is_valid(blocks)
+  claim state.are_to_undo(role, result, 0)
+
   var entries = List<Extent>(), entry = @lists.first(change)
+  spec var since = state.ledger.clock
   while entry != nowhere {
+    invariant state.ledger.is_newest(role, entry, since) and state.are_to_undo(role, entries, since)
+
+    proof look_at_entry(state, entry)
     if blocks.serial(entry) < @outermost_serial { entries.push(entry) }
+    spec since = state.time(entry)
     entry = blocks.field(entry, next_field)
   }
 

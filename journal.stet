@@ -9,11 +9,12 @@
 
 part committed
 part proofs/ledger, proofs/snapshots, proofs/changes, proofs/closing, proofs/space, proofs/journal
-part proofs/reopening
+part proofs/committed, proofs/reopening
 
 import ./blocks {
-  Blocks, Place, after_writing_contents, free_run_is_kept, has_only_blocks, is_stored_at, round_up,
-  saved_field, storage_for,
+  Blocks, Place, after_writing_contents, appending_keeps_contents, free_run_is_kept, has_content,
+  has_contents, has_only_blocks, has_place, has_places, is_stored_at, put_bytes, round_up,
+  saved_field, size_before, sizes_add_up, storage_for,
 }
 import ./proofs/tables { Sizes, Table, table_of }
 import ./proofs/views as viewing {

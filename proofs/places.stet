@@ -61,6 +61,21 @@ pub spec fn has_contents(
   }
 }
 
+pub proof fn appending_keeps_contents(
+  views: Table<View>,
+  places: [Place],
+  count: Int,
+  before: [u8],
+  after: [u8],
+  start: Int,
+) {
+  require 0 <= count <= places.size, has_contents(views, places, count, before, start)
+  require before.is_prefix_of(after), start + size_before(places, count) <= before.size
+  claim has_contents(views, places, count, after, start)
+
+  sizes_add_up(places, count)
+}
+
 // The size of the span that the block has here, or 0 if it has none.
 pub spec fn Place.uses(self, at: Int) -> Int {
   if at == @offset - header_size { space_for(@size) } else if at == @home { header_size } else { 0 }
