@@ -1,9 +1,18 @@
 // The format of a saved heap, which README.md describes: a header, an entry for each block, all
 // their contents, and a checksum.
 
+part proofs/image
+
 import crc
-import ./blocks { Place, has_places_for, has_spans_for, share_no_span, spans_of }
-import ./region { Extent, Span, are_in_order, granule, is_span_size }
+import ./blocks {
+  Place, appending_keeps_contents, has_contents, has_places, has_places_for, has_spans_for,
+  share_no_span, size_before, sizes_add_up, spans_of,
+}
+import ./proofs/tables { Table }
+import ./proofs/views as viewing { View, long_at }
+import ./region {
+  Extent, Span, are_in_order, byte_at, granule, is_span_size, word_at, words_are_kept,
+}
 
 // These are the bytes "SVPT".
 const magic: u32 = 0x5450_5653
@@ -22,6 +31,8 @@ pub data Index { region_size: Extent, last_serial: u64, places: List<Place> }
 
 // Returns the start of an image, with room for the rest. Append the contents, and then finish it.
 pub fn start(index: Index) -> List<u8> {
+  claim index.is_in(result, index.places.size) and result.size == 24 + 20 * index.places.size
+
   var image = List<u8>()
   image.reserve(header_size + index.places.sum(place => entry_size + place.size) + checksum_size)
   image.put_le32(magic)
@@ -29,33 +40,40 @@ pub fn start(index: Index) -> List<u8> {
   image.put_le32(u32(index.region_size))
   image.put_le32(u32(index.places.size))
   image.put_le64(index.last_serial)
-  for place in index.places {
-    image.put_le32(u32(place.home))
-    image.put_le64(place.serial)
-    image.put_le32(u32(place.offset))
-    image.put_le32(u32(place.size))
+  for i, place in index.places {
+    invariant index.is_in(image, i) and image.size == 24 + 20 * i
+
+    spec before = image
+    put_entry(edit image, place)
+    proof appending_keeps_index(index, i, before, image)
   }
 
   image
 }
 
-pub fn finish(edit image: List<u8>) { image.put_le32(crc.crc32(0, image)) }
+fn put_entry(edit image: List<u8>, place: Place) {
+  claim (old image).is_prefix_of(image) and image.size == old image.size + 20
+  claim identical(place_at(image, old image.size), place)
+
+  image.put_le32(u32(place.home))
+  image.put_le64(place.serial)
+  image.put_le32(u32(place.offset))
+  image.put_le32(u32(place.size))
+}
+
+pub fn finish(edit image: List<u8>) {
+  claim (old image).is_prefix_of(image)
+
+  image.put_le32(crc.crc32(0, image))
+}
 
 // An image that has been checked. The spans are those that its blocks take, lowest first.
 pub data Image { index: Index, spans: List<Span>, contents: [u8] }
 
-pub spec fn Image.is_sound(self) -> Bool {
-  are_in_order(@spans, @index.region_size)
-    and has_spans_for(@spans, @index.places)
-    and has_places_for(@index.places, @spans)
-    and share_no_span(@index.places)
-    and every place in @index.places { 0 < place.serial <= @index.last_serial }
-}
-
 // Accepts any bytes at all, and returns none unless they describe a sound heap. The checksum only
 // catches accidents, so nothing else relies on it.
 pub fn read(bytes: [u8]) -> Image? {
-  claim if result is some(image) { image.is_sound() }
+  claim if result is some(image) { image.is_sound() and image.is_read_from(bytes) }
 
   end = bytes.size - checksum_size
   if end < header_size or bytes.load_le32(end) != crc.crc32(0, bytes[..end]) { return none }
@@ -79,6 +97,8 @@ pub fn read(bytes: [u8]) -> Image? {
 fn entry_at(position: Extent) -> Size { header_size + position * entry_size }
 
 fn read_entry(bytes: [u8], at: Size) -> Place {
+  claim identical(result, place_at(bytes, at))
+
   Place {
     home: bytes.load_le32(at),
     serial: bytes.load_le64(at + 4),
@@ -106,8 +126,13 @@ fn Index.has_sound_serials(self) -> Bool {
 
 // This subtracts, since forged sizes could overflow a sum.
 fn Index.accounts_for(self, contents: [u8]) -> Bool {
+  claim if result { contents.size == size_before(@places, @places.size) }
+
   var left: Int = contents.size
-  for place in @places {
+  for i, place in @places {
+    invariant left == contents.size - size_before(@places, i)
+
+    proof sizes_add_up(@places, i)
     if place.size > left { return false }
     left -= place.size
   }

@@ -235,3 +235,52 @@ pub spec fn SavepointHeap.is_gone(self, block: Block) -> Bool {
     and @find(block) is none
     and every level in 1..=@journal.depth { @saved(level, block) is none }
 }
+
+// What a handle would find after a rollback of every open savepoint.
+pub spec fn SavepointHeap.committed(self, block: Block) -> Found? {
+  if @journal.depth == 0 { @find(block) } else { @saved(1, block) }
+}
+
+// The image has just the committed blocks, and tells which handles have been given out.
+pub spec fn SavepointHeap.has_image(self, image: [u8]) -> Bool {
+  images.describes(image, @journal.committed_views(@blocks))
+    and images.last_serial_in(image) == @blocks.last_serial
+}
+
+// A reopened heap has exactly the committed blocks, with their handles, offsets and contents, and
+// its old size unless another is given. That the image isn't refused is only tested.
+pub proof fn reopening_gives_the_committed_work(
+  heap: SavepointHeap,
+  size: RegionSize?,
+  block: Block,
+) {
+  claim if SavepointHeap.reopen(heap.save(), size) returns reopened {
+    identical(reopened.find(block), heap.committed(block))
+      and (size is not none or reopened.region_size() == heap.region_size())
+  }
+
+  if SavepointHeap.reopen(heap.save(), size) returns reopened {
+    images.same_image_has_same_block(
+      heap.save(),
+      reopened.blocks.views(),
+      heap.journal.committed_views(heap.blocks),
+      block.home,
+    )
+  }
+}
+
+// Any other block from before the save is gone there, and every savepoint is closed. The claims on
+// SavepointHeap say that they stay so.
+pub proof fn reopening_revives_no_handle(
+  heap: SavepointHeap,
+  size: RegionSize?,
+  block: Block,
+  savepoint: Savepoint,
+) {
+  claim if SavepointHeap.reopen(heap.save(), size) returns reopened {
+    (heap.is_yet_to_come(block) or heap.committed(block) is not none or reopened.is_gone(block))
+      and (not heap.has_issued(savepoint) or reopened.is_closed(savepoint))
+  }
+
+  reopening_gives_the_committed_work(heap, size, block)
+}

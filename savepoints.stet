@@ -113,6 +113,8 @@ pub fn SavepointHeap.new(region_size: RegionSize) -> SavepointHeap {
 // Returns an image of the committed work, which is what a rollback of every open savepoint would
 // leave. It takes 28 bytes, plus each saved block's size and 20.
 pub fn SavepointHeap.save(self) -> List<u8> {
+  claim @has_image(result) and images.region_size_in(result) == @region_size()
+
   // The last serial counts uncommitted work too, so that none of its handles is given out again.
   index = Index {
     region_size: @blocks.region.size,
@@ -121,8 +123,11 @@ pub fn SavepointHeap.save(self) -> List<u8> {
   }
 
   var image = images.start(index)
+  spec started = image
   @journal.put_committed(@blocks, index.places, edit image)
+  spec filled = image
   images.finish(edit image)
+  proof images.after_writing(index, @journal.committed_views(@blocks), started, filled, image)
   image
 }
 
@@ -130,6 +135,11 @@ pub fn SavepointHeap.save(self) -> List<u8> {
 // another is given. Blocks never move, so that has to reach as far as they do.
 pub fn SavepointHeap.reopen(image: [u8], region_size: RegionSize? = none) -> SavepointHeap
     fails Problem {
+  spec wanted = region_size else images.region_size_in(image)
+  claim if succeeds {
+    result.has_image(image) and result.depth() == 0 and result.region_size() == wanted - wanted % 16
+  }
+
   saved = images.read(image) else fail :bad_image
   size = region_size else saved.index.region_size
 
@@ -139,6 +149,7 @@ pub fn SavepointHeap.reopen(image: [u8], region_size: RegionSize? = none) -> Sav
   proof spans_lay_places_out(region, saved.spans, saved.index.places)
   blocks = Blocks.reopen(region, saved.index.last_serial, saved.index.places, saved.contents)
   journal = Journal.reopen(blocks)
+  proof images.after_reading(saved, blocks.views(), image)
   SavepointHeap { blocks, journal }
 }
 
