@@ -46,11 +46,7 @@ pub fn spans_of(places: [Place]) -> List<Span> {
   claim if result.all_distinct(span => span.at) { share_no_span(places) }
 
   var spans = List<Span>()
-  for i, place in places {
-    invariant has_spans_for(spans, places[..i]) and has_places_for(places, spans)
-    invariant every span in spans { is_span_size(span.size) }
-    invariant if spans.all_distinct(span => span.at) { share_no_span(places[..i]) }
-
+  for place in places {
     spans.push(Span { at: place.storage(), size: storage_for(place.size) })
     if place.storage() != place.home { spans.push(Span { at: place.home, size: header_size }) }
   }
@@ -91,17 +87,9 @@ pub fn Blocks.reopen(
   var blocks = Blocks { region, last_serial }, start = 0
   proof sizes_add_up(places, 0)
   for i, place in places {
-    invariant blocks.is_valid()
-      and blocks.last_serial == last_serial
-      and blocks.region.size == laid_out.size
     invariant blocks.has_put_back(laid_out, places, i)
     invariant start == size_before(places, i)
       and has_contents(blocks.views(), places, i, contents, 0)
-
-    proof {
-      sizes_add_up(places, i)
-      regions.spans_are_apart(laid_out)
-    }
 
     spec before = blocks
     blocks.put_back(place, contents[start..start + place.size])
@@ -377,11 +365,7 @@ pub fn Blocks.homes(self) -> List<Extent> {
 
   claim result.all_distinct(home => home)
 
-  proof {
-    viewing.views_are_placed(@region)
-    regions.spans_are_apart(@region)
-  }
-
+  proof viewing.views_are_placed(@region)
   @region.spans().filter(span => @region.is_marked(span))
 }
 

@@ -87,17 +87,14 @@ pub fn Journal.put_committed(self, blocks: Blocks, places: [Place], edit out: Li
   claim has_contents(committed, places, places.size, out, old out.size)
 
   writes = @writes_by_storage(blocks)
-  proof sizes_add_up(places, 0)
   for i, place in places {
-    invariant (old out).is_prefix_of(out) and out.size == old out.size + size_before(places, i)
+    // The blocks so far have their committed contents there, one after another.
     invariant has_contents(committed, places, i, out, old out.size)
+    invariant (old out).is_prefix_of(out) and out.size == old out.size + size_before(places, i)
 
     spec before = out
     @put_undone(blocks, place, writes.get(place.storage()) else [], edit out)
-    proof {
-      sizes_add_up(places, i)
-      appending_keeps_contents(committed, places, i, before, out, old out.size)
-    }
+    proof appending_keeps_contents(committed, places, i, before, out, old out.size)
   }
 }
 

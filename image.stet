@@ -10,9 +10,7 @@ import ./blocks {
 }
 import ./proofs/tables { Table }
 import ./proofs/views as viewing { View, long_at }
-import ./region {
-  Extent, Span, are_in_order, byte_at, granule, is_span_size, word_at, words_are_kept,
-}
+import ./region { Extent, Span, are_in_order, byte_at, granule, is_span_size, word_at }
 
 // These are the bytes "SVPT".
 const magic: u32 = 0x5450_5653
@@ -114,9 +112,7 @@ fn Index.has_sound_serials(self) -> Bool {
   }
 
   var newest: u64 = 0
-  for i, place in @places {
-    invariant every older in @places[..i] { 0 < older.serial <= newest }
-
+  for place in @places {
     if place.serial <= newest { return false }
     newest = place.serial
   }
@@ -129,10 +125,7 @@ fn Index.accounts_for(self, contents: [u8]) -> Bool {
   claim if result { contents.size == size_before(@places, @places.size) }
 
   var left: Int = contents.size
-  for i, place in @places {
-    invariant left == contents.size - size_before(@places, i)
-
-    proof sizes_add_up(@places, i)
+  for place in @places {
     if place.size > left { return false }
     left -= place.size
   }
@@ -148,7 +141,6 @@ fn fit_in(spans: [Span], region_size: Extent) -> Bool {
   var end = 0
   for i, span in spans {
     invariant are_in_order(spans[..i], end)
-    invariant end == if i == 0 { 0 } else { spans[i - 1].at + spans[i - 1].size }
 
     if span.at < end or span.at % granule != 0 { return false }
     end = span.end()

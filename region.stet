@@ -94,7 +94,6 @@ pub fn Region.with_spans(size: Extent, spans: [Span]) -> Region {
   claim result.is_unmarked(size - size % granule) and result.has_spans(spans, 0, 0)
 
   var region = Region.new(size)
-  proof zeros_have_no_marks(region)
   below_gap = count_below_longest_run(spans, region.size)
   for i in 0..below_gap {
     invariant region.is_unmarked(size - size % granule) and region.has_spans(spans, i, spans.size)
@@ -130,7 +129,6 @@ fn Region.raise_gap_above(edit self, span: Span) {
     and @gap_start == span.at + span.size
     and @gap_end == old @gap_end
 
-  proof open_up(self)
   below = @gap_start
   if below < span.at { _ = @take_from_gap(span.at - below) }
   _ = @take_from_gap(span.size)
@@ -143,7 +141,6 @@ fn Region.lower_gap_below(edit self, span: Span) {
   proved require @is_unmarked(@size), @has_in_gap(span)
   claim @has_taken(old self, span) and @gap_start == old @gap_start and @gap_end == span.at
 
-  proof open_up(self)
   above = @gap_end - span.end()
   if above > 0 { _ = @take_from_gap_end(above) }
   _ = @take_from_gap_end(span.size)
@@ -197,9 +194,9 @@ pub fn Region.spans(self) -> List<Extent> {
   proved require @is_valid()
   claim @has_spans_below(result, @size)
 
-  proof open_up(self)
   var spans = List<Extent>(), at: Extent = 0
   while at < @size {
+    // The walk never lands inside a span, where a block's contents could pass for a tag.
     invariant at <= @size and @layout().is_boundary(at) and @has_spans_below(spans, at)
 
     proof look_ahead(self, at)

@@ -5,7 +5,7 @@ pub module
 
 part promises
 
-import ./blocks { Blocks, same_spans_leave_same_space, spans_lay_places_out }
+import ./blocks { Blocks, same_spans_leave_same_space }
 import ./image as images { Index }
 import ./journal as journals { Journal }
 import ./proofs/layout { is_unused }
@@ -146,7 +146,6 @@ pub fn SavepointHeap.reopen(image: [u8], region_size: RegionSize? = none) -> Sav
   // A span ends at a multiple of 16, so rounding the size down makes no difference here.
   if saved.spans.last() is some(highest) and highest.end() > size { fail :out_of_space }
   region = Region.with_spans(size, saved.spans)
-  proof spans_lay_places_out(region, saved.spans, saved.index.places)
   blocks = Blocks.reopen(region, saved.index.last_serial, saved.index.places, saved.contents)
   journal = Journal.reopen(blocks)
   proof images.after_reading(saved, blocks.views(), image)
@@ -439,7 +438,6 @@ pub fn SavepointHeap.list(self) -> List<Block> {
   // A new block's serial is above all the earlier ones, and is part of its handle.
   claim every i in 1..result.size { result[i - 1].serial <= result[i].serial }
 
-  proof journals.look_at_blocks(@journal, @blocks)
   var handles = @blocks.homes().map(home => Block { home: u32(home), serial: @blocks.serial(home) })
   spec unsorted = handles
   prove every block: Block { unsorted.has(block) == (@find(block) is not none) } by {
@@ -447,7 +445,6 @@ pub fn SavepointHeap.list(self) -> List<Block> {
   }
 
   handles.sort_by(block => block.serial)
-  proof permutation_distinct(handles, unsorted, block => block)
   handles
 }
 

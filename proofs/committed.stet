@@ -39,11 +39,6 @@ proof fn look_at_entry(state: State, entry: Extent) {
   claim every other: Int {
     if state.role(other) == role and state.time(other) == state.time(entry) { other == entry }
   }
-
-  look_at(state, entry)
-  look_at_levels(state)
-  prove state.depth > 0
-  prove state.opened(1) <= state.time(entry)
 }
 
 // Which blocks are committed.
@@ -58,7 +53,6 @@ proof fn look_at_committed_home(state: State, home: Int) {
     0 <= home < nowhere and state.size(home) >= 32
   }
 
-  look_at(state, home)
   prove state.depth == 0 or state.holds_snapshot(1)
 }
 
@@ -89,7 +83,6 @@ proof fn look_at_committed_place(state: State, home: Extent, resize: Extent?) {
     state.head(home).size() == was.head.size() and state.storage(home) == was.head.storage()
   }
 
-  look_at(state, home)
   if state.depth > 0 {
     prove state.holds_snapshot(1) and state.can_restore_places_at(1)
     prove state.can_restore_place(1, home)
@@ -108,7 +101,6 @@ proof fn look_at_committed_storage(state: State, place: Place) {
   require state.is_valid(), has_place(state.committed(), place)
   claim state.has_committed_bytes(place.offset - 32, place.size)
 
-  look_at(state, place.home)
   prove state.depth == 0 or state.holds_snapshot(1)
 }
 
@@ -187,8 +179,6 @@ proof fn first_saved_bytes_are_committed(
       or state.is_saved_in(writes, i + 1, at)
   }
 
-  look_at(state, writes[i])
-  prove state.can_restore_bytes_at(1)
   prove state.can_restore_write(1, writes[i])
   prove every write: Int {
     if state.role(write) is :write { state.is_write(write) }

@@ -55,13 +55,6 @@ pub spec fn Image.is_sound(self) -> Bool {
 proof fn appending_keeps_index(index: Index, count: Int, before: [u8], after: [u8]) {
   require count >= 0, index.is_in(before, count), before.is_prefix_of(after)
   claim index.is_in(after, count)
-
-  words_are_kept(after, before, before.size, after.size)
-}
-
-proof fn index_has_the_places(index: Index, bytes: [u8]) {
-  require index.is_in(bytes, index.places.size)
-  claim identical(places_in(bytes), index.places)
 }
 
 // The image was started, and then given its contents, and then finished.
@@ -84,7 +77,6 @@ pub proof fn after_writing(
 
   appending_keeps_index(index, count, started, bytes)
   appending_keeps_contents(views, index.places, count, filled, bytes, started.size)
-  index_has_the_places(index, bytes)
 }
 
 pub proof fn after_reading(image: Image, views: Table<View>, bytes: [u8]) {
@@ -96,12 +88,9 @@ pub proof fn after_reading(image: Image, views: Table<View>, bytes: [u8]) {
   claim describes(bytes, views)
 
   sizes_add_up(places, places.size)
-  index_has_the_places(image.index, bytes)
 }
 
 pub proof fn same_image_has_same_block(bytes: [u8], a: Table<View>, b: Table<View>, home: u32) {
   require describes(bytes, a), describes(bytes, b)
   claim identical(viewing.block_at(a, home), viewing.block_at(b, home))
-
-  prove viewing.keeps_block(a, b, home)
 }

@@ -72,8 +72,6 @@ pub proof fn appending_keeps_contents(
   require 0 <= count <= places.size, has_contents(views, places, count, before, start)
   require before.is_prefix_of(after), start + size_before(places, count) <= before.size
   claim has_contents(views, places, count, after, start)
-
-  sizes_add_up(places, count)
 }
 
 // The size of the span that the block has here, or 0 if it has none.
@@ -119,14 +117,6 @@ pub spec fn is_laid_out(region: Region, places: [Place]) -> Bool {
         any place in places { place.uses(at) > 0 }
       }
     }
-}
-
-pub proof fn spans_lay_places_out(region: Region, spans: [Span], places: [Place]) {
-  require region.has_spans(spans, 0, 0),
-    has_spans_for(spans, places),
-    has_places_for(places, spans),
-    share_no_span(places)
-  claim is_laid_out(region, places)
 }
 
 // Every span is a block's, and is just as large as it has to be.

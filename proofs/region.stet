@@ -442,7 +442,6 @@ proof fn look_ahead(region: Region, at: Extent) {
   claim every inside in at + 1..next { region.used(inside) == 0 }
 
   open_up(region)
-  tag_has_flags(region.word(at))
   if region.hole(at) > 0 { look_past(region, at) }
   if region.used(at) > 0 { look_around(region, -1, at) }
 }

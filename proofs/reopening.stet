@@ -45,10 +45,7 @@ proof fn reopening_is_sound(state: State) {
 
   prove every span: Int { state.role(span) is :loose | :live | :annex }
   prove state.has_roles()
-  prove state.has_levels()
   prove state.has_serials()
-  prove state.has_lists()
   prove state.has_recent_blocks()
   prove state.has_no_strays(no_slack())
-  prove state.has_no_excess(no_slack())
 }
