@@ -50,7 +50,7 @@ A block is *older* if it was made before the innermost open savepoint. A call th
 | `SavepointHeap.reopen(image)`, `SavepointHeap.reopen(image, size)` | Makes a heap from an image, with no savepoint open. | Each block takes what it did before |
 | `block.to_bytes()`, `Block.from_bytes(bytes)` | Convert a handle to and from 12 bytes, so that blocks can link to each other. | |
 
-Space is in bytes, and is rounded up to a multiple of 16. A block or an undo record needs one unbroken run of it. A resize is refused for lack of space only if there's room neither in place nor for a move.
+Space is in bytes, and is rounded up to a multiple of 16. A block or an undo record needs one unbroken run of it, and which run it gets is no promise. A resize is refused for lack of space only if there's room neither in place nor for a move.
 
 ## Saving and reopening
 An image has what a rollback of the outermost open savepoint would leave, or everything if none is open. It has no freed, cut-off, overwritten or uncommitted contents. Storing it is up to you, since the package touches no files.
@@ -136,22 +136,31 @@ These are proved of the tuned code, for any region and any order of calls. The c
 - **No space is lost.** A new heap has all of the size that you asked for, rounded down to a multiple of 16. With no savepoint open, each byte is free or is part of a block. Closing the outermost savepoint frees exactly what `held()` said that it would.
 - **A refused call changes nothing.** For `resize`, what's proved is that every block, savepoint and free run is as it was. That later blocks go where they would have, and that `held()` counts the same undo records, is only tested.
 - **The handle of a block that's gone never finds another.** A handle that's stored as bytes reads back the same. A savepoint that has been closed, by itself or with one that encloses it, is refused from then on.
+- **If a saved image reopens, the new heap has exactly the committed work.** Each block has the handle, offset, size and contents that a rollback of every open savepoint would leave, and there are no others. No savepoint is open, and the region has its old size, or the one that you gave, rounded down. Saving and listing can't change the heap, since they only get to read it.
+- **No handle from before a save reaches anything else in the reopened heap.** A block that wasn't saved is gone there, and each savepoint is closed.
+- **Any bytes that `reopen` accepts give a heap of which all this holds.**
+- **A list has each block's handle once, and no others.** They're in order of their serials, and a new block's serial is above all the earlier ones.
 - `allocate`, `write`, `resize`, `free`, `savepoint`, `commit` and `rollback` never ask the system for memory.
 
 The proofs stop here:
 - They're about calls that return. That no call panics or loops forever is only tested. Indexes and sums that aren't proved safe are checked at run time.
 - `edit_bytes` can't have claims of its own. Its helper is proved to find the right part, to change no block and to ask for no memory, and whatever you store in the lent bytes leaves every rollback correct. Its last line, which lends that part, is otherwise only tested.
+- Which images `reopen` accepts is only tested: that a saved one is accepted, that a damaged one is refused as a bad image, and that a smaller size is granted whenever it reaches the blocks. So are an image's size and its documented format, that it has nothing in it but what that lists, and the time and memory that saving, reopening and listing take.
 - That `attempt` commits or rolls back at the right times is only tested.
 - These are only tested too: the time that a rollback takes, where each block is put, when resizing an older block is refused, and how much is held while savepoints are open (`undo_records`, and what closing an inner one frees).
 
 The tests:
-- tests/model.tests makes random calls, often in a full region and with blocks of up to 24 KB, beside a plain version that copies every block at each savepoint. After each call it compares offsets, sizes, contents and handles, and checks the free space and the undo records to the byte. The model doesn't say whether cut-off bytes need saving, only what that may cost.
-- tests/same_answers.tests makes random calls and small imports beside the untuned package, which is kept in tests/plain. Every handle, offset, byte, count of space and refusal has to be the same. test/importer.sh checks that the full import prints what it did with that version.
+- tests/model.tests makes random calls, often in a full region and with blocks of up to 24 KB, beside a plain version that copies every block at each savepoint. After each call it compares offsets, sizes, contents and handles, and checks the free space and the undo records to the byte. The model doesn't say whether cut-off bytes need saving, only what that may cost. It also compares the list, and carries on in heaps that are reopened at other sizes.
+- tests/forgery.tests makes images with a correct checksum and tampered fields. Each has to be refused unless it keeps the format's rules, and then its heap has to agree with the model.
+- tests/images.tests cuts one image short at every byte, and changes each byte to every other value.
+- tests/same_answers.tests makes random calls and small imports beside the untuned package, which is kept in tests/plain. Every handle, offset, byte, count of space and refusal has to be the same, and so does every list and image. That version saves by rolling back a copy of the heap. test/importer.sh checks that the full import prints what it did with that version.
 - tests/refusals.tests checks that a refused call makes no difference to later handles and offsets.
 - savepoints.tests checks that a resize is refused exactly when no choice of free runs has room for what it needs.
 - region.tests checks that the free space is exactly what isn't in use, and that a request is refused only if no free run is large enough.
 - test/rollback_work.sh counts a rollback's work without a clock. It may grow by at most a tenth with a thousand times as much in the heap, and has to be in proportion to the changes.
 - test/call_work.sh does the same for the other calls that take or free space, granted and refused, among a hundred times as many small holes.
 - test/full_size.stet tries the largest region and a million nested savepoints, and times a rollback among millions of other blocks and records.
+- test/large_images.stet times saving, reopening and listing a million blocks, and measures a save's time and memory in a region of 3 GiB. test/save_work.sh checks without a clock that the work of saving and listing doesn't grow with the region.
+- test/readme.sh runs this page's examples.
 
 Handles, savepoints and ranges are checked on every call. Neither a block's handle nor a savepoint's is tied to its heap, so one from another heap may find a block or close a savepoint.
