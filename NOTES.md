@@ -1,7 +1,10 @@
 # Notes
 
 ## Open questions
-- **What should happen when a forged image has all but used up the serials?** Each block, move and savepoint takes a 64-bit serial that's never reused, and an image says how many have been taken. One that says 2^63 or more is refused as a bad image, so that a reopened heap can't run out. No real heap gets there in centuries. But a forged image can say just under 2^63. Its heap works, and yet once that passes the limit, its own images are refused. Any limit has such an edge. With none, `allocate` and `savepoint` would have to be refused in an empty region, which breaks rule 4.
+- **Is it right that a smaller size can be refused in a batch, though the listed blocks lie within it?** The ticket grants it exactly when they do. But open savepoints hold space that isn't listed, and the rules below come first. So it's also refused as out of space in two cases, both of which end when the savepoints close:
+  - Space that's held for a block reaches past the new end. That's a postponed free, or what an older block has shrunk or moved out of. Cutting it off would break rule 1, or rules 5 and 11.
+  - There's no room for the undo records inside the new size. They're moved as needed, but dropping one would break rule 1.
+- **Is one try at packing the undo records enough?** If no free run holds them all, each goes in the shortest run that holds it, largest first. That can miss a tight arrangement, and then the size is refused. Always finding one is bin packing, which can take far longer than the call may.
 
 ## Rules that must always hold
 1. After a rollback, every block that I had when I opened the savepoint has its old offset, size and contents, and the blocks that I made since are gone.
@@ -13,11 +16,14 @@
 7. A reopened heap has exactly the work that was committed when I saved, with the same handles, offsets, sizes and contents, and saving changes nothing.
 8. No handle from before the save ever reaches a different block or savepoint in the reopened heap.
 9. Whatever bytes I reopen, I get a refusal or a heap that keeps every rule.
+10. Changing the region's size leaves every block with its handle, offset, size and contents.
+11. When the region's size changes, the free space changes by exactly as much.
 
 ## Other rules
-- `SavepointHeap.new` and `SavepointHeap.reopen` panic if the size that they're given is negative, or 4 GiB or more.
+- `SavepointHeap.new`, `SavepointHeap.reopen` and `resize_region` panic if the size that they're given is negative, or 4 GiB or more.
 - A region's size is rounded down to a multiple of 16, and every offset is a multiple of 16. A block may have a size of 0.
-- Where a new block or undo record goes is no promise, so long as the rules and the stated costs hold. A reopened heap may put them elsewhere than the original would.
+- Where a new block or undo record goes is no promise, so long as the rules and the stated costs hold. A reopened heap may put them elsewhere than the original would, and so may one after `resize_region`, even to the same size.
+- Growing a region makes no free run shorter. The added space joins all the free space above the highest block, counting those that are held, even if undo records were in between.
 - With no savepoint open, every change takes effect at once.
 - A block that has moved takes 32 more bytes for as long as it exists, unless the move is rolled back. Shrinking never moves a block.
 - Once an older block has moved, later writes and resizes in the same savepoint need no undo records.

@@ -86,7 +86,8 @@ fn main() {
 - Each saved block has its old handle, offset, size, contents and place in the list. Any other block's handle from before the save never finds a block, and the savepoints from before it are closed. Handles that the original gives out after the save count as another heap's.
 - The region has its old size, unless you give another, which is limited and rounded as for `new`. Blocks never move, so a size that doesn't reach the end of all their space is refused with `out_of_space`. That includes the 32 bytes that a moved block keeps where it was made.
 - Bytes that break any rule of the format are refused with `bad_image`, whatever size you ask for, and before a region is made.
-- An image from a stranger can't break the heap's rules, but its blocks may hold anything. A short one can also ask for a region of nearly 4 GiB, so give a size if that matters. NOTES.md has an open question about one that's forged to be near the limit on serials.
+- An image from a stranger can't break the heap's rules, but its blocks may hold anything. A short one can also ask for a region of nearly 4 GiB, so give a size if that matters.
+- Each block, move and savepoint takes a serial, and an image that says 2^63 or more have been taken is refused with `bad_image`. No real heap gets there in centuries. An image that's forged to be just under that limit gives a working heap, but once that heap reaches it, its own images are refused.
 
 ### The image's format
 All numbers are unsigned and little-endian, and there's no padding. So an image takes 28 bytes, plus each block's size and 20.
