@@ -20,6 +20,7 @@ import ./proofs/views as viewing {
 import ./region as regions { Extent, Region, Span, byte_at, granule, is_span_size }
 import ./runs { clear_after_16 }
 
+const tag_size = 4
 const serial_field = 8
 const size_field = 16
 const offset_field = 20
@@ -123,6 +124,26 @@ fn Blocks.put_back(edit self, place: Place, contents: [u8]) {
   spec shown = self
   put_bytes(edit @region.bytes, place.offset, contents)
   proof after_writing_contents(shown, self, storage, 0, place.size)
+}
+
+// The spans that are in use, lowest first.
+pub fn Blocks.spans(self) -> List<Span> {
+  @region.spans().map(at => Span { at, size: @span_size(at) })
+}
+
+// Makes a new region, and copies these spans to it, which are all that are in use. Free space isn't
+// copied, so it costs no more than it does in a new heap.
+pub fn Blocks.copy_to_region(self, region_size: Extent, spans: [Span]) -> Blocks {
+  var copied = Blocks { region: Region.with_spans(region_size, spans), last_serial: @last_serial }
+  for span in spans { copied.copy_span(self, span.at, span.at) }
+  copied
+}
+
+// The tag is left out, since it says what's next to the span in its own region.
+fn Blocks.copy_span(edit self, source: Blocks, from: Extent, to: Extent) {
+  end = from + source.span_size(from)
+  put_bytes(edit @region.bytes, to + tag_size, source.region.bytes[from + tag_size..end])
+  if source.region.is_marked(from) { @show(to) }
 }
 
 pub inline fn round_up(size: Size) -> Size {

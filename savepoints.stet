@@ -1,5 +1,5 @@
 // An allocator whose changes can be committed or rolled back through nested savepoints. The blocks
-// and the undo records share one region, whose size is fixed when the heap is made.
+// and the undo records share one region, which only changes its size when it's asked to.
 
 pub module
 
@@ -27,11 +27,15 @@ pub type SavepointHeap { blocks: Blocks, journal: Journal }
       if (old self).is_gone(block) { @is_gone(block) }
     }
   }
-  // Nor does a closed savepoint's handle find another savepoint, or the region change its size.
+  // Nor does a closed savepoint's handle find another savepoint.
   claim every pub method except [edit_bytes, attempt] {
-    @region_size() == (old self).region_size() and every savepoint: Savepoint {
+    every savepoint: Savepoint {
       if (old self).is_closed(savepoint) { @is_closed(savepoint) }
     }
+  }
+  // The region keeps the size that it was last given, even through a rollback.
+  claim every pub method except [edit_bytes, attempt, resize_region] {
+    @region_size() == (old self).region_size()
   }
 
 // Refers to a block, even after a resize moves it. Once the block is gone, its handle never finds
@@ -100,7 +104,7 @@ pub Problem is Shown {
 }
 
 // The size is rounded down to a multiple of 16. No call that changes a heap asks the system for
-// more memory.
+// more memory, apart from resize_region.
 pub fn SavepointHeap.new(region_size: RegionSize) -> SavepointHeap {
   claim result.depth() == 0 and every block: Block { result.find(block) is none }
   claim result.free_space() == result.region_size() == region_size - region_size % 16
@@ -150,6 +154,15 @@ pub fn SavepointHeap.reopen(image: [u8], region_size: RegionSize? = none) -> Sav
   journal = Journal.reopen(blocks)
   proof images.after_reading(saved, blocks.views(), image)
   SavepointHeap { blocks, journal }
+}
+
+// Gives the region a new size, which is rounded as for a new heap, and which no rollback undoes.
+// Blocks never move, so a smaller size has to reach as far as they do, and as far as any space that
+// the open savepoints are holding.
+pub fn SavepointHeap.resize_region(edit self, size: RegionSize) fails Problem {
+  spans = @blocks.spans()
+  if spans.last() is some(highest) and highest.end() > size { fail :out_of_space }
+  @blocks = @blocks.copy_to_region(size, spans)
 }
 
 // Makes a block of zeros, which takes its size, rounded up to a multiple of 16, plus 32 bytes.

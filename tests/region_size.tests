@@ -1,0 +1,139 @@
+import savepoints { Block, Held, SavepointHeap }
+
+// A fills the region, and is all 7s.
+fn full_heap() -> (SavepointHeap, Block) {
+  var heap = SavepointHeap.new(4096)
+  a = heap.allocate(4064)
+  heap.write(a, 0, [u8(7); 4064])
+  (heap, a)
+}
+
+fn expect_sevens(heap: SavepointHeap, a: Block) {
+  expect heap.offset_of(a) == 32 and heap.bytes(a) == [u8(7); 4064]
+}
+
+test "a full region grows, and shrinks back as far as its blocks" {
+  var (heap, a) = full_heap()
+  expect heap.allocate(1) fails :out_of_space
+  heap.resize_region(8200)
+  expect heap.free_space() == 4096
+  expect_sevens(heap, a)
+  b = heap.allocate(4064)
+  expect heap.list() == [a, b]
+
+  heap.free(b)
+  expect heap.resize_region(4095) fails :out_of_space
+  expect heap.free_space() == 4096
+  heap.resize_region(4096)
+  expect heap.free_space() == 0
+  expect_sevens(heap, a)
+}
+
+test "a batch goes on in a larger region, whose size outlasts a rollback and is saved" {
+  var (heap, a) = full_heap()
+  batch = heap.savepoint()
+  expect heap.write(a, 0, "Bob") fails :out_of_space
+  heap.resize_region(8192)
+  expect heap.depth() == 1
+  heap.write(a, 0, "Bob")
+  _ = heap.allocate(100)
+  expect heap.free_space() == 3920
+
+  reopened = SavepointHeap.reopen(heap.save())
+  heap.rollback(batch)
+  for undone in [heap, reopened] {
+    expect undone.list() == [a] and undone.free_space() == 4096
+    expect_sevens(undone, a)
+  }
+}
+
+test "a new size makes no difference to the space that a batch holds" {
+  var heap = SavepointHeap.new(4096)
+  a = heap.allocate(3)
+  heap.write(a, 0, "Ann")
+  batch = heap.savepoint()
+  heap.write(a, 0, "Bob")
+  b = heap.allocate(100)
+  held = Held { freed_by_rollback: 176, freed_by_commit: 32, undo_records: 32 }
+  expect heap.free_space() == 3872 and heap.held() == held
+
+  heap.resize_region(8192)
+  expect heap.free_space() == 7968 and heap.held() == held
+  heap.commit(batch)
+  expect heap.list() == [a, b] and heap.bytes(a) == "Bob".bytes and heap.free_space() == 8000
+}
+
+test "an empty region can have any size" {
+  var heap = SavepointHeap.new(4096)
+  heap.resize_region(8192)
+  heap.free(heap.allocate(8160))
+  heap.resize_region(15)
+  expect heap.free_space() == 0
+  expect heap.allocate(0) fails :out_of_space
+  heap.resize_region(64)
+  expect heap.allocate(32) succeeds
+}
+
+test "the added space joins the free space at the old end" {
+  var heap = SavepointHeap.new(4096)
+  (_, middle, last) = (heap.allocate(2000), heap.allocate(1968), heap.allocate(32))
+  heap.free(last)
+  heap.resize(middle, 1952)
+  heap.resize_region(4096 + 16)
+  expect heap.allocate(64) succeeds
+}
+
+test "a smaller size has to reach the home that a block has moved from" {
+  var heap = SavepointHeap.new(4096)
+  (low, moved, high) = (heap.allocate(200), heap.allocate(0), heap.allocate(0))
+  heap.free(low)
+  heap.resize(moved, 100)
+  heap.free(high)
+  expect heap.offset_of(moved) == 32
+  expect heap.resize_region(271) fails :out_of_space
+  heap.resize_region(272)
+  expect heap.offset_of(moved) == 32 and heap.free_space() == 96
+}
+
+test "a smaller size is refused while a rollback could bring back what it would cut off" {
+  var heap = SavepointHeap.new(4096)
+  (low, _, high) = (heap.allocate(2000), heap.allocate(0), heap.allocate(1000))
+  heap.write(high, 997, "end")
+  heap.free(low)
+  batch = heap.savepoint()
+  if each(true, false) { heap.free(high) } else { heap.resize(high, 0) }
+  expect heap.resize_region(3103) fails :out_of_space
+
+  var committed = copy heap
+  committed.commit(batch)
+  expect committed.resize_region(2096) succeeds
+  heap.rollback(batch)
+  expect heap.bytes(high).ends_with("end")
+}
+
+test "the handle of a block that was past the end finds nothing, even once the region grows back" {
+  var heap = SavepointHeap.new(4096)
+  (filler, gone) = (heap.allocate(2016), heap.allocate(0))
+  heap.free(gone)
+  heap.resize_region(2048)
+  expect not heap.has(gone)
+  heap.resize_region(4096)
+  later = heap.allocate(0)
+  expect heap.offset_of(later) == 2080 and not heap.has(gone) and heap.list() == [filler, later]
+}
+
+// A postponed free has a hint about an earlier one, which may have been past the new end.
+test "frees can be closed in a region that's smaller than earlier ones needed" {
+  var heap = SavepointHeap.new(1 << 20)
+  low = List.filled_by(40, _ => heap.allocate(0))
+  high = List.filled_by(40, _ => heap.allocate(20_000))
+  heap.attempt((edit work) => {
+    for block in high { work.free(block) }
+  })
+
+  heap.resize_region(40 * 32)
+  batch = heap.savepoint()
+  for block in low { heap.free(block) }
+  if each(true, false) { heap.commit(batch) } else { heap.rollback(batch) }
+  expect heap.free_space() + 32 * heap.list().size == 40 * 32
+}
