@@ -13,11 +13,12 @@
 
 part proofs/blocks, proofs/places
 
+import ./moves { Moves, destination }
 import ./proofs/tables { Table, same_sizes_add_up_alike }
 import ./proofs/views as viewing {
   Head, View, is_field, no_view, rounded, same_views_except, space_for, views_of,
 }
-import ./region as regions { Extent, Region, Span, byte_at, granule, is_span_size }
+import ./region as regions { Extent, Region, Span, byte_at, fit_in, granule, is_span_size }
 import ./runs { clear_after_16 }
 
 const tag_size = 4
@@ -133,9 +134,13 @@ pub fn Blocks.spans(self) -> List<Span> {
 
 // Makes a new region, and copies these spans to it, which are all that are in use. Free space isn't
 // copied, so it costs no more than it does in a new heap.
-pub fn Blocks.copy_to_region(self, region_size: Extent, spans: [Span]) -> Blocks {
-  var copied = Blocks { region: Region.with_spans(region_size, spans), last_serial: @last_serial }
-  for span in spans { copied.copy_span(self, span.at, span.at) }
+pub fn Blocks.copy_to_region(self, region_size: Extent, spans: [Span], moves: Moves) -> Blocks {
+  var placed = spans.map(span => Span { ..span, at: destination(moves, span.at) })
+  placed.sort_by_int(span => span.at)
+  if not fit_in(placed, region_size) { panic("the moves give each span a place of its own") }
+
+  var copied = Blocks { region: Region.with_spans(region_size, placed), last_serial: @last_serial }
+  for span in spans { copied.copy_span(self, span.at, destination(moves, span.at)) }
   copied
 }
 
@@ -144,6 +149,13 @@ fn Blocks.copy_span(edit self, source: Blocks, from: Extent, to: Extent) {
   end = from + source.span_size(from)
   put_bytes(edit @region.bytes, to + tag_size, source.region.bytes[from + tag_size..end])
   if source.region.is_marked(from) { @show(to) }
+}
+
+// These spans of the source each have a link in this field. Makes their copies lead to the copies.
+pub fn Blocks.redirect(edit self, source: Blocks, moves: Moves, spans: [Extent], field: Size) {
+  for span in spans {
+    @set_field(destination(moves, span), field, destination(moves, source.field(span, field)))
+  }
 }
 
 pub inline fn round_up(size: Size) -> Size {

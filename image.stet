@@ -10,7 +10,7 @@ import ./blocks {
 }
 import ./proofs/tables { Table }
 import ./proofs/views as viewing { View, long_at }
-import ./region { Extent, Span, are_in_order, byte_at, granule, is_span_size, word_at }
+import ./region { Extent, Span, are_in_order, byte_at, fit_in, granule, is_span_size, word_at }
 
 // These are the bytes "SVPT".
 const magic: u32 = 0x5450_5653
@@ -131,20 +131,4 @@ fn Index.accounts_for(self, contents: [u8]) -> Bool {
   }
 
   left == 0
-}
-
-// The spans are aligned and inside the region, and no two overlap.
-fn fit_in(spans: [Span], region_size: Extent) -> Bool {
-  proved require every span in spans { is_span_size(span.size) }
-  claim result == are_in_order(spans, region_size)
-
-  var end = 0
-  for i, span in spans {
-    invariant are_in_order(spans[..i], end)
-
-    if span.at < end or span.at % granule != 0 { return false }
-    end = span.end()
-  }
-
-  end <= region_size
 }

@@ -7,7 +7,7 @@
 // Each kind of change has a list, newest first, that all the savepoints share. A savepoint only
 // remembers where each list stood when it was opened.
 
-part committed
+part committed, relocation
 part proofs/ledger, proofs/snapshots, proofs/changes, proofs/closing, proofs/space, proofs/journal
 part proofs/committed, proofs/reopening
 
@@ -16,12 +16,13 @@ import ./blocks {
   has_contents, has_only_blocks, has_place, has_places, is_stored_at, put_bytes, round_up,
   saved_field, size_before, sizes_add_up, storage_for,
 }
+import ./moves { Moves, destination, plan_moves }
 import ./proofs/tables { Sizes, Table, table_of }
 import ./proofs/views as viewing {
   Head, View, block_at, footprint_at, space_below, space_of, is_resize, keeps_block, no_view,
   same_blocks_except, rounded, same_views_except, space_for,
 }
-import ./region as regions { Extent, byte_at }
+import ./region as regions { Extent, byte_at, granule }
 import ./trail { Trail }
 
 // Ends a list. It isn't a multiple of the granule, so no span can be there.

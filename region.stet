@@ -87,6 +87,22 @@ pub data Span { at: Int, size: Size }
 
 pub fn Span.end(self) -> Int { @at + @size }
 
+// The spans are aligned and inside the region, and no two overlap.
+pub fn fit_in(spans: [Span], region_size: Extent) -> Bool {
+  proved require every span in spans { is_span_size(span.size) }
+  claim result == are_in_order(spans, region_size)
+
+  var end = 0
+  for i, span in spans {
+    invariant are_in_order(spans[..i], end)
+
+    if span.at < end or span.at % granule != 0 { return false }
+    end = span.end()
+  }
+
+  end <= region_size
+}
+
 // Makes a region that has just these spans in use. They're lowest first, and don't overlap. The
 // longest free run becomes the gap, since that's the quickest kind to take from.
 pub fn Region.with_spans(size: Extent, spans: [Span]) -> Region {

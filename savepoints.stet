@@ -157,12 +157,11 @@ pub fn SavepointHeap.reopen(image: [u8], region_size: RegionSize? = none) -> Sav
 }
 
 // Gives the region a new size, which is rounded as for a new heap, and which no rollback undoes.
-// Blocks never move, so a smaller size has to reach as far as they do, and as far as any space that
-// the open savepoints are holding.
+// Blocks never move, so a smaller size has to reach as far as they do, and as far as any space
+// that's held for one until a savepoint closes. Undo records do move, and only need room somewhere
+// in it.
 pub fn SavepointHeap.resize_region(edit self, size: RegionSize) fails Problem {
-  spans = @blocks.spans()
-  if spans.last() is some(highest) and highest.end() > size { fail :out_of_space }
-  @blocks = @blocks.copy_to_region(size, spans)
+  if not @journal.resize_region(edit @blocks, size) { fail :out_of_space }
 }
 
 // Makes a block of zeros, which takes its size, rounded up to a multiple of 16, plus 32 bytes.

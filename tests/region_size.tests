@@ -137,3 +137,39 @@ test "frees can be closed in a region that's smaller than earlier ones needed" {
   if each(true, false) { heap.commit(batch) } else { heap.rollback(batch) }
   expect heap.free_space() + 32 * heap.list().size == 40 * 32
 }
+
+test "the added space joins the free space of a batch, wherever its undo records were" {
+  var heap = SavepointHeap.new(4096)
+  a = heap.allocate(3)
+  _ = heap.savepoint()
+  heap.write(a, 0, "Bob")
+  heap.resize_region(8192)
+  expect heap.allocate(heap.free_space() - 32) succeeds
+}
+
+test "a region shrinks until it's full of blocks and undo records, and each savepoint still works" {
+  var heap = SavepointHeap.new(4096)
+  a = heap.allocate(3)
+  heap.write(a, 0, "Ann")
+  names = ["Ann", "Bo", "C", ""]
+  savepoints = names[1..].map(name => {
+    savepoint = heap.savepoint()
+    heap.resize(a, name.size)
+    heap.write(a, 0, name)
+    savepoint
+  })
+
+  held = heap.held()
+  size = 48 + held.undo_records
+  expect heap.resize_region(size - 1) fails :out_of_space
+  heap.resize_region(size)
+  expect heap.free_space() == 0 and heap.held() == held and heap.depth() == 3
+  expect SavepointHeap.reopen(heap.save()).bytes(a) == "Ann".bytes
+
+  for level, savepoint in reverse savepoints {
+    heap.rollback(savepoint)
+    expect heap.bytes(a) == names[level].bytes
+  }
+
+  expect heap.free_space() == size - 48
+}
