@@ -11,7 +11,7 @@ pub fn destination(moves: Moves, span: Extent) -> Extent { moves.get(span) else 
 // The spans are all that are in use, lowest first, and the records are those that may move. Returns
 // none if it can't get them all inside the region.
 pub fn plan_moves(spans: [Span], records: Set<Extent>, region_size: Extent) -> Moves? {
-  slide_to_end(spans, records, region_size)
+  slide_to_end(spans, records, region_size) else repack(spans, records, region_size)
 }
 
 // The records that are above every block go to the new end, so that they don't split the free space
@@ -28,4 +28,41 @@ fn slide_to_end(spans: [Span], records: Set<Extent>, region_size: Extent) -> Mov
   }
 
   moves
+}
+
+// Puts each record in the shortest run that holds it, largest first. That can miss a tight
+// arrangement, but no quick way finds them all.
+fn repack(spans: [Span], records: Set<Extent>, region_size: Extent) -> Moves? {
+  runs = try runs_between(spans.filter(span => not records.has(span.at)), region_size)
+
+  // The records get smaller, so each run that becomes long enough is shorter than the others that
+  // are. That keeps the best one last.
+  var too_short = Heap.of(runs, is_longer), long_enough = List<Span>(), moves = Moves()
+  for record in spans.filter(span => records.has(span.at)).sorted_by(span => -span.size) {
+    while too_short.peek() is some(longest) and longest.size >= record.size {
+      long_enough.push(longest)
+      too_short.pop(is_longer)
+    }
+
+    run = try long_enough.pop()
+    rest = Span { ..run, size: run.size - record.size }
+    moves[record.at] = rest.end()
+    too_short.push(rest, is_longer)
+  }
+
+  moves
+}
+
+fn is_longer(a: Span, b: Span) -> Bool { (a.size, a.at) > (b.size, b.at) }
+
+// Returns none if the spans reach past the region's end.
+fn runs_between(spans: [Span], region_size: Extent) -> List<Span>? {
+  var runs = List<Span>(), end = 0
+  for span in spans {
+    if span.at > end { runs.push(Span { at: end, size: span.at - end }) }
+    end = span.end()
+  }
+
+  runs.push(Span { at: end, size: try Size.of(region_size - end) })
+  runs
 }

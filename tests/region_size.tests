@@ -173,3 +173,69 @@ test "a region shrinks until it's full of blocks and undo records, and each save
 
   expect heap.free_space() == size - 48
 }
+
+// Leaves runs of these sizes, each below a block of 128 bytes, and then plenty of room. Returns the
+// size that reaches the last block.
+fn leave_runs(edit heap: SavepointHeap, sizes: [Int]) -> Int {
+  pairs = sizes.map(size => (heap.allocate(size - 32), heap.allocate(128)))
+  for (hole, _) in pairs { heap.free(hole) }
+  sizes.sum(size => size + 160)
+}
+
+// Makes undo records of these sizes, by overwriting the first block with 7s.
+fn make_records(edit heap: SavepointHeap, sizes: [Int]) {
+  for size in sizes { heap.write(heap.list()[0], 0, List.filled(size - 24, u8(7))) }
+}
+
+test "undo records go between the blocks if there's no room above them" {
+  (runs, records): (List<Int>, List<Int>) =
+    each(([144], [48, 32, 64]), ([128, 96], [64, 96, 64]), ([64, 96, 32], [32, 48, 48, 64]))
+
+  var heap = SavepointHeap.new(4096)
+  reach = leave_runs(edit heap, runs)
+  batch = heap.savepoint()
+  make_records(edit heap, records)
+  heap.resize_region(reach)
+  expect heap.free_space() == 0 and heap.held().undo_records == records.sum()
+  heap.rollback(batch)
+  expect heap.bytes(heap.list()[0]) == [u8(0); 128] and heap.free_space() == runs.sum()
+}
+
+test "an undo record that's inside the new size makes way for a larger one" {
+  var heap = SavepointHeap.new(4096)
+  reach = leave_runs(edit heap, [64, 32])
+  heap.resize_region(reach)
+  batch = heap.savepoint()
+
+  // While the short run is taken, the small record has to go in the long one.
+  filler = heap.allocate(0)
+  make_records(edit heap, [32])
+  heap.free(filler)
+  heap.resize_region(4096)
+  make_records(edit heap, [64])
+
+  expect heap.resize_region(reach) succeeds
+  heap.rollback(batch)
+  expect heap.bytes(heap.list()[0]) == [u8(0); 128] and heap.free_space() == 96
+}
+
+test "a smaller size is refused if no run has room for an undo record, until that's released" {
+  var heap = SavepointHeap.new(4096)
+  reach = leave_runs(edit heap, [48, 48])
+  batch = heap.savepoint()
+  make_records(edit heap, [64])
+  expect heap.resize_region(reach + 63) fails :out_of_space
+  expect heap.free_space() == 4096 - 320 - 64
+  if each(true, false) { heap.commit(batch) } else { heap.resize_region(reach + 64) }
+  expect heap.resize_region(reach + heap.held().undo_records) succeeds
+}
+
+// NOTES.md asks the owner about this. Two 48s would fill the first run, and the rest the second.
+test "a tight arrangement of undo records can be missed" {
+  var heap = SavepointHeap.new(4096)
+  reach = leave_runs(edit heap, [96, 112])
+  _ = heap.savepoint()
+  make_records(edit heap, [64, 48, 48, 48])
+  expect heap.resize_region(reach) fails :out_of_space
+  expect heap.resize_region(reach + 48) succeeds
+}
