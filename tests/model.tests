@@ -17,6 +17,7 @@ data Trial {
   region_size: Int,
   size_limit: Int,
   rng: Rng,
+  resizes_region: Bool = false,
   refusals: Int = 0,
   blocks: State = Map(),
   space: Space = Space.new(),
@@ -100,7 +101,14 @@ fn Trial.reopen(edit self) {
 
 fn Trial.take_steps(edit self, count: Int) {
   for _ in 0..count {
-    if @rng.chance(0.04) { @attempt() } else { @step() }
+    if @resizes_region and @rng.chance(0.15) {
+      @resize_region()
+    } else if @rng.chance(0.04) {
+      @attempt()
+    } else {
+      @step()
+    }
+
     @compare()
   }
 }
@@ -215,6 +223,37 @@ fn Trial.resize(edit self) {
   contents.bytes.truncate(size)
   contents.bytes.grow_to(size, 0)
   @expect_own_space(block)
+}
+
+fn Trial.resize_region(edit self) {
+  size = match @rng.below(5) {
+    0 => @rng.below(@size_limit * 8)
+    1 => @region_size + @rng.below(@size_limit)
+    2 => max(@space.reach() + @rng.between(-20, 20), 0)
+    else => @space.reach() + @rng.below(@space.undo_records() + 20)
+  }
+
+  rounded = size - size % 16
+  held = @heap.held()
+  @heap.resize_region(size) catch :out_of_space {
+    @refusals += 1
+    expect size < @region_size and not @space.packs_into(rounded)
+    return
+  }
+
+  expect @heap.held() == held
+  longest_record = @space.record_sizes().max() else 0
+  expect @space.runs_between(rounded).any(run => run >= longest_record)
+  if rounded >= @region_size {
+    // All that's free above the blocks is one run.
+    above = rounded - @space.reach() - held.undo_records
+    run = max(above, rounded - @region_size)
+    var other = copy @heap
+    if run >= 32 { expect other.allocate(run - 32) succeeds }
+  }
+
+  for edit snapshot in @snapshots { snapshot.free_space += rounded - @region_size }
+  @region_size = rounded
 }
 
 fn Trial.open(edit self) {
@@ -386,6 +425,22 @@ test "the heap agrees with snapshots when it's saved and reopened now and then" 
     trial.reopen()
   }
 
+  trial.finish()
+}
+
+test "the heap agrees with snapshots when its region changes size" (seed: u32) {
+  size_limit = [400, 3000][seed % 2]
+  var trial = Trial {
+    heap: SavepointHeap.new(size_limit * 4),
+    region_size: size_limit * 4,
+    size_limit,
+    rng: random.new(seed),
+    resizes_region: true,
+  }
+
+  trial.take_steps(300)
+  trial.reopen()
+  trial.take_steps(50)
   trial.finish()
 }
 

@@ -50,6 +50,20 @@ test "a refused call makes no difference to later ones" (seed: u32) {
   }
 }
 
+test "a refused size for the region makes no difference to later calls" (seed: u32) {
+  var rng = random.new(seed), heap = SavepointHeap.new(1500)
+  var blocks = List<Block>(), savepoints = List<Savepoint>()
+  for _ in 0..200 {
+    make_any_call(edit heap, edit rng, edit blocks, edit savepoints) catch _ {}
+    blocks.retain(block => heap.has(block))
+    before = copy heap
+    heap.resize_region(rng.below(1500)) catch :out_of_space {
+      expect heap.save() == before.save()
+      expect_same_future(heap, before, rng.below(40))
+    }
+  }
+}
+
 test "a move with no room for its record uses up no handle" {
   var heap = SavepointHeap.new(32 + 32 + 48)
   block = heap.allocate(0)

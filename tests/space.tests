@@ -93,9 +93,11 @@ fn Space.settle(edit self) {
   @spans.retain(span => span.size > 0 and gone.all(home => home.block != span.block))
 }
 
-pub fn Space.undo_records(self) -> Int {
-  @records.sum(record => record.size) + 32 * max(@depth - 1, 0)
+pub fn Space.record_sizes(self) -> List<Int> {
+  @records.map(record => record.size) + List.filled(max(@depth - 1, 0), 32)
 }
+
+pub fn Space.undo_records(self) -> Int { @record_sizes().sum() }
 
 pub fn Space.used(self) -> Int { @spans.sum(span => span.size) + @undo_records() }
 
@@ -111,4 +113,17 @@ pub fn Space.runs_between(self, region_size: Int) -> List<Int> {
   }
 
   runs + [region_size - end]
+}
+
+// Whether there's a place for each record, if it takes the shortest run that holds it, and the
+// largest go first.
+pub fn Space.packs_into(self, region_size: Int) -> Bool {
+  var runs = @runs_between(region_size)
+  for size in reverse @record_sizes().sorted() {
+    runs.sort()
+    edit run = runs.first_where(length => length >= size) else return false
+    run -= size
+  }
+
+  runs.all(run => run >= 0)
 }
