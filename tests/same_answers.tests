@@ -64,6 +64,14 @@ fn Pair.free(edit self, block: Int) {
   @compare_block(block)
 }
 
+fn Pair.resize_region(edit self, size: Int) {
+  var fast = "done", slow = "done"
+  @fast.resize_region(size) catch problem { fast = problem.name }
+  @slow.resize_region(size) catch problem { slow = problem.name }
+  expect fast == slow
+  @compare_space()
+}
+
 fn Pair.open(edit self) {
   slow = @slow.savepoint() catch :out_of_space {
     expect @fast.savepoint() fails :out_of_space
@@ -189,6 +197,24 @@ test "any calls get the same answers as from the plain version" (seed: u32) {
   var pair = Pair.new(rng.below([500, 4000, 16_000, 100_000][rng.below(4)]))
   for _ in 0..20 {
     for _ in 0..30 { pair.make_any_call(edit rng) }
+    pair.compare_all()
+  }
+}
+
+test "calls get the same answers as from the plain version while the region changes size" (
+  seed: u32,
+) {
+  var rng = random.new(seed), pair = Pair.new(4000)
+  for _ in 0..40 {
+    for _ in 0..rng.below(20) { pair.make_any_call(edit rng) }
+
+    // Sizes near the end of the highest block leave the undo records short of room.
+    ends = pair.fast.list().map(block => pair.fast.offset_of(block) + pair.fast.size_of(block))
+    for _ in 0..2 {
+      spare = if rng.chance(0.5) { 4000 } else { pair.fast.held().undo_records + 20 }
+      pair.resize_region((ends.max() else 0) + rng.below(spare))
+    }
+
     pair.compare_all()
   }
 }

@@ -11,7 +11,7 @@
 // block's storage. An annex uses only the tag and the serial, but it has a whole header, so that
 // once it's freed, a new block of the same size fits there.
 
-import ./region { Extent, Region, granule }
+import ./region { Extent, Region, Span, granule }
 
 pub const serial_field = 8
 const size_field = 16
@@ -32,6 +32,21 @@ pub fn Blocks.new(region_size: Extent) -> Blocks {
     region: Region.new(region_size),
     reachable: List.filled(region_size.ceil_div(granule * 64), u64(0)),
   }
+}
+
+// Each span goes to its new offset, if it has one.
+pub fn Blocks.resize_region(edit self, size: Extent, moves: Map<Int, Int>) {
+  spans = @region.spans()
+  placed = spans.map(span => Span { ..span, at: moves.get(span.at) else span.at })
+  var region = Region.with_spans(size, placed.sorted_by(span => span.at))
+  for i, span in spans {
+    for at in 4..span.size {
+      region.bytes[placed[i].at + at] = @region.bytes[span.at + at]
+    }
+  }
+
+  @region = region
+  @reachable.grow_to(size.ceil_div(granule * 64), 0)
 }
 
 pub inline fn round_up(size: Int) -> Int { (size + granule - 1) & ~(granule - 1) }

@@ -83,6 +83,10 @@ pub fn SavepointHeap.list(self) -> List<Block> {
   found.sorted_by(block => block.serial)
 }
 
+pub fn SavepointHeap.resize_region(edit self, size: RegionSize) fails Problem {
+  if not @journal.resize_region(edit @blocks, size - size % 16) { fail :out_of_space }
+}
+
 // Makes a block of zeros, which takes its size, rounded up to a multiple of 16, plus 32 bytes.
 pub fn SavepointHeap.allocate(edit self, size: Int) -> Block fails Problem {
   home = @journal.allocate(edit @blocks, checked_size(size)) else fail :out_of_space

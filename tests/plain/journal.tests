@@ -8,7 +8,7 @@
 // remembers where each list stood when it was opened.
 
 import ./blocks { Blocks, round_up, serial_field, storage_for }
-import ./region { Extent, nowhere }
+import ./region { Extent, Span, nowhere, runs_between }
 
 // Each entry of a list has this link, followed by the serial of the span that it's about.
 const next_field = 4
@@ -412,4 +412,61 @@ inline fn Journal.destroy(edit self, edit blocks: Blocks, home: Extent) {
   }
 
   blocks.destroy(home)
+}
+
+// Returns false, with nothing changed, if what's in use doesn't fit.
+pub fn Journal.resize_region(edit self, edit blocks: Blocks, size: Extent) -> Bool {
+  // Each link to a record is in a field of another.
+  var links = List<(Int, Int)>()
+  for list, first in [@lists.written, @lists.resized, @frame.outer] {
+    var record: Extent = first
+    while record != nowhere {
+      links.push((record, next_field))
+      if list == 2 {
+        links.extend([(record, frame_written_field), (record, frame_resized_field)])
+      }
+
+      record = blocks.region.load(record + next_field)
+    }
+  }
+
+  records = Set.of(links.map(link => link.0))
+  moves = place_records(blocks.region.spans(), records, size) else return false
+  for (record, field) in links {
+    blocks.region.store(record + field, follow(moves, blocks.region.load(record + field)))
+  }
+
+  @frame.outer = follow(moves, @frame.outer)
+  @frame.lists_at_start.written = follow(moves, @frame.lists_at_start.written)
+  @frame.lists_at_start.resized = follow(moves, @frame.lists_at_start.resized)
+  @lists.written = follow(moves, @lists.written)
+  @lists.resized = follow(moves, @lists.resized)
+  blocks.resize_region(size, moves)
+  true
+}
+
+fn follow(moves: Map<Int, Int>, record: Extent) -> Extent { moves.get(record) else record }
+
+// The records that are above the blocks stay in order, at the new end. If there's no room for that,
+// each record takes the top of the shortest run that holds it, largest first.
+fn place_records(spans: [Span], records: Set<Int>, size: Extent) -> Map<Int, Int>? {
+  var runs = runs_between(spans.filter(span => not records.has(span.at)), size)
+  top = copy runs[runs.size - 1]
+  if top.size < 0 { return none }
+
+  var moves = Map<Int, Int>()
+  above = spans.filter(span => span.at >= top.at)
+  if above.sum(span => span.size) <= top.size {
+    for i, span in above { moves[span.at] = size - above[i..].sum(later => later.size) }
+    return moves
+  }
+
+  for record in spans.filter(span => records.has(span.at)).sorted_by(span => -span.size) {
+    runs.sort_by(run => (run.size, run.at))
+    edit best = try runs.first_where(run => run.size >= record.size)
+    best.size -= record.size
+    moves[record.at] = best.at + best.size
+  }
+
+  moves
 }

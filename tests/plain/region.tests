@@ -47,6 +47,51 @@ pub fn Region.new(size: Extent) -> Region {
   Region { bytes: List.filled(usable, u8(0)), free_space: usable, gap_start: 0, gap_end: usable }
 }
 
+pub data Span { at: Int, size: Int }
+
+// The spans that are in use, lowest first.
+pub fn Region.spans(self) -> List<Span> {
+  var found = List<Span>(), at = 0
+  loop {
+    if at == @gap_start { at = @gap_end }
+    if at == @bytes.size { return found }
+    if @hole_size_at(at) == 0 { found.push(Span { at, size: @span_size(at) }) }
+    at += @span_size(at)
+  }
+}
+
+// The run below each span, and then the one above them all. Its size is negative if they don't fit.
+pub fn runs_between(spans: [Span], size: Int) -> List<Span> {
+  ends = [0] + spans.map(span => span.at + span.size)
+  starts = spans.map(span => span.at) + [size]
+  List.filled_by(ends.size, i => Span { at: ends[i], size: starts[i] - ends[i] })
+}
+
+// Makes a region with these spans in use, lowest first. The longest run is the gap, and the holes
+// that are nearest to it are filed last.
+pub fn Region.with_spans(size: Extent, spans: [Span]) -> Region {
+  var region = Region.new(size)
+  runs = runs_between(spans, size)
+  longest = runs.map(run => run.size).max()
+  gap = if runs[spans.size].size == longest {
+    spans.size
+  } else {
+    runs.find_where(run => run.size == longest) else panic("some run is the longest")
+  }
+
+  (region.gap_start, region.gap_end) = (runs[gap].at, runs[gap].at + runs[gap].size)
+  region.free_space = runs.sum(run => run.size)
+  for i, span in spans {
+    region.store(span.at, span.size + if i != gap and runs[i].size > 0 { follows_hole } else { 0 })
+  }
+
+  for run in runs[..gap] + runs[gap + 1..].reversed() {
+    if run.size > 0 { region.file(run.at, run.size) }
+  }
+
+  region
+}
+
 pub inline fn Region.load(self, at: Int) -> Extent { @bytes.load_le32(at) }
 pub inline fn Region.store(edit self, at: Int, value: Int) { @bytes.store_le32(at, u32(value)) }
 
