@@ -1,0 +1,88 @@
+// Changes a region's size at sizes that the other tests can't reach.
+import savepoints { Block, SavepointHeap }
+import unix
+
+fn check(holds: Bool, what: Str) {
+  if not holds { panic("it isn't true that {what}") }
+}
+
+fn time_resize(edit heap: SavepointHeap, size: Int, what: Str, limit: Duration) {
+  start = Clock.monotonic()
+  heap.resize_region(size)
+  time = Clock.monotonic() - start
+  Console.print("{what}: {time}")
+  check(time < limit, "{what} takes under {limit}")
+}
+
+fn peak_memory() -> Int {
+  :ok(_, _, peak) = Process.resource_usage() else panic("the peak memory can't be read")
+  peak
+}
+
+// This runs first, while the peak is still low.
+fn free_space_is_not_copied() {
+  var heap = SavepointHeap.new(3 << 30)
+  blocks = List.filled_by(10, _ => heap.allocate(100))
+  batch = heap.savepoint()
+  heap.write(blocks[3], 0, "x")
+
+  before = peak_memory()
+  time_resize(edit heap, 0xffff_ffff, "growing ten blocks' region from 3 GiB to the most", 1s)
+  check(heap.free_space() == 0xffff_fff0 - 1440 - 32, "the added space is free")
+  time_resize(edit heap, 1440 + 32, "shrinking it to fit", 1s)
+  check(peak_memory() - before < 16 << 20, "that takes little memory")
+  heap.rollback(batch)
+  check(heap.list() == blocks and heap.bytes(blocks[3])[0] == 0, "the write was undone")
+}
+
+// Each block starts with its position.
+fn fill(edit heap: SavepointHeap, count: Int) -> List<Block> {
+  List.filled_by(count, i => {
+    block = heap.allocate(64)
+    heap.write(block, 0, u32(i).le_bytes())
+    block
+  })
+}
+
+fn a_million_blocks_get_more_room() {
+  var heap = SavepointHeap.new(128 << 20)
+  blocks = fill(edit heap, 1_000_000)
+  time_resize(edit heap, 256 << 20, "growing a million blocks' region", 3s)
+  check(heap.list() == blocks, "the list is as it was")
+  check(heap.free_space() == 172_435_456, "the added space is free")
+  for i, block in blocks {
+    check(heap.bytes(block).le32(0) == u32(i), "each has its contents")
+  }
+}
+
+// Each of a million holes has room for one savepoint's three records.
+fn three_million_records_fill_the_holes() {
+  var heap = SavepointHeap.new(512 << 20)
+  for i, block in fill(edit heap, 2_000_000) {
+    if i % 2 == 0 { heap.free(block) }
+  }
+
+  blocks = heap.list()
+  batch = heap.savepoint()
+  for block in blocks {
+    _ = heap.savepoint()
+    heap.write(block, 0, "oops")
+    heap.resize(block, 2)
+  }
+
+  time_resize(edit heap, 1 << 30, "growing with three million records", 20s)
+  time_resize(edit heap, 192_000_000, "packing them into a million holes", 20s)
+  check(heap.free_space() == 0, "the region is full")
+  heap.rollback(batch)
+  for i, block in blocks {
+    check(heap.bytes(block).le32(0) == u32(2 * i + 1), "each change was undone")
+  }
+
+  check(heap.free_space() == 96_000_000, "no space was lost")
+}
+
+fn main() {
+  free_space_is_not_copied()
+  a_million_blocks_get_more_room()
+  three_million_records_fill_the_holes()
+}
