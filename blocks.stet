@@ -11,14 +11,16 @@
 // block's storage. An annex uses only the tag and the serial, but it has a whole header, so that
 // once it's freed, a new block of the same size fits there.
 
-part proofs/blocks, proofs/places
+part proofs/blocks, proofs/places, proofs/copies
 
-import ./moves { Moves, destination }
-import ./proofs/tables { Table, same_sizes_add_up_alike }
+import ./moves { Moves, destination, goes_to }
+import ./proofs/tables { Sizes, Table, zeros_add_up_to_zero, same_sizes_add_up_alike }
 import ./proofs/views as viewing {
   Head, View, is_field, no_view, rounded, same_views_except, space_for, views_of,
 }
-import ./region as regions { Extent, Region, Span, byte_at, fit_in, granule, is_span_size }
+import ./region as regions {
+  Extent, Region, Span, are_in_order, byte_at, fit_in, granule, is_span_size,
+}
 import ./runs { clear_after_16 }
 
 const tag_size = 4
@@ -129,31 +131,73 @@ fn Blocks.put_back(edit self, place: Place, contents: [u8]) {
 
 // The spans that are in use, lowest first.
 pub fn Blocks.spans(self) -> List<Span> {
+  proved require @is_valid()
+  claim @has_only(result) and are_in_order(result, @region.size)
+
+  proof {
+    viewing.views_are_placed(@region)
+    regions.spans_are_apart(@region)
+  }
+
   @region.spans().map(at => Span { at, size: @span_size(at) })
 }
 
 // Makes a new region, and copies these spans to it, which are all that are in use. Free space isn't
 // copied, so it costs no more than it does in a new heap.
 pub fn Blocks.copy_to_region(self, region_size: Extent, spans: [Span], moves: Moves) -> Blocks {
+  proved require @is_valid(), has_only_headed_spans(@views())
+  proved require @has_only(spans), are_in_order(spans, @region.size)
+  claim result.is_valid() and result.last_serial == @last_serial
+  claim result.region.size == region_size - region_size % granule
+  claim result.region.size - result.region.free_space == @region.size - @region.free_space
+  claim are_moved(result.views(), @views(), moves) and every span: Int {
+    if @view(span).size > 0 { identical(result.view(goes_to(moves, span)), @view(span)) }
+  }
+
   var placed = spans.map(span => Span { ..span, at: destination(moves, span.at) })
+  spec unsorted = placed
   placed.sort_by_int(span => span.at)
+  proof permutation_distinct(placed, unsorted, span => span.at)
   if not fit_in(placed, region_size) { panic("the moves give each span a place of its own") }
 
   var copied = Blocks { region: Region.with_spans(region_size, placed), last_serial: @last_serial }
-  for span in spans { copied.copy_span(self, span.at, destination(moves, span.at)) }
+  proof places_are_ready(self, copied, spans, unsorted, moves)
+  for i, span in spans {
+    invariant copied.has_copied(self, moves, spans, i)
+
+    copied.copy_span(self, span.at, destination(moves, span.at))
+  }
+
+  proof moving_takes_the_same_space(self, copied, moves)
   copied
 }
 
 // The tag is left out, since it says what's next to the span in its own region.
 fn Blocks.copy_span(edit self, source: Blocks, from: Extent, to: Extent) {
+  proved require source.has_span(from), @has_span(to), @view(to).size == source.view(from).size
+  proved require source.view(from).is_marked or not @view(to).is_marked
+  claim @only_changed(old self, to, to, to) and identical(@view(to), source.view(from))
+
   end = from + source.span_size(from)
   put_bytes(edit @region.bytes, to + tag_size, source.region.bytes[from + tag_size..end])
+  proof {
+    viewing.after_write(old @region, @region, to, tag_size, end - from)
+    viewing.after_copy(source.region, @region, from, to)
+    viewing.read_view(source.region, from)
+  }
+
   if source.region.is_marked(from) { @show(to) }
 }
 
 // These spans of the source each have a link in this field. Makes their copies lead to the copies.
 pub fn Blocks.redirect(edit self, source: Blocks, moves: Moves, spans: [Extent], field: Size) {
-  for span in spans {
+  proved require @is_valid(), are_moved(@views(), source.views(), moves), is_field(field)
+  proved require every span in spans { source.has_span(span) }
+  claim @has_redirected(old self, source, moves, spans, field)
+
+  for i, span in spans {
+    invariant @has_redirected(old self, source, moves, spans[..i], field)
+
     @set_field(destination(moves, span), field, destination(moves, source.field(span, field)))
   }
 }

@@ -389,6 +389,36 @@ pub proof fn after_write(before: Region, after: Region, span: Int, from: Int, to
   }
 }
 
+// For a copy of all of a span but its tag, to a span of the same size in another region.
+pub proof fn after_copy(source: Region, target: Region, from: Int, to: Int) {
+  spec was = views_of(source).get(from)
+  spec now = views_of(target).get(to)
+
+  require source.is_valid(), target.is_valid(), 0 <= from <= max_size, 0 <= to <= max_size
+  require now.size == was.size >= 32
+  require every at in to + 4..to + was.size { target.byte(at) == source.byte(at - to + from) }
+
+  claim identical(now.head, was.head) and identical(now.contents, was.contents)
+
+  views_are_at_spans(source)
+  views_are_at_spans(target)
+  regions.span_is_in_region(source, from)
+  regions.span_is_in_region(target, to)
+  copies_look_the_same(target.bytes, source.bytes, to, from, was.size)
+}
+
+proof fn copies_look_the_same(target: [u8], source: [u8], to: Int, from: Int, size: Int) {
+  require 0 <= to <= max_size, 0 <= from <= max_size, 32 <= size <= max_size
+  require to + size <= target.size, from + size <= source.size
+  require every at in to + 4..to + size { byte_at(target, at) == byte_at(source, at - to + from) }
+  claim identical(head_at(target, to), head_at(source, from))
+  claim identical(contents_at(target, to, size), contents_at(source, from, size))
+
+  prove every at in to + 4..to + size { target[at] == source[at - to + from] } by {
+    prove byte_at(target, at) == byte_at(source, at - to + from)
+  }
+}
+
 pub proof fn after_marking(before: Region, after: Region, span: Int, is_marked: Bool) {
   require before.is_valid(), after.is_remarked(before, span, is_marked), 0 <= span <= max_size
   claim after.is_valid() and same_views_except(views_of(after), views_of(before), span, span, span)
