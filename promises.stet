@@ -125,6 +125,42 @@ pub proof fn blocks_never_overlap(heap: SavepointHeap, a: Block, b: Block) {
   }
 }
 
+// Some of the space that the block takes is past this offset. That counts its home, if it has
+// moved.
+pub spec fn SavepointHeap.reaches_past(self, block: Block, end: Int) -> Bool {
+  @find(block) is some(found) and max(found.offset + found.bytes.size, block.home + 32) > end
+}
+
+proof fn blocks_are_inside(heap: SavepointHeap, block: Block) {
+  claim not heap.reaches_past(block, heap.region_size())
+
+  look_up(heap, block)
+  blocks_never_overlap(heap, block, block)
+  viewing.read_view(heap.blocks.region, block.home)
+}
+
+proof fn some_block_reaches_past(heap: SavepointHeap, size: Extent) {
+  require heap.depth() == 0
+  require any span: Extent {
+    heap.blocks.view(span).size > 0 and span + heap.blocks.view(span).size > size
+  }
+
+  claim any block: Block { heap.reaches_past(block, size - size % 16) }
+
+  prove every span: Extent {
+    if heap.blocks.view(span).size > 0 and span + heap.blocks.view(span).size > size {
+      any block: Block { heap.reaches_past(block, size - size % 16) }
+    }
+  } by {
+    journals.look_at_owner(heap.journal, heap.blocks, span)
+    home = u32(heap.journal.home_of(heap.blocks, span))
+    block = Block { home, serial: heap.blocks.serial(home) }
+    look_up(heap, block)
+    viewing.read_view(heap.blocks.region, span)
+    prove heap.reaches_past(block, size - size % 16)
+  }
+}
+
 // No block has a byte of another that a rollback could bring back.
 pub proof fn revivable_space_is_never_reused(heap: SavepointHeap, level: Int, a: Block, b: Block) {
   require 1 <= level <= heap.depth()

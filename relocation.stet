@@ -3,10 +3,31 @@ part of journal
 
 // Returns false, with nothing changed, if what's in use doesn't fit in this size.
 pub fn Journal.resize_region(edit self, edit blocks: Blocks, size: Extent) -> Bool {
+  spec before = (old self).state(old blocks)
+  proved require @is_valid(blocks)
+  claim if not result { identical(self, old self) and identical(blocks, old blocks) }
+  claim result or any span: Extent { before.size(span) > 0 and span + before.size(span) > size }
+  claim if result {
+    @is_valid(blocks)
+      and @has_savepoints_of(old self)
+      and same_blocks_except(blocks.views(), before.views, nowhere)
+      and blocks.last_serial == before.last_serial
+      and blocks.region.size == size - size % granule
+      and blocks.region.free_space - old blocks.region.free_space
+        == blocks.region.size - old blocks.region.size
+  }
+
+  proof {
+    viewing.views_are_placed(blocks.region)
+    spans_have_roles(before)
+  }
+
   spans = blocks.spans()
   frames = @frame_records(blocks)
   records = @entries(blocks, :write) + @entries(blocks, :resize) + frames
   moves = plan_moves(spans, Set.of(records), size - size % granule) else return false
+
+  prove every span: Extent { records.has(span) == before.is_record(span) }
 
   // No block leads to a record, so these are all the links that could need to change.
   var resized = blocks.copy_to_region(size, spans, moves)
@@ -15,7 +36,10 @@ pub fn Journal.resize_region(edit self, edit blocks: Blocks, size: Extent) -> Bo
   resized.redirect(blocks, moves, frames, frame_resized_field)
   @frame = @frame.redirected(moves)
   @lists = @lists.redirected(moves)
+  @ledger = proof_only(before.relocated_ledger(moves))
   blocks = resized
+  prove @state(blocks).has_relocated(before, moves)
+  proof relocating_is_sound(before, @state(blocks), moves)
   true
 }
 
@@ -33,9 +57,21 @@ fn Frame.redirected(self, moves: Moves) -> Frame {
 
 // All the entries of a list, newest first.
 fn Journal.entries(self, blocks: Blocks, change: Change) -> List<Extent> {
+  spec state = @state(blocks)
+  spec role = role_of(change)
+  proved require @is_valid(blocks)
+  claim every entry: Extent { result.has(entry) == (state.role(entry) == role) }
+
   var entries = List<Extent>(), entry = @lists.first(change)
+  spec var since = state.ledger.clock
   while entry != nowhere {
+    invariant state.ledger.is_newest(role, entry, since) and every other: Extent {
+      entries.has(other) == (state.role(other) == role and state.time(other) >= since)
+    }
+
+    proof look_at_entry(state, entry)
     entries.push(entry)
+    spec since = state.time(entry)
     entry = blocks.field(entry, next_field)
   }
 
@@ -44,11 +80,25 @@ fn Journal.entries(self, blocks: Blocks, change: Change) -> List<Extent> {
 
 // The records that hold the enclosing savepoints' frames, innermost first.
 fn Journal.frame_records(self, blocks: Blocks) -> List<Extent> {
+  spec state = @state(blocks)
+  proved require @is_valid(blocks)
+  claim every record: Extent { result.has(record) == (state.role(record) is :frame) }
+
   var records = List<Extent>(), record = @frame.outer
+  spec var depth = state.depth
+  proof look_at_levels(state)
   while record != nowhere {
+    invariant 0 <= depth <= state.depth and record == state.level(depth).frame.outer
+    invariant every other: Extent {
+      records.has(other) == (state.role(other) is :frame and state.owner(other) > depth)
+    }
+
+    proof look_at_frame(state, depth)
     records.push(record)
+    spec depth = depth - 1
     record = blocks.field(record, next_field)
   }
 
+  proof look_at_frame(state, depth)
   records
 }

@@ -161,7 +161,32 @@ pub fn SavepointHeap.reopen(image: [u8], region_size: RegionSize? = none) -> Sav
 // that's held for one until a savepoint closes. Undo records do move, and only need room somewhere
 // in it.
 pub fn SavepointHeap.resize_region(edit self, size: RegionSize) fails Problem {
-  if not @journal.resize_region(edit @blocks, size) { fail :out_of_space }
+  claim if fails { identical(self, old self) }
+
+  // Every block has its handle, offset, size and contents, now and after any rollback.
+  claim if succeeds {
+    @looks_like(old self)
+      and @region_size() == size - size % 16
+      and @free_space() - (old self).free_space() == @region_size() - (old self).region_size()
+      and @held() == (old self).held()
+  }
+
+  claim if size >= (old self).region_size() { succeeds }
+  claim if (old self).depth() == 0 {
+    fails == any block: Block { (old self).reaches_past(block, size - size % 16) }
+  }
+
+  proof journals.open_up(@journal, @blocks)
+  if not @journal.resize_region(edit @blocks, size) {
+    proof if @depth() == 0 { some_block_reaches_past(self, size) }
+    fail :out_of_space
+  }
+
+  proof viewing.space_follows_blocks(@blocks.views(), (old @blocks).views(), max_size)
+  prove @journal.is_valid_with(@blocks)
+  prove every block: Block { not (old self).reaches_past(block, size - size % 16) } by {
+    blocks_are_inside(self, block)
+  }
 }
 
 // Makes a block of zeros, which takes its size, rounded up to a multiple of 16, plus 32 bytes.

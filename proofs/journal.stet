@@ -270,3 +270,33 @@ pub proof fn open_up(journal: Journal, blocks: Blocks) {
   require journal.is_valid_with(blocks)
   claim journal.is_valid(blocks) and journal.has_true_counts(blocks) and journal.depth >= 0
 }
+
+// The savepoints are as they were, though their records may be elsewhere.
+pub spec fn Journal.has_savepoints_of(self, before: Journal) -> Bool {
+  @depth == before.depth and every level in 1..=@depth {
+    @serial_at(level) == before.serial_at(level)
+      and @live_space_at(level) == before.live_space_at(level)
+      and identical(@snapshot(level), before.snapshot(level))
+  }
+}
+
+pub spec fn Journal.home_of(self, blocks: Blocks, span: Int) -> Int { @state(blocks).home_of(span) }
+
+// With no savepoint open, each span is a block's storage, or the home that it has moved from.
+pub proof fn look_at_owner(journal: Journal, blocks: Blocks, span: Extent) {
+  spec home = journal.home_of(blocks, span)
+  spec head = blocks.head(home)
+
+  require journal.is_valid(blocks), journal.depth == 0, blocks.view(span).size > 0
+
+  claim 0 <= home < nowhere and blocks.view(home).is_marked
+  claim if span == head.storage() {
+    blocks.view(span).size == space_for(head.size())
+  } else {
+    span == home and blocks.view(span).size == 32
+  }
+
+  viewing.views_are_placed(blocks.region)
+  only_blocks_are_left(journal.state(blocks))
+  look_at(journal.state(blocks), home)
+}
