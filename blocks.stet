@@ -14,7 +14,7 @@
 part proofs/blocks, proofs/places, proofs/copies
 
 import ./moves { Moves, destination, goes_to }
-import ./proofs/tables { Sizes, Table, zeros_add_up_to_zero, same_sizes_add_up_alike }
+import ./proofs/tables { Sizes, Table, same_sizes_add_up_alike }
 import ./proofs/views as viewing {
   Head, View, is_field, no_view, rounded, same_views_except, space_for, views_of,
 }
@@ -157,7 +157,8 @@ pub fn Blocks.copy_to_region(self, region_size: Extent, spans: [Span], moves: Mo
   var placed = spans.map(span => Span { ..span, at: destination(moves, span.at) })
   spec unsorted = placed
   placed.sort_by_int(span => span.at)
-  proof permutation_distinct(placed, unsorted, span => span.at)
+
+  // Choosing the moves isn't proved, so a mistake there stops here, before anything has changed.
   if not fit_in(placed, region_size) { panic("the moves give each span a place of its own") }
 
   var copied = Blocks { region: Region.with_spans(region_size, placed), last_serial: @last_serial }

@@ -20,17 +20,14 @@ pub spec fn goes_to(moves: Moves, span: Int) -> Int {
   if 0 <= span <= max_size { moves.get(span) else span } else { span }
 }
 
-spec fn only_moves(moves: Moves, records: Set<Extent>) -> Bool {
-  every span: Extent { records.has(span) or not moves.has(span) }
+pub spec fn only_moves(moves: Moves, records: Set<Extent>) -> Bool {
+  every span: Extent { records.has(span) or goes_to(moves, span) == span }
 }
 
 // The spans are all that are in use, lowest first, and the records are those that may move. Returns
 // none if it can't get them all inside the region.
 pub fn plan_moves(spans: [Span], records: Set<Extent>, region_size: Extent) -> Moves? {
-  claim if result is some(moves) {
-    every span: Extent { records.has(span) or goes_to(moves, span) == span }
-  }
-
+  claim if result is some(moves) { only_moves(moves, records) }
   claim if are_in_order(spans, region_size) { result is not none }
 
   slide_to_end(spans, records, region_size) else repack(spans, records, region_size)
@@ -44,7 +41,6 @@ fn slide_to_end(spans: [Span], records: Set<Extent>, region_size: Extent) -> Mov
 
   var moves = Moves(), end = region_size
   for i, span in reverse spans {
-    invariant only_moves(moves, records)
     invariant if are_in_order(spans, region_size) and i > 0 { spans[i - 1].end() <= end }
 
     if not records.has(span.at) {
@@ -69,8 +65,6 @@ fn repack(spans: [Span], records: Set<Extent>, region_size: Extent) -> Moves? {
   // are. That keeps the best one last.
   var too_short = Heap.of(runs, is_longer), long_enough = List<Span>(), moves = Moves()
   for record in spans.filter(span => records.has(span.at)).sorted_by(span => -span.size) {
-    invariant only_moves(moves, records)
-
     while too_short.peek() is some(longest) and longest.size >= record.size {
       long_enough.push(longest)
       too_short.pop(is_longer)

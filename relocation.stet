@@ -69,7 +69,6 @@ fn Journal.entries(self, blocks: Blocks, change: Change) -> List<Extent> {
       entries.has(other) == (state.role(other) == role and state.time(other) >= since)
     }
 
-    proof look_at_entry(state, entry)
     entries.push(entry)
     spec since = state.time(entry)
     entry = blocks.field(entry, next_field)
@@ -86,7 +85,6 @@ fn Journal.frame_records(self, blocks: Blocks) -> List<Extent> {
 
   var records = List<Extent>(), record = @frame.outer
   spec var depth = state.depth
-  proof look_at_levels(state)
   while record != nowhere {
     invariant 0 <= depth <= state.depth and record == state.level(depth).frame.outer
     invariant every other: Extent {

@@ -100,8 +100,6 @@ proof fn moving_takes_the_same_space(source: Blocks, target: Blocks, moves: Move
 
   viewing.views_are_placed(source.region)
   viewing.views_are_placed(target.region)
-  regions.spans_are_apart(source.region)
-  regions.spans_are_apart(target.region)
   moved_sizes_add_up(
     source.views(),
     moves,
@@ -128,13 +126,10 @@ proof fn moved_sizes_add_up(views: Table<View>, moves: Moves, was: Sizes, now: S
 
   claim now.total() == was.total()
 
-  if end == 0 {
-    zeros_add_up_to_zero(was)
-    zeros_add_up_to_zero(now)
-  } else if was.get(last) == 0 {
-    moved_sizes_add_up(views, moves, was, now, last)
-  } else {
+  if was.get(last) > 0 {
     moved_sizes_add_up(views, moves, was.set(last, 0), now.set(goes_to(moves, last), 0), last)
+  } else if end > 0 {
+    moved_sizes_add_up(views, moves, was, now, last)
   }
 }
 

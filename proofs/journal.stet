@@ -296,7 +296,6 @@ pub proof fn look_at_owner(journal: Journal, blocks: Blocks, span: Extent) {
     span == home and blocks.view(span).size == 32
   }
 
-  viewing.views_are_placed(blocks.region)
   only_blocks_are_left(journal.state(blocks))
   look_at(journal.state(blocks), home)
 }

@@ -6,10 +6,6 @@ spec fn State.is_record(self, span: Int) -> Bool { @role(span) is :write | :resi
 proof fn spans_have_roles(state: State) {
   require state.has_roles(), state.has_no_strays(no_slack()), viewing.are_placed(state.views)
   claim state.spans_have_roles()
-
-  prove every span: Int { state.role(span) is not :loose or state.size(span) == 0 } by {
-    prove state.has_a_use(no_slack(), span)
-  }
 }
 
 spec fn State.spans_have_roles(self) -> Bool {
@@ -186,12 +182,10 @@ proof fn relocating_is_sound(before: State, after: State, moves: Moves) {
   mirror_has_no_strays(before, after, moves)
   mirror_has_no_excess(before, after, moves)
   prove every depth in 1..=after.depth { after.holds_snapshot(depth) } by {
-    prove before.holds_snapshot(depth)
     mirror_holds_snapshot(before, after, moves, depth)
   }
 
   prove every depth in 1..=after.depth { after.can_restore_places_at(depth) } by {
-    prove before.holds_snapshot(depth)
     mirror_can_restore_places(before, after, moves, depth)
   }
 

@@ -402,7 +402,6 @@ pub proof fn after_copy(source: Region, target: Region, from: Int, to: Int) {
 
   views_are_at_spans(source)
   views_are_at_spans(target)
-  regions.span_is_in_region(source, from)
   regions.span_is_in_region(target, to)
   copies_look_the_same(target.bytes, source.bytes, to, from, was.size)
 }
@@ -413,10 +412,6 @@ proof fn copies_look_the_same(target: [u8], source: [u8], to: Int, from: Int, si
   require every at in to + 4..to + size { byte_at(target, at) == byte_at(source, at - to + from) }
   claim identical(head_at(target, to), head_at(source, from))
   claim identical(contents_at(target, to, size), contents_at(source, from, size))
-
-  prove every at in to + 4..to + size { target[at] == source[at - to + from] } by {
-    prove byte_at(target, at) == byte_at(source, at - to + from)
-  }
 }
 
 pub proof fn after_marking(before: Region, after: Region, span: Int, is_marked: Bool) {
