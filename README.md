@@ -1,5 +1,5 @@
 # savepoints
-An allocator for work that may have to be abandoned, such as importing a record that turns out to be invalid. Open a savepoint, allocate, resize, write and free, and then commit all of it or roll it back. Savepoints nest, and the blocks and the undo records share one region of fixed size. The committed work can be saved as bytes at any time, and reopened later.
+An allocator for work that may have to be abandoned, such as importing a record that turns out to be invalid. Open a savepoint, allocate, resize, write and free, and then commit all of it or roll it back. Savepoints nest, and the blocks and the undo records share one region, which keeps its size until you change it. The committed work can be saved as bytes at any time, and reopened later.
 
 Add it with `stet add DIR local/savepoints`, where DIR is this folder.
 
@@ -35,6 +35,7 @@ A block is *older* if it was made before the innermost open savepoint. A call th
 | Call | What it does | Space that it needs |
 |-|-|-|
 | `SavepointHeap.new(size)` | Makes a heap whose region is under 4 GiB. | Outside the region, 1/128 of its size and 4 KiB |
+| `resize_region(size)` | Gives the region a new size, at any time. | None in the region |
 | `allocate(size)` | Makes a block of zeros, and returns its handle. | The size, plus 32 |
 | `write(block, at, bytes)` | Overwrites part of a block. | For an older block, the bytes written, plus 24, on each call |
 | `edit_bytes(block, at, size)` | Lends part of a block to change in place. | The same as a write |
@@ -51,6 +52,36 @@ A block is *older* if it was made before the innermost open savepoint. A call th
 | `block.to_bytes()`, `Block.from_bytes(bytes)` | Convert a handle to and from 12 bytes, so that blocks can link to each other. | |
 
 Space is in bytes, and is rounded up to a multiple of 16. A block or an undo record needs one unbroken run of it, and which run it gets is no promise. A resize is refused for lack of space only if there's room neither in place nor for a move.
+
+## Changing the region's size
+```stet
+import local/savepoints { SavepointHeap }
+
+fn main() {
+  var heap = SavepointHeap.new(4096)
+  table = heap.allocate(4064)
+
+  // The region is full, so there's no room for the write's undo record. The batch needn't be lost.
+  batch = heap.savepoint()
+  heap.write(table, 0, "Bob") catch :out_of_space {
+    heap.resize_region(8192)
+    heap.write(table, 0, "Bob")
+  }
+
+  heap.commit(batch)
+  Console.print("{heap.free_space()}")  // 4096
+
+  // The spare end can be handed back, but no more than that.
+  heap.resize_region(4096)
+  heap.resize_region(4095) catch :out_of_space { Console.print("refused") }  // refused
+}
+```
+
+- The size is limited and rounded as for `new`, and the free space changes by exactly as much as the region does. Each block keeps its handle, offset, size, contents and place in the list. Open savepoints stay open, and `held()` stays the same.
+- The size lasts until you change it again. A rollback doesn't undo it, and a later image has it.
+- The same size or a larger one is always granted. The added space is free at once, and forms one run with any free space at the old end.
+- Blocks never move. With no savepoint open, a smaller size is granted exactly when it reaches the end of all their space, as for `reopen`. Otherwise it's refused with `out_of_space`.
+- In a batch, it also has to reach any space that's held for a block: a postponed free, or what an older block has shrunk or moved out of. And it needs room for the undo records, which are moved out of the way. They always fit if one run that's left between or above the blocks can hold them all. Otherwise each takes the shortest run that holds it, largest first, which can miss a tight arrangement. NOTES.md has open questions about these refusals.
 
 ## Saving and reopening
 An image has what a rollback of the outermost open savepoint would leave, or everything if none is open. It has no freed, cut-off, overwritten or uncommitted contents. Storing it is up to you, since the package touches no files.
@@ -106,7 +137,7 @@ All numbers are unsigned and little-endian, and there's no padding. So an image 
 The serials start above 0, each is above the one before, and none is above the last serial. A block takes the 32 bytes before its offset, and from there its size, rounded up to a multiple of 16. If its offset isn't its home plus 32, it has moved, and also takes the 32 bytes at its home. Homes and offsets are multiples of 16, all of that space is inside the region, and no byte is taken twice.
 
 ## Speed
-A rollback takes time in proportion to the changes that it undoes. Saving, reopening and listing are covered below. Other calls take constant time, apart from the bytes that they fill or copy, with three exceptions:
+A rollback takes time in proportion to the changes that it undoes. Saving, reopening, listing and changing the region's size are covered below. Other calls take constant time, apart from the bytes that they fill or copy, with three exceptions:
 - A commit may visit the savepoint's undo records and postponed frees, including those that inner commits handed to it. An inner commit usually skips that if the enclosing savepoint needs them all. But once one has had to visit them, so does each commit around it, so deep nesting can cost the depth times the records: 0.4 s for 10,000 levels with a record each, and 7 s for 40,000.
 - A call that needs a run of over 1 KiB, when no free run is much larger than that, may search all the holes of about that size. That can happen in a region that's mostly free, and whether or not the call is refused. It takes about 20 ms for 100,000 holes.
 - Refusing a closed savepoint steps through the open ones that are newer.
@@ -114,6 +145,8 @@ A rollback takes time in proportion to the changes that it undoes. Saving, reope
 `SavepointHeap.new` writes the whole of a region that's over 64 MiB and up to 512 MiB, so that it gets huge pages. That takes all of its memory at once, and about 0.1 s for 256 MiB. Other large regions take memory as they're used.
 
 `save`, `reopen` and `list` ask the system for memory. Saving and listing visit the blocks and the uncommitted changes, and sort the blocks, but the region's size makes no difference to them. Saving copies each block's contents once, straight into the image. Reopening sorts and copies the blocks, and makes a region as `new` does.
+
+`resize_region` asks the system for memory too. It makes a region as `new` does, copies the blocks and undo records to it, and hands the old one back, so for a moment it has both. Even a small change does all of that, so grow in large steps, such as by doubling. It takes about as long as saving and reopening, or about three times as long if the heap is mostly undo records.
 
 These times are from one shared machine, where the import's varied by a factor of two with the load. To run a benchmark, build it as you would the demo.
 
@@ -125,6 +158,8 @@ These times are from one shared machine, where the import's varied by a factor o
 | bench/main.stet | The same, among four million blocks | 110 ns | 120 ns |
 | test/large_images.stet | Save ten blocks from a region of 3 GiB | 20 us | |
 | test/large_images.stet | Save a million blocks of 64 bytes, reopen them and list them | 0.2 s, 0.2 s and 0.07 s | |
+| test/large_regions.stet | Grow the region of a million blocks of 64 bytes from 128 MiB to 256 MiB | 0.13 s | |
+| test/large_regions.stet | Pack three million undo records into the holes between a million blocks | 3 s | |
 
 About half of the import's time is spent waiting for memory, as it follows the links from an index slot to the old record and its fields.
 
@@ -140,6 +175,8 @@ These are proved of the tuned code, for any region and any order of calls. The c
 - **If a saved image reopens, the new heap has exactly the committed work.** Each block has the handle, offset, size and contents that a rollback of every open savepoint would leave, and there are no others. No savepoint is open, and the region has its old size, or the one that you gave, rounded down. Saving and listing can't change the heap, since they only get to read it.
 - **No handle from before a save reaches anything else in the reopened heap.** A block that wasn't saved is gone there, and each savepoint is closed.
 - **Any bytes that `reopen` accepts give a heap of which all this holds.**
+- **A new size for the region changes no block or savepoint.** Each block has its handle, offset, size and contents, and each rollback restores what it would have. The region has the size that you asked for, rounded down, the free space changes by exactly as much, and `held()` is the same. No rollback or commit changes the size.
+- **The same size or a larger one is never refused.** With no savepoint open, a smaller one is refused exactly when some block's space reaches past it.
 - **A list has each block's handle once, and no others.** They're in order of their serials, and a new block's serial is above all the earlier ones.
 - `allocate`, `write`, `resize`, `free`, `savepoint`, `commit` and `rollback` never ask the system for memory.
 
@@ -147,11 +184,12 @@ The proofs stop here:
 - They're about calls that return. That no call panics or loops forever is only tested. Indexes and sums that aren't proved safe are checked at run time.
 - `edit_bytes` can't have claims of its own. Its helper is proved to find the right part, to change no block and to ask for no memory, and whatever you store in the lent bytes leaves every rollback correct. Its last line, which lends that part, is otherwise only tested.
 - Which images `reopen` accepts is only tested: that a saved one is accepted, that a damaged one is refused as a bad image, and that a smaller size is granted whenever it reaches the blocks. So are an image's size and its documented format, that it has nothing in it but what that lists, and the time and memory that saving, reopening and listing take.
+- That `resize_region` picks places for the undo records that are inside the region, and overlap nothing, is checked on every call, which would panic otherwise. When it grants a smaller size in a batch, that the added space forms one run, and its time and memory are only tested.
 - That `attempt` commits or rolls back at the right times is only tested.
 - These are only tested too: the time that a rollback takes, where each block is put, when resizing an older block is refused, and how much is held while savepoints are open (`undo_records`, and what closing an inner one frees).
 
 The tests:
-- tests/model.tests makes random calls, often in a full region and with blocks of up to 24 KB, beside a plain version that copies every block at each savepoint. After each call it compares offsets, sizes, contents and handles, and checks the free space and the undo records to the byte. The model doesn't say whether cut-off bytes need saving, only what that may cost. It also compares the list, and carries on in heaps that are reopened at other sizes.
+- tests/model.tests makes random calls, often in a full region and with blocks of up to 24 KB, beside a plain version that copies every block at each savepoint. After each call it compares offsets, sizes, contents and handles, and checks the free space and the undo records to the byte. The model doesn't say whether cut-off bytes need saving, only what that may cost. It also compares the list, and carries on in heaps that are reopened at other sizes, or whose regions change size in the middle of a batch.
 - tests/forgery.tests makes images with a correct checksum and tampered fields. Each has to be refused unless it keeps the format's rules, and then its heap has to agree with the model.
 - tests/images.tests cuts one image short at every byte, and changes each byte to every other value.
 - tests/same_answers.tests makes random calls and small imports beside the untuned package, which is kept in tests/plain. Every handle, offset, byte, count of space and refusal has to be the same, and so does every list and image. That version saves by rolling back a copy of the heap. test/importer.sh checks that the full import prints what it did with that version.
@@ -162,6 +200,7 @@ The tests:
 - test/call_work.sh does the same for the other calls that take or free space, granted and refused, among a hundred times as many small holes.
 - test/full_size.stet tries the largest region and a million nested savepoints, and times a rollback among millions of other blocks and records.
 - test/large_images.stet times saving, reopening and listing a million blocks, and measures a save's time and memory in a region of 3 GiB. test/save_work.sh checks without a clock that the work of saving and listing doesn't grow with the region.
+- test/large_regions.stet times changing the region's size with a million blocks and with three million undo records, and checks that free space isn't copied.
 - test/readme.sh runs this page's examples.
 
 Handles, savepoints and ranges are checked on every call. Neither a block's handle nor a savepoint's is tied to its heap, so one from another heap may find a block or close a savepoint.
