@@ -164,28 +164,30 @@ These times are from one shared machine, where the import's varied by a factor o
 About half of the import's time is spent waiting for memory, as it follows the links from an index slot to the old record and its fields.
 
 ## What's proved, and what's tested
-These are proved of the tuned code, for any region and any order of calls. The claims are in savepoints.stet, and promises.stet has their terms.
-- **A rollback restores everything.** Each block has the offset, size and contents that it had when the savepoint was opened, and the blocks made since are gone. It's refused only if the savepoint isn't open, so it works in a full region. The same goes for a commit, which changes no block.
+These are proved for any region and any order of calls. The claims are in savepoints.stet, and promises.stet has their terms.
+- **A rollback restores everything.** Each block has the offset, size and contents that it had when the savepoint was opened, and the blocks made since are gone. A commit changes no block. Either is refused only if the savepoint isn't open, so both work in a full region.
 - **No two blocks share a byte,** and no block has a byte of another that a rollback could bring back.
-- **A block that's made and freed in one savepoint leaves room for another of its size** at once. `allocate` refuses a valid size only if no unused run is large enough.
+- **A block that's made and freed in one savepoint leaves room at once for another of its size.** `allocate` refuses a valid size only if no unused run is large enough.
 - **Each call does its job, and changes no other block.** A new block is all zeros, a write changes just its bytes, and a resize keeps what fits and adds zeros. `has`, `bytes`, `size_of` and `offset_of` report exactly that.
 - **No space is lost.** A new heap has all of the size that you asked for, rounded down to a multiple of 16. With no savepoint open, each byte is free or is part of a block. Closing the outermost savepoint frees exactly what `held()` said that it would.
-- **A refused call changes nothing.** For `resize`, what's proved is that every block, savepoint and free run is as it was. That later blocks go where they would have, and that `held()` counts the same undo records, is only tested.
+- **A refused call changes nothing.** After a refused `resize`, every block, savepoint and free run is as it was, but it's only tested that `held().undo_records` is too, and that later blocks go where they would have.
 - **The handle of a block that's gone never finds another.** A handle that's stored as bytes reads back the same. A savepoint that has been closed, by itself or with one that encloses it, is refused from then on.
 - **If a saved image reopens, the new heap has exactly the committed work.** Each block has the handle, offset, size and contents that a rollback of every open savepoint would leave, and there are no others. No savepoint is open, and the region has its old size, or the one that you gave, rounded down. Saving and listing can't change the heap, since they only get to read it.
 - **No handle from before a save reaches anything else in the reopened heap.** A block that wasn't saved is gone there, and each savepoint is closed.
-- **Any bytes that `reopen` accepts give a heap of which all this holds.**
+- **Any bytes that `reopen` accepts give a heap that keeps all of these rules.**
 - **A new size for the region changes no block or savepoint.** Each block has its handle, offset, size and contents, and each rollback restores what it would have. The region has the size that you asked for, rounded down, the free space changes by exactly as much, and `held()` is the same. No rollback or commit changes the size.
-- **The same size or a larger one is never refused.** With no savepoint open, a smaller one is refused exactly when some block's space reaches past it.
-- **A list has each block's handle once, and no others.** They're in order of their serials, and a new block's serial is above all the earlier ones.
+- **`resize_region` never refuses the same size or a larger one.** With no savepoint open, a smaller one is refused exactly when some block's space reaches past it.
+- **A list has each block's handle once, oldest first, and no others.**
 - `allocate`, `write`, `resize`, `free`, `savepoint`, `commit` and `rollback` never ask the system for memory.
 
 The proofs stop here:
-- They're about calls that return. That no call panics or loops forever is only tested. Indexes and sums that aren't proved safe are checked at run time.
-- `edit_bytes` can't have claims of its own. Its helper is proved to find the right part, to change no block and to ask for no memory, and whatever you store in the lent bytes leaves every rollback correct. Its last line, which lends that part, is otherwise only tested.
+- They're about calls that return. That no call panics or loops forever is only tested. Indexes and sums that aren't proved safe are checked at run time. A call that asks the system for memory, as `resize_region` does even to shrink, panics if there's none to be had.
+- They're about a heap's own handles. Nothing ties a handle to its heap, so one from another heap may find a block or close a savepoint.
+- Which `Problem` a refusal gives is only tested, except for `bytes`, `size_of` and `offset_of`.
+- `edit_bytes` is proved to find the right part without asking for memory, and whatever you store there leaves every rollback correct. That it lends the part that it found is only tested.
+- `attempt` is only tested, though the calls that it makes are proved. A failed one is a rollback and not a refusal, so it keeps any new size that the closure gave the region.
 - Which images `reopen` accepts is only tested: that a saved one is accepted, that a damaged one is refused as a bad image, and that a smaller size is granted whenever it reaches the blocks. So are an image's size and its documented format, that it has nothing in it but what that lists, and the time and memory that saving, reopening and listing take.
-- That `resize_region` picks places for the undo records that are inside the region, and overlap nothing, is checked on every call, which would panic otherwise. When it grants a smaller size in a batch, that the added space forms one run, and its time and memory are only tested.
-- That `attempt` commits or rolls back at the right times is only tested.
+- `resize_region` checks on every call that the undo records' new places are inside the region and overlap nothing, and would panic otherwise. Three things about it are only tested: which smaller sizes it grants in a batch, that the added space forms one run, and its time and memory.
 - These are only tested too: the time that a rollback takes, where each block is put, when resizing an older block is refused, and how much is held while savepoints are open (`undo_records`, and what closing an inner one frees).
 
 The tests:
@@ -203,4 +205,4 @@ The tests:
 - test/large_regions.stet times changing the region's size with a million blocks and with three million undo records, and checks that free space isn't copied.
 - test/readme.sh runs this page's examples.
 
-Handles, savepoints and ranges are checked on every call. Neither a block's handle nor a savepoint's is tied to its heap, so one from another heap may find a block or close a savepoint.
+Handles, savepoints and ranges are checked on every call.
