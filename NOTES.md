@@ -18,6 +18,7 @@
 9. Whatever bytes I reopen, I get a refusal or a heap that keeps every rule.
 10. Changing the region's size leaves every block with its handle, offset, size and contents.
 11. When the region's size changes, the free space changes by exactly as much.
+12. An image that's part one save and part another is refused, whatever my blocks hold, but for a chance of about one in four billion or less. README.md gives the two limits: contents that are built to beat the checksum, and images of version 1.
 
 ## Other rules
 - `SavepointHeap.new`, `SavepointHeap.reopen` and `resize_region` panic if the size that they're given is negative, or 4 GiB or more.

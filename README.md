@@ -101,7 +101,7 @@ fn main() {
   heap.write(name, 0, "Bob")
   image = heap.save()
   heap.commit(batch)
-  Console.print("{image.size}")  // 83
+  Console.print("{image.size}")  // 87
 
   // A later run needs only the image. The index was made first, so it's first in the list.
   reopened = SavepointHeap.reopen(image, 8192)
@@ -121,20 +121,30 @@ fn main() {
 - Each block, move and savepoint takes a serial, and an image that says 2^63 or more have been taken is refused with `bad_image`. No real heap gets there in centuries. An image that's forged to be just under that limit gives a working heap, but once that heap reaches it, its own images are refused.
 
 ### The image's format
-All numbers are unsigned and little-endian, and there's no padding. So an image takes 28 bytes, plus each block's size and 20.
+All numbers are unsigned and little-endian, and there's no padding. So an image takes 32 bytes, plus each block's size and 20.
 
 | Bytes | What they hold |
 |-|-|
 | 4 | `SVPT`, in ASCII |
-| 4 | The version, which is 1 |
+| 4 | The version, which is 2 |
 | 4 | The region's size, which is a multiple of 16 |
 | 4 | The number of blocks |
 | 8 | The last serial that the heap gave to a block, a move or a savepoint, committed or not. It's under 2^63 |
 | 20 for each block, oldest first | Its home (4), serial (8), offset (4) and size (4). The first 12 are its handle |
 | The sum of those sizes | The blocks' contents, in the same order |
-| 4 | The CRC-32 of all the bytes before it, as in gzip and PNG |
+| 8 | The checksum of all the bytes before it |
 
 The serials start above 0, each is above the one before, and none is above the last serial. A block takes the 32 bytes before its offset, and from there its size, rounded up to a multiple of 16. If its offset isn't its home plus 32, it has moved, and also takes the 32 bytes at its home. Homes and offsets are multiples of 16, all of that space is inside the region, and no byte is taken twice.
+
+The checksum starts as a CRC-64 that's like xz's, low bit first and inverted before and after, but with a polynomial of its own: 0xd28554ff037f0c4f, or 0xf230fec0ff2aa14b with its bits reversed. That's then scrambled as in SplitMix64, in 64 bits: `n ^= n >> 30`, `n *= 0xbf58476d1ce4e5b9`, `n ^= n >> 27`, `n *= 0x94d049bb133111eb` and `n ^= n >> 31`.
+
+Images of version 1 still reopen. They differ only in their checksum, which is 4 bytes: the CRC-32 of gzip and PNG.
+
+### What damage is caught
+- **Always:** an image that's cut short or lengthened, a change within any 8 bytes in a row before the checksum, and a change to just the checksum.
+- **Left to chance:** any other accident, such as a file with part of one save and part of another. About one in 2^64 gets through, even if the blocks carry CRCs or hashes of their own, or are images themselves.
+- **Not caught:** damage that's planned. The checksum has no secret, so someone who knows it can forge an image, or work out two contents for a block that it can't tell apart.
+- **Version 1 is weaker.** Its CRC-32 always catches a change within 4 bytes in a row, but misses one that swaps a record that ends in its own CRC-32 for another. A file with the start of one version and the rest of the other is refused, but for about one in 2^32. One that keeps both ends of version 1 is only checked as version 1, so write your first new image to a new file.
 
 ## Speed
 A rollback takes time in proportion to the changes that it undoes. Saving, reopening, listing and changing the region's size are covered below. Other calls take constant time, apart from the bytes that they fill or copy, with three exceptions:
@@ -186,14 +196,15 @@ The proofs stop here:
 - Which `Problem` a refusal gives is only tested, except for `bytes`, `size_of` and `offset_of`.
 - `edit_bytes` is proved to find the right part without asking for memory, and whatever you store there leaves every rollback correct. That it lends the part that it found is only tested.
 - `attempt` is only tested, though the calls that it makes are proved. A failed one is a rollback and not a refusal, so it keeps any new size that the closure gave the region.
-- Which images `reopen` accepts is only tested: that a saved one is accepted, that a damaged one is refused as a bad image, and that a smaller size is granted whenever it reaches the blocks. So are an image's size and its documented format, that it has nothing in it but what that lists, and the time and memory that saving, reopening and listing take.
+- Which images `reopen` accepts is only tested: that a saved one is accepted, that a damaged or torn one is refused as a bad image, and that a smaller size is granted whenever it reaches the blocks. So are an image's size and its documented format, that it has nothing in it but what that lists, and the time and memory that saving, reopening and listing take.
 - `resize_region` checks on every call that the undo records' new places are inside the region and overlap nothing, and would panic otherwise. Three things about it are only tested: which smaller sizes it grants in a batch, that the added space forms one run, and its time and memory.
 - These are only tested too: the time that a rollback takes, where each block is put, when resizing an older block is refused, and how much is held while savepoints are open (`undo_records`, and what closing an inner one frees).
 
 The tests:
 - tests/model.tests makes random calls, often in a full region and with blocks of up to 24 KB, beside a plain version that copies every block at each savepoint. After each call it compares offsets, sizes, contents and handles, and checks the free space and the undo records to the byte. The model doesn't say whether cut-off bytes need saving, only what that may cost. It also compares the list, and carries on in heaps that are reopened at other sizes, or whose regions change size in the middle of a batch.
 - tests/forgery.tests makes images with a correct checksum and tampered fields. Each has to be refused unless it keeps the format's rules, and then its heap has to agree with the model.
-- tests/images.tests cuts one image short at every byte, and changes each byte to every other value.
+- tests/images.tests cuts an image of each version short at every byte, and changes each byte to every other value.
+- tests/torn_images.tests mixes two saves at every byte, with blocks that end in the usual checksums or hold images.
 - tests/same_answers.tests makes random calls and small imports beside the untuned package, which is kept in tests/plain. Every handle, offset, byte, count of space and refusal has to be the same, and so does every list and image. That version saves by rolling back a copy of the heap. test/importer.sh checks that the full import prints what it did with that version.
 - tests/refusals.tests checks that a refused call makes no difference to later handles and offsets.
 - savepoints.tests checks that a resize is refused exactly when no choice of free runs has room for what it needs.

@@ -4,6 +4,7 @@
 part proofs/image
 
 import crc
+import splitmix
 import ./blocks {
   Place, appending_keeps_contents, has_contents, has_places, has_places_for, has_spans_for,
   share_no_span, size_before, sizes_add_up, spans_of,
@@ -14,11 +15,19 @@ import ./region { Extent, Span, are_in_order, byte_at, fit_in, granule, is_span_
 
 // These are the bytes "SVPT".
 const magic: u32 = 0x5450_5653
-const version: u32 = 1
+const version: u32 = 2
 
 const header_size = 24
 const entry_size = 20
-const checksum_size = 4
+const checksum_size = 8
+
+// A CRC can't tell apart two runs of one length that each end in that same CRC. So this polynomial
+// is one that no other format uses. It's primitive, so it shares no factor with theirs either.
+const own_crc = crc.Crc64.of(0xf230_fec0_ff2a_a14b)
+
+// The CRC is scrambled so that an image doesn't end in it, since a block may hold an image. A hash
+// such as XXH64 would do in one step, but can make saving take three times as long.
+fn checksum(bytes: [u8]) -> u64 { splitmix.mix(~own_crc.update_raw(~u64(0), bytes)) }
 
 // No real heap takes this many serials in centuries. Refusing an image that says it has leaves a
 // reopened heap as many again, where it could otherwise be made to run out.
@@ -62,7 +71,7 @@ fn put_entry(edit image: List<u8>, place: Place) {
 pub fn finish(edit image: List<u8>) {
   claim (old image).is_prefix_of(image)
 
-  image.put_le32(crc.crc32(0, image))
+  image.put_le64(checksum(image))
 }
 
 // An image that has been checked. The spans are those that its blocks take, lowest first.
@@ -73,9 +82,8 @@ pub data Image { index: Index, spans: List<Span>, contents: [u8] }
 pub fn read(bytes: [u8]) -> Image? {
   claim if result is some(image) { image.is_sound() and image.is_read_from(bytes) }
 
-  end = bytes.size - checksum_size
-  if end < header_size or bytes.load_le32(end) != crc.crc32(0, bytes[..end]) { return none }
-  if bytes.load_le32(0) != magic or bytes.load_le32(4) != version { return none }
+  if bytes.size < header_size or bytes.load_le32(0) != magic { return none }
+  end = try checked_end(bytes)
   count = Int(bytes.load_le32(12))
   if entry_at(count) > end { return none }
 
@@ -90,6 +98,21 @@ pub fn read(bytes: [u8]) -> Image? {
   spans = spans_of(index.places)
   if index.region_size % granule != 0 or not fit_in(spans, index.region_size) { return none }
   Image { index, spans, contents }
+}
+
+// Where the checksum begins, or none unless it's right for a version that's known. Version 1
+// differs only in its checksum.
+fn checked_end(bytes: [u8]) -> Size? {
+  require bytes.size >= header_size
+
+  if bytes.load_le32(4) == 1 {
+    end = bytes.size - 4
+    return if bytes.load_le32(end) == crc.crc32(0, bytes[..end]) { end } else { none }
+  }
+
+  end = bytes.size - checksum_size
+  is_right = bytes.load_le32(4) == version and bytes.load_le64(end) == checksum(bytes[..end])
+  if is_right { end } else { none }
 }
 
 fn entry_at(position: Extent) -> Size { header_size + position * entry_size }

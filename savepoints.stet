@@ -115,7 +115,7 @@ pub fn SavepointHeap.new(region_size: RegionSize) -> SavepointHeap {
 }
 
 // Returns an image of the committed work, which is what a rollback of every open savepoint would
-// leave. It takes 28 bytes, plus each saved block's size and 20.
+// leave. It takes 32 bytes, plus each saved block's size and 20.
 pub fn SavepointHeap.save(self) -> List<u8> {
   claim @has_image(result) and images.region_size_in(result) == @region_size()
 

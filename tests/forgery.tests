@@ -2,12 +2,13 @@
 // description of the format, and uses none of the package's code.
 import crc
 import random { Rng }
+import splitmix
 
 pub data Entry { home: u32, serial: u64, offset: u32, size: u32 }
 
 pub data Forgery {
   magic: Text = "SVPT",
-  version: u32 = 1,
+  version: u32 = 2,
   region_size: u32,
   count: u32,
   last_serial: u64,
@@ -49,6 +50,7 @@ pub fn Forgery.new(edit rng: Rng) -> Forgery {
   }
 
   Forgery {
+    version: u32(rng.between(1, 2)),
     region_size: u32(end + [0, 16, 400][rng.below(3)]),
     count: u32(entries.size),
     last_serial: serial + u64(rng.below(3)),
@@ -106,7 +108,7 @@ fn near_serial(serial: u64, edit rng: Rng) -> u64 {
 pub fn Forgery.is_sound(self) -> Bool {
   serials = @entries.map(entry => entry.serial)
   @magic == "SVPT"
-    and @version == 1
+    and 1 <= @version <= 2
     and @region_size % 16 == 0
     and @count == @entries.size
     and @contents.size == @entries.sum(entry => Int(entry.size))
@@ -145,7 +147,12 @@ pub fn Forgery.image(self) -> List<u8> {
     for number in [entry.offset, entry.size] { image.put_le32(number) }
   }
 
-  with_checksum(image + @contents)
+  with_checksum(image + @contents, @version)
 }
 
-pub fn with_checksum(bytes: [u8]) -> List<u8> { concat([bytes, crc.crc32(0, bytes).le_bytes()]) }
+const image_crc = crc.Crc64.of(0xf230_fec0_ff2a_a14b)
+
+pub fn with_checksum(bytes: [u8], version: u32) -> List<u8> {
+  if version == 1 { return concat([bytes, crc.crc32(0, bytes).le_bytes()]) }
+  concat([bytes, splitmix.mix(~image_crc.update_raw(~u64(0), bytes)).le_bytes()])
+}

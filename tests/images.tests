@@ -18,18 +18,33 @@ fn store(edit heap: SavepointHeap, bytes: [u8]) -> Block {
   block
 }
 
-// This was made from README.md's description, without the package. Users have stored images like
-// it, so it mustn't change.
-fn linked_image() -> List<u8> {
-  header = "53565054" + "01000000" + "00100000" + "02000000" + "0200000000000000"
+// These were made from README.md's description, without the package. Users have stored images like
+// them, so they mustn't change.
+fn linked_image(version: u32) -> List<u8> {
+  checksum = if version == 1 { "0ee2124f" } else { "e250c22c7e8ef7f0" }
+  header = "53565054" + "0{version}000000" + "00100000" + "02000000" + "0200000000000000"
   a = "00000000" + "0100000000000000" + "20000000" + "03000000"
   b = "30000000" + "0200000000000000" + "50000000" + "0c000000"
   contents = "416e6e" + "000000000100000000000000"
-  codec.from_hex(header + a + b + contents + "0ee2124f") else panic("these are hex digits")
+  codec.from_hex(header + a + b + contents + checksum) else panic("these are hex digits")
 }
 
 test "an image has the documented format" {
-  expect linked().heap.save() == linked_image() and linked_image().size <= 143
+  expect linked().heap.save() == linked_image(2) and linked_image(2).size <= 143
+}
+
+test "an image of version 1 reopens, and can be saved again" {
+  hex = "5356505401000000001000000100000001000000000000000000000001000000000000002000000003000000"
+  var image = codec.from_hex(hex + "416e6e98b011d9") else panic("these are hex digits")
+  heap = SavepointHeap.reopen(image)
+  [ann] = heap.list() else panic("it has one block")
+  for reopened in [heap, SavepointHeap.reopen(heap.save())] {
+    expect reopened.list() == [ann] and reopened.bytes(ann) == "Ann".bytes
+    expect reopened.offset_of(ann) == 32 and reopened.free_space() == 4048
+  }
+
+  image[50] ^= 1
+  expect_bad(image)
 }
 
 test "an image has no contents that were cut off, freed or never committed" {
@@ -58,7 +73,7 @@ test "an image has no contents that were overwritten, or written since the savep
   heap.resize(block, 40)
   heap.write(block, each(0, 3, 6, 30), "SECRET")
   image = heap.save()
-  expect image.contains("public") and not image.contains("SEC") and image.size == 28 + 20 + 6
+  expect image.contains("public") and not image.contains("SEC") and image.size == 32 + 20 + 6
 }
 
 fn expect_linked(heap: SavepointHeap, original: Linked) {
@@ -71,7 +86,7 @@ fn expect_linked(heap: SavepointHeap, original: Linked) {
 test "a reopened heap has the same blocks, and their links work" {
   original = linked()
   expect_linked(original.heap, original)
-  expect_linked(SavepointHeap.reopen(linked_image()), original)
+  expect_linked(SavepointHeap.reopen(linked_image(each(1, 2))), original)
 }
 
 test "a checkpoint in a batch has none of the batch's work, and the batch goes on" {
@@ -158,7 +173,7 @@ fn expect_bad(image: [u8]) {
 }
 
 test "an image that's cut short, lengthened or changed is refused, whatever size is asked for" {
-  image = linked_image()
+  image = linked_image(each(1, 2))
   expect_bad(image + [0])
   for at in 0..image.size {
     expect_bad(image[..at])
@@ -171,12 +186,15 @@ test "an image that's cut short, lengthened or changed is refused, whatever size
 }
 
 test "a correct checksum doesn't excuse a wrong length or an unknown version" {
-  image = linked_image()
-  var body = copy image[..image.size - 4]
-  for size in 0..body.size { expect_bad(with_checksum(body[..size])) }
-  expect_bad(with_checksum(body + [0]))
-  body[4] = each(0, 2, 255)
-  expect_bad(with_checksum(body))
+  version: u32 = each(1, 2)
+  var body = copy linked_image(version)[..79]
+  expect with_checksum(body, version) == linked_image(version)
+  for size in 0..body.size { expect_bad(with_checksum(body[..size], version)) }
+  expect_bad(with_checksum(body + [0], version))
+
+  // Each version has to have its own kind of checksum.
+  body[4] = each(0, u8(3 - version), 3, 255)
+  expect_bad(with_checksum(body, version))
 }
 
 // Its first block takes the bytes from 64 to 112.
@@ -234,7 +252,7 @@ test "a forged image can't make a heap run out of serials" {
   heap.rollback(savepoint)
   expect heap.list() == saved + [kept]
 
-  // This is the edge that NOTES.md asks about.
+  // README.md warns of this edge.
   expect_bad(heap.save())
 }
 
@@ -249,4 +267,4 @@ pub fn save_ten_blocks(region_size: Int, saves: Bool) -> Int {
   if saves { heap.save().size + heap.list().size } else { 0 }
 }
 
-expect save_ten_blocks(4096, true) == 1228 + 10
+expect save_ten_blocks(4096, true) == 1232 + 10

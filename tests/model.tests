@@ -79,7 +79,7 @@ fn Trial.reopen(edit self) {
   @snapshots.clear()
   @has_resized_older = false
   for _, edit contents in @blocks { contents.has_shrunk = false }
-  expect image.size == 28 + @blocks.values().sum(contents => 20 + contents.bytes.size)
+  expect image.size == 32 + @blocks.values().sum(contents => 20 + contents.bytes.size)
 
   reach = @space.reach()
   expect SavepointHeap.reopen(image, reach).free_space() == reach - @space.used()

@@ -3,6 +3,7 @@ import crc
 import random { Rng }
 import savepoints { SavepointHeap }
 import xxh
+import ./forgery { with_checksum }
 
 fn with_crc32(bytes: [u8]) -> List<u8> { concat([bytes, crc.crc32(0, bytes).le_bytes()]) }
 
@@ -71,6 +72,12 @@ fn two_saves(inner: Wrapping, outer: Wrapping, edit rng: Rng) -> (List<u8>, List
   (first, heap.save())
 }
 
+fn as_version_1(image: [u8]) -> List<u8> {
+  var body = copy image[..image.size - 8]
+  body[4] = 1
+  with_checksum(body, 1)
+}
+
 test "a mix of two saves is refused unless it's all of one, whatever the blocks hold" (
   inner: Wrapping,
   outer: Wrapping,
@@ -87,6 +94,20 @@ test "a mix of two saves is refused unless it's all of one, whatever the blocks 
       concat([first[..at], second[at..end], first[end..]]),
     ] {
       if mix != first and mix != second { expect SavepointHeap.reopen(mix) fails :bad_image }
+    }
+  }
+}
+
+test "a tear between an image of version 1 and a later save is refused" (
+  wrapping: Wrapping,
+  seed: u32,
+) {
+  var rng = random.new(seed)
+  (first, second) = two_saves(:bare, wrapping, edit rng)
+  stored = as_version_1(first)
+  for at in 0..stored.size {
+    for mix in [concat([second[..at], stored[at..]]), concat([stored[..at], second[at..]])] {
+      if mix != stored and mix != second { expect SavepointHeap.reopen(mix) fails :bad_image }
     }
   }
 }

@@ -1,7 +1,7 @@
 // This folder is the package as it was before it was tuned, less its claims and a few conveniences.
 // ../same_answers.tests holds the package to its answers, so only change it when a rule changes.
 
-import crc
+import ../forgery { with_checksum }
 import ./blocks { Blocks }
 import ./journal { Journal }
 import ./region { Extent }
@@ -60,7 +60,7 @@ pub fn SavepointHeap.save(self) -> List<u8> {
   var kept = copy self, image = copy "SVPT".bytes
   while kept.depth() > 0 { kept.journal.roll_back(edit kept.blocks) }
   handles = kept.list()
-  for number in [1, @blocks.region.bytes.size, handles.size] { image.put_le32(u32(number)) }
+  for number in [2, @blocks.region.bytes.size, handles.size] { image.put_le32(u32(number)) }
   image.put_le64(@blocks.last_serial)
   for block in handles {
     image.extend(block.to_bytes())
@@ -68,8 +68,7 @@ pub fn SavepointHeap.save(self) -> List<u8> {
   }
 
   for block in handles { image.extend(kept.bytes(block)) }
-  image.put_le32(crc.crc32(0, image))
-  image
+  with_checksum(image, 2)
 }
 
 // Tries every place where a block could be.
