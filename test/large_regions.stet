@@ -1,5 +1,5 @@
 // Changes a region's size at sizes that the other tests can't reach.
-import savepoints { Block, SavepointHeap }
+import savepoints { Block, Problem, SavepointHeap }
 import unix
 
 fn check(holds: Bool, what: Str) {
@@ -33,6 +33,25 @@ fn free_space_is_not_copied() {
   check(peak_memory() - before < 16 << 20, "that takes little memory")
   heap.rollback(batch)
   check(heap.list() == blocks and heap.bytes(blocks[3])[0] == 0, "the write was undone")
+}
+
+fn refusal_of(edit heap: SavepointHeap, size: Int) -> Problem? {
+  heap.resize_region(size) catch problem { return problem }
+  none
+}
+
+fn a_batch_outlives_doubling_past_the_limit() {
+  var heap = SavepointHeap.new(2 << 30)
+  batch = heap.savepoint()
+  a = heap.allocate(3)
+  heap.write(a, 0, "Ann")
+  check(refusal_of(edit heap, 4 << 30) == :out_of_space, "4 GiB is refused as out of space")
+  check(refusal_of(edit heap, -1) == :negative_size, "-1 is refused as negative")
+  check(heap.depth() == 1 and heap.free_space() == 2_147_483_600, "nothing has changed")
+  heap.resize_region(4_294_967_295)
+  check(heap.free_space() == 4_294_967_232, "the largest size is granted")
+  heap.commit(batch)
+  check(heap.bytes(a) == "Ann".bytes, "the batch was kept")
 }
 
 // Each block starts with its position.
@@ -83,6 +102,7 @@ fn three_million_records_fill_the_holes() {
 
 fn main() {
   free_space_is_not_copied()
+  a_batch_outlives_doubling_past_the_limit()
   a_million_blocks_get_more_room()
   three_million_records_fill_the_holes()
 }
