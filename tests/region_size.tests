@@ -239,3 +239,15 @@ test "a tight arrangement of undo records can be missed" {
   expect heap.resize_region(reach) fails :out_of_space
   expect heap.resize_region(reach + 48) succeeds
 }
+
+test "any number that can't be a region's size is refused, and changes nothing" (distance: u32) {
+  var (heap, a) = full_heap()
+  if each(false, true) { _ = heap.savepoint() }
+  before = copy heap
+  below = each(-1 - Int(distance), Int.min_value() + distance)
+  expect heap.resize_region(below) fails :negative_size
+  above = each((4 << 30) + Int(distance), Int.max_value() - distance)
+  expect heap.resize_region(above) fails :out_of_space
+  expect heap.save() == before.save() and heap.depth() == before.depth() and heap.free_space() == 0
+  expect_sevens(heap, a)
+}
