@@ -21,7 +21,7 @@
 12. An image that's part one save and part another is refused, whatever my blocks hold, but for a chance of about one in four billion or less. README.md gives the two limits: contents that are built to beat the checksum, and images of version 1.
 
 ## Other rules
-- `SavepointHeap.new`, `SavepointHeap.reopen` and `resize_region` panic if the size that they're given is negative, or 4 GiB or more.
+- `SavepointHeap.new` and `SavepointHeap.reopen` panic if the size that they're given is negative, or 4 GiB or more.
 - A region's size is rounded down to a multiple of 16, and every offset is a multiple of 16. A block may have a size of 0.
 - Where a new block or undo record goes is no promise, so long as the rules and the stated costs hold. A reopened heap may put them elsewhere than the original would, and so may one after `resize_region`, even to the same size.
 - Growing a region makes no free run shorter. The added space joins all the free space above the highest block, counting those that are held, even if undo records were in between.

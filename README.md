@@ -77,9 +77,10 @@ fn main() {
 }
 ```
 
-- The size is limited and rounded as for `new`, and the free space changes by exactly as much as the region does. Each block keeps its handle, offset, size, contents and place in the list. Open savepoints stay open, and `held()` stays the same.
+- A size of 4 GiB or more is refused with `out_of_space`, and a negative one with `negative_size`.
+- The size is rounded as for `new`, and the free space changes by exactly as much as the region does. Each block keeps its handle, offset, size, contents and place in the list. Open savepoints stay open, and `held()` stays the same.
 - The size lasts until you change it again. A rollback doesn't undo it, and a later image has it.
-- The same size or a larger one is always granted. The added space is free at once, and forms one run with any free space at the old end.
+- The same size or a larger one is always granted, if it's under 4 GiB. The added space is free at once, and forms one run with any free space at the old end.
 - Blocks never move. With no savepoint open, a smaller size is granted exactly when it reaches the end of all their space, as for `reopen`. Otherwise it's refused with `out_of_space`.
 - In a batch, it also has to reach any space that's held for a block: a postponed free, or what an older block has shrunk or moved out of. And it needs room for the undo records, which are moved out of the way. They always fit if one run that's left between or above the blocks can hold them all. Otherwise each takes the shortest run that holds it, largest first, which can miss a tight arrangement. NOTES.md has open questions about these refusals.
 
@@ -156,7 +157,7 @@ A rollback takes time in proportion to the changes that it undoes. Saving, reope
 
 `save`, `reopen` and `list` ask the system for memory. Saving and listing visit the blocks and the uncommitted changes, and sort the blocks, but the region's size makes no difference to them. Saving copies each block's contents once, straight into the image. Reopening sorts and copies the blocks, and makes a region as `new` does.
 
-`resize_region` asks the system for memory too. It makes a region as `new` does, copies the blocks and undo records to it, and hands the old one back, so for a moment it has both. Even a small change does all of that, so grow in large steps, such as by doubling. It takes about as long as saving and reopening, or about three times as long if the heap is mostly undo records.
+`resize_region` asks the system for memory too. It makes a region as `new` does, copies the blocks and undo records to it, and hands the old one back, so for a moment it has both. Even a small change does all of that, so grow in large steps, such as by doubling, up to the limit of 4 GiB less a byte. It takes about as long as saving and reopening, or about three times as long if the heap is mostly undo records.
 
 These times are from one shared machine, where the import's varied by a factor of two with the load. To run a benchmark, build it as you would the demo.
 
@@ -186,14 +187,14 @@ These are proved for any region and any order of calls. The claims are in savepo
 - **No handle from before a save reaches anything else in the reopened heap.** A block that wasn't saved is gone there, and each savepoint is closed.
 - **Any bytes that `reopen` accepts give a heap that keeps all of these rules.**
 - **A new size for the region changes no block or savepoint.** Each block has its handle, offset, size and contents, and each rollback restores what it would have. The region has the size that you asked for, rounded down, the free space changes by exactly as much, and `held()` is the same. No rollback or commit changes the size.
-- **`resize_region` never refuses the same size or a larger one.** With no savepoint open, a smaller one is refused exactly when some block's space reaches past it.
+- **`resize_region` never refuses the same size or a larger one under 4 GiB.** It refuses a negative size as negative, and one of 4 GiB or more as out of space. With no savepoint open, a smaller one is refused exactly when some block's space reaches past it.
 - **A list has each block's handle once, oldest first, and no others.**
 - `allocate`, `write`, `resize`, `free`, `savepoint`, `commit` and `rollback` never ask the system for memory.
 
 The proofs stop here:
 - They're about calls that return. That no call panics or loops forever is only tested. Indexes and sums that aren't proved safe are checked at run time. A call that asks the system for memory, as `resize_region` does even to shrink, panics if there's none to be had.
 - They're about a heap's own handles. Nothing ties a handle to its heap, so one from another heap may find a block or close a savepoint.
-- Which `Problem` a refusal gives is only tested, except for `bytes`, `size_of` and `offset_of`.
+- Which `Problem` a refusal gives is only tested, except for `bytes`, `size_of`, `offset_of` and a region's size that's outside the limits.
 - `edit_bytes` is proved to find the right part without asking for memory, and whatever you store there leaves every rollback correct. That it lends the part that it found is only tested.
 - `attempt` is only tested, though the calls that it makes are proved. A failed one is a rollback and not a refusal, so it keeps any new size that the closure gave the region.
 - Which images `reopen` accepts is only tested: that a saved one is accepted, that a damaged or torn one is refused as a bad image, and that a smaller size is granted whenever it reaches the blocks. So are an image's size and its documented format, that it has nothing in it but what that lists, and the time and memory that saving, reopening and listing take.

@@ -94,7 +94,7 @@ pub Problem is Shown {
   fn text(self) -> Text {
     match self {
       :out_of_space => "the region has no free run of bytes that's large enough"
-      :negative_size => "a block's size can't be negative"
+      :negative_size => "a size can't be negative"
       :out_of_bounds => "the bytes aren't all inside the block"
       :no_such_block => "the block has been freed or rolled back"
       :savepoint_closed => "the savepoint has already been committed or rolled back"
@@ -159,9 +159,11 @@ pub fn SavepointHeap.reopen(image: [u8], region_size: RegionSize? = none) -> Sav
 // Gives the region a new size, which is rounded as for a new heap, and which no rollback undoes.
 // Blocks never move, so a smaller size has to reach as far as they do, and as far as any space
 // that's held for one until a savepoint closes. Undo records do move, and only need room somewhere
-// in it.
-pub fn SavepointHeap.resize_region(edit self, size: RegionSize) fails Problem {
+// in it. A size of 4 GiB or more is refused as out of space.
+pub fn SavepointHeap.resize_region(edit self, size: Int) fails Problem {
   claim if fails { identical(self, old self) }
+  claim if size < 0 { fails :negative_size }
+  claim if size >= 4 << 30 { fails :out_of_space }
 
   // Every block has its handle, offset, size and contents, now and after any rollback.
   claim if succeeds {
@@ -171,13 +173,13 @@ pub fn SavepointHeap.resize_region(edit self, size: RegionSize) fails Problem {
       and @held() == (old self).held()
   }
 
-  claim if size >= (old self).region_size() { succeeds }
-  claim if (old self).depth() == 0 {
+  claim if (old self).region_size() <= size < 4 << 30 { succeeds }
+  claim if (old self).depth() == 0 and 0 <= size < 4 << 30 {
     fails == any block: Block { (old self).reaches_past(block, size - size % 16) }
   }
 
   proof journals.open_up(@journal, @blocks)
-  if not @journal.resize_region(edit @blocks, size) {
+  if not @journal.resize_region(edit @blocks, checked_size(size)) {
     proof if @depth() == 0 { some_block_reaches_past(self, size) }
     fail :out_of_space
   }

@@ -82,8 +82,8 @@ pub fn SavepointHeap.list(self) -> List<Block> {
   found.sorted_by(block => block.serial)
 }
 
-pub fn SavepointHeap.resize_region(edit self, size: RegionSize) fails Problem {
-  if not @journal.resize_region(edit @blocks, size - size % 16) { fail :out_of_space }
+pub fn SavepointHeap.resize_region(edit self, size: Int) fails Problem {
+  if not @journal.resize_region(edit @blocks, checked_size(size) - size % 16) { fail :out_of_space }
 }
 
 // Makes a block of zeros, which takes its size, rounded up to a multiple of 16, plus 32 bytes.
