@@ -230,6 +230,27 @@ test "a smaller size is refused if no run has room for an undo record, until tha
   expect heap.resize_region(reach + heap.held().undo_records) succeeds
 }
 
+test "a margin above the smallest size does no harm in a batch" {
+  var heap = SavepointHeap.new(4096)
+  blocks = [128, 96, 0, 208, 0].map(size => heap.allocate(size))
+  heap.free(blocks[1])
+  heap.free(blocks[3])
+  batch = heap.savepoint()
+  make_records(edit heap, [64, 80, 144, 64, 64, 64])
+  expect heap.resize_region(704) fails :out_of_space
+  for size in 720..=4096 by 16 { expect is_granted(heap, size) }
+
+  heap.resize_region(736)
+  expect heap.free_space() == 32
+  heap.rollback(batch)
+  expect heap.bytes(blocks[0]) == [u8(0); 128] and heap.free_space() == 512
+}
+
+fn is_granted(take heap: SavepointHeap, size: Int) -> Bool {
+  heap.resize_region(size) catch :out_of_space { return false }
+  true
+}
+
 // NOTES.md asks the owner about this. Two 48s would fill the first run, and the rest the second.
 test "a tight arrangement of undo records can be missed" {
   var heap = SavepointHeap.new(4096)
