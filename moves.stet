@@ -33,6 +33,18 @@ pub fn plan_moves(spans: [Span], records: Set<Extent>, region_size: Extent) -> M
   slide_to_end(spans, records, region_size) else repack(spans, records, region_size)
 }
 
+pub proof fn larger_regions_have_room(
+  spans: [Span],
+  records: Set<Extent>,
+  smaller: Extent,
+  larger: Extent,
+) {
+  require smaller <= larger
+  claim if plan_moves(spans, records, smaller) is not none {
+    plan_moves(spans, records, larger) is not none
+  }
+}
+
 // The records that are above every block go to the new end, so that they don't split the free space
 // there. This always works if the region grows.
 fn slide_to_end(spans: [Span], records: Set<Extent>, region_size: Extent) -> Moves? {

@@ -131,6 +131,18 @@ pub spec fn SavepointHeap.reaches_past(self, block: Block, end: Int) -> Bool {
   @find(block) is some(found) and max(found.offset + found.bytes.size, block.home + 32) > end
 }
 
+// If resize_region would grant a size, it would grant every larger one under the limit.
+pub proof fn larger_sizes_are_granted(
+  heap: SavepointHeap,
+  smaller: RegionSize,
+  larger: RegionSize,
+) {
+  require smaller <= larger
+  claim if heap.journal.fits_in(heap.blocks, smaller) { heap.journal.fits_in(heap.blocks, larger) }
+
+  journals.open_up(heap.journal, heap.blocks)
+}
+
 proof fn blocks_are_inside(heap: SavepointHeap, block: Block) {
   claim not heap.reaches_past(block, heap.region_size())
 

@@ -6,6 +6,7 @@ pub fn Journal.resize_region(edit self, edit blocks: Blocks, size: Extent) -> Bo
   spec before = (old self).state(old blocks)
   proved require @is_valid(blocks)
   claim if not result { identical(self, old self) and identical(blocks, old blocks) }
+  claim result == (old self).fits_in(old blocks, size)
   claim result or any span: Extent { before.size(span) > 0 and span + before.size(span) > size }
   claim if result {
     @is_valid(blocks)
@@ -23,13 +24,11 @@ pub fn Journal.resize_region(edit self, edit blocks: Blocks, size: Extent) -> Bo
   }
 
   spans = blocks.spans()
-  frames = @frame_records(blocks)
-  records = @entries(blocks, :write) + @entries(blocks, :resize) + frames
+  records = @records(blocks)
   moves = plan_moves(spans, Set.of(records), size - size % granule) else return false
 
-  prove every span: Extent { records.has(span) == before.is_record(span) }
-
   // No block leads to a record, so these are all the links that could need to change.
+  frames = @frame_records(blocks)
   var resized = blocks.copy_to_region(size, spans, moves)
   resized.redirect(blocks, moves, records, next_field)
   resized.redirect(blocks, moves, frames, frame_written_field)
@@ -41,6 +40,20 @@ pub fn Journal.resize_region(edit self, edit blocks: Blocks, size: Extent) -> Bo
   prove @state(blocks).has_relocated(before, moves)
   proof relocating_is_sound(before, @state(blocks), moves)
   true
+}
+
+// Only claims call this, to compare two sizes for one heap.
+pub fn Journal.fits_in(self, blocks: Blocks, size: Extent) -> Bool {
+  proved require @is_valid(blocks)
+
+  plan_moves(blocks.spans(), Set.of(@records(blocks)), size - size % granule) is not none
+}
+
+fn Journal.records(self, blocks: Blocks) -> List<Extent> {
+  proved require @is_valid(blocks)
+  claim every span: Extent { result.has(span) == @state(blocks).is_record(span) }
+
+  @entries(blocks, :write) + @entries(blocks, :resize) + @frame_records(blocks)
 }
 
 fn Lists.redirected(self, moves: Moves) -> Lists {

@@ -173,6 +173,7 @@ pub fn SavepointHeap.resize_region(edit self, size: Int) fails Problem {
       and @held() == (old self).held()
   }
 
+  claim if 0 <= size < 4 << 30 { succeeds == (old @journal).fits_in(old @blocks, size) }
   claim if (old self).region_size() <= size < 4 << 30 { succeeds }
   claim if (old self).depth() == 0 and 0 <= size < 4 << 30 {
     fails == any block: Block { (old self).reaches_past(block, size - size % 16) }

@@ -1,3 +1,4 @@
+import random
 import savepoints { Block, Held, SavepointHeap }
 
 // A fills the region, and is all 7s.
@@ -249,6 +250,31 @@ test "a margin above the smallest size does no harm in a batch" {
 fn is_granted(take heap: SavepointHeap, size: Int) -> Bool {
   heap.resize_region(size) catch :out_of_space { return false }
   true
+}
+
+test "if a size is granted, so is every larger one, and one run for all the records is enough" (
+  seed: u32,
+) {
+  var rng = random.new(seed)
+  for _ in 0..10 {
+    var heap = SavepointHeap.new(4096)
+    runs = List.filled_by(rng.between(1, 3), _ => 16 * rng.between(2, 16))
+    records = List.filled_by(rng.between(1, 8), _ => 16 * rng.between(2, 9))
+    reach = leave_runs(edit heap, runs)
+
+    // With less room above the blocks, some records start out between them.
+    if rng.chance(0.5) { heap.resize_region(reach + rng.below(records.sum())) }
+    _ = heap.savepoint()
+    make_records(edit heap, records) catch :out_of_space {}
+    total = heap.held().undo_records
+
+    var was_granted = false
+    for size in reach - 16..=reach + total by 16 {
+      has_one_run = size >= reach and (runs + [size - reach]).any(run => run >= total)
+      if was_granted or has_one_run { expect is_granted(heap, size) }
+      was_granted = is_granted(heap, size)
+    }
+  }
 }
 
 // NOTES.md asks the owner about this. Two 48s would fill the first run, and the rest the second.
