@@ -1,11 +1,5 @@
 # Notes
 
-## Open questions
-- **Is it right that a smaller size can be refused in a batch, though the listed blocks lie within it?** The ticket grants it exactly when they do. But open savepoints hold space that isn't listed, and the rules below come first. So it's also refused as out of space in two cases, both of which end when the savepoints close:
-  - Space that's held for a block reaches past the new end. That's a postponed free, or what an older block has shrunk or moved out of. Cutting it off would break rule 1, or rules 5 and 11.
-  - There's no room for the undo records inside the new size. They're moved as needed, but dropping one would break rule 1.
-- **Is one try at packing the undo records enough?** If no free run holds them all, each goes in the shortest run that holds it, largest first. That can miss a tight arrangement, and then the size is refused. Always finding one is bin packing, which can take far longer than the call may.
-
 ## Rules that must always hold
 1. After a rollback, every block that I had when I opened the savepoint has its old offset, size and contents, and the blocks that I made since are gone.
 2. A rollback never needs memory, so it works even in a full region. Its time depends on what I changed, and not on how much the heap holds.
@@ -19,6 +13,7 @@
 10. Changing the region's size leaves every block with its handle, offset, size and contents.
 11. When the region's size changes, the free space changes by exactly as much.
 12. An image that's part one save and part another is refused, whatever my blocks hold, but for a chance of about one in four billion or less. README.md gives the two limits: contents that are built to beat the checksum, and images of version 1.
+13. If a heap would grant a size for its region, it would grant every larger one under 4 GiB.
 
 ## Other rules
 - `SavepointHeap.new` and `SavepointHeap.reopen` panic if the size that they're given is negative, or 4 GiB or more.

@@ -82,7 +82,9 @@ fn main() {
 - The size lasts until you change it again. A rollback doesn't undo it, and a later image has it.
 - The same size or a larger one is always granted, if it's under 4 GiB. The added space is free at once, and forms one run with any free space at the old end.
 - Blocks never move. With no savepoint open, a smaller size is granted exactly when it reaches the end of all their space, as for `reopen`. Otherwise it's refused with `out_of_space`.
-- In a batch, it also has to reach any space that's held for a block: a postponed free, or what an older block has shrunk or moved out of. And it needs room for the undo records, which are moved out of the way. They always fit if one run that's left between or above the blocks can hold them all. Otherwise each takes the shortest run that holds it, largest first, which can miss a tight arrangement. NOTES.md has open questions about these refusals.
+- In a batch, it also has to reach any space that's held for a block: a postponed free, or what an older block has shrunk or moved out of. And it needs room for the undo records, which are moved out of the way.
+- If the records that are above the blocks still fit there, they just move with the end. Otherwise all of them are placed afresh, largest first: each takes the shortest run below the highest block that holds it, and those that are left have to fit above that block. So they always fit if one run between or above the blocks can hold them all. But a tight arrangement can be missed: records of 64, 48, 48 and 48 would fill runs of 96 and 112, and one of them is left over.
+- If a size would be granted, so would every larger one under 4 GiB. So a margin never hurts, and you can search for the smallest.
 
 ## Saving and reopening
 An image has what a rollback of the outermost open savepoint would leave, or everything if none is open. It has no freed, cut-off, overwritten or uncommitted contents. Storing it is up to you, since the package touches no files.
@@ -188,6 +190,7 @@ These are proved for any region and any order of calls. The claims are in savepo
 - **Any bytes that `reopen` accepts give a heap that keeps all of these rules.**
 - **A new size for the region changes no block or savepoint.** Each block has its handle, offset, size and contents, and each rollback restores what it would have. The region has the size that you asked for, rounded down, the free space changes by exactly as much, and `held()` is the same. No rollback or commit changes the size.
 - **`resize_region` never refuses the same size or a larger one under 4 GiB.** It refuses a negative size as negative, and one of 4 GiB or more as out of space. With no savepoint open, a smaller one is refused exactly when some block's space reaches past it.
+- **If `resize_region` would grant a size, it would grant every larger one under 4 GiB,** even in a batch.
 - **A list has each block's handle once, oldest first, and no others.**
 - `allocate`, `write`, `resize`, `free`, `savepoint`, `commit` and `rollback` never ask the system for memory.
 
@@ -198,7 +201,7 @@ The proofs stop here:
 - `edit_bytes` is proved to find the right part without asking for memory, and whatever you store there leaves every rollback correct. That it lends the part that it found is only tested.
 - `attempt` is only tested, though the calls that it makes are proved. A failed one is a rollback and not a refusal, so it keeps any new size that the closure gave the region.
 - Which images `reopen` accepts is only tested: that a saved one is accepted, that a damaged or torn one is refused as a bad image, and that a smaller size is granted whenever it reaches the blocks. So are an image's size and its documented format, that it has nothing in it but what that lists, and the time and memory that saving, reopening and listing take.
-- `resize_region` checks on every call that the undo records' new places are inside the region and overlap nothing, and would panic otherwise. Three things about it are only tested: which smaller sizes it grants in a batch, that the added space forms one run, and its time and memory.
+- `resize_region` checks on every call that the undo records' new places are inside the region and overlap nothing, and would panic otherwise. Three things about it are only tested: the smallest size that it grants in a batch, that the added space forms one run, and its time and memory.
 - These are only tested too: the time that a rollback takes, where each block is put, when resizing an older block is refused, and how much is held while savepoints are open (`undo_records`, and what closing an inner one frees).
 
 The tests:

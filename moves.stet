@@ -30,30 +30,33 @@ pub fn plan_moves(spans: [Span], records: Set<Extent>, region_size: Extent) -> M
   claim if result is some(moves) { only_moves(moves, records) }
   claim if are_in_order(spans, region_size) { result is not none }
 
-  slide_to_end(spans, records, region_size) else repack(spans, records, region_size)
+  if slide_to_end(spans, records, region_size, Moves()) is some(moves) { return moves }
+
+  // No packing could help if a block is past the end, so that's refused before any sorting.
+  blocks = spans.filter(span => not records.has(span.at))
+  if blocks.last() is some(highest) and highest.end() > region_size { return none }
+  (between, left) = fill_runs(spans, records, blocks)
+  slide_to_end(blocks + left, records, region_size, between)
 }
 
-pub proof fn larger_regions_have_room(
+// The records that come after the last block go to the new end, so that they don't split the free
+// space there. That's added to the moves so far. It always works if the region grows.
+fn slide_to_end(
   spans: [Span],
   records: Set<Extent>,
-  smaller: Extent,
-  larger: Extent,
-) {
-  require smaller <= larger
-  claim if plan_moves(spans, records, smaller) is not none {
-    plan_moves(spans, records, larger) is not none
-  }
-}
-
-// The records that are above every block go to the new end, so that they don't split the free space
-// there. This always works if the region grows.
-fn slide_to_end(spans: [Span], records: Set<Extent>, region_size: Extent) -> Moves? {
-  claim if result is some(moves) { only_moves(moves, records) }
+  region_size: Extent,
+  take moves: Moves,
+) -> Moves? {
+  proved require only_moves(moves, records)
+  claim if result is some(all) { only_moves(all, records) }
   claim if are_in_order(spans, region_size) { result is not none }
+  claim (result is not none) == (size_to_slide(spans, records, spans.size) <= region_size)
 
-  var moves = Moves(), end = region_size
+  var end = region_size
   for i, span in reverse spans {
     invariant if are_in_order(spans, region_size) and i > 0 { spans[i - 1].end() <= end }
+    invariant size_to_slide(spans, records, spans.size)
+      == size_to_slide(spans, records, i) + region_size - end
 
     if not records.has(span.at) {
       return if span.end() <= end { moves } else { none }
@@ -66,41 +69,55 @@ fn slide_to_end(spans: [Span], records: Set<Extent>, region_size: Extent) -> Mov
   moves
 }
 
-// Puts each record in the shortest run that holds it, largest first. That can miss a tight
-// arrangement, but no quick way finds them all.
-fn repack(spans: [Span], records: Set<Extent>, region_size: Extent) -> Moves? {
-  claim if result is some(moves) { only_moves(moves, records) }
+// Where the last block among this many spans ends, plus the sizes of the records after it.
+spec fn size_to_slide(spans: [Span], records: Set<Extent>, count: Int) -> Int {
+  claim result >= 0
 
-  runs = try runs_between(spans.filter(span => not records.has(span.at)), region_size)
+  if count <= 0 or count > spans.size { return 0 }
+  span = spans[count - 1]
+  if records.has(span.at) {
+    size_to_slide(spans, records, count - 1) + span.size
+  } else {
+    max(span.at + span.size, 0)
+  }
+}
+
+// Puts each record in the shortest run below the highest block that holds it, largest first, and
+// returns those that are left. That can miss a tight arrangement, but no quick way finds them all.
+// It isn't told the region's size, so that a larger region can't lead it to a worse choice.
+fn fill_runs(spans: [Span], records: Set<Extent>, blocks: [Span]) -> (Moves, List<Span>) {
+  claim only_moves(result.0, records)
 
   // The records get smaller, so each run that becomes long enough is shorter than the others that
   // are. That keeps the best one last.
-  var too_short = Heap.of(runs, is_longer), long_enough = List<Span>(), moves = Moves()
+  var too_short = Heap.of(runs_below(blocks), is_longer), long_enough = List<Span>()
+  var moves = Moves(), left = List<Span>()
   for record in spans.filter(span => records.has(span.at)).sorted_by(span => -span.size) {
     while too_short.peek() is some(longest) and longest.size >= record.size {
       long_enough.push(longest)
       too_short.pop(is_longer)
     }
 
-    run = try long_enough.pop()
-    rest = Span { ..run, size: run.size - record.size }
-    moves[record.at] = rest.end()
-    too_short.push(rest, is_longer)
+    if long_enough.pop() is some(run) {
+      rest = Span { ..run, size: run.size - record.size }
+      moves[record.at] = rest.end()
+      too_short.push(rest, is_longer)
+    } else {
+      left.push(record)
+    }
   }
 
-  moves
+  (moves, left)
 }
 
 fn is_longer(a: Span, b: Span) -> Bool { (a.size, a.at) > (b.size, b.at) }
 
-// Returns none if the spans reach past the region's end.
-fn runs_between(spans: [Span], region_size: Extent) -> List<Span>? {
+fn runs_below(spans: [Span]) -> List<Span> {
   var runs = List<Span>(), end = 0
   for span in spans {
     if span.at > end { runs.push(Span { at: end, size: span.at - end }) }
     end = span.end()
   }
 
-  runs.push(Span { at: end, size: try Size.of(region_size - end) })
   runs
 }

@@ -138,7 +138,10 @@ pub proof fn larger_sizes_are_granted(
   larger: RegionSize,
 ) {
   require smaller <= larger
-  claim if heap.journal.fits_in(heap.blocks, smaller) { heap.journal.fits_in(heap.blocks, larger) }
+  claim if heap.journal.fits_in(heap.blocks, smaller) returns true
+      and heap.journal.fits_in(heap.blocks, larger) returns is_granted {
+    is_granted
+  }
 
   journals.open_up(heap.journal, heap.blocks)
 }

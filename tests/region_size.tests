@@ -277,7 +277,7 @@ test "if a size is granted, so is every larger one, and one run for all the reco
   }
 }
 
-// NOTES.md asks the owner about this. Two 48s would fill the first run, and the rest the second.
+// README.md warns of this. Two 48s would fill the first run, and the rest the second.
 test "a tight arrangement of undo records can be missed" {
   var heap = SavepointHeap.new(4096)
   reach = leave_runs(edit heap, [96, 112])

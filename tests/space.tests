@@ -115,15 +115,19 @@ pub fn Space.runs_between(self, region_size: Int) -> List<Int> {
   runs + [region_size - end]
 }
 
-// Whether there's a place for each record, if it takes the shortest run that holds it, and the
-// largest go first.
+// Whether there's a place for each record, if it takes the shortest run below the highest span that
+// holds it, the largest go first, and those that are left go above.
 pub fn Space.packs_into(self, region_size: Int) -> Bool {
   var runs = @runs_between(region_size)
+  var above = runs.remove(runs.size - 1)
   for size in reverse @record_sizes().sorted() {
     runs.sort()
-    edit run = runs.first_where(length => length >= size) else return false
-    run -= size
+    if edit runs.first_where(length => length >= size) is some(run) {
+      run -= size
+    } else {
+      above -= size
+    }
   }
 
-  runs.all(run => run >= 0)
+  above >= 0
 }

@@ -448,25 +448,26 @@ pub fn Journal.resize_region(edit self, edit blocks: Blocks, size: Extent) -> Bo
 fn follow(moves: Map<Int, Int>, record: Extent) -> Extent { moves.get(record) else record }
 
 // The records that are above the blocks stay in order, at the new end. If there's no room for that,
-// each record takes the top of the shortest run that holds it, largest first.
+// each record takes the top of the shortest run below the highest block that holds it, largest
+// first, and those that are left go to the new end.
 fn place_records(spans: [Span], records: Set<Int>, size: Extent) -> Map<Int, Int>? {
   var runs = runs_between(spans.filter(span => not records.has(span.at)), size)
-  top = copy runs[runs.size - 1]
-  if top.size < 0 { return none }
-
-  var moves = Map<Int, Int>()
-  above = spans.filter(span => span.at >= top.at)
-  if above.sum(span => span.size) <= top.size {
-    for i, span in above { moves[span.at] = size - above[i..].sum(later => later.size) }
-    return moves
+  top = runs.remove(runs.size - 1)
+  var moves = Map<Int, Int>(), above = spans.filter(span => span.at >= top.at)
+  if above.sum(span => span.size) > top.size {
+    above.clear()
+    for record in spans.filter(span => records.has(span.at)).sorted_by(span => -span.size) {
+      runs.sort_by(run => (run.size, run.at))
+      if edit runs.first_where(run => run.size >= record.size) is some(best) {
+        best.size -= record.size
+        moves[record.at] = best.at + best.size
+      } else {
+        above.push(record)
+      }
+    }
   }
 
-  for record in spans.filter(span => records.has(span.at)).sorted_by(span => -span.size) {
-    runs.sort_by(run => (run.size, run.at))
-    edit best = try runs.first_where(run => run.size >= record.size)
-    best.size -= record.size
-    moves[record.at] = best.at + best.size
-  }
-
+  if above.sum(span => span.size) > top.size { return none }
+  for i, span in above { moves[span.at] = size - above[i..].sum(later => later.size) }
   moves
 }
