@@ -26,4 +26,29 @@ fn half_of_a_gigabyte_is_handed_back() {
   check(peak_memory() <= 16 << 20, "ten blocks in 512 MiB take little memory")
 }
 
-fn main() { half_of_a_gigabyte_is_handed_back() }
+// The sizes go all the way down, since the way that a region gets its memory may depend on its
+// size, and on what was freed before it. Each is then asked for again.
+fn no_smaller_size_takes_memory(in_batch: Bool, in_steps: Bool) {
+  var heap = ten_blocks(in_batch), size = 0xffff_ffff
+  while size > 4096 {
+    if not in_steps { heap = ten_blocks(in_batch) }
+    for _ in 0..2 { heap.resize_region(size) }
+    check(peak_memory() <= 16 << 20, "ten blocks in {size} bytes take little memory")
+    size -= size / 8
+  }
+}
+
+fn ten_blocks(in_batch: Bool) -> SavepointHeap {
+  var heap = SavepointHeap.new(0xffff_ffff)
+  blocks = List.filled_by(10, _ => heap.allocate(100))
+  if in_batch { _ = heap.savepoint() }
+  heap.write(blocks[3], 0, "x")
+  heap
+}
+
+fn main() {
+  half_of_a_gigabyte_is_handed_back()
+  for in_batch in [false, true] {
+    for in_steps in [false, true] { no_smaller_size_takes_memory(in_batch, in_steps) }
+  }
+}
