@@ -159,7 +159,9 @@ A rollback takes time in proportion to the changes that it undoes. Saving, reope
 
 `save`, `reopen` and `list` ask the system for memory. Saving and listing visit the blocks and the uncommitted changes, and sort the blocks, but the region's size makes no difference to them. Saving copies each block's contents once, straight into the image. Reopening sorts and copies the blocks, and makes a region as `new` does.
 
-`resize_region` asks the system for memory too. It makes a region as `new` does, copies the blocks and undo records to it, and hands the old one back, so for a moment it has both. Even a small change does all of that, so grow in large steps, such as by doubling, up to the limit of 4 GiB less a byte. It takes about as long as saving and reopening, or about three times as long if the heap is mostly undo records.
+`resize_region` asks the system for memory too. It makes a new region, copies the blocks and undo records to it, and hands the old one back, so for a moment it has both. Even a small change does all of that, so grow in large steps, such as by doubling, up to the limit of 4 GiB less a byte. It takes about as long as saving and reopening, or about three times as long if the heap is mostly undo records.
+
+A larger region takes its memory as a new heap's does. One of the same size or smaller takes none for its free space until that's used, apart from rounding to the system's pages, which may be 2 MiB. That has two costs if it has 2 MiB or more free. It may get no huge pages, so scattered blocks can be slower to reach. And it reserves at least 32 MiB of addresses, which a task's memory limit counts in full.
 
 These times are from one shared machine, where the import's varied by a factor of two with the load. To run a benchmark, build it as you would the demo.
 
@@ -218,6 +220,7 @@ The tests:
 - test/full_size.stet tries the largest region and a million nested savepoints, and times a rollback among millions of other blocks and records.
 - test/large_images.stet times saving, reopening and listing a million blocks, and measures a save's time and memory in a region of 3 GiB. test/save_work.sh checks without a clock that the work of saving and listing doesn't grow with the region.
 - test/large_regions.stet times changing the region's size with a million blocks and with three million undo records, and checks that free space isn't copied.
+- test/shrinking_memory.stet measures the peak memory of shrinking to sizes from 4 GiB down to 4 KiB.
 - test/readme.sh runs this page's examples.
 
 Handles, savepoints and ranges are checked on every call.

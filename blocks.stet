@@ -143,7 +143,7 @@ pub fn Blocks.spans(self) -> List<Span> {
 }
 
 // Makes a new region, and copies these spans to it, which are all that are in use. Free space isn't
-// copied, so it costs no more than it does in a new heap.
+// copied, so it costs no more than it does in a new heap, and no memory if the region shrinks.
 pub fn Blocks.copy_to_region(self, region_size: Extent, spans: [Span], moves: Moves) -> Blocks {
   proved require @is_valid(), has_only_headed_spans(@views())
   proved require @has_only(spans), are_in_order(spans, @region.size)
@@ -161,7 +161,8 @@ pub fn Blocks.copy_to_region(self, region_size: Extent, spans: [Span], moves: Mo
   // Choosing the moves isn't proved, so a mistake there stops here, before anything has changed.
   if not fit_in(placed, region_size) { panic("the moves give each span a place of its own") }
 
-  var copied = Blocks { region: Region.with_spans(region_size, placed), last_serial: @last_serial }
+  region = Region.with_spans(region_size, placed, @region.is_sparse_at(region_size))
+  var copied = Blocks { region, last_serial: @last_serial }
   proof places_are_ready(self, copied, spans, unsorted, moves)
   for i, span in spans {
     invariant copied.has_copied(self, moves, spans, i)

@@ -67,14 +67,15 @@ pub type Region {
   ranks: ProofOnly<Ranks> = proof_only(Ranks { table: table_of(0) }),
 } where bytes.size == size_with_marks(size)
 
-pub fn Region.new(size: Extent) -> Region {
+// A sparse region only takes memory for the pages that get used.
+pub fn Region.new(size: Extent, is_sparse: Bool = false) -> Region {
   claim result.is_valid() and identical(result.taken, no_sizes())
   claim result.free_space == result.size == size - size % granule
   claim every at: Int { result.byte(at) == 0 }
 
   usable = size - size % granule
   Region {
-    bytes: zeros_for(usable),
+    bytes: if is_sparse { untouched_zeros_for(usable) } else { zeros_for(usable) },
     size: usable,
     free_space: usable,
     gap_start: 0,
@@ -105,11 +106,11 @@ pub fn fit_in(spans: [Span], region_size: Extent) -> Bool {
 
 // Makes a region that has just these spans in use. They're lowest first, and don't overlap. The
 // longest free run becomes the gap, since that's the quickest kind to take from.
-pub fn Region.with_spans(size: Extent, spans: [Span]) -> Region {
+pub fn Region.with_spans(size: Extent, spans: [Span], is_sparse: Bool = false) -> Region {
   proved require are_in_order(spans, size)
   claim result.is_unmarked(size - size % granule) and result.has_spans(spans, 0, 0)
 
-  var region = Region.new(size)
+  var region = Region.new(size, is_sparse)
   below_gap = count_below_longest_run(spans, region.size)
   for i in 0..below_gap {
     invariant region.is_unmarked(size - size % granule) and region.has_spans(spans, i, spans.size)
@@ -176,6 +177,24 @@ fn zeros_for(size: Extent) -> List<u8> {
   } else {
     List.filled(count, u8(0))
   }
+}
+
+// The runtime may make a list of under 32 MiB from memory that was freed, and then clears all of
+// it. So this asks for at least that much, and never touches the excess.
+fn untouched_zeros_for(size: Extent) -> List<u8> {
+  claim every byte in result { byte == 0 }
+
+  count = size_with_marks(size)
+  var zeros = List.filled(max(count, 32 << 20), u8(0))
+  zeros.truncate(count)
+  zeros
+}
+
+// Whether a region of this size that replaces this one should be sparse. Unless it's larger, it
+// mustn't take memory for free space, beyond the one huge page that rounding could take anyway.
+pub fn Region.is_sparse_at(self, size: Extent) -> Bool {
+  used = @size - @free_space
+  size - size % granule <= @size and size - used >= 2 << 20
 }
 
 pub inline fn Region.load(self, at: Size) -> Extent {
