@@ -217,6 +217,31 @@ test "bytes that were cut off come back as zeros, until a rollback" {
   expect heap.bytes(block) == "a tail that spans two granules".bytes
 }
 
+test "growing back by a byte saves just that byte, after a shrink before the savepoint" {
+  var heap = SavepointHeap.new(112)
+  block = heap.holding("abcdefghijklmnop")
+  heap.resize(block, 3)
+  savepoint = heap.savepoint()
+  expect heap.free_space() == 64
+  heap.resize(block, 4)
+  expect heap.bytes(block) == concat(["abc", [u8(0)]])
+  heap.commit(savepoint)
+  heap.resize(block, 16)
+  expect heap.bytes(block) == concat(["abc", [u8(0); 13]])
+}
+
+test "growing back by a byte saves just that byte, after a shrink inside the savepoint" {
+  var heap = SavepointHeap.new(144)
+  block = heap.holding("abcdefghijklmnop")
+  savepoint = heap.savepoint()
+  heap.resize(block, 3)
+  expect heap.free_space() == 64
+  heap.resize(block, 4)
+  expect heap.bytes(block) == concat(["abc", [u8(0)]])
+  heap.rollback(savepoint)
+  expect heap.bytes(block) == "abcdefghijklmnop".bytes and heap.free_space() == 96
+}
+
 test "an older block's tail is held until its shrinking is committed" {
   var heap = SavepointHeap.new(1024)
   block = heap.allocate(960)
