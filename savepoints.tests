@@ -242,6 +242,44 @@ test "growing back by a byte saves just that byte, after a shrink inside the sav
   expect heap.bytes(block) == "abcdefghijklmnop".bytes and heap.free_space() == 96
 }
 
+// The block grows in two steps, and the space after it is full of an earlier block's bytes.
+test "growing in place needs only the growth, 32 and a write of the cut-off bytes it grows over" (
+  seed: u32,
+) {
+  var rng = random.new(seed)
+  for _ in 0..20 {
+    var heap = SavepointHeap.new(1024)
+    heap.free(heap.holding("?".repeat(992)))
+    longest = rng.below(50)
+    block = heap.holding("x".repeat(longest))
+    kept = rng.below(longest + 1)
+    if rng.chance(0.5) { heap.resize(block, kept) }
+    before = copy heap.bytes(block)
+    savepoint = heap.savepoint()
+    heap.resize(block, kept)
+    for _ in 0..2 {
+      old_size = heap.size_of(block)
+      size = old_size + rng.between(1, 24)
+      cut_off = min(size, longest) - old_size
+      growth = size.round_up(16) - old_size.round_up(16)
+      room = growth + 32 + if cut_off > 0 { (24 + cut_off).round_up(16) } else { 0 }
+
+      // The region has just that much free, all of it after the block.
+      var tight = copy heap
+      tight.resize_region(1024 - heap.free_space() + room)
+      expect tight.resize(block, size) succeeds
+
+      free_space = heap.free_space()
+      heap.resize(block, size)
+      expect free_space - heap.free_space() <= room and heap.offset_of(block) == 32
+      expect heap.bytes(block) == concat(["x".repeat(kept), List.filled(size - kept, u8(0))])
+    }
+
+    heap.rollback(savepoint)
+    expect heap.bytes(block) == before
+  }
+}
+
 test "an older block's tail is held until its shrinking is committed" {
   var heap = SavepointHeap.new(1024)
   block = heap.allocate(960)

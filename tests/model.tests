@@ -212,9 +212,12 @@ fn Trial.resize(edit self) {
     contents.offset = @heap.offset_of(block)
     contents.has_moved = true
   } else if @heap.held().undo_records > records_before + 32 {
-    // The model doesn't keep the bytes that were cut off, so it can't tell if they needed saving.
-    expect contents.has_shrunk and size > contents.bytes.size
-    @space.write(block, @space.regrowth(block, contents.bytes.size, size))
+    // The model doesn't keep the bytes that were cut off, so it can't tell how many needed saving.
+    // That may cost at most a write of those that the block grew over.
+    cost = @heap.held().undo_records - records_before - 32
+    regrowth = @space.regrowth(block, contents.bytes.size, size)
+    expect contents.has_shrunk and regrowth > 0 and cost <= (24 + regrowth).round_up(16)
+    @space.record(block, cost)
   }
 
   if size != contents.bytes.size { @space.resize(block, contents.offset, size) }

@@ -11,6 +11,8 @@ data Span {
   depth: Int,
   // What it shrinks to, once no rollback could need the rest.
   needed: Int,
+  // The most contents that it has had. Any of those that it doesn't have now were cut off.
+  longest: Int,
   is_home: Bool,
   is_freed: Bool = false,
 }
@@ -28,7 +30,8 @@ pub fn Space.allocate(edit self, block: Block, offset: Int, size: Int) {
 
 fn Space.add_span(edit self, block: Block, offset: Int, size: Int, is_home: Bool) {
   needed = 32 + size.round_up(16)
-  @spans.push(Span { block, at: offset - 32, size: needed, depth: @depth, needed, is_home })
+  at = offset - 32
+  @spans.push(Span { block, at, size: needed, depth: @depth, needed, longest: size, is_home })
 }
 
 // The position of the span that has the block's contents.
@@ -37,7 +40,7 @@ fn Space.storage(self, block: Block) -> Int {
 }
 
 // Says that the block is being changed, in a way that takes this much to undo if it's older.
-fn Space.record(edit self, block: Block, size: Int) {
+pub fn Space.record(edit self, block: Block, size: Int) {
   depth = @spans[@storage(block)].depth
   if depth < @depth { @records.push(Record { size, depth }) }
 }
@@ -46,9 +49,9 @@ pub fn Space.write(edit self, block: Block, size: Int) {
   if size > 0 { @record(block, (24 + size).round_up(16)) }
 }
 
-// How many of the bytes that this resize would clear are in space that the block already has.
+// How many cut-off bytes this resize would grow over.
 pub fn Space.regrowth(self, block: Block, old_size: Int, size: Int) -> Int {
-  min(size.round_up(16), @spans[@storage(block)].size - 32) - old_size
+  min(size, @spans[@storage(block)].longest) - old_size
 }
 
 pub fn Space.resize(edit self, block: Block, offset: Int, size: Int) {
@@ -57,6 +60,7 @@ pub fn Space.resize(edit self, block: Block, offset: Int, size: Int) {
   if storage.at == offset - 32 {
     storage.needed = 32 + size.round_up(16)
     storage.size = max(storage.size, storage.needed)
+    storage.longest = max(storage.longest, size)
   } else {
     storage.needed = if storage.is_home { 32 } else { 0 }
     @add_span(block, offset, size, is_home: false)
@@ -88,6 +92,7 @@ fn Space.settle(edit self) {
   gone = @spans.filter(span => span.is_home and span.is_freed and span.depth == depth)
   for edit span in @spans {
     if span.depth == depth { span.size = span.needed }
+    span.longest = min(span.longest, span.size - 32)
   }
 
   @spans.retain(span => span.size > 0 and gone.all(home => home.block != span.block))
