@@ -39,7 +39,7 @@ A block is *older* if it was made before the innermost open savepoint. A call th
 | `allocate(size)` | Makes a block of zeros, and returns its handle. | The size, plus 32 |
 | `write(block, at, bytes)` | Overwrites part of a block. | For an older block, the bytes written, plus 24, on each call |
 | `edit_bytes(block, at, size)` | Lends part of a block to change in place. | The same as a write |
-| `resize(block, size)` | Keeps what fits, and adds zeros. The block may move, but its handle stays good. | The growth, or for a move, the new size plus 32. For an older block, 32 more, and a write's worth to grow back over bytes that were cut off |
+| `resize(block, size)` | Keeps what fits, and adds zeros. The block may move, but its handle stays good. | The growth, or for a move, the new size plus 32. For an older block, 32 more, and at most a write of just the cut-off bytes that it grows back over, whether it shrank in this savepoint or before |
 | `free(block)` | Frees a block. An older block's space is held until no rollback could revive it. | None |
 | `savepoint()` | Opens a savepoint. | None for the outermost, and 32 for any other |
 | `commit(savepoint)`, `rollback(savepoint)` | Closes a savepoint, and any inside it. An enclosing savepoint can still undo what was committed. | None |
@@ -207,13 +207,13 @@ The proofs stop here:
 - These are only tested too: the time that a rollback takes, where each block is put, when resizing an older block is refused, and how much is held while savepoints are open (`undo_records`, and what closing an inner one frees).
 
 The tests:
-- tests/model.tests makes random calls, often in a full region and with blocks of up to 24 KB, beside a plain version that copies every block at each savepoint. After each call it compares offsets, sizes, contents and handles, and checks the free space and the undo records to the byte. The model doesn't say whether cut-off bytes need saving, only what that may cost. It also compares the list, and carries on in heaps that are reopened at other sizes, or whose regions change size in the middle of a batch.
+- tests/model.tests makes random calls, often in a full region and with blocks of up to 24 KB, beside a plain version that copies every block at each savepoint. After each call it compares offsets, sizes, contents and handles, and checks the free space and the undo records to the byte. The model doesn't say how many cut-off bytes need saving, only the most that that may cost. It also compares the list, and carries on in heaps that are reopened at other sizes, or whose regions change size in the middle of a batch.
 - tests/forgery.tests makes images with a correct checksum and tampered fields. Each has to be refused unless it keeps the format's rules, and then its heap has to agree with the model.
 - tests/images.tests cuts an image of each version short at every byte, and changes each byte to every other value.
 - tests/torn_images.tests mixes two saves at every byte, with blocks that end in the usual checksums or hold images.
 - tests/same_answers.tests makes random calls and small imports beside the untuned package, which is kept in tests/plain. Every handle, offset, byte, count of space and refusal has to be the same, and so does every list and image. That version saves by rolling back a copy of the heap. test/importer.sh checks that the full import prints what it did with that version.
 - tests/refusals.tests checks that a refused call makes no difference to later handles and offsets.
-- savepoints.tests checks that a resize is refused exactly when no choice of free runs has room for what it needs.
+- savepoints.tests checks that a resize is refused exactly when no choice of free runs has room for what it needs, and that growing in place needs no more than the table says.
 - region.tests checks that the free space is exactly what isn't in use, and that a request is refused only if no free run is large enough.
 - test/rollback_work.sh counts a rollback's work without a clock. It may grow by at most a tenth with a thousand times as much in the heap, and has to be in proportion to the changes.
 - test/call_work.sh does the same for the other calls that take or free space, granted and refused, among a hundred times as many small holes.

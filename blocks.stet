@@ -548,7 +548,7 @@ pub inline fn Blocks.resize(edit self, home: Extent, size: Extent) -> Int? {
   storage = @storage(home)
   growth = round_up(size) - round_up(@size(home))
   if growth <= 0 or @extend(storage, storage_for(size)) {
-    @set_size(home, size)
+    @set_size(home, size, round_up(size))
     if growth < 0 { @trim(home) }
     return growth
   }
@@ -559,16 +559,18 @@ pub inline fn Blocks.resize(edit self, home: Extent, size: Extent) -> Int? {
   if storage == home { growth + header_size } else { growth }
 }
 
-// Changes the size of a block whose storage is large enough. Any new bytes are zeros.
-pub inline fn Blocks.set_size(edit self, home: Extent, size: Extent) {
+// Changes the size of a block whose storage is large enough. If it grows, it gets zeros as far as
+// zeros_end, which may take in the padding after it.
+pub inline fn Blocks.set_size(edit self, home: Extent, size: Extent, zeros_end: Size) {
   proved require @has_block(home), space_for(size) <= @view(@head(home).storage()).size
-  claim @has_set_size(old self, home, size)
+  proved require size <= zeros_end <= rounded(size)
+  claim @has_set_size(old self, home, size, zeros_end)
 
   offset = @offset(home)
   old_size = @size(home)
   if size > old_size {
-    clear_bytes(edit @region.bytes, offset + old_size, offset + round_up(size))
-    proof after_writing_contents(old self, self, offset - header_size, old_size, rounded(size))
+    clear_bytes(edit @region.bytes, offset + old_size, offset + zeros_end)
+    proof after_writing_contents(old self, self, offset - header_size, old_size, zeros_end)
   }
 
   @set_contents(home, offset, size)

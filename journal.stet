@@ -883,7 +883,10 @@ fn Journal.resize_in_place(edit self, edit blocks: Blocks, home: Extent, size: E
         }
       }
 
-      blocks.set_size(home, size)
+      // Cut-off bytes past the new size haven't been saved, so they have to stay. But padding in
+      // space that was just added is cleared, or a later growth would take it for cut-off bytes.
+      zeros_end = if storage_for(size) > storage_size { round_up(size) } else { size }
+      blocks.set_size(home, size, zeros_end)
       proof setting_size_is_sound(recorded, @state(blocks), @lists.resized, home, size)
       return true
     }
@@ -972,7 +975,7 @@ fn Journal.record_resize(
 }
 
 // Shrinking an older block leaves the bytes that were cut off where they are, for a rollback. So
-// they have to be saved before growing it again turns them to zeros.
+// those that it grows over again have to be saved, before they turn to zeros.
 fn Journal.save_cut_off_bytes(
   edit self,
   edit blocks: Blocks,
@@ -985,7 +988,7 @@ fn Journal.save_cut_off_bytes(
   spec storage = before.storage(home)
   spec old_size = before.head(home).size()
   spec extent = storage_end - storage
-  spec reach = min(rounded(size), extent - 32)
+  spec reach = min(size, extent - 32)
   proved require @can_record(blocks, home, slack),
     blocks.has_bytes(storage, old_size, extent - 32),
     before.needs_only(storage, extent)
@@ -1002,9 +1005,11 @@ fn Journal.save_cut_off_bytes(
         or size <= old_size
         or every at in old_size..reach { before.view(storage).byte(at) == 0 })
   } else {
+    saved = blocks.head(@lists.written).word_20
     result
-      and @state(blocks).has_saved(before, @lists.written, storage, old_size, reach)
-      and blocks.has_gained(old blocks, @lists.written, rounded(saved_field + reach - old_size))
+      and @state(blocks).has_saved(before, @lists.written, storage, old_size, old_size + saved)
+      and blocks.has_gained(old blocks, @lists.written, rounded(saved_field + saved))
+      and every at in old_size + saved..reach { before.view(storage).byte(at) == 0 }
   }
 
   proof {
@@ -1014,9 +1019,21 @@ fn Journal.save_cut_off_bytes(
 
   if size < blocks.size(home) { return true }
   start = blocks.offset(home) + blocks.size(home)
-  end = min(blocks.offset(home) + round_up(size), storage_end)
+  new_end = min(blocks.offset(home) + size, storage_end)
+
+  // The storage may end in padding that was never part of the block, and so is zeros.
+  end = start_of_zeros(blocks.region.bytes, max(start, storage_end - granule), new_end)
   are_zeros(blocks.region.bytes, start, end)
     or @record_write(edit blocks, home, start, end - start, slack)
+}
+
+// Steps back from the end over any zeros, but not past the limit.
+inline fn start_of_zeros(bytes: [u8], limit: Size, end: Size) -> Size {
+  claim min(limit, end) <= result <= end and every at in result..end { byte_at(bytes, at) == 0 }
+
+  var start = end
+  while start > limit and bytes[start - 1] == 0 { start -= 1 }
+  start
 }
 
 inline fn are_zeros(bytes: [u8], from: Size, to: Size) -> Bool {

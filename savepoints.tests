@@ -438,8 +438,12 @@ fn SavepointHeap.has_room_to_resize(self, block: Block, size: Int, is_older: Boo
 
   end = offset - 32 + @blocks.region.span_size(offset - 32)
   if is_older and size > old_size {
-    cut_off = @blocks.region.bytes[offset + old_size..min(offset + rounded, end)]
-    if cut_off.any(byte => byte != 0) { records.push((cut_off.size + 24).round_up(16)) }
+    covered = @blocks.region.bytes[offset + old_size..min(offset + size, end)]
+    if covered.find_last_where(byte => byte != 0) is some(last) {
+      // Zeros in the last 16 bytes may be padding, which isn't saved.
+      cut_off = max(last + 1, min(covered.size, end - 16 - offset - old_size))
+      records.push((cut_off + 24).round_up(16))
+    }
   }
 
   runs[end] = (runs.get(end) else 0) - max(offset + rounded - end, 0)

@@ -77,7 +77,13 @@ pub spec fn Blocks.has_created(self, before: Blocks, home: Int, size: Int) -> Bo
     and every at in 0..size { @view(home).byte(at) == 0 }
 }
 
-pub spec fn Blocks.has_set_size(self, before: Blocks, home: Int, size: Int) -> Bool {
+pub spec fn Blocks.has_set_size(
+  self,
+  before: Blocks,
+  home: Int,
+  size: Int,
+  zeros_end: Int,
+) -> Bool {
   was = before.head(home)
   storage = was.storage()
   @only_changed(before, home, storage, storage)
@@ -92,7 +98,7 @@ pub spec fn Blocks.has_set_size(self, before: Blocks, home: Int, size: Int) -> B
         }))
     and every at in 0..@view(storage).size - header_size {
       @view(storage).byte(at)
-        == if was.size() < size and was.size() <= at < rounded(size) {
+        == if was.size() < size and was.size() <= at < zeros_end {
           0
         } else {
           before.view(storage).byte(at)

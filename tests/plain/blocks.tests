@@ -112,11 +112,12 @@ pub inline fn Blocks.destroy(edit self, home: Int) {
 }
 
 // Changes the size of a block whose storage is large enough. Any new bytes are zeros.
-pub fn Blocks.set_size(edit self, home: Int, size: Extent) {
+pub fn Blocks.set_size(edit self, home: Int, size: Extent, clears_padding: Bool = true) {
   offset = @offset(home)
   old_size = @size(home)
   if size > old_size {
-    @region.bytes[offset + old_size..offset + round_up(size)].fill(0)
+    end = offset + if clears_padding { round_up(size) } else { size }
+    @region.bytes[offset + old_size..end].fill(0)
   }
 
   @set_contents(home, offset, size)

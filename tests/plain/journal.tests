@@ -318,7 +318,7 @@ fn Journal.resize_in_place(edit self, edit blocks: Blocks, home: Extent, size: E
   written = @lists.written
   if @save_cut_off_bytes(edit blocks, home, size, storage + storage_size) {
     if @record_resize(edit blocks, home, storage_size) {
-      blocks.set_size(home, size)
+      blocks.set_size(home, size, clears_padding: storage_for(size) > storage_size)
       return true
     }
 
@@ -380,9 +380,12 @@ fn Journal.save_cut_off_bytes(
 ) -> Bool {
   if size < blocks.size(home) { return true }
   start = blocks.offset(home) + blocks.size(home)
-  end = min(blocks.offset(home) + round_up(size), storage_end)
-  blocks.region.bytes[start..end].all(byte => byte == 0)
-    or @prepare_write(edit blocks, home, start, end - start)
+  covered = blocks.region.bytes[start..min(blocks.offset(home) + size, storage_end)]
+  last = covered.find_last_where(byte => byte != 0) else return true
+
+  // Zeros at the end of the storage's last 16 bytes may be padding, so they're left out.
+  count = max(last + 1, min(covered.size, storage_end - 16 - start))
+  @prepare_write(edit blocks, home, start, count)
 }
 
 // A postponed free is recorded in the block's own header, so freeing never needs memory.
