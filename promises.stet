@@ -142,8 +142,6 @@ pub proof fn larger_sizes_are_granted(
       and heap.journal.fits_in(heap.blocks, larger) returns is_granted {
     is_granted
   }
-
-  journals.open_up(heap.journal, heap.blocks)
 }
 
 proof fn blocks_are_inside(heap: SavepointHeap, block: Block) {
