@@ -12,7 +12,7 @@ fn peak_memory() -> Int {
   peak
 }
 
-fn half_of_a_gigabyte_is_handed_back() {
+fn most_of_a_gigabyte_is_handed_back() {
   var heap = SavepointHeap.new(1 << 30)
   blocks = List.filled_by(10, _ => heap.allocate(100))
   for i, block in blocks { heap.write(block, 0, [u8(i); 100]) }
@@ -24,6 +24,10 @@ fn half_of_a_gigabyte_is_handed_back() {
 
   check(heap.free_space() == 536_869_472, "the rest is free")
   check(peak_memory() <= 16 << 20, "ten blocks in 512 MiB take little memory")
+
+  heap.resize_region(32 << 20)
+  check(heap.free_space() == 33_552_992, "the rest is free")
+  check(peak_memory() <= 16 << 20, "ten blocks in 32 MiB take little memory")
 }
 
 // The sizes go all the way down, since the way that a region gets its memory may depend on its
@@ -47,7 +51,7 @@ fn ten_blocks(in_batch: Bool) -> SavepointHeap {
 }
 
 fn main() {
-  half_of_a_gigabyte_is_handed_back()
+  most_of_a_gigabyte_is_handed_back()
   for in_batch in [false, true] {
     for in_steps in [false, true] { no_smaller_size_takes_memory(in_batch, in_steps) }
   }
