@@ -14,12 +14,14 @@
 11. When the region's size changes, the free space changes by exactly as much.
 12. An image that's part one save and part another is refused, whatever my blocks hold, but for a chance of about one in four billion or less. README.md gives the two limits: contents that are built to beat the checksum, and images of version 1.
 13. If a heap would grant a size for its region, it would grant every larger one under 4 GiB.
+14. Once I've made a region smaller, my heap never counts for more against a memory limit than it did before.
 
 ## Other rules
 - `SavepointHeap.new` and `SavepointHeap.reopen` panic if the size that they're given is negative, or 4 GiB or more.
 - A region's size is rounded down to a multiple of 16, and every offset is a multiple of 16. A block may have a size of 0.
 - Where a new block or undo record goes is no promise, so long as the rules and the stated costs hold. A reopened heap may put them elsewhere than the original would, and so may one after `resize_region`, even to the same size.
 - Growing a region makes no free run shorter. The added space joins all the free space above the highest block, counting those that are held, even if undo records were in between.
+- The runtime can go on counting a task's first small lists after they're freed, about 16 KiB in all. So the lists that `resize_region` works with can raise a task's total by that much, once, though the heap itself counts no more.
 - With no savepoint open, every change takes effect at once.
 - A block that has moved takes 32 more bytes for as long as it exists, unless the move is rolled back. Shrinking never moves a block.
 - Once an older block has moved, later writes and resizes in the same savepoint need no undo records.

@@ -161,7 +161,11 @@ A rollback takes time in proportion to the changes that it undoes. Saving, reope
 
 `resize_region` asks the system for memory too. It makes a new region, copies the blocks and undo records to it, and hands the old one back, so for a moment it has both. Even a small change does all of that, so grow in large steps, such as by doubling, up to the limit of 4 GiB less a byte. It takes about as long as saving and reopening, or about three times as long if the heap is mostly undo records.
 
-A larger region takes its memory as a new heap's does. One of the same size or smaller takes none for its free space until that's used, apart from rounding to the system's pages, which may be 2 MiB. That has two costs if it has 2 MiB or more free. It may get no huge pages, so scattered blocks can be slower to reach. And it reserves at least 32 MiB of addresses, which a task's memory limit counts in full.
+After a change of size, a heap counts against a memory limit no more than a new heap of that size does, so making it smaller never makes it count for more. During the change it counts as the old heap and the new one together, plus lists of the blocks and undo records.
+
+How much memory the new region takes from the system depends on its size:
+- **The same size or smaller, and 32 MiB or more:** it takes none for its free space until that's used, apart from rounding to the system's pages, which may be 2 MiB. If it has 2 MiB or more free, it may get no huge pages, so scattered blocks can be slower to reach.
+- **Under 32 MiB, or larger than before:** it takes its memory as a new heap's does, so it may take some for its free space.
 
 These times are from one shared machine, where the import's varied by a factor of two with the load. To run a benchmark, build it as you would the demo.
 
@@ -203,7 +207,7 @@ The proofs stop here:
 - `edit_bytes` is proved to find the right part without asking for memory, and whatever you store there leaves every rollback correct. That it lends the part that it found is only tested.
 - `attempt` is only tested, though the calls that it makes are proved. A failed one is a rollback and not a refusal, so it keeps any new size that the closure gave the region.
 - Which images `reopen` accepts is only tested: that a saved one is accepted, that a damaged or torn one is refused as a bad image, and that a smaller size is granted whenever it reaches the blocks. So are an image's size and its documented format, that it has nothing in it but what that lists, and the time and memory that saving, reopening and listing take.
-- `resize_region` checks on every call that the undo records' new places are inside the region and overlap nothing, and would panic otherwise. Three things about it are only tested: the smallest size that it grants in a batch, that the added space forms one run, and its time and memory.
+- `resize_region` checks on every call that the undo records' new places are inside the region and overlap nothing, and would panic otherwise. Three things about it are only tested: the smallest size that it grants in a batch, that the added space forms one run, and its time and memory, including what it counts against a limit.
 - These are only tested too: the time that a rollback takes, where each block is put, when resizing an older block is refused, and how much is held while savepoints are open (`undo_records`, and what closing an inner one frees).
 
 The tests:
@@ -220,7 +224,8 @@ The tests:
 - test/full_size.stet tries the largest region and a million nested savepoints, and times a rollback among millions of other blocks and records.
 - test/large_images.stet times saving, reopening and listing a million blocks, and measures a save's time and memory in a region of 3 GiB. test/save_work.sh checks without a clock that the work of saving and listing doesn't grow with the region.
 - test/large_regions.stet times changing the region's size with a million blocks and with three million undo records, and checks that free space isn't copied.
-- test/shrinking_memory.stet measures the peak memory of shrinking to sizes from 4 GiB down to 4 KiB.
+- test/shrinking_memory.stet measures the peak memory of shrinking to sizes from 4 GiB down to 32 MiB.
+- test/memory_limit.stet shrinks, keeps and grows regions of 2 KiB to 4 GiB, in tasks that only have room for the old heap and the new one. It compares what each then counts against the limit with a new heap, to the byte.
 - test/readme.sh runs this page's examples.
 
 Handles, savepoints and ranges are checked on every call.

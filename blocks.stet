@@ -143,7 +143,7 @@ pub fn Blocks.spans(self) -> List<Span> {
 }
 
 // Makes a new region, and copies these spans to it, which are all that are in use. Free space isn't
-// copied, so it costs no more than it does in a new heap, and no memory if the region shrinks.
+// copied, so it costs no more than it does in a new heap.
 pub fn Blocks.copy_to_region(self, region_size: Extent, spans: [Span], moves: Moves) -> Blocks {
   proved require @is_valid(), has_only_headed_spans(@views())
   proved require @has_only(spans), are_in_order(spans, @region.size)

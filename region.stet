@@ -67,7 +67,7 @@ pub type Region {
   ranks: ProofOnly<Ranks> = proof_only(Ranks { table: table_of(0) }),
 } where bytes.size == size_with_marks(size)
 
-// A sparse region only takes memory for the pages that get used.
+// A sparse region of 32 MiB or more only takes memory for the pages that get used.
 pub fn Region.new(size: Extent, is_sparse: Bool = false) -> Region {
   claim result.is_valid() and identical(result.taken, no_sizes())
   claim result.free_space == result.size == size - size % granule
@@ -75,7 +75,7 @@ pub fn Region.new(size: Extent, is_sparse: Bool = false) -> Region {
 
   usable = size - size % granule
   Region {
-    bytes: if is_sparse { untouched_zeros_for(usable) } else { zeros_for(usable) },
+    bytes: zeros_for(usable, is_sparse),
     size: usable,
     free_space: usable,
     gap_start: 0,
@@ -168,30 +168,22 @@ fn Region.lower_gap_below(edit self, span: Span) {
 // Scattered blocks are quicker to reach in huge pages. The runtime gives those to a large list only
 // if its items are written, which takes all of its memory at once. A smaller list gets them anyway,
 // and one that's larger still would take too long to write, for a caller who may use little of it.
-fn zeros_for(size: Extent) -> List<u8> {
+//
+// The runtime may make a list of under 32 MiB from memory that was freed, and then clears all of
+// it. Asking for more would avoid that, but a task's memory limit counts all that's asked for.
+fn zeros_for(size: Extent, is_sparse: Bool) -> List<u8> {
   claim every byte in result { byte == 0 }
 
   count = size_with_marks(size)
-  if 64 << 20 < size <= 512 << 20 {
+  if not is_sparse and 64 << 20 < size <= 512 << 20 {
     List.filled_by(count, _ => u8(0))
   } else {
     List.filled(count, u8(0))
   }
 }
 
-// The runtime may make a list of under 32 MiB from memory that was freed, and then clears all of
-// it. So this asks for at least that much, and never touches the excess.
-fn untouched_zeros_for(size: Extent) -> List<u8> {
-  claim every byte in result { byte == 0 }
-
-  count = size_with_marks(size)
-  var zeros = List.filled(max(count, 32 << 20), u8(0))
-  zeros.truncate(count)
-  zeros
-}
-
-// Whether a region of this size that replaces this one should be sparse. Unless it's larger, it
-// mustn't take memory for free space, beyond the one huge page that rounding could take anyway.
+// Whether a region of this size that replaces this one should be sparse. Unless it's larger, its
+// free space mustn't be written, beyond the one huge page that rounding could take anyway.
 pub fn Region.is_sparse_at(self, size: Extent) -> Bool {
   used = @size - @free_space
   size - size % granule <= @size and size - used >= 2 << 20

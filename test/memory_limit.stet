@@ -107,15 +107,15 @@ fn count_of_new_heap(size: Int) -> Int {
 }
 
 // The limit only has room for the two heaps, and for keeping track of a few blocks and records.
+// Until the change, the heap counts as a new one, since no other call asks for memory.
 fn check_change(contents: Contents, from: Int, to: Int, new_counts: Map<Int, Int>) {
   what = "going from {from} bytes to {to} with {contents}"
   run_limited(new_counts[from] + new_counts[to] + (32 << 10), what, () => {
-    before = count_of(heap_with(contents, from, min(from, to)))
     var heap = heap_with(contents, from, min(from, to))
     heap.resize_region(to)
     after = count_of(heap)
     check(after <= new_counts[to], "after {what}, it counts no more than a new heap")
-    check(to > from or after <= before, "after {what}, it counts no more than before")
+    check(to > from or after <= new_counts[from], "after {what}, it counts no more than before")
   })
 }
 

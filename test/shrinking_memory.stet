@@ -1,5 +1,5 @@
-// Checks that a smaller region takes no memory for its free space. It's a program of its own, since
-// it goes by the peak.
+// Checks that a smaller region takes no memory for its free space, from 32 MiB up. It's a program
+// of its own, since it goes by the peak.
 import savepoints { SavepointHeap }
 import unix
 
@@ -30,15 +30,26 @@ fn most_of_a_gigabyte_is_handed_back() {
   check(peak_memory() <= 16 << 20, "ten blocks in 32 MiB take little memory")
 }
 
-// The sizes go all the way down, since the way that a region gets its memory may depend on its
-// size, and on what was freed before it. Each is then asked for again.
+// The runtime keeps a smaller region's memory, and would clear all of it to use it again.
+fn freed_memory_is_not_cleared() {
+  var heap = ten_blocks(false)
+  smaller = SavepointHeap.new(31 << 20)
+  check(smaller.free_space() == 31 << 20, "the smaller heap was made")
+  drop(smaller)
+  heap.resize_region(32 << 20)
+  check(peak_memory() <= 16 << 20, "ten blocks in 32 MiB take little memory after a free")
+}
+
+// The sizes go down to 32 MiB, since the way that a region gets its memory may depend on its size,
+// and on what was freed before it. Each is then asked for again.
 fn no_smaller_size_takes_memory(in_batch: Bool, in_steps: Bool) {
   var heap = ten_blocks(in_batch), size = 0xffff_ffff
-  while size > 4096 {
+  loop {
     if not in_steps { heap = ten_blocks(in_batch) }
     for _ in 0..2 { heap.resize_region(size) }
     check(peak_memory() <= 16 << 20, "ten blocks in {size} bytes take little memory")
-    size -= size / 8
+    if size == 32 << 20 { return }
+    size = max(size - size / 8, 32 << 20)
   }
 }
 
@@ -52,6 +63,7 @@ fn ten_blocks(in_batch: Bool) -> SavepointHeap {
 
 fn main() {
   most_of_a_gigabyte_is_handed_back()
+  freed_memory_is_not_cleared()
   for in_batch in [false, true] {
     for in_steps in [false, true] { no_smaller_size_takes_memory(in_batch, in_steps) }
   }
