@@ -30,7 +30,7 @@ fn main() {
 demo/main.stet is a small importer. To try it, run `stet build demo/main.stet -o tmp/demo && tmp/demo`.
 
 ## Calls
-A block is *older* if it was made before the innermost open savepoint. A call that's refused fails with a `Problem`, and changes nothing.
+A block is *older* if it was made before the innermost open savepoint. A call that's refused fails with a `Problem`, and changes nothing. With no savepoint open, every change takes effect at once.
 
 | Call | What it does | Space that it needs |
 |-|-|-|
@@ -52,6 +52,11 @@ A block is *older* if it was made before the innermost open savepoint. A call th
 | `block.to_bytes()`, `Block.from_bytes(bytes)` | Convert a handle to and from 12 bytes, so that blocks can link to each other. | |
 
 Space is in bytes, and is rounded up to a multiple of 16. A block or an undo record needs one unbroken run of it, and which run it gets is no promise. A resize is refused for lack of space only if there's room neither in place nor for a move.
+
+- A region's size is rounded down to a multiple of 16, and every offset is a multiple of 16.
+- A block that has moved takes 32 more bytes for as long as it exists, unless the move is rolled back.
+- Even shrinking an older block needs an undo record, so it's refused in a full region.
+- The closure that you give to `attempt` mustn't close a savepoint from outside it. If it does, what the closure did stays, and `attempt` fails with `savepoint_closed`, in place of any error of the closure's own.
 
 ## Changing the region's size
 ```stet
@@ -121,7 +126,8 @@ fn main() {
 - The region has its old size, unless you give another, which is limited and rounded as for `new`. Blocks never move, so a size that doesn't reach the end of all their space is refused with `out_of_space`. That includes the 32 bytes that a moved block keeps where it was made.
 - Bytes that break any rule of the format are refused with `bad_image`, whatever size you ask for, and before a region is made.
 - An image from a stranger can't break the heap's rules, but its blocks may hold anything. A short one can also ask for a region of nearly 4 GiB, so give a size if that matters.
-- Each block, move and savepoint takes a serial, and an image that says 2^63 or more have been taken is refused with `bad_image`. No real heap gets there in centuries. An image that's forged to be just under that limit gives a working heap, but once that heap reaches it, its own images are refused.
+- Each block, move and savepoint takes a serial. An image shows how many have been taken, including by work that was freed or never committed, so two heaps with the same blocks may have different images.
+- An image that says 2^63 or more serials have been taken is refused with `bad_image`. No real heap gets there in centuries. An image that's forged to be just under that limit gives a working heap, but once that heap reaches it, its own images are refused.
 
 ### The image's format
 All numbers are unsigned and little-endian, and there's no padding. So an image takes 32 bytes, plus each block's size and 20.
