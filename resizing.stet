@@ -5,17 +5,7 @@ part of journal
 pub fn Journal.resize(edit self, edit blocks: Blocks, home: Extent, size: Extent) -> Bool {
   spec before = (old self).state(old blocks)
   proved require @is_valid(blocks), blocks.view(home).is_marked
-  claim if result {
-    @only_changed_block(blocks, old self, old blocks, home)
-      and viewing.has_new_size(blocks.views(), before.views, home, size)
-  }
-
-  claim if not result {
-    @only_changed_block(blocks, old self, old blocks, nowhere)
-      and blocks.last_serial == before.last_serial
-      and blocks.has_spans_of(old blocks)
-  }
-
+  claim @has_resized_if(result, blocks, old self, old blocks, home, size)
   claim @live_space - old @live_space
     == if result {
       blocks.head(home).footprint(home) - before.head(home).footprint(home)
@@ -49,17 +39,7 @@ fn Journal.resize_older(edit self, edit blocks: Blocks, home: Extent, size: Exte
   proved require @is_valid(blocks),
     blocks.view(home).is_marked,
     before.is_older(before.storage(home))
-  claim if result {
-    @only_changed_block(blocks, old self, old blocks, home)
-      and viewing.has_new_size(blocks.views(), before.views, home, size)
-  }
-
-  claim if not result {
-    @only_changed_block(blocks, old self, old blocks, nowhere)
-      and blocks.last_serial == before.last_serial
-      and blocks.has_spans_of(old blocks)
-  }
-
+  claim @has_resized_if(result, blocks, old self, old blocks, home, size)
   claim @live_space - old @live_space
     == if result {
       blocks.head(home).footprint(home) - before.head(home).footprint(home)
@@ -83,17 +63,9 @@ fn Journal.resize_in_place(edit self, edit blocks: Blocks, home: Extent, size: E
   proved require @is_valid(blocks),
     blocks.view(home).is_marked,
     before.is_older(before.storage(home))
-  claim if result {
-    @only_changed_block(blocks, old self, old blocks, home)
-      and viewing.has_new_size(blocks.views(), before.views, home, size)
-  }
-
+  claim @has_resized_if(result, blocks, old self, old blocks, home, size)
   claim if not result {
-    @only_changed_block(blocks, old self, old blocks, nowhere)
-      and blocks.last_serial == before.last_serial
-      and blocks.has_spans_of(old blocks)
-      and identical(@ledger, before.ledger)
-      and keeps_block(blocks.views(), before.views, home)
+    identical(@ledger, before.ledger) and keeps_block(blocks.views(), before.views, home)
   }
 
   proof {
@@ -162,16 +134,7 @@ fn Journal.move_and_grow(edit self, edit blocks: Blocks, home: Extent, size: Ext
     blocks.view(home).is_marked,
     before.is_older(before.storage(home)),
     size > before.head(home).size()
-  claim if result {
-    @only_changed_block(blocks, old self, old blocks, home)
-      and viewing.has_new_size(blocks.views(), before.views, home, size)
-  }
-
-  claim if not result {
-    @only_changed_block(blocks, old self, old blocks, nowhere)
-      and blocks.last_serial == before.last_serial
-      and blocks.has_spans_of(old blocks)
-  }
+  claim @has_resized_if(result, blocks, old self, old blocks, home, size)
 
   proof look_at(before, home)
 

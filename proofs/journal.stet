@@ -95,6 +95,27 @@ pub spec fn Journal.only_changed_block(
     and same_blocks_except(blocks.views(), blocks_before.views(), home)
 }
 
+// What any way of resizing a block promises. If it's granted, the block has its new size and no
+// other has changed. If it's refused, no block has changed, and no serial or space is used up.
+pub spec fn Journal.has_resized_if(
+  self,
+  is_granted: Bool,
+  blocks: Blocks,
+  before: Journal,
+  blocks_before: Blocks,
+  home: Int,
+  size: Int,
+) -> Bool {
+  if is_granted {
+    @only_changed_block(blocks, before, blocks_before, home)
+      and viewing.has_new_size(blocks.views(), blocks_before.views(), home, size)
+  } else {
+    @only_changed_block(blocks, before, blocks_before, nowhere)
+      and blocks.last_serial == blocks_before.last_serial
+      and blocks.has_spans_of(blocks_before)
+  }
+}
+
 pub spec fn Journal.only_added_records(
   self,
   blocks: Blocks,
