@@ -546,9 +546,11 @@ pub inline fn Blocks.resize(edit self, home: Extent, size: Extent) -> Int? {
 
   offset = @offset(home)
   storage = @storage(home)
-  growth = round_up(size) - round_up(@size(home))
+  old_size = @size(home)
+  growth = round_up(size) - round_up(old_size)
   if growth <= 0 or @extend(storage, storage_for(size)) {
-    @set_size(home, size, round_up(size))
+    if size > old_size { @clear_after(home, round_up(size) - old_size) }
+    @set_contents(home, offset, size)
     if growth < 0 { @trim(home) }
     return growth
   }
@@ -559,21 +561,17 @@ pub inline fn Blocks.resize(edit self, home: Extent, size: Extent) -> Int? {
   if storage == home { growth + header_size } else { growth }
 }
 
-// Changes the size of a block whose storage is large enough. If it grows, it gets zeros as far as
-// zeros_end, which may take in the padding after it.
-pub inline fn Blocks.set_size(edit self, home: Extent, size: Extent, zeros_end: Size) {
-  proved require @has_block(home), space_for(size) <= @view(@head(home).storage()).size
-  proved require size <= zeros_end <= rounded(size)
-  claim @has_set_size(old self, home, size, zeros_end)
+// Clears this many bytes after the end of a block, which is about to grow over them.
+pub inline fn Blocks.clear_after(edit self, home: Extent, count: Size) {
+  spec storage = (old self).head(home).storage()
+  spec from = (old self).head(home).size()
+  proved require @has_block(home), @has_bytes(storage, from, from + count)
+  claim @only_written(old self, storage, from, from + count)
+  claim every at in from..from + count { @view(storage).byte(at) == 0 }
 
-  offset = @offset(home)
-  old_size = @size(home)
-  if size > old_size {
-    clear_bytes(edit @region.bytes, offset + old_size, offset + zeros_end)
-    proof after_writing_contents(old self, self, offset - header_size, old_size, zeros_end)
-  }
-
-  @set_contents(home, offset, size)
+  end = @offset(home) + @size(home)
+  clear_bytes(edit @region.bytes, end, end + count)
+  proof after_writing_contents(old self, self, storage, from, from + count)
 }
 
 // Releases any of the block's storage that its contents don't need.

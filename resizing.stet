@@ -54,6 +54,7 @@ fn Journal.resize_older(edit self, edit blocks: Blocks, home: Extent, size: Exte
     or size > blocks.size(home) and @move_and_grow(edit blocks, home, size)
   if not is_resized { return false }
   proof look_at(@state(blocks), home)
+  prove viewing.has_new_size(blocks.views(), before.views, home, size)
   @live_space += blocks.footprint(home) - old_footprint
   true
 }
@@ -80,37 +81,20 @@ fn Journal.resize_in_place(edit self, edit blocks: Blocks, home: Extent, size: E
   if not blocks.extend(storage, storage_for(size)) { return false }
 
   spec extended = @state(blocks)
-  spec slack = slack_for(storage, storage_size, extended.size(storage))
   proof extending_is_sound(before, extended, storage)
 
-  // The records are made after the storage is extended, so that they can't get in its way. The
-  // larger goes first, since the other could split the only run that fits it.
-  written = @lists.written
-  if @save_cut_off_bytes(edit blocks, home, size, storage + storage_size, proof_only(slack)) {
-    spec saved = @state(blocks)
-    if @record_resize(edit blocks, home, storage_size) {
-      spec recorded = @state(blocks)
-      proof {
-        look_at(saved, @lists.resized)
-        recording_is_sound(saved, recorded, @lists.resized, home, storage_size)
-        if @lists.written != written {
-          look_at_levels(extended)
-          new_record_saves_its_bytes(recorded, @lists.written)
-        }
-      }
-
-      // Cut-off bytes past the new size haven't been saved, so they have to stay. But padding in
-      // space that was just added is cleared, or a later growth would take it for cut-off bytes.
-      zeros_end = if storage_for(size) > storage_size { round_up(size) } else { size }
-      blocks.set_size(home, size, zeros_end)
-      proof setting_size_is_sound(recorded, @state(blocks), @lists.resized, home, size)
-      return true
-    }
-
-    if @lists.written != written {
-      @release_record(edit blocks, @lists.written)
-      @lists.written = written
-    }
+  // The records are made after the storage is extended, so that they can't get in its way.
+  growth = plan_growth(blocks, home, size, storage_size)
+  if @record_in_place(edit blocks, home, storage_size, growth.saved) {
+    spec recorded = @state(blocks)
+    if growth.cleared > 0 { blocks.clear_after(home, growth.cleared) }
+    blocks.set_contents(home, blocks.offset(home), size)
+    proof setting_size_is_sound(recorded, @state(blocks), @lists.resized, home, size)
+    prove identical(recorded.view(home), extended.view(home))
+      and identical(recorded.view(storage), extended.view(storage))
+    prove same_blocks_except(blocks.views(), before.views, home)
+    prove viewing.has_new_size(blocks.views(), before.views, home, size)
+    return true
   }
 
   // The space goes back in the opposite order, which leaves every bin as it was.
@@ -122,9 +106,108 @@ fn Journal.resize_in_place(edit self, edit blocks: Blocks, home: Extent, size: E
     }
   }
 
-  @ledger = proof_only(before.ledger)
   proof extending_is_sound(before, @state(blocks), storage)
   false
+}
+
+// How many of the bytes after an older block's end are saved, and how many are then cleared, when
+// it's resized in place.
+data Growth { saved: Extent = 0, cleared: Extent = 0 }
+
+// Shrinking an older block leaves the bytes that were cut off where they are, for a rollback. So
+// those that it grows over again have to be saved, before they turn to zeros. The storage's size is
+// from before it was extended.
+inline fn plan_growth(blocks: Blocks, home: Extent, size: Extent, storage_size: Extent) -> Growth {
+  spec storage = blocks.head(home).storage()
+  spec was = blocks.head(home).size()
+  proved require blocks.has_block(home), blocks.has_bytes(storage, was, storage_size - 32)
+  proved require storage_size % 16 == 0
+  claim if size <= was { result.saved == 0 and result.cleared == 0 }
+  claim if size > was {
+    size <= was + result.cleared <= rounded(size) and was + result.saved <= storage_size - 32
+  }
+
+  // No rollback could miss a byte that's cleared, since it was saved, was 0 or was just added.
+  claim every at in was + result.saved..min(was + result.cleared, storage_size - 32) {
+    blocks.view(storage).byte(at) == 0
+  }
+
+  proof viewing.read_contents(blocks.region, storage)
+
+  if size <= blocks.size(home) { return Growth {} }
+  start = blocks.offset(home) + blocks.size(home)
+  storage_end = blocks.storage(home) + storage_size
+
+  // Only the old storage has cut-off bytes. It may end in padding that was never part of the block,
+  // and so is zeros. Those aren't saved, and nothing is if there are only zeros.
+  var end = min(blocks.offset(home) + size, storage_end)
+  while end > max(start, storage_end - granule) and blocks.region.bytes[end - 1] == 0 { end -= 1 }
+  saved = if blocks.region.bytes[start..end].all(byte => byte == 0) { 0 } else { end - start }
+
+  // Cut-off bytes past the new size aren't saved, so they have to stay. But padding in space that
+  // was just added is cleared, or a later growth would take it for cut-off bytes.
+  zeros_end = if storage_for(size) > storage_size { round_up(size) } else { size }
+  Growth { saved, cleared: zeros_end - blocks.size(home) }
+}
+
+// Makes the record of a resize in place, and one for this many cut-off bytes if there are any.
+// Returns false, and keeps neither, unless there's room for both.
+inline fn Journal.record_in_place(
+  edit self,
+  edit blocks: Blocks,
+  home: Extent,
+  storage_size: Extent,
+  cut_off: Extent,
+) -> Bool {
+  spec before = (old self).state(old blocks)
+  spec storage = before.storage(home)
+  spec was = before.head(home).size()
+  spec slack = slack_for(storage, storage_size, before.size(storage))
+  proved require @can_record(blocks, home, slack), before.needs_only(storage, storage_size)
+  proved require space_for(was) <= storage_size <= before.size(storage),
+    storage_size % 16 == 0,
+    was + cut_off <= storage_size - 32
+  claim if result {
+    @only_added_records(blocks, old self, old blocks)
+      and @state(blocks).can_resize_in_place(@lists.resized, home, storage_size)
+      and @can_write(blocks, home, was, was + cut_off)
+  }
+
+  claim if not result { blocks.is_valid() and @state(blocks).has_taken_back(before) }
+
+  proof {
+    look_at(before, home)
+    look_at_levels(before)
+  }
+
+  // The larger record goes first, since the other could split the only run that fits it.
+  if cut_off > 0 {
+    end = blocks.offset(home) + blocks.size(home)
+    if not @record_write(edit blocks, home, end, cut_off, proof_only(slack)) { return false }
+  }
+
+  spec saved = @state(blocks)
+  prove saved.needs_only(storage, storage_size)
+  if not @record_resize(edit blocks, home, storage_size) {
+    if cut_off > 0 { @drop_last_write(edit blocks) }
+    @ledger = proof_only(before.ledger)
+    return false
+  }
+
+  proof {
+    look_at(saved, @lists.resized)
+    recording_is_sound(saved, @state(blocks), @lists.resized, home, storage_size)
+    if cut_off > 0 { new_record_saves_its_bytes(@state(blocks), @lists.written) }
+  }
+
+  true
+}
+
+// Releases the record that was just made for a write, which hasn't happened.
+inline fn Journal.drop_last_write(edit self, edit blocks: Blocks) {
+  record = @lists.written
+  @lists.written = blocks.field(record, next_field)
+  @release_record(edit blocks, record)
 }
 
 // The annex is a new span, so later changes to the block in this savepoint need no records.
@@ -179,74 +262,4 @@ fn Journal.record_resize(
   @note_change(serial)
   @ledger = proof_only(@ledger.add_record(record, :resize, before.storage(home)))
   true
-}
-
-// Shrinking an older block leaves the bytes that were cut off where they are, for a rollback. So
-// those that it grows over again have to be saved, before they turn to zeros.
-fn Journal.save_cut_off_bytes(
-  edit self,
-  edit blocks: Blocks,
-  home: Extent,
-  size: Extent,
-  storage_end: Int,
-  slack: ProofOnly<Slack>,
-) -> Bool {
-  spec before = (old self).state(old blocks)
-  spec storage = before.storage(home)
-  spec old_size = before.head(home).size()
-  spec extent = storage_end - storage
-  spec reach = min(size, extent - 32)
-  proved require @can_record(blocks, home, slack),
-    blocks.has_bytes(storage, old_size, extent - 32),
-    before.needs_only(storage, extent)
-  claim if result {
-    @can_record(blocks, home, slack)
-      and @state(blocks).needs_only(storage, extent)
-      and same_blocks_except(blocks.views(), before.views, nowhere)
-  }
-
-  claim if @lists.written == before.lists.written {
-    identical(self, old self)
-      and identical(blocks, old blocks)
-      and (not result
-        or size <= old_size
-        or every at in old_size..reach { before.view(storage).byte(at) == 0 })
-  } else {
-    saved = blocks.head(@lists.written).word_20
-    result
-      and @state(blocks).has_saved(before, @lists.written, storage, old_size, old_size + saved)
-      and blocks.has_gained(old blocks, @lists.written, rounded(saved_field + saved))
-      and every at in old_size + saved..reach { before.view(storage).byte(at) == 0 }
-  }
-
-  proof {
-    look_at(before, home)
-    viewing.read_contents(blocks.region, storage)
-  }
-
-  if size < blocks.size(home) { return true }
-  start = blocks.offset(home) + blocks.size(home)
-  new_end = min(blocks.offset(home) + size, storage_end)
-
-  // The storage may end in padding that was never part of the block, and so is zeros.
-  end = start_of_zeros(blocks.region.bytes, max(start, storage_end - granule), new_end)
-  are_zeros(blocks.region.bytes, start, end)
-    or @record_write(edit blocks, home, start, end - start, slack)
-}
-
-// Steps back from the end over any zeros, but not past the limit.
-inline fn start_of_zeros(bytes: [u8], limit: Size, end: Size) -> Size {
-  claim min(limit, end) <= result <= end and every at in result..end { byte_at(bytes, at) == 0 }
-
-  var start = end
-  while start > limit and bytes[start - 1] == 0 { start -= 1 }
-  start
-}
-
-inline fn are_zeros(bytes: [u8], from: Size, to: Size) -> Bool {
-  claim if result {
-    every at in from..to { byte_at(bytes, at) == 0 }
-  }
-
-  bytes[from..to].all(byte => byte == 0)
 }

@@ -77,35 +77,6 @@ pub spec fn Blocks.has_created(self, before: Blocks, home: Int, size: Int) -> Bo
     and every at in 0..size { @view(home).byte(at) == 0 }
 }
 
-pub spec fn Blocks.has_set_size(
-  self,
-  before: Blocks,
-  home: Int,
-  size: Int,
-  zeros_end: Int,
-) -> Bool {
-  was = before.head(home)
-  storage = was.storage()
-  @only_changed(before, home, storage, storage)
-    and identical(@head(home), was.holding(was.offset(), size))
-    and @view(home).size == before.view(home).size
-    and @view(home).is_marked == before.view(home).is_marked
-    and (storage == home
-      or identical(@view(home).contents, before.view(home).contents)
-        and identical(@view(storage), View {
-          ..before.view(storage),
-          contents: @view(storage).contents,
-        }))
-    and every at in 0..@view(storage).size - header_size {
-      @view(storage).byte(at)
-        == if was.size() < size and was.size() <= at < zeros_end {
-          0
-        } else {
-          before.view(storage).byte(at)
-        }
-    }
-}
-
 pub spec fn Blocks.has_moved(self, before: Blocks, home: Int, annex: Int, size: Int) -> Bool {
   was = before.head(home)
   @only_changed(before, home, annex, annex)

@@ -533,6 +533,22 @@ proof fn recording_is_sound(before: State, after: State, record: Int, home: Int,
   }
 }
 
+// This record was made in the innermost savepoint, for a resize of the block where it is.
+spec fn State.can_resize_in_place(self, record: Int, home: Int, extent: Int) -> Bool {
+  @is_in_place(record)
+    and @home(record) == home
+    and @old_storage(record) == @storage(home)
+    and @old_extent(record) == extent
+    and @time(record) >= @opened(@depth)
+}
+
+// Any record that was made is gone again. It may have raised newest_changed, which does no harm.
+spec fn State.has_taken_back(self, before: State) -> Bool {
+  identical(self, State { ..before, views: @views, newest_changed: @newest_changed })
+    and @newest_changed >= before.newest_changed
+    and every span: Int { identical(@view(span), before.view(span)) }
+}
+
 proof fn setting_size_is_sound(before: State, after: State, record: Int, home: Int, size: Int) {
   spec storage = before.storage(home)
 
