@@ -322,7 +322,44 @@ pub inline fn Blocks.trim_span(edit self, span: Extent, size: Size) {
   proof viewing.after_region_call(old @region, @region, span)
 }
 
-pub fn Blocks.put_back_behind(edit self, ahead: Extent) {
+// What it takes to put a span back as it was before it was extended.
+pub data Extension { span: Extent, old_size: Extent, hole_ahead: Extent? }
+
+// Like extend, but it can be retracted. Returns none if what follows the span is in the way.
+pub inline fn Blocks.extend_tentatively(edit self, span: Extent, size: Size) -> Extension? {
+  proved require @has_span(span), is_span_size(size)
+  claim if result is some(extension) {
+    extension.span == span
+      and extension.starts_from(old self)
+      and @only_resized(old self, span, max(size, extension.old_size))
+  }
+
+  claim if result is none { identical(self, old self) }
+
+  proof viewing.read_view(@region, span)
+  old_size = @span_size(span)
+  hole_ahead = @region.hole_ahead_of_next(span)
+  if @extend(span, size) { Extension { span, old_size, hole_ahead } } else { none }
+}
+
+// Undoes an extension. If any spans that were taken since have been released, newest first, this
+// leaves every bin as it was, so later spans go where they would have.
+pub inline fn Blocks.retract(edit self, extension: Extension, before: ProofOnly<Blocks>) {
+  spec span = extension.span
+  proved require extension.starts_from(before), @region.size == before.region.size
+  proved require @only_resized(before, span, @view(span).size),
+    @view(span).size >= extension.old_size
+  claim @only_resized(before, span, extension.old_size)
+
+  if @span_size(extension.span) == extension.old_size { return }
+  @trim_span(extension.span, extension.old_size)
+  if extension.hole_ahead is some(ahead) {
+    proof free_run_is_kept(before, self, ahead)
+    @put_back_behind(ahead)
+  }
+}
+
+fn Blocks.put_back_behind(edit self, ahead: Extent) {
   proved require @is_valid(), @region.starts_free_run(ahead)
   claim @only_changed(old self, -1, -1, -1) and identical(@view(-1), (old self).view(-1))
 

@@ -16,9 +16,8 @@ part proofs/committed, proofs/reopening, proofs/relocation
 
 import ./blocks {
   Blocks, Place, after_writing_contents, appending_keeps_contents, are_moved, comes_from,
-  has_only_headed_spans, free_run_is_kept, has_content, has_contents, has_only_blocks, has_place,
-  has_places, is_stored_at, put_bytes, round_up, saved_field, size_before, sizes_add_up,
-  storage_for,
+  has_only_headed_spans, has_content, has_contents, has_only_blocks, has_place, has_places,
+  is_stored_at, put_bytes, round_up, saved_field, size_before, sizes_add_up, storage_for,
 }
 import ./moves { Moves, destination, goes_to, plan_moves }
 import ./proofs/tables { Sizes, Table, table_of }

@@ -1,4 +1,6 @@
-// Resizes a block, in a way that a rollback can undo.
+// Resizes a block, in a way that a rollback can undo. Storage that isn't older just changes. Older
+// storage needs a record, and gives up no space. Its block is resized in place if there's room for
+// that, and otherwise moves.
 part of journal
 
 // Returns false, with nothing changed, if there's no room.
@@ -75,39 +77,28 @@ fn Journal.resize_in_place(edit self, edit blocks: Blocks, home: Extent, size: E
     viewing.read_view(blocks.region, before.storage(home))
   }
 
-  storage = blocks.storage(home)
-  storage_size = blocks.span_size(storage)
-  hole_ahead = blocks.region.hole_ahead_of_next(storage)
-  if not blocks.extend(storage, storage_for(size)) { return false }
-
+  // The storage is extended first, so that the records can't get in its way.
+  spec storage = before.storage(home)
+  extension = blocks.extend_tentatively(blocks.storage(home), storage_for(size)) else return false
   spec extended = @state(blocks)
   proof extending_is_sound(before, extended, storage)
 
-  // The records are made after the storage is extended, so that they can't get in its way.
-  growth = plan_growth(blocks, home, size, storage_size)
-  if @record_in_place(edit blocks, home, storage_size, growth.saved) {
-    spec recorded = @state(blocks)
-    if growth.cleared > 0 { blocks.clear_after(home, growth.cleared) }
-    blocks.set_contents(home, blocks.offset(home), size)
-    proof setting_size_is_sound(recorded, @state(blocks), @lists.resized, home, size)
-    prove identical(recorded.view(home), extended.view(home))
-      and identical(recorded.view(storage), extended.view(storage))
-    prove same_blocks_except(blocks.views(), before.views, home)
-    prove viewing.has_new_size(blocks.views(), before.views, home, size)
-    return true
+  growth = plan_growth(blocks, home, size, extension.old_size)
+  if not @record_in_place(edit blocks, home, extension.old_size, growth.saved) {
+    blocks.retract(extension, proof_only(old blocks))
+    proof extending_is_sound(before, @state(blocks), storage)
+    return false
   }
 
-  // The space goes back in the opposite order, which leaves every bin as it was.
-  if storage_for(size) > storage_size {
-    blocks.trim_span(storage, storage_size)
-    if hole_ahead is some(ahead) {
-      proof free_run_is_kept(old blocks, blocks, ahead)
-      blocks.put_back_behind(ahead)
-    }
-  }
-
-  proof extending_is_sound(before, @state(blocks), storage)
-  false
+  spec recorded = @state(blocks)
+  if growth.cleared > 0 { blocks.clear_after(home, growth.cleared) }
+  blocks.set_contents(home, blocks.offset(home), size)
+  proof setting_size_is_sound(recorded, @state(blocks), @lists.resized, home, size)
+  prove identical(recorded.view(home), extended.view(home))
+    and identical(recorded.view(storage), extended.view(storage))
+  prove same_blocks_except(blocks.views(), before.views, home)
+  prove viewing.has_new_size(blocks.views(), before.views, home, size)
+  true
 }
 
 // How many of the bytes after an older block's end are saved, and how many are then cleared, when

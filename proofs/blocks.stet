@@ -128,7 +128,14 @@ pub proof fn same_spans_leave_same_space(before: Blocks, after: Blocks) {
   same_sizes_add_up_alike(before.region.taken, after.region.taken)
 }
 
-pub proof fn free_run_is_kept(before: Blocks, after: Blocks, at: Extent) {
+pub spec fn Extension.starts_from(self, blocks: Blocks) -> Bool {
+  blocks.has_span(@span)
+    and @old_size == blocks.view(@span).size
+    and @old_size % granule == 0
+    and if @hole_ahead is some(ahead) { blocks.region.has_hole(ahead) }
+}
+
+proof fn free_run_is_kept(before: Blocks, after: Blocks, at: Extent) {
   require before.is_valid(), after.is_valid(), after.region.size == before.region.size
   require before.region.has_hole(at), after.has_spans_of(before)
   claim after.region.starts_free_run(at)
