@@ -25,7 +25,7 @@ import ./proofs/views as viewing {
   Head, View, block_at, footprint_at, space_below, space_of, is_resize, keeps_block, no_view,
   same_blocks_except, rounded, same_views_except, space_for,
 }
-import ./region as regions { Extent, byte_at, granule }
+import ./region as regions { Extent, Span, granule }
 import ./trail { Trail }
 
 // Ends a list. It isn't a multiple of the granule, so no span can be there.

@@ -1,6 +1,10 @@
 // Carries the open savepoints over to a region of another size.
 part of journal
 
+// The spans are all that are in use, lowest first. The records are those that may move, and the
+// frames are those of the records that hold a savepoint's frame.
+data Relocation { spans: List<Span>, records: List<Extent>, frames: List<Extent>, moves: Moves }
+
 // Returns false, with nothing changed, if what's in use doesn't fit in this size.
 pub fn Journal.resize_region(edit self, edit blocks: Blocks, size: Extent) -> Bool {
   spec before = (old self).state(old blocks)
@@ -23,12 +27,9 @@ pub fn Journal.resize_region(edit self, edit blocks: Blocks, size: Extent) -> Bo
     spans_have_roles(before)
   }
 
-  spans = blocks.spans()
-  records = @records(blocks)
-  moves = plan_moves(spans, Set.of(records), size - size % granule) else return false
+  Relocation { spans, records, frames, moves } = @plan_relocation(blocks, size) else return false
 
   // No block leads to a record, so these are all the links that could need to change.
-  frames = @frame_records(blocks)
   var resized = blocks.copy_to_region(size, spans, moves)
   resized.redirect(blocks, moves, records, next_field)
   resized.redirect(blocks, moves, frames, frame_written_field)
@@ -46,14 +47,21 @@ pub fn Journal.resize_region(edit self, edit blocks: Blocks, size: Extent) -> Bo
 pub fn Journal.fits_in(self, blocks: Blocks, size: Extent) -> Bool {
   proved require @is_valid(blocks)
 
-  plan_moves(blocks.spans(), Set.of(@records(blocks)), size - size % granule) is not none
+  @plan_relocation(blocks, size) is not none
 }
 
-fn Journal.records(self, blocks: Blocks) -> List<Extent> {
+// Returns none if what's in use doesn't fit in this size.
+fn Journal.plan_relocation(self, blocks: Blocks, size: Extent) -> Relocation? {
   proved require @is_valid(blocks)
-  claim every span: Extent { result.has(span) == @state(blocks).is_record(span) }
+  claim if result is some(plan) {
+    every span: Extent { plan.records.has(span) == @state(blocks).is_record(span) }
+  }
 
-  @entries(blocks, :write) + @entries(blocks, :resize) + @frame_records(blocks)
+  spans = blocks.spans()
+  frames = @frame_records(blocks)
+  records = @entries(blocks, :write) + @entries(blocks, :resize) + frames
+  moves = try plan_moves(spans, Set.of(records), size - size % granule)
+  Relocation { spans, records, frames, moves }
 }
 
 fn Lists.redirected(self, moves: Moves) -> Lists {
