@@ -28,7 +28,7 @@ fn Journal.committed_homes(self, blocks: Blocks) -> List<Extent> {
   proof look_at_blocks(self, blocks)
   homes = blocks.homes()
   kept = homes.filter(home => @depth == 0 or blocks.serial(home) < @outermost_serial)
-  freed = @entries_to_undo(blocks, :free)
+  freed = @entries(blocks, :free, :committed_span)
   prove every home: Extent {
     (kept.has(home) or freed.has(home)) == state.committed().get(home).is_marked
   } by {
@@ -49,7 +49,7 @@ fn Journal.first_resizes(self, blocks: Blocks) -> Map<Extent, Extent> {
 
   spec state = @state(blocks)
   var firsts = Map<Extent, Extent>()
-  records = @entries_to_undo(blocks, :resize)
+  records = @entries(blocks, :resize, :committed_span)
   for i, record in records {
     invariant every home, first in firsts { records[..i].has(first) and state.home(first) == home }
     invariant every seen in records[..i] {
@@ -108,7 +108,7 @@ fn Journal.writes_by_storage(self, blocks: Blocks) -> Map<Int, List<Extent>> {
   spec state = @state(blocks)
   var writes = Map<Int, List<Extent>>()
   spans = blocks.region.spans()
-  records = @entries_to_undo(blocks, :write)
+  records = @entries(blocks, :write, :committed_span)
   for i, record in records {
     invariant every storage: Int {
       state.are_owned_among(storage, writes.get(storage) else [], records[..i])
@@ -180,25 +180,4 @@ fn Journal.put_undone(self, blocks: Blocks, place: Place, writes: [Extent], edit
       put_bytes(edit out, start + at, blocks.region.bytes[saved..saved + size])
     }
   }
-}
-
-// The entries of a list that are about committed spans, newest first.
-fn Journal.entries_to_undo(self, blocks: Blocks, change: Change) -> List<Extent> {
-  spec state = @state(blocks)
-  spec role = role_of(change)
-  proved require @is_valid(blocks)
-  claim state.are_to_undo(role, result, 0)
-
-  var entries = List<Extent>(), entry = @lists.first(change)
-  spec var since = state.ledger.clock
-  while entry != nowhere {
-    invariant state.ledger.is_newest(role, entry, since) and state.are_to_undo(role, entries, since)
-
-    proof look_at_entry(state, entry)
-    if blocks.serial(entry) < @outermost_serial { entries.push(entry) }
-    spec since = state.time(entry)
-    entry = blocks.field(entry, next_field)
-  }
-
-  entries
 }

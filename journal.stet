@@ -151,6 +151,32 @@ inline fn Journal.note_change(edit self, serial: u64) {
   @newest_changed = max(@newest_changed, serial)
 }
 
+// Which of a list's entries are wanted, by what they're about. A rollback of every open savepoint
+// has to undo those that are about a committed span.
+type Subject = any_span | committed_span
+
+// A list's entries, newest first.
+inline fn Journal.entries(self, blocks: Blocks, change: Change, subject: Subject) -> List<Extent> {
+  spec state = @state(blocks)
+  spec role = role_of(change)
+  proved require @is_valid(blocks)
+  claim state.are_entries(role, subject, result, 0)
+
+  var entries = List<Extent>(), entry = @lists.first(change)
+  spec var since = state.ledger.clock
+  while entry != nowhere {
+    invariant state.ledger.is_newest(role, entry, since)
+      and state.are_entries(role, subject, entries, since)
+
+    proof look_at_entry(state, entry)
+    if subject is :any_span or blocks.serial(entry) < @outermost_serial { entries.push(entry) }
+    spec since = state.time(entry)
+    entry = blocks.field(entry, next_field)
+  }
+
+  entries
+}
+
 // Returns the new savepoint's serial, or none if there's no room.
 pub fn Journal.open(edit self, edit blocks: Blocks) -> u64? {
   spec before = (old self).state(old blocks)

@@ -59,7 +59,7 @@ fn Journal.plan_relocation(self, blocks: Blocks, size: Extent) -> Relocation? {
 
   spans = blocks.spans()
   frames = @frame_records(blocks)
-  records = @entries(blocks, :write) + @entries(blocks, :resize) + frames
+  records = @entries(blocks, :write, :any_span) + @entries(blocks, :resize, :any_span) + frames
   moves = try plan_moves(spans, Set.of(records), size - size % granule)
   Relocation { spans, records, frames, moves }
 }
@@ -74,28 +74,6 @@ fn Frame.redirected(self, moves: Moves) -> Frame {
     lists_at_start: @lists_at_start.redirected(moves),
     outer: destination(moves, @outer),
   }
-}
-
-// All the entries of a list, newest first.
-fn Journal.entries(self, blocks: Blocks, change: Change) -> List<Extent> {
-  spec state = @state(blocks)
-  spec role = role_of(change)
-  proved require @is_valid(blocks)
-  claim every entry: Extent { result.has(entry) == (state.role(entry) == role) }
-
-  var entries = List<Extent>(), entry = @lists.first(change)
-  spec var since = state.ledger.clock
-  while entry != nowhere {
-    invariant state.ledger.is_newest(role, entry, since) and every other: Extent {
-      entries.has(other) == (state.role(other) == role and state.time(other) >= since)
-    }
-
-    entries.push(entry)
-    spec since = state.time(entry)
-    entry = blocks.field(entry, next_field)
-  }
-
-  entries
 }
 
 // The records that hold the enclosing savepoints' frames, innermost first.

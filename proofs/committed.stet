@@ -28,6 +28,22 @@ spec fn State.are_to_undo(self, role: Role, entries: [Extent], since: Int) -> Bo
     }
 }
 
+// These are all of a list's entries that are about this subject, from this time on.
+spec fn State.are_entries(
+  self,
+  role: Role,
+  subject: Subject,
+  entries: [Extent],
+  since: Int,
+) -> Bool {
+  match subject {
+    :committed_span => @are_to_undo(role, entries, since)
+    :any_span => every entry: Extent {
+      entries.has(entry) == (@role(entry) == role and @time(entry) >= since)
+    }
+  }
+}
+
 proof fn look_at_entry(state: State, entry: Extent) {
   spec role = state.role(entry)
 
