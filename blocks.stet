@@ -161,7 +161,8 @@ pub fn Blocks.copy_to_region(self, region_size: Extent, spans: [Span], moves: Mo
   // Choosing the moves isn't proved, so a mistake there stops here, before anything has changed.
   if not fit_in(placed, region_size) { panic("the moves give each span a place of its own") }
 
-  region = Region.with_spans(region_size, placed, @region.is_sparse_at(region_size))
+  var region = Region.new(region_size, replacing: @region)
+  region.take_spans(placed)
   var copied = Blocks { region, last_serial: @last_serial }
   proof places_are_ready(self, copied, spans, unsorted, moves)
   for i, span in spans {

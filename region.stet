@@ -67,21 +67,52 @@ pub type Region {
   ranks: ProofOnly<Ranks> = proof_only(Ranks { table: table_of(0) }),
 } where bytes.size == size_with_marks(size)
 
-// A sparse region of 32 MiB or more only takes memory for the pages that get used.
-pub fn Region.new(size: Extent, is_sparse: Bool = false) -> Region {
+// If it's to take another region's place, say which, since that affects how it takes its memory.
+pub fn Region.new(size: Extent, replacing: read Region? = none) -> Region {
   claim result.is_valid() and identical(result.taken, no_sizes())
   claim result.free_space == result.size == size - size % granule
   claim every at: Int { result.byte(at) == 0 }
+  claim result.is_blank()
 
   usable = size - size % granule
+  count = size_with_marks(usable)
   Region {
-    bytes: zeros_for(usable, is_sparse),
+    bytes: if is_written_up_front(usable, replacing) {
+      List.filled_by(count, _ => u8(0))
+    } else {
+      List.filled(count, u8(0))
+    },
     size: usable,
     free_space: usable,
     gap_start: 0,
     gap_end: usable,
     first_in_bin: [u32(usable); bin_count],
   }
+}
+
+const huge_page_size = 2 << 20
+
+// Up to this size, a region gets huge pages without being written.
+const automatic_huge_pages_limit = 64 << 20
+
+// Above this size, writing a region would take too long, for a caller who may use little of it.
+const up_front_limit = 512 << 20
+
+// Scattered blocks are quicker to reach in huge pages. The runtime gives those to a large list only
+// if its items are written, which takes all of its memory at once.
+//
+// A list that isn't written only takes memory for the pages that get used, except that the runtime
+// may make one of under 32 MiB from memory that was freed, and then clears all of it. Asking for
+// more would avoid that, but a task's memory limit counts all that's asked for.
+fn is_written_up_front(size: Extent, replacing: read Region?) -> Bool {
+  // Unless a region grows, its free space mustn't be written, beyond the one huge page that
+  // rounding could take anyway.
+  if replacing is some(earlier) and size <= earlier.size {
+    used = earlier.size - earlier.free_space
+    if size - used >= huge_page_size { return false }
+  }
+
+  automatic_huge_pages_limit < size <= up_front_limit
 }
 
 pub data Span { at: Int, size: Size }
@@ -104,27 +135,24 @@ pub fn fit_in(spans: [Span], region_size: Extent) -> Bool {
   end <= region_size
 }
 
-// Makes a region that has just these spans in use. They're lowest first, and don't overlap. The
-// longest free run becomes the gap, since that's the quickest kind to take from.
-pub fn Region.with_spans(size: Extent, spans: [Span], is_sparse: Bool = false) -> Region {
-  proved require are_in_order(spans, size)
-  claim result.is_unmarked(size - size % granule) and result.has_spans(spans, 0, 0)
+// Takes these spans from a new region. They're lowest first, and don't overlap. The longest free
+// run becomes the gap, since that's the quickest kind to take from.
+pub fn Region.take_spans(edit self, spans: [Span]) {
+  proved require @is_blank(), are_in_order(spans, @size)
+  claim @is_unmarked(old @size) and @has_spans(spans, 0, 0)
 
-  var region = Region.new(size, is_sparse)
-  below_gap = count_below_longest_run(spans, region.size)
+  below_gap = count_below_longest_run(spans, @size)
   for i in 0..below_gap {
-    invariant region.is_unmarked(size - size % granule) and region.has_spans(spans, i, spans.size)
+    invariant @is_unmarked(old @size) and @has_spans(spans, i, spans.size)
 
-    region.raise_gap_above(spans[i])
+    @raise_gap_above(spans[i])
   }
 
   for i in reverse below_gap..spans.size {
-    invariant region.is_unmarked(size - size % granule) and region.has_spans(spans, below_gap, i)
+    invariant @is_unmarked(old @size) and @has_spans(spans, below_gap, i)
 
-    region.lower_gap_below(spans[i])
+    @lower_gap_below(spans[i])
   }
-
-  region
 }
 
 fn count_below_longest_run(spans: [Span], region_size: Extent) -> Size {
@@ -163,30 +191,6 @@ fn Region.lower_gap_below(edit self, span: Span) {
   _ = @take_from_gap_end(span.size)
   if above > 0 { @release(span.end()) }
   proof marks_are_kept(old self, self)
-}
-
-// Scattered blocks are quicker to reach in huge pages. The runtime gives those to a large list only
-// if its items are written, which takes all of its memory at once. A smaller list gets them anyway,
-// and one that's larger still would take too long to write, for a caller who may use little of it.
-//
-// The runtime may make a list of under 32 MiB from memory that was freed, and then clears all of
-// it. Asking for more would avoid that, but a task's memory limit counts all that's asked for.
-fn zeros_for(size: Extent, is_sparse: Bool) -> List<u8> {
-  claim every byte in result { byte == 0 }
-
-  count = size_with_marks(size)
-  if not is_sparse and 64 << 20 < size <= 512 << 20 {
-    List.filled_by(count, _ => u8(0))
-  } else {
-    List.filled(count, u8(0))
-  }
-}
-
-// Whether a region of this size that replaces this one should be sparse. Unless it's larger, its
-// free space mustn't be written, beyond the one huge page that rounding could take anyway.
-pub fn Region.is_sparse_at(self, size: Extent) -> Bool {
-  used = @size - @free_space
-  size - size % granule <= @size and size - used >= 2 << 20
 }
 
 pub inline fn Region.load(self, at: Size) -> Extent {

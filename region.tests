@@ -141,7 +141,8 @@ test "a region that's made with some spans has the rest free, and its longest ru
   }
 
   size = end + runs[rng.below(5)]
-  var region = Region.with_spans(size, spans)
+  var region = Region.new(size)
+  region.take_spans(spans)
   free_runs = unused(spans, size)
   expect region.spans().map(at => Span { at, size: region.span_size(at) }) == spans
   expect region.free_spans().sorted_by(free => free.at) == free_runs
@@ -150,4 +151,19 @@ test "a region that's made with some spans has the rest free, and its longest ru
   rng.shuffle(edit spans)
   for span in spans { region.release(span.at) }
   expect region.gap_size() == size == region.free_space
+}
+
+test "a new region is written up front only in the range of sizes where that pays" {
+  for size in [(64 << 20) + 16, 512 << 20] { expect is_written_up_front(size, none) }
+  for size in [0, 64 << 20, (512 << 20) + 16] { expect not is_written_up_front(size, none) }
+}
+
+test "a region that doesn't grow is written up front only if less than a huge page is free" {
+  var earlier = Region.new(600 << 20)
+  expect earlier.reserve(100 << 20) is not none
+  expect is_written_up_front((102 << 20) - 16, earlier)
+  for size in [102 << 20, 512 << 20] { expect not is_written_up_front(size, earlier) }
+
+  smaller = Region.new(64 << 20)
+  expect is_written_up_front((64 << 20) + 16, smaller)
 }

@@ -149,7 +149,8 @@ pub fn SavepointHeap.reopen(image: [u8], region_size: RegionSize? = none) -> Sav
 
   // A span ends at a multiple of 16, so rounding the size down makes no difference here.
   if saved.spans.last() is some(highest) and highest.end() > size { fail :out_of_space }
-  region = Region.with_spans(size, saved.spans)
+  var region = Region.new(size)
+  region.take_spans(saved.spans)
   blocks = Blocks.reopen(region, saved.index.last_serial, saved.index.places, saved.contents)
   journal = Journal.reopen(blocks)
   proof images.after_reading(saved, blocks.views(), image)

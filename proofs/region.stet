@@ -394,6 +394,11 @@ pub spec fn Region.is_unmarked(self, size: Int) -> Bool {
   @is_valid() and @size == size and every at: Int { not @has_mark(at) }
 }
 
+// Nothing is in use or marked, so the gap is all of it.
+pub spec fn Region.is_blank(self) -> Bool {
+  @is_unmarked(@size) and identical(@taken, no_sizes()) and @gap_start == 0 and @gap_end == @size
+}
+
 spec fn Region.has_in_gap(self, span: Span) -> Bool {
   @gap_start <= span.at and fits(span.at, span.size, @gap_end)
 }
