@@ -15,19 +15,45 @@ import ./region { Extent, Span, are_in_order, byte_at, fit_in, granule, is_span_
 
 // These are the bytes "SVPT".
 const magic: u32 = 0x5450_5653
-const version: u32 = 2
 
-const header_size = 24
+// The fields of an image's header. The entries come straight after it.
+const magic_field = 0
+const version_field = 4
+const region_size_field = 8
+const count_field = 12
+const last_serial_field = 16
+const entries_start = 24
+
+// The fields of an entry.
+const home_field = 0
+const serial_field = 4
+const offset_field = 12
+const size_field = 16
 const entry_size = 20
-const checksum_size = 8
+
+// Each version that can be reopened. They differ only in their checksums.
+table Version | number: u32 | checksum_size: Size {
+  first       | 1           | 4
+  second      | 2           | 8
+}
+
+const saved_version = Version.second
 
 // A CRC can't tell apart two runs of one length that each end in that same CRC. So this polynomial
 // is one that no other format uses. It's primitive, so it shares no factor with theirs either.
 const own_crc = crc.Crc64.of(0xf230_fec0_ff2a_a14b)
 
-// The CRC is scrambled so that an image doesn't end in it, since a block may hold an image. A hash
-// such as XXH64 would do in one step, but can make saving take three times as long.
-fn checksum(bytes: [u8]) -> u64 { splitmix.mix(~own_crc.update_raw(~u64(0), bytes)) }
+// Only the first checksum_size bytes of this are stored, lowest first.
+fn Version.checksum(self, bytes: [u8]) -> [u8; 8] {
+  number: u64 = match self {
+    :first => crc.crc32(0, bytes)
+    // The CRC is scrambled so that an image doesn't end in it, since a block may hold an image. A
+    // hash such as XXH64 would do in one step, but can make saving take three times as long.
+    :second => splitmix.mix(~own_crc.update_raw(~u64(0), bytes))
+  }
+
+  number.le_bytes()
+}
 
 // No real heap takes this many serials in centuries. Refusing an image that says it has leaves a
 // reopened heap as many again, where it could otherwise be made to run out.
@@ -38,17 +64,19 @@ pub data Index { region_size: Extent, last_serial: u64, places: List<Place> }
 
 // Returns the start of an image, with room for the rest. Append the contents, and then finish it.
 pub fn start(index: Index) -> List<u8> {
-  claim index.is_in(result, index.places.size) and result.size == 24 + 20 * index.places.size
+  claim index.is_in(result, index.places.size) and result.size == size_of_index(index.places.size)
 
   var image = List<u8>()
-  image.reserve(header_size + index.places.sum(place => entry_size + place.size) + checksum_size)
-  image.put_le32(magic)
-  image.put_le32(version)
-  image.put_le32(u32(index.region_size))
-  image.put_le32(u32(index.places.size))
-  image.put_le64(index.last_serial)
+  contents_size = index.places.sum(place => place.size)
+  image.reserve(entry_at(index.places.size) + contents_size + saved_version.checksum_size)
+  image.grow_to(entries_start, 0)
+  image.store_le32(magic_field, magic)
+  image.store_le32(version_field, saved_version.number)
+  image.store_le32(region_size_field, u32(index.region_size))
+  image.store_le32(count_field, u32(index.places.size))
+  image.store_le64(last_serial_field, index.last_serial)
   for i, place in index.places {
-    invariant index.is_in(image, i) and image.size == 24 + 20 * i
+    invariant index.is_in(image, i) and image.size == size_of_index(i)
 
     spec before = image
     put_entry(edit image, place)
@@ -59,19 +87,22 @@ pub fn start(index: Index) -> List<u8> {
 }
 
 fn put_entry(edit image: List<u8>, place: Place) {
-  claim (old image).is_prefix_of(image) and image.size == old image.size + 20
+  claim (old image).is_prefix_of(image) and image.size == old image.size + size_of_entries(1)
   claim identical(place_at(image, old image.size), place)
 
-  image.put_le32(u32(place.home))
-  image.put_le64(place.serial)
-  image.put_le32(u32(place.offset))
-  image.put_le32(u32(place.size))
+  var entry = [u8(0); entry_size]
+  entry.store_le32(home_field, u32(place.home))
+  entry.store_le64(serial_field, place.serial)
+  entry.store_le32(offset_field, u32(place.offset))
+  entry.store_le32(size_field, u32(place.size))
+  image.extend(entry)
 }
 
 pub fn finish(edit image: List<u8>) {
   claim (old image).is_prefix_of(image)
 
-  image.put_le64(checksum(image))
+  checksum = saved_version.checksum(image)
+  image.extend(checksum[..saved_version.checksum_size])
 }
 
 // An image that has been checked. The spans are those that its blocks take, lowest first.
@@ -82,14 +113,14 @@ pub data Image { index: Index, spans: List<Span>, contents: [u8] }
 pub fn read(bytes: [u8]) -> Image? {
   claim if result is some(image) { image.is_sound() and image.is_read_from(bytes) }
 
-  if bytes.size < header_size or bytes.load_le32(0) != magic { return none }
+  if bytes.size < entries_start or bytes.load_le32(magic_field) != magic { return none }
   end = try checked_end(bytes)
-  count = Int(bytes.load_le32(12))
+  count = Int(bytes.load_le32(count_field))
   if entry_at(count) > end { return none }
 
   index = Index {
-    region_size: bytes.load_le32(8),
-    last_serial: bytes.load_le64(16),
+    region_size: bytes.load_le32(region_size_field),
+    last_serial: bytes.load_le64(last_serial_field),
     places: List.filled_by(count, i => read_entry(bytes, entry_at(i))),
   }
 
@@ -100,31 +131,26 @@ pub fn read(bytes: [u8]) -> Image? {
   Image { index, spans, contents }
 }
 
-// Where the checksum begins, or none unless it's right for a version that's known. Version 1
-// differs only in its checksum.
+// Where the checksum begins, or none unless it's right for a version that's known.
 fn checked_end(bytes: [u8]) -> Size? {
-  require bytes.size >= header_size
+  require bytes.size >= entries_start
 
-  if bytes.load_le32(4) == 1 {
-    end = bytes.size - 4
-    return if bytes.load_le32(end) == crc.crc32(0, bytes[..end]) { end } else { none }
-  }
-
-  end = bytes.size - checksum_size
-  is_right = bytes.load_le32(4) == version and bytes.load_le64(end) == checksum(bytes[..end])
-  if is_right { end } else { none }
+  version = try Version.all.first_where(known => known.number == bytes.load_le32(version_field))
+  end = bytes.size - version.checksum_size
+  checksum = version.checksum(bytes[..end])
+  if bytes[end..] == checksum[..version.checksum_size] { end } else { none }
 }
 
-fn entry_at(position: Extent) -> Size { header_size + position * entry_size }
+fn entry_at(position: Extent) -> Size { entries_start + position * entry_size }
 
 fn read_entry(bytes: [u8], at: Size) -> Place {
   claim identical(result, place_at(bytes, at))
 
   Place {
-    home: bytes.load_le32(at),
-    serial: bytes.load_le64(at + 4),
-    offset: bytes.load_le32(at + 12),
-    size: bytes.load_le32(at + 16),
+    home: bytes.load_le32(at + home_field),
+    serial: bytes.load_le64(at + serial_field),
+    offset: bytes.load_le32(at + offset_field),
+    size: bytes.load_le32(at + size_field),
   }
 }
 

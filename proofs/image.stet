@@ -1,6 +1,12 @@
 // Says what an image's bytes mean, so that saving and reopening can each be proved to agree with
-// it.
+// it. The numbers here are README.md's and not image.stet's constants, so that they check those.
 part of image
+
+spec fn size_of_entries(count: Int) -> Int { 20 * count }
+
+// The size of the header and this many entries, which is where the next entry or the contents
+// begin.
+pub spec fn size_of_index(count: Int) -> Int { 24 + size_of_entries(count) }
 
 pub spec fn region_size_in(bytes: [u8]) -> Int { word_at(bytes, 8) }
 pub spec fn last_serial_in(bytes: [u8]) -> Int { long_at(bytes, 16) }
@@ -16,7 +22,7 @@ spec fn place_at(bytes: [u8], at: Int) -> Place {
 
 spec fn places_in(bytes: [u8]) -> List<Place> {
   opaque
-  range_list(0, word_at(bytes, 12)).map(i => place_at(bytes, 24 + 20 * i))
+  range_list(0, word_at(bytes, 12)).map(i => place_at(bytes, size_of_index(i)))
 }
 
 // The image has these blocks, and no others.
@@ -24,23 +30,23 @@ pub spec fn describes(bytes: [u8], views: Table<View>) -> Bool {
   opaque
   places = places_in(bytes)
   has_places(views, places)
-    and has_contents(views, places, places.size, bytes, 24 + 20 * places.size)
+    and has_contents(views, places, places.size, bytes, size_of_index(places.size))
 }
 
 // The bytes begin with the index's header, and this many of its entries.
 pub spec fn Index.is_in(self, bytes: [u8], count: Int) -> Bool {
-  bytes.size >= 24 + 20 * count
+  bytes.size >= size_of_index(count)
     and region_size_in(bytes) == @region_size
     and word_at(bytes, 12) == @places.size >= count
     and last_serial_in(bytes) == @last_serial
-    and every i in 0..count { identical(place_at(bytes, 24 + 20 * i), @places[i]) }
+    and every i in 0..count { identical(place_at(bytes, size_of_index(i)), @places[i]) }
 }
 
 pub spec fn Image.is_read_from(self, bytes: [u8]) -> Bool {
   @index.is_in(bytes, @index.places.size)
     and @contents.size == size_before(@index.places, @index.places.size)
     and every at in 0..@contents.size {
-      byte_at(@contents, at) == byte_at(bytes, 24 + 20 * @index.places.size + at)
+      byte_at(@contents, at) == byte_at(bytes, size_of_index(@index.places.size) + at)
     }
 }
 
@@ -67,7 +73,7 @@ pub proof fn after_writing(
 ) {
   spec count = index.places.size
 
-  require index.is_in(started, count), started.size == 24 + 20 * count
+  require index.is_in(started, count), started.size == size_of_index(count)
   require has_places(views, index.places),
     has_contents(views, index.places, count, filled, started.size)
   require filled.size == started.size + size_before(index.places, count)
