@@ -221,7 +221,7 @@ The tests:
 - tests/forgery.tests makes images with a correct checksum and tampered fields. Each has to be refused unless it keeps the format's rules, and then its heap has to agree with the model.
 - tests/images.tests cuts an image of each version short at every byte, and changes each byte to every other value.
 - tests/torn_images.tests mixes two saves at every byte, with blocks that end in the usual checksums or hold images.
-- tests/same_answers.tests makes random calls and small imports beside the untuned package, which is kept in tests/plain. Every handle, offset, byte, count of space and refusal has to be the same, and so does every list and image. That version saves by rolling back a copy of the heap. test/importer.sh checks that the full import prints what it did with that version.
+- tests/same_answers.tests makes random calls and small imports beside a plain version of the package, which is kept in tests/plain. Every handle, offset, byte, count of space and refusal has to be the same, and so does every list and image. That version saves by rolling back a copy of the heap. test/importer.sh checks that the full import prints what it did before the package was tuned.
 - tests/refusals.tests checks that a refused call makes no difference to later handles and offsets.
 - savepoints.tests checks that a resize is refused exactly when no choice of free runs has room for what it needs, and that growing in place needs no more than the table says.
 - region.tests checks that the free space is exactly what isn't in use, and that a request is refused only if no free run is large enough.

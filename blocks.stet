@@ -369,7 +369,7 @@ fn Blocks.put_back_behind(edit self, ahead: Extent) {
 }
 
 // Copies some of one span's contents to the end of a write's record.
-pub inline fn Blocks.save(
+pub inline fn Blocks.copy_to_record(
   edit self,
   storage: ProofOnly<Int>,
   offset: Extent,
@@ -398,8 +398,8 @@ pub inline fn Blocks.save(
   }
 }
 
-// Copies them back.
-pub inline fn Blocks.restore(
+// Copies them back from the record.
+pub inline fn Blocks.copy_from_record(
   edit self,
   storage: ProofOnly<Int>,
   offset: Extent,

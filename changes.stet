@@ -135,11 +135,11 @@ inline fn Journal.record_write(
   proof look_at(before, record)
   blocks.set_field(record, write_offset_field, offset)
   blocks.set_field(record, write_size_field, size)
-  blocks.save(proof_only(storage), offset, record, size)
+  blocks.copy_to_record(proof_only(storage), offset, record, size)
   @lists.written = record
   @note_change(serial)
   @ledger = proof_only(@ledger.add_record(record, :write, storage))
-  proof saving_is_sound(before, @state(blocks), record, storage, at, at + size, slack)
+  proof recording_write_is_sound(before, @state(blocks), record, storage, at, at + size, slack)
   true
 }
 

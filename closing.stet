@@ -99,7 +99,7 @@ inline fn Journal.undo_write(edit self, edit blocks: Blocks) {
   @lists.written = blocks.field(record, next_field)
   offset = blocks.field(record, write_offset_field)
   size = blocks.field(record, write_size_field)
-  blocks.restore(proof_only(before.owner(record)), offset, record, size)
+  blocks.copy_from_record(proof_only(before.owner(record)), offset, record, size)
   @release_record(edit blocks, record)
   @ledger = proof_only(@ledger.remove(record))
   proof undoing_write_is_sound(before, @state(blocks))
@@ -301,10 +301,10 @@ fn Journal.settle_resize(edit self, edit blocks: Blocks, record: Extent) {
   if blocks.field(record, resize_storage_field) == moved {
     blocks.vacate(home, blocks.field(record, resize_offset_field))
     @ledger = proof_only(@ledger.vacate(home, before.old_storage(record)))
-    proof shrinking_is_sound(before, @state(blocks), record, home, before.old_storage(record))
+    proof settling_resize_is_sound(before, @state(blocks), record, home, before.old_storage(record))
   } else {
     blocks.trim(home)
-    proof shrinking_is_sound(before, @state(blocks), record, home, before.storage(home))
+    proof settling_resize_is_sound(before, @state(blocks), record, home, before.storage(home))
   }
 
   @discard_record(edit blocks, record)

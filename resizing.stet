@@ -187,7 +187,7 @@ inline fn Journal.record_in_place(
 
   proof {
     look_at(saved, @lists.resized)
-    recording_is_sound(saved, @state(blocks), @lists.resized, home, storage_size)
+    recording_resize_is_sound(saved, @state(blocks), @lists.resized, home, storage_size)
     if cut_off > 0 { new_record_saves_its_bytes(@state(blocks), @lists.written) }
   }
 

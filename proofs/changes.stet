@@ -51,7 +51,7 @@ spec fn State.has_saved(
     }
 }
 
-proof fn saving_is_sound(
+proof fn recording_write_is_sound(
   before: State,
   after: State,
   record: Int,
@@ -497,7 +497,13 @@ spec fn State.has_recorded(self, before: State, record: Int, home: Int, extent: 
     })
 }
 
-proof fn recording_is_sound(before: State, after: State, record: Int, home: Int, extent: Int) {
+proof fn recording_resize_is_sound(
+  before: State,
+  after: State,
+  record: Int,
+  home: Int,
+  extent: Int,
+) {
   spec storage = before.storage(home)
   spec slack = slack_for(storage, extent, before.size(storage))
 

@@ -601,7 +601,7 @@ spec fn State.has_unlinked(self, before: State, role: Role, last_kept: Int, entr
 }
 
 // No record needs this storage, which isn't older, to stay as it is.
-spec fn State.can_shrink(self, storage: Int) -> Bool {
+spec fn State.can_settle_storage(self, storage: Int) -> Bool {
   opaque
   @has_settled(1)
     and not @is_older(storage)
@@ -613,7 +613,7 @@ spec fn State.can_settle_resize(self, record: Int) -> Bool {
   storage = if @old_extent(record) == moved { @old_storage(record) } else { @storage(home) }
   @is_home(home)
     and @belongs_to(storage, home)
-    and @can_shrink(storage)
+    and @can_settle_storage(storage)
     and (@old_extent(record) != moved or storage != @storage(home))
 }
 
@@ -674,7 +674,13 @@ proof fn releasing_is_sound(before: State, after: State, span: Int) {
 }
 
 // The storage is trimmed to what its block needs, or released if it needs none of it.
-proof fn shrinking_is_sound(before: State, after: State, record: Int, home: Int, storage: Int) {
+proof fn settling_resize_is_sound(
+  before: State,
+  after: State,
+  record: Int,
+  home: Int,
+  storage: Int,
+) {
   spec size = before.needed(home, storage)
   spec was = Slack { record, storage, size }
   spec now = Slack { ..no_slack(), record }
@@ -683,7 +689,7 @@ proof fn shrinking_is_sound(before: State, after: State, record: Int, home: Int,
     before.is_sound(),
     before.is_home(home),
     before.belongs_to(storage, home),
-    before.can_shrink(storage)
+    before.can_settle_storage(storage)
   require after.only_has_ledger(
     before,
     if size == 0 { before.ledger.remove(storage) } else { before.ledger },

@@ -496,14 +496,6 @@ pub spec fn footprint_at(views: Table<View>, home: Int) -> Int {
   space_for(block.bytes.size) + if block.offset == home + 32 { 0 } else { 32 }
 }
 
-pub proof fn read_footprint(views: Table<View>, home: Int) {
-  spec view = views.get(home)
-  claim if not view.is_marked { footprint_at(views, home) == 0 }
-  claim if view.is_marked and view.head.size() >= 0 {
-    footprint_at(views, home) == view.head.footprint(home)
-  }
-}
-
 pub spec fn space_below(views: Table<View>, end: Int) -> Int {
   decreases max(end, 0)
 

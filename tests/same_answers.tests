@@ -1,4 +1,4 @@
-// Makes the same calls on the package and on its untuned version. They have to agree even on what
+// Makes the same calls on the package and on its plain version. They have to agree even on what
 // model.tests leaves open: each handle and offset, the undo records' space, and what's refused.
 import random { Rng }
 import savepoints { Block, Savepoint, SavepointHeap, handle_size }

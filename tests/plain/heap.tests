@@ -1,5 +1,6 @@
-// This folder is the package as it was before it was tuned, less its claims and a few conveniences.
-// ../same_answers.tests holds the package to its answers, so only change it when a rule changes.
+// This folder is a plain version of the package, with no tuning, no claims, and no `reopen` or
+// `attempt`. ../same_answers.tests holds the package to its answers, so only change it when a rule
+// changes or a call is added, and share no code with the package.
 
 import ../forgery { with_checksum }
 import ./blocks { Blocks }

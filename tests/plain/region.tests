@@ -1,4 +1,4 @@
-// Divides a fixed run of bytes into spans, and knows nothing about blocks or savepoints.
+// Divides a region's bytes into spans, and knows nothing about blocks or savepoints.
 //
 // Free spans are kept in bins by size, with a bitmap of the bins that aren't empty, as in TLSF.
 // Neighboring free spans are always merged. The bins' lists run through the free spans themselves,
