@@ -31,7 +31,7 @@ fn saving_ignores_the_size_of_the_region() {
   image = timed("saving ten blocks in 3 GiB", 100ms, () => heap.save())
   check(heap.list() == blocks, "the ten blocks are listed")
   check(peak_memory() - before < 1 << 20, "saving and listing take under a MiB")
-  check(image.size <= 1384, "the image is small")
+  check(image.size == 32 + 10 * (20 + 100), "the image has just the ten blocks")
   check(SavepointHeap.reopen(image).bytes(blocks[3])[0] == 0, "the write wasn't saved")
 }
 

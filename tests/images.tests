@@ -30,7 +30,8 @@ fn linked_image(version: u32) -> List<u8> {
 }
 
 test "an image has the documented format" {
-  expect linked().heap.save() == linked_image(2) and linked_image(2).size <= 143
+  expect linked().heap.save() == linked_image(2)
+    and linked_image(2).size == 32 + (20 + 3) + (20 + 12)
 }
 
 test "an image of version 1 reopens, and can be saved again" {
