@@ -1,5 +1,8 @@
-// The terms that savepoints.stet's claims use, and the promises that aren't about any one call.
+// The terms that savepoints.stet's claims use, and then the promises that aren't about any one
+// call. The steps that prove them are in proofs/savepoints.stet.
 part of savepoints
+
+// Terms
 
 // Where a block is, and all of its bytes.
 pub spec data Found { offset: Int, bytes: List<Int> }
@@ -110,173 +113,15 @@ spec fn are_apart(a: Found, b: Found) -> Bool {
   a.offset + a.bytes.size <= b.offset or b.offset + b.bytes.size <= a.offset
 }
 
-// No two blocks share a byte, and each is inside the region, at a multiple of 16.
-pub proof fn blocks_never_overlap(heap: SavepointHeap, a: Block, b: Block) {
-  claim if heap.find(a) is some(first) and heap.find(b) is some(second) {
-    (a == b or are_apart(first, second))
-      and second.offset % 16 == 0
-      and 0 <= second.offset
-      and second.offset + second.bytes.size <= heap.region_size()
-  }
-
-  look_up(heap, a)
-  if heap.find(a) is not none and heap.find(b) is not none {
-    journals.blocks_are_apart(heap.journal, heap.blocks, 0, a.home, b.home)
-  }
-}
-
 // Some of the space that the block takes is past this offset. That counts its home, if it has
 // moved.
 pub spec fn SavepointHeap.reaches_past(self, block: Block, end: Int) -> Bool {
   @find(block) is some(found) and max(found.offset + found.bytes.size, block.home + 32) > end
 }
 
-// If resize_region would grant a size, it would grant every larger one under the limit.
-pub proof fn larger_sizes_are_granted(
-  heap: SavepointHeap,
-  smaller: RegionSize,
-  larger: RegionSize,
-) {
-  require smaller <= larger
-  claim if heap.journal.fits_in(heap.blocks, smaller) returns true
-      and heap.journal.fits_in(heap.blocks, larger) returns is_granted {
-    is_granted
-  }
-}
-
-proof fn blocks_are_inside(heap: SavepointHeap, block: Block) {
-  claim not heap.reaches_past(block, heap.region_size())
-
-  look_up(heap, block)
-  blocks_never_overlap(heap, block, block)
-  viewing.read_view(heap.blocks.region, block.home)
-}
-
-proof fn some_block_reaches_past(heap: SavepointHeap, size: Extent) {
-  require heap.depth() == 0
-  require any span: Extent {
-    heap.blocks.view(span).size > 0 and span + heap.blocks.view(span).size > size
-  }
-
-  claim any block: Block { heap.reaches_past(block, size - size % 16) }
-
-  prove every span: Extent {
-    if heap.blocks.view(span).size > 0 and span + heap.blocks.view(span).size > size {
-      any block: Block { heap.reaches_past(block, size - size % 16) }
-    }
-  } by {
-    journals.look_at_owner(heap.journal, heap.blocks, span)
-    home = u32(heap.journal.home_of(heap.blocks, span))
-    block = Block { home, serial: heap.blocks.serial(home) }
-    look_up(heap, block)
-    viewing.read_view(heap.blocks.region, span)
-    prove heap.reaches_past(block, size - size % 16)
-  }
-}
-
-// No block has a byte of another that a rollback could bring back.
-pub proof fn revivable_space_is_never_reused(heap: SavepointHeap, level: Int, a: Block, b: Block) {
-  require 1 <= level <= heap.depth()
-  claim if heap.saved(level, a) is some(first) and heap.find(b) is some(second) {
-    a == b or are_apart(first, second)
-  }
-
-  look_up(heap, b)
-  show_block(heap.journal.snapshot(level), a.home)
-  if heap.saved(level, a) is not none and heap.find(b) is not none {
-    journals.blocks_are_apart(heap.journal, heap.blocks, level, a.home, b.home)
-  }
-}
-
-spec fn shows(views: Table<View>, home: u32) -> Bool {
-  head = views.get(home).head
-  if block_at(views, home) is some(contents) {
-    views.get(home).is_marked
-      and contents.serial == head.serial
-      and contents.offset == head.offset()
-      and contents.bytes.size == max(head.size(), 0)
-      and every at in 0..head.size() { contents.bytes[at] == views.get(head.storage()).byte(at) }
-  } else {
-    not views.get(home).is_marked
-  }
-}
-
-proof fn show_block(views: Table<View>, home: u32) { claim shows(views, home) }
-
-spec fn SavepointHeap.has_found(self, block: Block) -> Bool {
-  @blocks.view(block.home).is_marked
-    and @blocks.has_block(block.home)
-    and @blocks.head(block.home).size() >= 0
-    and shows(@blocks.views(), block.home)
-}
-
-proof fn look_up(heap: SavepointHeap, block: Block) {
-  claim heap.journal.is_valid(heap.blocks) and shows(heap.blocks.views(), block.home)
-  claim if heap.blocks.view(block.home).is_marked { heap.has_found(block) and block.home % 16 == 0 }
-
-  journals.look_at_block(heap.journal, heap.blocks, block.home)
-  viewing.read_view(heap.blocks.region, block.home)
-}
-
-proof fn released_block_leaves_room(before: Blocks, after: Blocks, home: u32) {
-  spec storage = before.head(home).storage()
-  spec size = space_for(before.head(home).size())
-
-  require before.has_block(home),
-    after.is_valid(),
-    after.has_released(before, home),
-    after.region.size == before.region.size
-
-  claim not after.has_no_room_for(size)
-
-  viewing.views_are_placed(before.region)
-  viewing.views_are_placed(after.region)
-  viewing.read_view(before.region, storage)
-  prove is_unused(after.region.taken, storage, size)
-}
-
 // What the blocks take when nothing is held back: each one's size, rounded up to a multiple of 16,
 // plus 32, and 32 more if it has moved.
 pub spec fn SavepointHeap.space_of_blocks(self) -> Int { viewing.space_of(@blocks.views()) }
-
-// With no savepoint open, every byte of the region is free or is part of a block.
-pub proof fn no_space_is_lost(heap: SavepointHeap) {
-  require heap.depth() == 0
-  claim heap.free_space() + heap.space_of_blocks() == heap.region_size()
-
-  journals.no_space_is_lost(heap.journal, heap.blocks)
-}
-
-// Ends the proof of a call that changes at most one block.
-proof fn counts_follow(before: SavepointHeap, journal: Journal, blocks: Blocks, home: u32) {
-  spec was = before.blocks.view(home)
-  spec now = blocks.view(home)
-
-  require journal.only_changed_block(blocks, before.journal, before.blocks, home),
-    journal.committed_space == before.journal.committed_space
-  require journal.live_space - before.journal.live_space
-    == (if now.is_marked { now.head.footprint(home) } else { 0 })
-      - if was.is_marked { was.head.footprint(home) } else { 0 }
-
-  claim journal.is_valid_with(blocks)
-
-  journals.look_at_block(before.journal, before.blocks, home)
-  journals.look_at_block(journal, blocks, home)
-  journals.counts_stay_true(before.journal, before.blocks, journal, blocks, home)
-}
-
-// Ends the proof of a call that changes no block, and opens no savepoint.
-proof fn counts_stay(before: SavepointHeap, journal: Journal, blocks: Blocks) {
-  require journal.is_valid(blocks),
-    viewing.same_blocks_except(blocks.views(), before.blocks.views(), max_size)
-  require 0 <= journal.depth <= before.journal.depth,
-    journal.shares_savepoints(before.journal, journal.depth)
-  require journal.live_space == before.journal.live_space,
-    journal.committed_space == before.journal.committed_space
-  claim journal.is_valid_with(blocks)
-
-  journals.counts_stay_true(before.journal, before.blocks, journal, blocks, max_size)
-}
 
 // The handle has been returned, and neither the heap nor any open savepoint has its block.
 pub spec fn SavepointHeap.is_gone(self, block: Block) -> Bool {
@@ -294,6 +139,58 @@ pub spec fn SavepointHeap.committed(self, block: Block) -> Found? {
 pub spec fn SavepointHeap.has_image(self, image: [u8]) -> Bool {
   images.describes(image, @journal.committed_views(@blocks))
     and images.last_serial_in(image) == @blocks.last_serial
+}
+
+// Promises
+
+// No two blocks share a byte, and each is inside the region, at a multiple of 16.
+pub proof fn blocks_never_overlap(heap: SavepointHeap, a: Block, b: Block) {
+  claim if heap.find(a) is some(first) and heap.find(b) is some(second) {
+    (a == b or are_apart(first, second))
+      and second.offset % 16 == 0
+      and 0 <= second.offset
+      and second.offset + second.bytes.size <= heap.region_size()
+  }
+
+  look_up(heap, a)
+  if heap.find(a) is not none and heap.find(b) is not none {
+    journals.blocks_are_apart(heap.journal, heap.blocks, 0, a.home, b.home)
+  }
+}
+
+// If resize_region would grant a size, it would grant every larger one under the limit.
+pub proof fn larger_sizes_are_granted(
+  heap: SavepointHeap,
+  smaller: RegionSize,
+  larger: RegionSize,
+) {
+  require smaller <= larger
+  claim if heap.journal.fits_in(heap.blocks, smaller) returns true
+      and heap.journal.fits_in(heap.blocks, larger) returns is_granted {
+    is_granted
+  }
+}
+
+// No block has a byte of another that a rollback could bring back.
+pub proof fn revivable_space_is_never_reused(heap: SavepointHeap, level: Int, a: Block, b: Block) {
+  require 1 <= level <= heap.depth()
+  claim if heap.saved(level, a) is some(first) and heap.find(b) is some(second) {
+    a == b or are_apart(first, second)
+  }
+
+  look_up(heap, b)
+  show_block(heap.journal.snapshot(level), a.home)
+  if heap.saved(level, a) is not none and heap.find(b) is not none {
+    journals.blocks_are_apart(heap.journal, heap.blocks, level, a.home, b.home)
+  }
+}
+
+// With no savepoint open, every byte of the region is free or is part of a block.
+pub proof fn no_space_is_lost(heap: SavepointHeap) {
+  require heap.depth() == 0
+  claim heap.free_space() + heap.space_of_blocks() == heap.region_size()
+
+  journals.no_space_is_lost(heap.journal, heap.blocks)
 }
 
 // A reopened heap has exactly the committed blocks, with their handles, offsets and contents, and

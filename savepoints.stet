@@ -3,7 +3,7 @@
 
 pub module
 
-part promises
+part promises, proofs/savepoints
 
 import ./blocks { Blocks, same_spans_leave_same_space }
 import ./image as images { Index }
