@@ -1,11 +1,8 @@
 // Runs the package at sizes that the other tests can't reach. It needs about 4 GiB of memory.
 import savepoints { Block, Savepoint, SavepointHeap }
+import ./helpers/checks { check }
 
 const largest_region = 0xffff_ffff
-
-fn check(holds: Bool, what: Str) {
-  if not holds { panic("it isn't true that {what}") }
-}
 
 // The best of several runs, since the machine may be busy.
 fn time_small_rollbacks(edit heap: SavepointHeap, block: Block) -> Duration {

@@ -1,29 +1,12 @@
 // Saves, reopens and lists at sizes that the other tests can't reach.
 import savepoints { Block, SavepointHeap }
-import unix
-
-fn check(holds: Bool, what: Str) {
-  if not holds { panic("it isn't true that {what}") }
-}
-
-fn timed<T: Owned, E>(what: Str, limit: Duration, work: fn() -> T fails E) -> T fails E {
-  start = Clock.monotonic()
-  value = work()
-  time = Clock.monotonic() - start
-  Console.print("{what}: {time}")
-  check(time < limit, "{what} takes under {limit}")
-  value
-}
-
-fn peak_memory() -> Int {
-  :ok(_, _, peak) = Process.resource_usage() else panic("the peak memory can't be read")
-  peak
-}
+import ./helpers/checks { check, peak_memory, timed }
+import ./helpers/heaps { add_ten_blocks }
 
 // This runs first, while the peak is still low enough to show a MiB.
 fn saving_ignores_the_size_of_the_region() {
   var heap = SavepointHeap.new(3 << 30)
-  blocks = List.filled_by(10, _ => heap.allocate(100))
+  blocks = add_ten_blocks(edit heap)
   _ = heap.savepoint()
   heap.write(blocks[3], 0, "x")
 

@@ -1,35 +1,23 @@
 // Changes a region's size at sizes that the other tests can't reach.
 import savepoints { Block, Problem, SavepointHeap }
-import unix
-
-fn check(holds: Bool, what: Str) {
-  if not holds { panic("it isn't true that {what}") }
-}
-
-fn time_resize(edit heap: SavepointHeap, size: Int, what: Str, limit: Duration) {
-  start = Clock.monotonic()
-  heap.resize_region(size)
-  time = Clock.monotonic() - start
-  Console.print("{what}: {time}")
-  check(time < limit, "{what} takes under {limit}")
-}
-
-fn peak_memory() -> Int {
-  :ok(_, _, peak) = Process.resource_usage() else panic("the peak memory can't be read")
-  peak
-}
+import ./helpers/checks { check, peak_memory, timed }
+import ./helpers/heaps { add_ten_blocks }
 
 // This runs first, while the peak is still low.
 fn free_space_is_not_copied() {
   var heap = SavepointHeap.new(3 << 30)
-  blocks = List.filled_by(10, _ => heap.allocate(100))
+  blocks = add_ten_blocks(edit heap)
   batch = heap.savepoint()
   heap.write(blocks[3], 0, "x")
 
   before = peak_memory()
-  time_resize(edit heap, 0xffff_ffff, "growing ten blocks' region from 3 GiB to the most", 1s)
+  timed(
+    "growing ten blocks' region from 3 GiB to the most",
+    1s,
+    () => heap.resize_region(0xffff_ffff),
+  )
   check(heap.free_space() == 0xffff_fff0 - 1440 - 32, "the added space is free")
-  time_resize(edit heap, 1440 + 32, "shrinking it to fit", 1s)
+  timed("shrinking it to fit", 1s, () => heap.resize_region(1440 + 32))
   check(peak_memory() - before < 16 << 20, "that takes little memory")
   heap.rollback(batch)
   check(heap.list() == blocks and heap.bytes(blocks[3])[0] == 0, "the write was undone")
@@ -66,7 +54,7 @@ fn fill(edit heap: SavepointHeap, count: Int) -> List<Block> {
 fn a_million_blocks_get_more_room() {
   var heap = SavepointHeap.new(128 << 20)
   blocks = fill(edit heap, 1_000_000)
-  time_resize(edit heap, 256 << 20, "growing a million blocks' region", 3s)
+  timed("growing a million blocks' region", 3s, () => heap.resize_region(256 << 20))
   check(heap.list() == blocks, "the list is as it was")
   check(heap.free_space() == 172_435_456, "the added space is free")
   for i, block in blocks {
@@ -89,8 +77,8 @@ fn three_million_records_fill_the_holes() {
     heap.resize(block, 2)
   }
 
-  time_resize(edit heap, 1 << 30, "growing with three million records", 20s)
-  time_resize(edit heap, 192_000_000, "packing them into a million holes", 20s)
+  timed("growing with three million records", 20s, () => heap.resize_region(1 << 30))
+  timed("packing them into a million holes", 20s, () => heap.resize_region(192_000_000))
   check(heap.free_space() == 0, "the region is full")
   heap.rollback(batch)
   for i, block in blocks {

@@ -3,21 +3,13 @@ import random
 import runtime
 import savepoints { SavepointHeap }
 import tasks
-
-fn check(holds: Bool, what: Str) {
-  if not holds { panic("it isn't true that {what}") }
-}
+import ./helpers/checks { check }
+import ./helpers/heaps { ten_blocks }
 
 fn run_limited<E: Copy>(memory: Int, what: Str, work: concurrent fn() fails E) {
   tasks.isolated(limits: tasks.Limits { memory }, work) catch tasks.StopReport(report) {
     panic("{what}: {report}")
   }
-}
-
-fn ten_blocks(size: Int) -> SavepointHeap {
-  var heap = SavepointHeap.new(size)
-  for _ in 0..10 { _ = heap.allocate(100) }
-  heap
 }
 
 fn a_heap_is_halved() {

@@ -1,20 +1,12 @@
 // Checks that a smaller region takes no memory for its free space, from 32 MiB up. It's a program
 // of its own, since it goes by the peak.
 import savepoints { SavepointHeap }
-import unix
-
-fn check(holds: Bool, what: Str) {
-  if not holds { panic("it isn't true that {what}") }
-}
-
-fn peak_memory() -> Int {
-  :ok(_, _, peak) = Process.resource_usage() else panic("the peak memory can't be read")
-  peak
-}
+import ./helpers/checks { check, peak_memory }
+import ./helpers/heaps { add_ten_blocks, ten_blocks }
 
 fn most_of_a_gigabyte_is_handed_back() {
   var heap = SavepointHeap.new(1 << 30)
-  blocks = List.filled_by(10, _ => heap.allocate(100))
+  blocks = add_ten_blocks(edit heap)
   for i, block in blocks { heap.write(block, 0, [u8(i); 100]) }
   heap.resize_region(512 << 20)
   for i, block in blocks {
@@ -30,9 +22,17 @@ fn most_of_a_gigabyte_is_handed_back() {
   check(peak_memory() <= 16 << 20, "ten blocks in 32 MiB take little memory")
 }
 
+// It has ten blocks, and one of them has been written.
+fn largest_heap(in_batch: Bool) -> SavepointHeap {
+  var heap = ten_blocks(0xffff_ffff)
+  if in_batch { _ = heap.savepoint() }
+  heap.write(heap.list()[3], 0, "x")
+  heap
+}
+
 // The runtime keeps a smaller region's memory, and would clear all of it to use it again.
 fn freed_memory_is_not_cleared() {
-  var heap = ten_blocks(false)
+  var heap = largest_heap(in_batch: false)
   smaller = SavepointHeap.new(31 << 20)
   check(smaller.free_space() == 31 << 20, "the smaller heap was made")
   drop(smaller)
@@ -43,22 +43,14 @@ fn freed_memory_is_not_cleared() {
 // The sizes go down to 32 MiB, since the way that a region gets its memory may depend on its size,
 // and on what was freed before it. Each is then asked for again.
 fn no_smaller_size_takes_memory(in_batch: Bool, in_steps: Bool) {
-  var heap = ten_blocks(in_batch), size = 0xffff_ffff
+  var heap = largest_heap(in_batch), size = 0xffff_ffff
   loop {
-    if not in_steps { heap = ten_blocks(in_batch) }
+    if not in_steps { heap = largest_heap(in_batch) }
     for _ in 0..2 { heap.resize_region(size) }
     check(peak_memory() <= 16 << 20, "ten blocks in {size} bytes take little memory")
     if size == 32 << 20 { return }
     size = max(size - size / 8, 32 << 20)
   }
-}
-
-fn ten_blocks(in_batch: Bool) -> SavepointHeap {
-  var heap = SavepointHeap.new(0xffff_ffff)
-  blocks = List.filled_by(10, _ => heap.allocate(100))
-  if in_batch { _ = heap.savepoint() }
-  heap.write(blocks[3], 0, "x")
-  heap
 }
 
 fn main() {
