@@ -1,4 +1,5 @@
 import random { Rng }
+import ./test/helpers/heaps { store }
 
 test "a block is all zeros, and takes a header and whole granules" {
   var heap = SavepointHeap.new(256)
@@ -93,8 +94,7 @@ test "a closed savepoint isn't mistaken for one that's open" {
 
 test "each savepoint gets back its own version of overlapping writes" {
   var heap = SavepointHeap.new(1024)
-  block = heap.allocate(6)
-  heap.write(block, 0, "aaaaaa")
+  block = store(edit heap, "aaaaaa")
   outer = heap.savepoint()
   heap.write(block, 0, "bbbb")
   inner = heap.savepoint()
@@ -150,8 +150,7 @@ test "a write can't leave its block" {
 test "a rollback doesn't replay a write into space that has been reused" {
   var heap = SavepointHeap.new(1024)
   outer = heap.savepoint()
-  gone = heap.allocate(200)
-  heap.write(gone, 0, List.filled(200, u8(0xff)))
+  gone = store(edit heap, List.filled(200, u8(0xff)))
   inner = heap.savepoint()
   heap.write(gone, 0, List.filled(200, u8(1)))
   heap.commit(inner)
@@ -168,19 +167,13 @@ test "contents that imitate a header don't revive its handle" {
   image = copy heap.blocks.region.bytes[32..96]
   heap.free(first)
   heap.free(second)
-  heap.write(heap.allocate(64), 0, image)
+  _ = store(edit heap, image)
   expect not heap.has(second)
-}
-
-fn SavepointHeap.holding(edit self, text: Str) -> Block {
-  block = @allocate(text.size)
-  @write(block, 0, text)
-  block
 }
 
 test "a block grows in place if it can, even in a nested savepoint" {
   var heap = SavepointHeap.new(1024)
-  block = heap.holding("abc")
+  block = store(edit heap, "abc")
   outer = heap.savepoint()
   _ = heap.savepoint()
   heap.resize(block, 500)
@@ -192,8 +185,8 @@ test "a block grows in place if it can, even in a nested savepoint" {
 
 test "a block that moved keeps its handle, and a rollback puts it back" {
   var heap = SavepointHeap.new(1024)
-  block = heap.holding("abc")
-  _ = heap.holding("in the way")
+  block = store(edit heap, "abc")
+  _ = store(edit heap, "in the way")
   savepoint = heap.savepoint()
   heap.resize(block, 100)
   expect heap.offset_of(block) != 32 and heap.bytes(block).starts_with("abc")
@@ -207,7 +200,7 @@ test "a block that moved keeps its handle, and a rollback puts it back" {
 
 test "bytes that were cut off come back as zeros, until a rollback" {
   var heap = SavepointHeap.new(1024)
-  block = heap.holding("a tail that spans two granules")
+  block = store(edit heap, "a tail that spans two granules")
   savepoint = heap.savepoint()
   heap.resize(block, 1)
   size = each(2, 16, 30, 100)
@@ -219,7 +212,7 @@ test "bytes that were cut off come back as zeros, until a rollback" {
 
 test "growing back by a byte saves just that byte, after a shrink before the savepoint" {
   var heap = SavepointHeap.new(112)
-  block = heap.holding("abcdefghijklmnop")
+  block = store(edit heap, "abcdefghijklmnop")
   heap.resize(block, 3)
   savepoint = heap.savepoint()
   expect heap.free_space() == 64
@@ -232,7 +225,7 @@ test "growing back by a byte saves just that byte, after a shrink before the sav
 
 test "growing back by a byte saves just that byte, after a shrink inside the savepoint" {
   var heap = SavepointHeap.new(144)
-  block = heap.holding("abcdefghijklmnop")
+  block = store(edit heap, "abcdefghijklmnop")
   savepoint = heap.savepoint()
   heap.resize(block, 3)
   expect heap.free_space() == 64
@@ -249,9 +242,9 @@ test "growing in place needs only the growth, 32 and a write of the cut-off byte
   var rng = random.new(seed)
   for _ in 0..20 {
     var heap = SavepointHeap.new(1024)
-    heap.free(heap.holding("?".repeat(992)))
+    heap.free(store(edit heap, "?".repeat(992)))
     longest = rng.below(50)
-    block = heap.holding("x".repeat(longest))
+    block = store(edit heap, "x".repeat(longest))
     kept = rng.below(longest + 1)
     if rng.chance(0.5) { heap.resize(block, kept) }
     before = copy heap.bytes(block)
@@ -292,7 +285,7 @@ test "an older block's tail is held until its shrinking is committed" {
 
 test "a resize with no room for its records changes nothing" {
   var heap = SavepointHeap.new(each(96, 112, 128, 144, 160))
-  block = heap.holding("a tail that spans two granules")
+  block = store(edit heap, "a tail that spans two granules")
   savepoint = heap.savepoint()
   heap.resize(block, 1)
   before = heap.free_space()
@@ -345,11 +338,11 @@ data Invalid {}
 
 test "an attempt keeps its work only if it succeeds" {
   var heap = SavepointHeap.new(1024)
-  block = heap.attempt((edit work) => work.holding("old"))
+  block = heap.attempt((edit work) => store(edit work, "old"))
   expect heap.attempt((edit work) => {
     work.write(block, 0, "new")
     _ = work.savepoint()
-    _ = work.holding("half a record")
+    _ = store(edit work, "half a record")
     fail Invalid {}
   }) fails Invalid {}
 
@@ -366,7 +359,7 @@ test "a block can hold another's handle, and starts out with no link" {
   var heap = SavepointHeap.new(1024)
   parent = heap.allocate(handle_size)
   expect Block.from_bytes(heap.bytes(parent)) is some(link) and not heap.has(link)
-  child = heap.holding("child")
+  child = store(edit heap, "child")
   heap.write(parent, 0, child.to_bytes())
   expect Block.from_bytes(heap.bytes(parent)) == child
   expect Block.from_bytes(heap.bytes(child)) is none
@@ -394,7 +387,7 @@ test "an attempt's lack of space can be caught, whether the work or its savepoin
 
 test "an attempt fails if its work closes an outer savepoint, and what the work did stands" {
   var heap = SavepointHeap.new(1024)
-  block = heap.holding("old")
+  block = store(edit heap, "old")
   outer = heap.savepoint()
   expect heap.attempt((edit work) => {
     work.write(block, 0, "new")
@@ -455,7 +448,7 @@ fn SavepointHeap.scatter_blocks(edit self, edit rng: Rng) -> List<Block> {
   var blocks = List<Block>()
   while @free_space() > 250 {
     size = rng.below(if rng.chance(0.6) { 20 } else { 150 })
-    blocks.push(@holding("x".repeat(size)))
+    blocks.push(store(edit self, "x".repeat(size)))
   }
 
   rng.shuffle(edit blocks)

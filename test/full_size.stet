@@ -1,6 +1,7 @@
 // Runs the package at sizes that the other tests can't reach. It needs about 4 GiB of memory.
 import savepoints { Block, Savepoint, SavepointHeap }
 import ./helpers/checks { check }
+import ./helpers/heaps { store }
 
 const largest_region = 0xffff_ffff
 
@@ -79,8 +80,7 @@ fn the_largest_region_works_to_its_last_byte() {
   var heap = SavepointHeap.new(largest_region)
   size = heap.free_space()
   filler = heap.allocate(size - 32 - 208)
-  last = heap.allocate(3)
-  heap.write(last, 0, "end")
+  last = store(edit heap, "end")
   _ = heap.allocate(0)
   offset = heap.offset_of(last)
 
@@ -100,8 +100,7 @@ fn the_largest_region_works_to_its_last_byte() {
 fn the_largest_region_reopens_to_its_last_byte() {
   var heap = SavepointHeap.new(0xffff_ffff)
   size = heap.free_space()
-  (filler, block, empty) = (heap.allocate(size - 112), heap.allocate(3), heap.allocate(0))
-  heap.write(block, 0, "end")
+  (filler, block, empty) = (heap.allocate(size - 112), store(edit heap, "end"), heap.allocate(0))
   heap.free(filler)
 
   var reopened = SavepointHeap.reopen(heap.save())

@@ -1,7 +1,7 @@
 // Saves, reopens and lists at sizes that the other tests can't reach.
 import savepoints { Block, SavepointHeap }
 import ./helpers/checks { check, peak_memory, timed }
-import ./helpers/heaps { add_ten_blocks }
+import ./helpers/heaps { add_ten_blocks, store_number }
 
 // This runs first, while the peak is still low enough to show a MiB.
 fn saving_ignores_the_size_of_the_region() {
@@ -35,9 +35,7 @@ fn a_million_blocks_are_saved_in_any_order_and_with_any_changes() {
   first = List.filled_by(1_000_000, _ => heap.allocate(64))
   blocks = List.filled_by(first.size, i => {
     heap.free(first[i * 618_033 % first.size])
-    block = heap.allocate(64)
-    heap.write(block, 0, u32(i).le_bytes())
-    block
+    store_number(edit heap, i)
   })
 
   check_reopens(timed("saving a million blocks", 3s, () => heap.save()), blocks)

@@ -1,7 +1,7 @@
 // Changes a region's size at sizes that the other tests can't reach.
 import savepoints { Block, Problem, SavepointHeap }
 import ./helpers/checks { check, peak_memory, timed }
-import ./helpers/heaps { add_ten_blocks }
+import ./helpers/heaps { add_ten_blocks, store, store_number }
 
 // This runs first, while the peak is still low.
 fn free_space_is_not_copied() {
@@ -31,8 +31,7 @@ fn refusal_of(edit heap: SavepointHeap, size: Int) -> Problem? {
 fn a_batch_outlives_doubling_past_the_limit() {
   var heap = SavepointHeap.new(2 << 30)
   batch = heap.savepoint()
-  a = heap.allocate(3)
-  heap.write(a, 0, "Ann")
+  a = store(edit heap, "Ann")
   check(refusal_of(edit heap, 4 << 30) == :out_of_space, "4 GiB is refused as out of space")
   check(refusal_of(edit heap, -1) == :negative_size, "-1 is refused as negative")
   check(heap.depth() == 1 and heap.free_space() == 2_147_483_600, "nothing has changed")
@@ -44,11 +43,7 @@ fn a_batch_outlives_doubling_past_the_limit() {
 
 // Each block starts with its position.
 fn fill(edit heap: SavepointHeap, count: Int) -> List<Block> {
-  List.filled_by(count, i => {
-    block = heap.allocate(64)
-    heap.write(block, 0, u32(i).le_bytes())
-    block
-  })
+  List.filled_by(count, i => store_number(edit heap, i))
 }
 
 fn a_million_blocks_get_more_room() {

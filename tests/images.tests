@@ -1,6 +1,7 @@
 import codec
 import savepoints { Block, Held, SavepointHeap }
 import ./forgery { Entry, Forgery, with_checksum }
+import ../test/helpers/heaps { store }
 
 // A holds "Ann", and B holds A's handle.
 data Linked { heap: SavepointHeap, a: Block, b: Block }
@@ -10,12 +11,6 @@ fn linked() -> Linked {
   a = store(edit heap, "Ann")
   b = store(edit heap, a.to_bytes())
   Linked { heap, a, b }
-}
-
-fn store(edit heap: SavepointHeap, bytes: [u8]) -> Block {
-  block = heap.allocate(bytes.size)
-  heap.write(block, 0, bytes)
-  block
 }
 
 // These were made from README.md's description, without the package. Users have stored images like

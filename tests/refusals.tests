@@ -1,6 +1,7 @@
 // A refused call changes nothing, so it can't make a difference to any later answer either.
 import random { Rng }
 import savepoints { Block, Problem, Savepoint, SavepointHeap }
+import ../test/helpers/heaps { store }
 
 // Two heaps answer alike if they put the same blocks in the same places until they're full.
 fn expect_same_future(take a: SavepointHeap, take b: SavepointHeap, size: Int) {
@@ -78,8 +79,7 @@ test "a refused resize leaves the hole that it would have grown into where it wa
   // The shrink's record takes 32 bytes. If that's all there is, the next record goes in a hole.
   gap = each(32, 64)
   var heap = SavepointHeap.new(240 + 4 * (48 + 32) + gap), holes = List<Block>()
-  block = heap.allocate(208)
-  heap.write(block, 0, List.filled(208, u8(0xff)))
+  block = store(edit heap, List.filled(208, u8(0xff)))
   for _ in 0..4 {
     holes.push(heap.allocate(16))
     _ = heap.allocate(0)
@@ -99,8 +99,7 @@ test "a refused resize leaves the hole that it would have grown into where it wa
 test "a block grows back if there's a run for each of its two records" {
   // The shrink's record leaves a run of 128, and saving the cut-off bytes takes all of it.
   var heap = SavepointHeap.new(240 + 32 + 32 + 32 + 32 + 128)
-  block = heap.allocate(208)
-  heap.write(block, 0, List.filled(208, u8(0xff)))
+  block = store(edit heap, List.filled(208, u8(0xff)))
   _ = heap.allocate(0)
   hole = heap.allocate(0)
   _ = heap.allocate(0)
@@ -117,8 +116,7 @@ test "a block grows back if there's a run for each of its two records" {
 test "a block moves if growing where it is would leave no room for its records" {
   // The shrink's record leaves a run of 80, and there's one of 32 just after the block.
   var heap = SavepointHeap.new(64 + 32 + 32 + 32 + 80)
-  block = heap.allocate(32)
-  heap.write(block, 0, List.filled(32, u8(0xff)))
+  block = store(edit heap, List.filled(32, u8(0xff)))
   hole = heap.allocate(0)
   _ = heap.allocate(0)
   heap.free(hole)

@@ -1,11 +1,11 @@
 import random
 import savepoints { Block, Held, SavepointHeap }
+import ../test/helpers/heaps { store }
 
 // A fills the region, and is all 7s.
 fn full_heap() -> (SavepointHeap, Block) {
   var heap = SavepointHeap.new(4096)
-  a = heap.allocate(4064)
-  heap.write(a, 0, [u8(7); 4064])
+  a = store(edit heap, [u8(7); 4064])
   (heap, a)
 }
 
@@ -50,8 +50,7 @@ test "a batch goes on in a larger region, whose size outlasts a rollback and is 
 
 test "a new size makes no difference to the space that a batch holds" {
   var heap = SavepointHeap.new(4096)
-  a = heap.allocate(3)
-  heap.write(a, 0, "Ann")
+  a = store(edit heap, "Ann")
   batch = heap.savepoint()
   heap.write(a, 0, "Bob")
   b = heap.allocate(100)
@@ -150,8 +149,7 @@ test "the added space joins the free space of a batch, wherever its undo records
 
 test "a region shrinks until it's full of blocks and undo records, and each savepoint still works" {
   var heap = SavepointHeap.new(4096)
-  a = heap.allocate(3)
-  heap.write(a, 0, "Ann")
+  a = store(edit heap, "Ann")
   names = ["Ann", "Bo", "C", ""]
   savepoints = names[1..].map(name => {
     savepoint = heap.savepoint()

@@ -4,21 +4,20 @@ import random { Rng }
 import savepoints { SavepointHeap }
 import xxh
 import ./forgery { with_checksum }
+import ../test/helpers/heaps { store }
 
 fn with_crc32(bytes: [u8]) -> List<u8> { concat([bytes, crc.crc32(0, bytes).le_bytes()]) }
 
 fn image_holding(bytes: [u8]) -> List<u8> {
   var heap = SavepointHeap.new(4096)
-  heap.write(heap.allocate(bytes.size), 0, bytes)
+  _ = store(edit heap, bytes)
   heap.save()
 }
 
 // A and B swap their contents between two saves, and the tear falls between them.
 fn expect_torn_swap_is_refused(full: [u8], empty: [u8]) {
   var heap = SavepointHeap.new(16_384)
-  (a, _, b) = (heap.allocate(full.size), heap.allocate(8192), heap.allocate(full.size))
-  heap.write(a, 0, full)
-  heap.write(b, 0, empty)
+  (a, _, b) = (store(edit heap, full), heap.allocate(8192), store(edit heap, empty))
   first = heap.save()
   heap.write(a, 0, empty)
   heap.write(b, 0, full)

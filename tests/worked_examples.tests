@@ -1,6 +1,7 @@
 // Short stories that cross several calls, with every number as a caller would see it.
 import codec
 import savepoints { Held, SavepointHeap }
+import ../test/helpers/heaps { store }
 
 const letters = "abcdefghijklmnop"
 
@@ -8,8 +9,7 @@ data Invalid {}
 
 test "an older block that grows and is then freed holds the added space until the batch closes" {
   var heap = SavepointHeap.new(4096)
-  a = heap.allocate(3)
-  heap.write(a, 0, "Ann")
+  a = store(edit heap, "Ann")
   batch = heap.savepoint()
   heap.resize(a, 3000)
   heap.free(a)
@@ -26,8 +26,7 @@ test "an older block that grows and is then freed holds the added space until th
 
 test "a failed attempt undoes its write, but keeps the size that it gave the region" {
   var heap = SavepointHeap.new(4096)
-  a = heap.allocate(3)
-  heap.write(a, 0, "Ann")
+  a = store(edit heap, "Ann")
   expect heap.attempt((edit work) => {
     work.resize_region(8192)
     work.write(a, 0, "Bob")
@@ -39,8 +38,7 @@ test "a failed attempt undoes its write, but keeps the size that it gave the reg
 
 test "cut-off bytes come back after growing over them twice, even in the smallest region" {
   var heap = SavepointHeap.new(4096)
-  a = heap.allocate(16)
-  heap.write(a, 0, letters)
+  a = store(edit heap, letters)
   batch = heap.savepoint()
   for size in [3, 4, 5] { heap.resize(a, size) }
   expect heap.bytes(a) == concat(["abc", [u8(0); 2]])
@@ -58,8 +56,7 @@ test "cut-off bytes come back after growing over them twice, even in the smalles
 
 test "in a full region, only the changes that change nothing are granted to an older block" {
   var heap = SavepointHeap.new(48)
-  a = heap.allocate(3)
-  heap.write(a, 0, "Ann")
+  a = store(edit heap, "Ann")
   _ = heap.savepoint()
   expect heap.write(a, 3, "") succeeds
   expect heap.resize(a, 3) succeeds
@@ -71,8 +68,7 @@ test "in a full region, only the changes that change nothing are granted to an o
 
 test "growing back is refused with room for just one of its two records, and granted with both" {
   var heap = SavepointHeap.new(128)
-  a = heap.allocate(16)
-  heap.write(a, 0, letters)
+  a = store(edit heap, letters)
   batch = heap.savepoint()
   heap.resize(a, 3)
   expect heap.resize(a, 4) fails :out_of_space
