@@ -1,7 +1,7 @@
 // Makes the same calls on the package and on its plain version. They have to agree even on what
 // model.tests leaves open: each handle and offset, the undo records' space, and what's refused.
 import random { Rng }
-import savepoints { Block, Savepoint, SavepointHeap, handle_size }
+import savepoints { Block, Problem, Savepoint, SavepointHeap, handle_size }
 import ./plain/heap as plain
 
 // A block is known here by its position in `blocks`, and a savepoint by its depth.
@@ -27,21 +27,46 @@ fn Pair.allocate(edit self, size: Int) -> Int? {
   @blocks.size - 1
 }
 
-fn Pair.write(edit self, block: Int, at: Int, bytes: [u8]) {
+// Makes a call on each heap. Both have to grant it, or refuse it for the same reason.
+fn Pair.call_both(
+  edit self,
+  fast_call: fn(edit SavepointHeap) fails Problem,
+  slow_call: fn(edit plain.SavepointHeap) fails plain.Problem,
+) {
   var fast = "done", slow = "done"
-  @fast.write(@blocks[block].0, at, bytes) catch problem { fast = problem.name }
-  @slow.write(@blocks[block].1, at, bytes) catch problem { slow = problem.name }
+  fast_call(edit @fast) catch problem { fast = problem.name }
+  slow_call(edit @slow) catch problem { slow = problem.name }
   expect fast == slow
+  @compare_space()
+}
+
+// The same, for a call on a block. Each heap's call is given its own handle.
+fn Pair.change_block(
+  edit self,
+  block: Int,
+  fast_call: fn(edit SavepointHeap, Block) fails Problem,
+  slow_call: fn(edit plain.SavepointHeap, plain.Block) fails plain.Problem,
+) {
+  (fast, slow) = @blocks[block]
+  @call_both((edit heap) => fast_call(edit heap, fast), (edit heap) => slow_call(edit heap, slow))
   @compare_block(block)
+}
+
+fn Pair.write(edit self, block: Int, at: Int, bytes: [u8]) {
+  @change_block(
+    block,
+    (edit fast, handle) => fast.write(handle, at, bytes),
+    (edit slow, handle) => slow.write(handle, at, bytes),
+  )
 }
 
 // Flips every bit, so that the result depends on which bytes were lent.
 fn Pair.edit_bytes(edit self, block: Int, at: Int, size: Int) {
-  var fast = "done", slow = "done"
-  flip(edit @fast.edit_bytes(@blocks[block].0, at, size)) catch problem { fast = problem.name }
-  flip(edit @slow.edit_bytes(@blocks[block].1, at, size)) catch problem { slow = problem.name }
-  expect fast == slow
-  @compare_block(block)
+  @change_block(
+    block,
+    (edit fast, handle) => flip(edit fast.edit_bytes(handle, at, size)),
+    (edit slow, handle) => flip(edit slow.edit_bytes(handle, at, size)),
+  )
 }
 
 fn flip(edit bytes: [u8]) {
@@ -49,27 +74,23 @@ fn flip(edit bytes: [u8]) {
 }
 
 fn Pair.resize(edit self, block: Int, size: Int) {
-  var fast = "done", slow = "done"
-  @fast.resize(@blocks[block].0, size) catch problem { fast = problem.name }
-  @slow.resize(@blocks[block].1, size) catch problem { slow = problem.name }
-  expect fast == slow
-  @compare_block(block)
+  @change_block(
+    block,
+    (edit fast, handle) => fast.resize(handle, size),
+    (edit slow, handle) => slow.resize(handle, size),
+  )
 }
 
 fn Pair.free(edit self, block: Int) {
-  var fast = "done", slow = "done"
-  @fast.free(@blocks[block].0) catch problem { fast = problem.name }
-  @slow.free(@blocks[block].1) catch problem { slow = problem.name }
-  expect fast == slow
-  @compare_block(block)
+  @change_block(
+    block,
+    (edit fast, handle) => fast.free(handle),
+    (edit slow, handle) => slow.free(handle),
+  )
 }
 
 fn Pair.resize_region(edit self, size: Int) {
-  var fast = "done", slow = "done"
-  @fast.resize_region(size) catch problem { fast = problem.name }
-  @slow.resize_region(size) catch problem { slow = problem.name }
-  expect fast == slow
-  @compare_space()
+  @call_both((edit fast) => fast.resize_region(size), (edit slow) => slow.resize_region(size))
 }
 
 fn Pair.open(edit self) {
