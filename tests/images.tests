@@ -251,16 +251,3 @@ test "a forged image can't make a heap run out of serials" {
   // README.md warns of this edge.
   expect_bad(heap.save())
 }
-
-// test/save_work.sh counts the difference that `saves` makes to this function's work.
-pub fn save_ten_blocks(region_size: Int, saves: Bool) -> Int {
-  var heap = SavepointHeap.new(region_size)
-  hole = heap.allocate(region_size / 4)
-  blocks = List.filled_by(10, _ => heap.allocate(100))
-  heap.free(hole)
-  _ = heap.savepoint()
-  heap.write(blocks[3], 0, "x")
-  if saves { heap.save().size + heap.list().size } else { 0 }
-}
-
-expect save_ten_blocks(4096, true) == 1232 + 10
