@@ -1,36 +1,78 @@
 # savepoints
-An allocator for work that may have to be abandoned, such as importing a record that turns out to be invalid. Open a savepoint, allocate, resize, write and free, and then commit all of it or roll it back. Savepoints nest, and the blocks and the undo records share one region, which keeps its size until you change it. The committed work can be saved as bytes at any time, and reopened later.
+This Stet package gives your program memory whose changes can be undone. It's for work that may have to be abandoned halfway, such as importing a record that turns out to be invalid.
 
-Add it with `stet add DIR local/savepoints`, where DIR is this folder.
+You make a *heap*, and keep your data there in *blocks* of bytes, each of which you reach by its *handle*. Before a risky piece of work, you open a *savepoint*. You can then make, write, resize and free blocks as you like. At the end you either *commit*, which keeps all of that, or *roll back*, which puts everything as it was. Savepoints can be nested, and the work inside the outermost one is called a *batch*.
+
+A heap has one area of memory, its *region*, whose size you choose and can change. The region holds both your blocks and the *undo records* that a rollback needs. You can also save the committed work as bytes, called an *image*, and reopen it later.
+
+## Getting started
+These commands make a program that uses the package, where DIR is the full path of this folder.
+
+```sh
+stet new importer tool empty
+cd importer
+stet add DIR local/savepoints
+```
+
+Put this in src/main.stet, and type `stet run`. The comment beside each print says what it prints.
 
 ```stet
 import local/savepoints { SavepointHeap }
 
 fn main() {
+  // Make a heap of 4,096 bytes, and store a name in it.
   var heap = SavepointHeap.new(4096)
   name = heap.allocate(3)
   heap.write(name, 0, "Ann")
 
+  // Change the name inside a savepoint, and then abandon that.
   savepoint = heap.savepoint()
   heap.resize(name, 5)
   heap.write(name, 1, "lice")
-  _ = heap.allocate(100)
-  Console.print("{heap.held().freed_by_rollback}")  // 208
+  Console.print(heap.bytes(name).utf8_lossy())  // Alice
+  Console.print("{heap.held().freed_by_rollback} bytes are held")  // 64 bytes are held
   heap.rollback(savepoint)
   Console.print(heap.bytes(name).utf8_lossy())  // Ann
 
-  // This commits if the closure returns, and rolls back if it fails.
+  // An attempt commits if its closure returns, and rolls back if it fails, as this one does.
   heap.attempt((edit work) => {
     work.free(name)
     _ = work.allocate(1_000_000)
-  }) catch :out_of_space { Console.print("{heap.has(name)}") }  // true
+  }) catch :out_of_space { Console.print("no room") }  // no room
+  Console.print(heap.bytes(name).utf8_lossy())  // Ann
 }
 ```
 
-demo/main.stet is a small importer. To try it, run `stet build demo/main.stet -o tmp/demo && tmp/demo`.
+For a longer example, demo/main.stet imports some orders and skips a bad one. To try it, type `stet run demo/main.stet` in this folder.
+
+## What's proved, and what's only tested
+Stet's prover has checked these for any region and any order of calls, so long as each call returns and you use each handle with its own heap.
+- **A rollback restores everything.** Each block has the offset, size and contents that it had when the savepoint was opened, and the blocks made since are gone. A commit changes no block. Both work even in a full region.
+- **Each call does its job, and changes no other block.** A new block is all zeros, a write changes just its bytes, and a resize keeps what fits and adds zeros. A call that's refused changes no block, savepoint or free space.
+- **No two blocks share a byte,** and no block has a byte of another that a rollback could bring back.
+- **No space is lost.** With no savepoint open, each byte is free or is part of a block. A block that's made and freed in one savepoint leaves room at once for another of its size. Closing the outermost savepoint frees exactly what `held()` said that it would.
+- **The handle of a block that's gone never finds another,** and a savepoint that has been closed is refused from then on.
+- **If a saved image reopens, the new heap has exactly the committed work,** and no handle from before the save reaches anything else there. Any bytes that `reopen` accepts give a heap that keeps all of these rules.
+- **Changing the region's size changes no block or savepoint,** and the free space changes by exactly as much as the region.
+
+These things are only tested:
+- No call panics or loops forever, and each takes the time and memory that this page says.
+- A saved image does reopen, and a damaged one is refused.
+- `attempt` commits or rolls back as it should. The calls that it makes are proved.
+- Each refusal gives the right reason, and undo records take the space that this page says.
+
+[The last section](#the-proofs-and-tests-in-detail) says exactly where the proofs stop.
+
+## What to watch out for
+A block is *older* if it was made before the innermost open savepoint.
+- **After going back to a checkpoint, drop the handles that were made since the save.** A checkpoint is an image that you saved earlier. The heap that you reopen from it knows nothing of those handles, so its first new block can have the same handle as one of them.
+- **The closure that you give to `attempt` mustn't close a savepoint from outside it.** If it does, what the closure did stays, and `attempt` fails with `savepoint_closed`, in place of any error of the closure's own.
+- **Changing an older block takes space for undo records.** So in a full region, overwriting its bytes is refused, and so is shrinking it.
+- **An older block that's freed holds its space until no rollback could bring it back.** If a block from before the batch grows and is then freed, it holds the added space too, until the batch closes.
+- **Changing the region's size takes time for all that's in use, including uncommitted work.** So in a batch it can take far longer than saving and reopening.
 
 ## Calls
-A block is *older* if it was made before the innermost open savepoint. A call that's refused fails with a `Problem`, and changes nothing. With no savepoint open, every change takes effect at once.
+A call that's refused fails with a `Problem`, and changes nothing. With no savepoint open, every change takes effect at once.
 
 | Call | What it does | Space that it needs |
 |-|-|-|
@@ -53,12 +95,11 @@ A block is *older* if it was made before the innermost open savepoint. A call th
 
 Space is in bytes, and is rounded up to a multiple of 16. A block or an undo record needs one unbroken run of it, and which run it gets is no promise. A resize is refused for lack of space only if there's room neither in place nor for a move.
 
-- A region's size is rounded down to a multiple of 16, and every offset is a multiple of 16.
-- A block that has moved takes 32 more bytes for as long as it exists, unless the move is rolled back.
-- Even shrinking an older block needs an undo record, so it's refused in a full region.
-- The closure that you give to `attempt` mustn't close a savepoint from outside it. If it does, what the closure did stays, and `attempt` fails with `savepoint_closed`, in place of any error of the closure's own.
+A region's size is rounded down to a multiple of 16, and every offset is a multiple of 16. A block that has moved takes 32 more bytes for as long as it exists, unless the move is rolled back. The bytes that a block loses when it shrinks are called *cut off*.
 
 ## Changing the region's size
+If a batch runs out of space, you can make the region larger and carry on.
+
 ```stet
 import local/savepoints { SavepointHeap }
 
@@ -156,16 +197,17 @@ Images of version 1 still reopen. They differ only in their checksum, which is 4
 - **Version 1 is weaker.** Its CRC-32 always catches a change within 4 bytes in a row, but misses one that swaps a record that ends in its own CRC-32 for another. A file with the start of one version and the rest of the other is refused, but for about one in 2^32. One that keeps both ends of version 1 is only checked as version 1, so write your first new image to a new file.
 
 ## Speed
-A rollback takes time in proportion to the changes that it undoes. Saving, reopening, listing and changing the region's size are covered below. Other calls take constant time, apart from the bytes that they fill or copy, with three exceptions:
+A rollback takes time in proportion to the changes that it undoes. Saving, reopening, listing and changing the region's size are covered below. Other calls take constant time, apart from the bytes that they fill or copy, with four exceptions:
 - A commit may visit the savepoint's undo records and postponed frees, including those that inner commits handed to it. An inner commit usually skips that if the enclosing savepoint needs them all. But once one has had to visit them, so does each commit around it, so deep nesting can cost the depth times the records: 0.4 s for 10,000 levels with a record each, and 7 s for 40,000.
 - A call that needs a run of over 1 KiB, when no free run is much larger than that, may search all the holes of about that size. That can happen in a region that's mostly free, and whether or not the call is refused. It takes about 20 ms for 100,000 holes.
+- A resize of an older block may read all of the cut-off bytes that it would grow over, even if it's then refused.
 - Refusing a closed savepoint steps through the open ones that are newer.
 
 `SavepointHeap.new` writes the whole of a region that's over 64 MiB and up to 512 MiB, so that it gets huge pages. That takes all of its memory at once, and about 0.1 s for 256 MiB. Other large regions take memory as they're used.
 
 `save`, `reopen` and `list` ask the system for memory. Saving and listing visit the blocks and the uncommitted changes, and sort the blocks, but the region's size makes no difference to them. Saving copies each block's contents once, straight into the image. Reopening sorts and copies the blocks, and makes a region as `new` does.
 
-`resize_region` asks the system for memory too. It makes a new region, copies the blocks and undo records to it, and hands the old one back, so for a moment it has both. Even a small change does all of that, so grow in large steps, such as by doubling, up to the limit of 4 GiB less a byte. It takes about as long as saving and reopening, or about three times as long if the heap is mostly undo records.
+`resize_region` asks the system for memory too. It makes a new region, copies the blocks and undo records to it, and hands the old one back, so for a moment it has both. Even a small change does all of that, so grow in large steps, such as by doubling, up to the limit of 4 GiB less a byte. With no savepoint open, it takes about as long as saving and reopening. In a batch it also copies the uncommitted blocks and the undo records, which an image leaves out. With 2 GiB of uncommitted blocks, it took 1.3 s, against 1 ms to save and reopen.
 
 After a change of size, a heap counts against a memory limit no more than a new heap of that size does, so making it smaller never makes it count for more. During the change it counts as the old heap and the new one together, plus lists of the blocks and undo records.
 
@@ -173,7 +215,7 @@ How much memory the new region takes from the system depends on its size:
 - **The same size or smaller, and 32 MiB or more:** it takes none for its free space until that's used, apart from rounding to the system's pages, which may be 2 MiB. If it has 2 MiB or more free, it may get no huge pages, so scattered blocks can be slower to reach.
 - **Under 32 MiB, or larger than before:** it takes its memory as a new heap's does, so it may take some for its free space.
 
-These times are from one shared machine, where the import's varied by a factor of two with the load. To run a benchmark, build it as you would the demo.
+These times are from one shared machine, where the import's varied by a factor of two with the load. To run a benchmark, type `stet build FILE -o tmp/bench && tmp/bench`.
 
 | Benchmark | Work | Time | Before tuning |
 |-|-|-|-|
@@ -188,27 +230,20 @@ These times are from one shared machine, where the import's varied by a factor o
 
 About half of the import's time is spent waiting for memory, as it follows the links from an index slot to the old record and its fields.
 
-## What's proved, and what's tested
-These are proved for any region and any order of calls. The claims are in savepoints.stet, and promises.stet has their terms.
-- **A rollback restores everything.** Each block has the offset, size and contents that it had when the savepoint was opened, and the blocks made since are gone. A commit changes no block. Either is refused only if the savepoint isn't open, so both work in a full region.
-- **No two blocks share a byte,** and no block has a byte of another that a rollback could bring back.
-- **A block that's made and freed in one savepoint leaves room at once for another of its size.** `allocate` refuses a valid size only if no unused run is large enough.
-- **Each call does its job, and changes no other block.** A new block is all zeros, a write changes just its bytes, and a resize keeps what fits and adds zeros. `has`, `bytes`, `size_of` and `offset_of` report exactly that.
-- **No space is lost.** A new heap has all of the size that you asked for, rounded down to a multiple of 16. With no savepoint open, each byte is free or is part of a block. Closing the outermost savepoint frees exactly what `held()` said that it would.
-- **A refused call changes nothing.** After a refused `resize`, every block, savepoint and free run is as it was, but it's only tested that `held().undo_records` is too, and that later blocks go where they would have.
-- **The handle of a block that's gone never finds another.** A handle that's stored as bytes reads back the same. A savepoint that has been closed, by itself or with one that encloses it, is refused from then on.
-- **If a saved image reopens, the new heap has exactly the committed work.** Each block has the handle, offset, size and contents that a rollback of every open savepoint would leave, and there are no others. No savepoint is open, and the region has its old size, or the one that you gave, rounded down. Saving and listing can't change the heap, since they only get to read it.
-- **No handle from before a save reaches anything else in the reopened heap.** A block that wasn't saved is gone there, and each savepoint is closed.
-- **Any bytes that `reopen` accepts give a heap that keeps all of these rules.**
-- **A new size for the region changes no block or savepoint.** Each block has its handle, offset, size and contents, and each rollback restores what it would have. The region has the size that you asked for, rounded down, the free space changes by exactly as much, and `held()` is the same. No rollback or commit changes the size.
-- **`resize_region` never refuses the same size or a larger one under 4 GiB.** It refuses a negative size as negative, and one of 4 GiB or more as out of space. With no savepoint open, a smaller one is refused exactly when some block's space reaches past it.
-- **If `resize_region` would grant a size, it would grant every larger one under 4 GiB,** even in a batch.
-- **A list has each block's handle once, oldest first, and no others.**
+## The proofs and tests in detail
+The claims are in savepoints.stet, and promises.stet has their terms. Besides what's [listed above](#whats-proved-and-whats-only-tested), these are proved:
+- A new heap has all of the size that you asked for, rounded down to a multiple of 16, and no rollback or commit changes the region's size.
+- `allocate` refuses a valid size only if no unused run is large enough. `commit` and `rollback` are refused only if the savepoint isn't open, and they close each one inside it too.
+- `has`, `bytes`, `size_of` and `offset_of` report what's really there. A list has each block's handle once, oldest first, and no others. A handle that's stored as bytes reads back the same.
+- A refused call changes nothing at all, apart from what's said of `resize` below. Saving and listing can't change the heap, since they only get to read it.
+- A reopened heap has no savepoint open, and its region has the old size, or the one that you gave, rounded down.
+- After `resize_region`, the region has the size that you asked for, rounded down, and `held()` is the same. It never refuses the same size or a larger one under 4 GiB, and if it would grant a size, it would grant every larger one under 4 GiB, even in a batch. With no savepoint open, a smaller size is refused exactly when some block's space reaches past it.
 - `allocate`, `write`, `resize`, `free`, `savepoint`, `commit` and `rollback` never ask the system for memory.
 
 The proofs stop here:
 - They're about calls that return. That no call panics or loops forever is only tested. Indexes and sums that aren't proved safe are checked at run time. A call that asks the system for memory, as `resize_region` does even to shrink, panics if there's none to be had.
-- They're about a heap's own handles. Nothing ties a handle to its heap, so one from another heap may find a block or close a savepoint.
+- They're about a heap's own handles. Handles, savepoints and ranges are checked on every call, but nothing ties a handle to its heap, so one from another heap may find a block or close a savepoint.
+- After a refused `resize`, it's only tested that `held().undo_records` is as it was, and that later blocks go where they would have.
 - Which `Problem` a refusal gives is only tested, except for `bytes`, `size_of`, `offset_of` and a region's size that's outside the limits.
 - `edit_bytes` is proved to find the right part without asking for memory, and whatever you store there leaves every rollback correct. That it lends the part that it found is only tested.
 - `attempt` is only tested, though the calls that it makes are proved. A failed one is a rollback and not a refusal, so it keeps any new size that the closure gave the region.
@@ -216,22 +251,16 @@ The proofs stop here:
 - `resize_region` checks on every call that the undo records' new places are inside the region and overlap nothing, and would panic otherwise. Three things about it are only tested: the smallest size that it grants in a batch, that the added space forms one run, and its time and memory, including what it counts against a limit.
 - These are only tested too: the time that a rollback takes, where each block is put, when resizing an older block is refused, and how much is held while savepoints are open (`undo_records`, and what closing an inner one frees).
 
-The tests:
-- tests/model.tests makes random calls, often in a full region and with blocks of up to 24 KB, beside a plain version that copies every block at each savepoint. After each call it compares offsets, sizes, contents and handles, and checks the free space and the undo records to the byte. The model doesn't say how many cut-off bytes need saving, only the most that that may cost. It also compares the list, and carries on in heaps that are reopened at other sizes, or whose regions change size in the middle of a batch.
-- tests/forgery.tests makes images with a correct checksum and tampered fields. Each has to be refused unless it keeps the format's rules, and then its heap has to agree with the model.
-- tests/images.tests cuts an image of each version short at every byte, and changes each byte to every other value.
-- tests/torn_images.tests mixes two saves at every byte, with blocks that end in the usual checksums or hold images.
-- tests/same_answers.tests makes random calls and small imports beside a plain version of the package, which is kept in tests/plain. Every handle, offset, byte, count of space and refusal has to be the same, and so does every list and image. That version saves by rolling back a copy of the heap. test/importer.sh checks that the full import prints what it did before the package was tuned.
-- tests/refusals.tests checks that a refused call makes no difference to later handles and offsets.
-- savepoints.tests checks that a resize is refused exactly when no choice of free runs has room for what it needs, and that growing in place needs no more than the table says.
-- region.tests checks that the free space is exactly what isn't in use, and that a request is refused only if no free run is large enough.
-- test/rollback_work.sh counts a rollback's work without a clock. It may grow by at most a tenth with a thousand times as much in the heap, and has to be in proportion to the changes.
-- test/call_work.sh does the same for the other calls that take or free space, granted and refused, among a hundred times as many small holes.
-- test/full_size.stet tries the largest region and a million nested savepoints, and times a rollback among millions of other blocks and records.
-- test/large_images.stet times saving, reopening and listing a million blocks, and measures a save's time and memory in a region of 3 GiB. test/save_work.sh checks without a clock that the work of saving and listing doesn't grow with the region.
-- test/large_regions.stet times changing the region's size with a million blocks and with three million undo records, and checks that free space isn't copied.
-- test/shrinking_memory.stet measures the peak memory of shrinking to sizes from 4 GiB down to 32 MiB.
-- test/memory_limit.stet shrinks, keeps and grows regions of 2 KiB to 4 GiB, in tasks that only have room for the old heap and the new one. It compares what each then counts against the limit with a new heap, to the byte.
-- test/readme.sh runs this page's examples.
+`stet prove --thorough` checks the proofs, and `stet test --scripts` runs the tests. Those in tests/ run in Stet's sandbox, and test/ has the scripts that measure time, memory and work.
 
-Handles, savepoints and ranges are checked on every call.
+| Where | What it checks |
+|-|-|
+| tests/model.tests | Random calls agree with a model that copies every block at each savepoint, down to the byte of free space, through reopenings and changes of size. For cut-off bytes, the model only gives the most that saving them may cost. |
+| tests/same_answers.tests | Every handle, offset, byte, count, refusal and image is the same as from a plain version of the package, which is in tests/plain. |
+| tests/forgery.tests, images.tests and torn_images.tests | Images that are forged, cut short, changed at any byte or mixed from two saves are refused, unless they keep the format's rules. |
+| tests/refusals.tests | A refused call makes no difference to later handles and offsets. |
+| savepoints.tests and region.tests | A resize or a request for space is refused only if no choice of free runs has room, and growing in place needs no more than the table of calls says. |
+| test/rollback_work.sh, call_work.sh and save_work.sh | The work of a call, counted without a clock, grows by at most a tenth in a far larger heap. A rollback's is in proportion to the changes. |
+| test/full_size.stet, large_images.stet and large_regions.stet | The largest region, a million blocks and a million nested savepoints work, in good time. |
+| test/shrinking_memory.stet and memory_limit.stet | A change of size takes no more memory than this page says, from the system or against a limit. |
+| test/importer.sh and readme.sh | The full import prints what it did before the package was tuned, and this page's examples print what they say. |
