@@ -65,9 +65,7 @@ pub fn Blocks.new(region_size: Extent) -> Blocks {
   claim result.is_valid() and every span: Int { identical(result.view(span), no_view(false)) }
   claim result.region.free_space == result.region.size == region_size - region_size % granule
 
-  region = Region.new(region_size)
-  proof new_region_is_blank(region)
-  Blocks { region }
+  Blocks { region: Region.new(region_size) }
 }
 
 // Puts saved blocks back in their places, in a region that has just their spans in use. Their
@@ -89,7 +87,6 @@ pub fn Blocks.reopen(
   spec laid_out = region
   proof viewing.views_are_placed(region)
   var blocks = Blocks { region, last_serial }, start = 0
-  proof sizes_add_up(places, 0)
   for i, place in places {
     invariant blocks.has_put_back(laid_out, places, i)
     invariant start == size_before(places, i)
@@ -337,7 +334,6 @@ pub inline fn Blocks.extend_tentatively(edit self, span: Extent, size: Size) -> 
 
   claim if result is none { identical(self, old self) }
 
-  proof viewing.read_view(@region, span)
   old_size = @span_size(span)
   hole_ahead = @region.hole_ahead_of_next(span)
   if @extend(span, size) { Extension { span, old_size, hole_ahead } } else { none }

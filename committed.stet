@@ -120,8 +120,6 @@ fn Journal.writes_by_storage(self, blocks: Blocks) -> Map<Int, List<Extent>> {
       state.are_owned_among(storage, writes.get(storage) else [], records[..i + 1])
     } by {
       spec group = before.get(storage) else []
-      prove (writes.get(storage) else [])
-        == if storage == state.owner(record) { group + [record] } else { group }
       one_more_is_owned(state, storage, group, records, i)
     }
   }

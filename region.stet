@@ -518,7 +518,6 @@ fn Region.take_following(edit self, span: Extent, end: Extent, extra: Size) -> B
     @leave_hole(end + extra, available - extra)
   }
 
-  prove @word(span) == (old self).word(span)
   @set_tag(span, @load(span) + extra)
   @free_space -= extra
   @taken = proof_only(@taken.set(span, end - span + extra))
@@ -688,7 +687,6 @@ fn Region.reserve_any_hole(edit self, size: Extent) -> u32? {
 
   var hole: Extent = @first_in_bin[bin_of(size)]
   spec var seen = table_of(false)
-  proof first_is_sound(@bins(), bin_for(size))
 
   while hole != @size {
     invariant identical(self, old self) and (hole == @size or @hole(hole) > 0)

@@ -38,6 +38,8 @@ pub fn Journal.resize_region(edit self, edit blocks: Blocks, size: Extent) -> Bo
   @lists = @lists.redirected(moves)
   @ledger = proof_only(before.relocated_ledger(moves))
   blocks = resized
+
+  // Every link to a record has followed it, which is all that the journal needs to stay sound.
   prove @state(blocks).has_relocated(before, moves)
   proof relocating_is_sound(before, @state(blocks), moves)
   true

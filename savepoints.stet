@@ -187,7 +187,6 @@ pub fn SavepointHeap.resize_region(edit self, size: Int) fails Problem {
   }
 
   proof viewing.space_follows_blocks(@blocks.views(), (old @blocks).views(), max_size)
-  prove @journal.is_valid_with(@blocks)
   prove every block: Block { not (old self).reaches_past(block, size - size % 16) } by {
     blocks_are_inside(self, block)
   }
@@ -212,7 +211,6 @@ pub fn SavepointHeap.allocate(edit self, size: Int) -> Block fails Problem {
 
   home = @journal.allocate(edit @blocks, checked_size(size)) else fail :out_of_space
   proof counts_follow(old self, @journal, @blocks, u32(home))
-  proof viewing.read_view(@blocks.region, home)
   proof {
     show_block((old self).blocks.views(), u32(home))
     show_block(@blocks.views(), u32(home))
@@ -305,11 +303,7 @@ inline fn SavepointHeap.prepare_edit(edit self, block: Block, at: Int, size: Int
   }
 
   home = @home_of(block)
-  proof {
-    journals.older_blocks_are_in_snapshot(@journal, @blocks, block.home)
-    show_block(@journal.snapshot(@journal.depth), block.home)
-  }
-
+  proof journals.older_blocks_are_in_snapshot(@journal, @blocks, block.home)
   if at < 0 or size < 0 or size > @blocks.size(home) - at { fail :out_of_bounds }
   offset = @blocks.offset(home) + at
   if not @journal.prepare_write(edit @blocks, home, offset, size) { fail :out_of_space }
@@ -548,7 +542,6 @@ inline fn SavepointHeap.depth_outside(self, savepoint: Savepoint) -> Int fails P
       and every level in 1..=@depth() { @is_at(savepoint, level) == (level == result + 1) }
   }
 
-  proof journals.open_up(@journal, @blocks)
   @journal.depth_outside(@blocks, savepoint.serial) else fail :savepoint_closed
 }
 

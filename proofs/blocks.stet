@@ -152,13 +152,6 @@ proof fn views_are_apart(blocks: Blocks, a: Int, b: Int) {
   viewing.views_are_placed(blocks.region)
 }
 
-proof fn new_region_is_blank(region: Region) {
-  require region.is_valid(), every at: Int { region.byte(at) == 0 and region.used(at) == 0 }
-  claim every span: Int { identical(views_of(region).get(span), no_view(false)) }
-
-  regions.zeros_have_no_marks(region)
-}
-
 // Nothing is in use where the block's home and storage were.
 pub spec fn Blocks.has_released(self, before: Blocks, home: Int) -> Bool {
   storage = before.head(home).storage()

@@ -476,7 +476,6 @@ proof fn lowering_newest_changed_is_sound(before: State, after: State) {
   prove after.has_roles()
   prove after.has_levels()
   prove after.has_serials()
-  prove after.has_lists()
   prove after.has_starts()
   prove after.has_recent_blocks()
   prove after.has_writes()
@@ -642,7 +641,6 @@ proof fn unlinking_is_sound(before: State, after: State, role: Role, last_kept: 
   prove after.has_resizes()
   prove after.holds_snapshots()
   snapshots_can_be_restored(before, after, nowhere, nowhere, nowhere, 0)
-  viewing.blocks_are_kept(after.views, before.views, nowhere)
   if before.is_tight() {
     if role is :resize {
       unlinking_resize_is_tight(before, after, last_kept, entry)

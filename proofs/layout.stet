@@ -296,7 +296,6 @@ pub proof fn no_room_is_hidden(layout: Layout, at: Int, size: Int, from: Int) {
     layout.gap_end
   }
 
-  prove layout.used(from) > 0 or layout.used(end) > 0 or end == layout.size
   if end <= at { no_room_is_hidden(layout, at, size, end) }
 }
 

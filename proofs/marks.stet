@@ -51,10 +51,3 @@ pub proof fn marks_are_kept(before: Region, after: Region) {
 
   prove every at in before.size + margin..before.bytes.size { after.bytes[at] == before.bytes[at] }
 }
-
-pub proof fn zeros_have_no_marks(region: Region) {
-  require every at: Int { region.byte(at) == 0 }
-  claim every at: Int { not region.has_mark(at) }
-
-  prove every at in 0..region.bytes.size { region.bytes[at] == 0 } by { prove region.byte(at) == 0 }
-}

@@ -365,7 +365,6 @@ pub proof fn writing_is_valid(before: Region, after: Region, span: Int, from: In
   }
 
   bins_ignore_other_bytes(before.bins(), after.bins(), from, to)
-  prove has_tags_except(after.bytes, after.layout(), -1)
 }
 
 proof fn owned_bytes_are_in_no_hole(layout: Layout, span: Int, from: Int, to: Int) {

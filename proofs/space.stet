@@ -127,9 +127,7 @@ proof fn no_excess_is_gained(
       and after.time(record) < after.ledger.clock
   claim after.has_no_excess(now)
 
-  prove after.fitted_storage(now, record) by {
-    if before.is_home(after.home(record)) { prove before.fits_storage(was, after.home(record)) }
-  }
+  prove after.fitted_storage(now, record)
 }
 
 spec fn State.has_noted_extent(self, before: State, was: Slack, now: Slack, record: Int) -> Bool {
